@@ -1,0 +1,24 @@
+// Lengths are whole millimeters everywhere, so that sums are exact. They're only turned into meters
+// to be shown.
+
+pub type Meters = Decimal(2)
+type ExactMeters = Decimal(3)
+
+// The distance between the two poles.
+pub type Spacing = Meters where 0.25 <= it <= 20, "Enter a step length from 0.25 to 20 meters."
+
+// How many millimeters the two readings of a step may disagree by.
+pub type Tolerance = Int where 1 <= it <= 500, "Enter a whole number from 1 to 500."
+
+// How far from the marker a number of steps ends, in millimeters.
+pub fn distance(spacing: Spacing, step_count: Int) -> Int { spacing.units * 10 * step_count }
+
+// Writes a length in meters with no needless zeros, as in "12.5".
+pub fn in_meters(millimeters: Int) -> Text {
+  var text = "{ExactMeters.units(millimeters)}"
+  while text.ends_with("0") { text.truncate(text.size - 1) }
+  if text.ends_with(".") { text.truncate(text.size - 1) }
+  text.replace("-", "−")
+}
+
+expect [0, 250, 12_500, 100_000, -1_001].map(in_meters) == ["0", "0.25", "12.5", "100", "−1.001"]

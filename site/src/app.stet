@@ -1,0 +1,28 @@
+// The page. Each screen is a view with an address. To add one, write it in a file of its own and
+// import that file here.
+import calls { CallError }
+import site
+import ./layout { Doorway, Layout }
+import ./account_screen
+import ./home_screen
+import ./line_forms
+import ./people_screen
+import ./reset_screens
+import ./sign_in { SignInForm }
+
+// The page's settings, which an ordinary app leaves as they are.
+const config = site.Config {}
+
+// This takes a screen's place if there's no such address, or if a query that the screen awaits is
+// refused.
+view ErrorPage(error: CallError) at else in Layout {
+  // If a session has just ended, the layout is already offering a sign-in.
+  if error.kind is :signed_out and not Server.session_ended {
+    <Doorway><SignInForm/></Doorway>
+  } else {
+    <Doorway>
+      <h1>{error.message}</h1>
+      <a href="/">"Go to the lines"</a>
+    </Doorway>
+  }
+}

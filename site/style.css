@@ -1,0 +1,27 @@
+@import "stet/look";
+
+/* The build works out the page's colors from this one, which is deep water on warm sand. */
+@palette { color: #11607d; gray: warm }
+
+:root {
+  --font-heading: "Iowan Old Style", "Palatino Linotype", Charter, Georgia, "Liberation Serif", serif;
+}
+
+h1 { font-size: 2rem }
+h2 { font-size: 1.35rem }
+
+.account-link { display: flex; align-items: center; gap: 0.5rem; color: inherit; text-decoration: none }
+
+/* Forms */
+.form-card { max-width: 42rem }
+.field { display: grid; gap: 0.25rem; align-content: start }
+.field-pair { display: grid; gap: 1rem; grid-template-columns: repeat(auto-fit, minmax(13rem, 1fr)) }
+
+/* Signing in */
+.sign-in { width: 100%; max-width: 24rem; margin-inline: auto }
+.signed-out { visibility: hidden }
+.sign-in-again { width: 26rem; border: 0; background: none; box-shadow: none }
+.sign-in-again[open] { display: grid; gap: 1rem }
+.sign-in-again > .row { order: -1 }
+.sign-in-again::backdrop { background: var(--background) }
+fieldset[name=code] { display: contents }

@@ -1,0 +1,51 @@
+// What the server saves, and the rules that it follows. Rows are held in memory, and each change is
+// synced to a log on disk before the reply is sent.
+import server/members
+import server/saved_state
+import server/store
+import ./line { Line }
+import ./roles { Role }
+
+// A form shows the message that follows each `where`.
+pub type UserName = Text
+  where not it.is_blank() and it.char_count() <= 100, "Enter a name of up to 100 characters."
+
+pub type State {
+  // By user id. Show these to others, and not email addresses.
+  pub names: store.Table<Text, UserName> = store.Table(),
+  pub lines: store.Table<Text, Line, store.InMemory, line.Indexes> = store.Table(),  // by id
+}
+
+pub State is store.Tables
+
+pub const database = saved_state.Database<State>.new()
+
+// Users sign in with an email address that they've shown is theirs. Their session is in a cookie.
+pub const store_options: saved_state.Options = saved_state.Options {
+  members: members.Options {
+    token_transport: :cookie,
+    names: :confirmed_emails,
+    top_role: Role.admin.rank(),  // so that an admin who leaves can be removed by another
+  },
+}
+
+pub State is saved_state.Stored {
+  keeps_members = true
+  keeps_jobs = true
+  staff_role = Role.scientist.rank()  // An export that takes `Staff` is for scientists and admins.
+
+  // This runs after every change, whichever mutation, job or sign-up made it. If a rule is broken,
+  // nothing is saved. A rule that's followed by `proved require` is also proved for every mutation.
+  fn rules(before: State, after: State, edit tx: saved_state.Tx) {
+    State { names, lines } = after
+    is_scientist = tx.role >= Role.scientist.rank()
+
+    only_own_name = names.all_changes(before.names, (member_id, _, _) => member_id == tx.user_id)
+    tx.guard_rule("only a scientist can set someone else's name", only_own_name or is_scientist)
+
+    only_scientists_lines = lines.all_changes(before.lines, (_, _, _) => is_scientist)
+    kept_lines =
+      tx.keeps_rule("only a scientist can set up, change or delete a line", only_scientists_lines)
+    proved require kept_lines
+  }
+}
