@@ -82,3 +82,30 @@ pub fn closing_error(steps: [Step]) -> Int? {
   for step in steps { height += step.rise() + try step.back }
   height
 }
+
+pub type Leg = out | back | repeat
+
+// The place for one reading. `index` counts the steps from 0, at the marker.
+pub data Slot { leg: Leg, index: Int }
+
+// The readings that the walk back still needs, in the order that the volunteer comes to them. So a
+// repeat is asked for while the poles are still in place.
+pub fn still_to_measure(steps: [Step], tolerance: Tolerance) -> List<Slot> {
+  claim every index, step in steps {
+    result.has(Slot { leg: :repeat, index }) == (step.check(tolerance) is :needs_repeat)
+      and result.has(Slot { leg: :back, index }) == (step.back is none)
+  }
+
+  claim every slot in result { 0 <= slot.index < steps.size and slot.leg != :out }
+
+  var slots = List<Slot>()
+  for index, step in reverse steps {
+    match step.check(tolerance) {
+      :unchecked => slots.push(Slot { leg: :back, index })
+      :needs_repeat => slots.push(Slot { leg: :repeat, index })
+      :agrees | :repeated => {}
+    }
+  }
+
+  slots
+}

@@ -45,3 +45,9 @@ test "the closing error counts repeats, and waits for the whole walk back" {
   expect closing_error([Step { out: -50 }, Step { out: 9, back: -9 }]) is none
   expect closing_error([]) is none
 }
+
+test "what's still to measure runs from the sea to the marker" {
+  steps = [Step { out: 1 }, Step { out: 1, back: 50 }, Step { out: 1, back: -1 }]
+  expect still_to_measure(steps, 20)
+    == [Slot { leg: :repeat, index: 1 }, Slot { leg: :back, index: 0 }]
+}
