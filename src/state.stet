@@ -1,10 +1,12 @@
 // What the server saves, and the rules that it follows. Rows are held in memory, and each change is
 // synced to a log on disk before the reply is sent.
 import server/members
+import server/private_rows { Private }
 import server/saved_state
 import server/store
 import ./line { Line }
 import ./roles { Role }
+import ./survey { Survey }
 
 // A form shows the message that follows each `where`.
 pub type UserName = Text
@@ -14,6 +16,9 @@ pub type State {
   // By user id. Show these to others, and not email addresses.
   pub names: store.Table<Text, UserName> = store.Table(),
   pub lines: store.Table<Text, Line, store.InMemory, line.Indexes> = store.Table(),  // by id
+
+  // By id. They're private, since one that isn't accepted is only for its volunteer and scientists.
+  pub surveys: store.Table<Text, Private<Survey>, store.InMemory, survey.Indexes> = store.Table(),
 }
 
 pub State is store.Tables
@@ -37,7 +42,7 @@ pub State is saved_state.Stored {
   // This runs after every change, whichever mutation, job or sign-up made it. If a rule is broken,
   // nothing is saved. A rule that's followed by `proved require` is also proved for every mutation.
   fn rules(before: State, after: State, edit tx: saved_state.Tx) {
-    State { names, lines } = after
+    State { names, lines, surveys } = after
     is_scientist = tx.role >= Role.scientist.rank()
 
     only_own_name = names.all_changes(before.names, (member_id, _, _) => member_id == tx.user_id)
@@ -47,5 +52,76 @@ pub State is saved_state.Stored {
     kept_lines =
       tx.keeps_rule("only a scientist can set up, change or delete a line", only_scientists_lines)
     proved require kept_lines
+
+    only_own_work = surveys.all_changes(before.surveys, (_, old_row, new_row) => {
+      is_own(old_row, tx.user_id) and is_own(new_row, tx.user_id)
+        or is_scientist and is_only_reviewed(old_row, new_row)
+    })
+
+    kept_own_work =
+      tx.keeps_rule("only its volunteer can start, correct or discard a survey", only_own_work)
+    proved require kept_own_work
+
+    accepted_is_final = surveys.all_old_rows(before.surveys, row => inside(row).stage != :accepted)
+    kept_final = tx.keeps_rule("an accepted survey never changes", accepted_is_final)
+    proved require kept_final
+
+    only_scientists_accept = surveys.all_changes(before.surveys, (_, old_row, new_row) => {
+      row = new_row else return true
+      inside(row).stage != :accepted or is_scientist and is_only_reviewed(old_row, new_row)
+    })
+
+    kept_accepting = tx.keeps_rule(
+      "only a scientist can accept a survey, and only as it was handed in",
+      only_scientists_accept,
+    )
+    proved require kept_accepting
+
+    keeps_its_terms = surveys.all_changes(before.surveys, (_, old_row, new_row) => {
+      (some(previous), some(row)) = (old_row, new_row) else return true
+      (was, now) = (inside(previous), inside(row))
+      now.line_id == was.line_id and now.tolerance == was.tolerance and now.revision > was.revision
+    })
+
+    kept_terms = tx.keeps_rule(
+      "a survey keeps its line and its tolerance, and each change is a new revision",
+      keeps_its_terms,
+    )
+    proved require kept_terms
+
+    surveyed_lines_stay = lines.all_changes(before.lines, (id, old_line, new_line) => {
+      old_line?.setup.spacing == new_line?.setup.spacing or surveys.count_by(it => it.line, id) == 0
+    })
+
+    kept_surveyed_lines =
+      tx.keeps_rule("a line that has surveys stays, and keeps its step length", surveyed_lines_stay)
+    proved require kept_surveyed_lines
+
+    starts_on_open_line = surveys.all_new_values(
+      before.surveys,
+      row => inside(row).line_id,
+      id => { lines.get(id) is some(chosen) and not chosen.is_retired },
+    )
+    kept_open_line = tx.keeps_rule("a survey starts on a line that's in use", starts_on_open_line)
+    proved require kept_open_line
   }
+}
+
+// The rules have to see every survey. A claim in main.stet keeps queries from using this.
+fn inside(row: Private<Survey>) -> read Survey {
+  from row
+
+  row.read(private_rows.read_as(row.owner)) else panic("its owner can read it")
+}
+
+fn is_own(row: Private<Survey>?, user_id: Str) -> Bool { row is none or row?.owner == user_id }
+
+// Whether a survey had been handed in, and is still its volunteer's own work.
+fn is_only_reviewed(old_row: Private<Survey>?, new_row: Private<Survey>?) -> Bool {
+  (some(previous), some(row)) = (old_row, new_row) else return false
+  (was, now) = (inside(previous), inside(row))
+  was.stage is :handed_in
+    and row.owner == previous.owner
+    and now.steps == was.steps
+    and now.details == was.details
 }

@@ -1,13 +1,33 @@
 // These tests break each rule on purpose. The mutations never do, so nothing else would notice if a
 // rule were weakened or removed.
+import ../share/profile { Step }
 import ./line { Setup }
+import ./survey { day, Details, Stage }
 
-const north = Line { setup: Setup { beach: "Tern Bay", name: "North" } }
+fn line_named(name: Str) -> Line { Line { setup: Setup { beach: "Tern Bay", name } } }
 
-// Returns whether the rules let someone make this edit. Sue is the scientist.
+fn survey_at(stage: Stage) -> Survey {
+  details = Details { day: day("2027-03-01") }
+  Survey { line_id: "north", tolerance: 20, details, steps: [Step { out: -5, back: 5 }], stage }
+}
+
+// Edits the survey that's saved under a stage's name, as its next revision.
+fn revise(edit db: State, stage: Stage, make_edit: fn(edit Survey)) {
+  var survey = Survey { ..survey_at(stage), revision: 2 }
+  make_edit(edit survey)
+  db.surveys.put(stage.name, Private("ann", survey))
+}
+
+// Returns whether the rules let someone make this edit. Sue is the scientist. Ann has a survey of
+// the north line at each stage, and the east line has none.
 fn is_allowed(user_id: Str, make_edit: fn(edit State)) -> Bool {
   var before = State {}
-  before.lines.insert("north", north)
+  for name in ["north", "east"] { before.lines.insert(name, line_named(name)) }
+  before.lines.insert("retired", Line { ..line_named("retired"), is_retired: true })
+  for stage in Stage.all {
+    before.surveys.insert(stage.name, Private("ann", survey_at(stage)))
+  }
+
   role: Role = if user_id == "sue" { :scientist } else { :volunteer }
   var after = copy before, tx = saved_state.fake_tx(user_id, Moment.epoch(), role.rank())
   make_edit(edit after)
@@ -22,7 +42,62 @@ test "only a scientist can set someone else's name" {
 
 test "only a scientist can set up, change or delete a line" {
   user = each("sue", "ann")
-  south = Line { setup: Setup { beach: "Tern Bay", name: "South" } }
+  south = line_named("south")
   expect is_allowed(user, db => db.lines.put(each("north", "south"), south)) == (user == "sue")
-  expect is_allowed(user, db => db.lines.remove("north")) == (user == "sue")
+  expect is_allowed(user, db => db.lines.remove("east")) == (user == "sue")
+}
+
+test "only its volunteer can start, correct or discard a survey" {
+  (user, stage) = (each("ann", "bo", "sue"), each(Stage.walking_back, Stage.handed_in))
+  is_ann = user == "ann"
+  expect is_allowed(user, db => db.surveys.put("new", Private("ann", survey_at(stage)))) == is_ann
+  expect is_allowed(user, db => revise(edit db, stage, it => it.steps[0].out = -6)) == is_ann
+  expect is_allowed(user, db => revise(edit db, stage, it => it.details.notes = "Fog")) == is_ann
+  expect is_allowed(user, db => db.surveys.remove(stage.name)) == is_ann
+}
+
+test "nobody can take over a survey, or give theirs away" {
+  revised = Survey { ..survey_at(:handed_in), revision: 2 }
+  user = each("ann", "bo", "sue")
+  expect not is_allowed(
+    user,
+    db => db.surveys.put("handed_in", Private(each("bo", "sue"), revised)),
+  )
+}
+
+test "an accepted survey never changes" {
+  user = each("ann", "sue")
+  expect not is_allowed(user, db => revise(edit db, :accepted, it => it.stage = :walking_back))
+  expect not is_allowed(user, db => revise(edit db, :accepted, it => it.steps[0].out = -6))
+  expect not is_allowed(user, db => db.surveys.remove("accepted"))
+}
+
+test "only a scientist can accept a survey, and only as it was handed in" {
+  user = each("ann", "bo", "sue")
+  is_sue = user == "sue"
+  expect is_allowed(user, db => revise(edit db, :handed_in, it => it.stage = :accepted)) == is_sue
+  expect not is_allowed(user, db => revise(edit db, :walking_back, it => it.stage = :accepted))
+  expect not is_allowed(user, db => db.surveys.put("new", Private(user, survey_at(:accepted))))
+}
+
+test "a survey keeps its line and its tolerance, and each change is a new revision" {
+  expect not is_allowed("ann", db => revise(edit db, :walking_out, it => it.line_id = "east"))
+  expect not is_allowed("ann", db => revise(edit db, :walking_out, it => it.tolerance = 500))
+  expect not is_allowed("ann", db => {
+    db.surveys.put("walking_out", Private("ann", survey_at(:walking_back)))
+  })
+}
+
+test "a line that has surveys stays, and keeps its step length" {
+  name = each("north", "east")
+  var longer = line_named(name)
+  longer.setup.spacing = 5
+  expect is_allowed("sue", db => db.lines.put(name, longer)) == (name == "east")
+  expect is_allowed("sue", db => db.lines.remove(name)) == (name == "east")
+}
+
+test "a survey starts on a line that's in use" {
+  line_id = each("east", "retired", "missing")
+  started = Private("ann", Survey { ..survey_at(:walking_out), line_id })
+  expect is_allowed("ann", db => db.surveys.put("new", started)) == (line_id == "east")
 }

@@ -2,6 +2,8 @@
 // returns the changed survey, or fails with a reason for the person. Who may ask is in access.stet.
 import calls
 import time
+import server/private_rows { Private }
+import server/store
 import ../share/profile { Reading, Slot, Step, Steps }
 import ../share/units { Tolerance }
 
@@ -24,6 +26,17 @@ pub data Survey {
   review: Review? = none,
   revision: Int = 1,  // This goes up at each change, so that a screen that's behind can be refused.
 } where stage is :walking_out | :walking_back or profile.is_complete(steps, tolerance)
+
+// A saved survey's owner is its volunteer.
+pub data Indexes { line: store.Index<Text>, volunteer: store.Index<Text> }
+
+pub Indexes is store.Indexes<Text, Private<Survey>> {
+  fn add_keys(edit self, _id: Text, stored: Private<Survey>) {
+    line_id = copy stored.read_for_index(@line).line_id
+    @line.add(line_id)
+    @volunteer.add(stored.owner)
+  }
+}
 
 // The readings that the volunteer is being asked for, with the nearest first.
 pub fn Survey.wanted(self) -> List<Slot> {
