@@ -1,10 +1,86 @@
 // Who may see and do what. Queries and mutations get their rows from these functions, and don't
 // test the user themselves.
+import calls
 import server/backend { User }
+import server/private_rows { Private }
 import ./line { Line }
+import ./roles { Role }
 import ./state { State }
+import ./survey { Stage, Survey }
 
-// Everyone who is signed in may see every line. They come in order of their beach and their name.
+pub fn is_scientist(user: User) -> Bool { user.role >= Role.scientist.rank() }
+
+// ## Lines
+// Everyone who is signed in may see every line. The exports that change one take `Staff`.
+
+// They come in order of their beach and their name.
 pub fn lines(db: State, _user: User) -> List<(Text, Line)> {
   db.lines.all_by(it => it.name).map(row => (row.key(), row.value()))
+}
+
+pub fn line(db: State, _user: User, id: Str) -> Line {
+  db.lines.get(id) else fail calls.not_found("There's no such line. It may have been deleted.")
+}
+
+// ## Surveys
+
+// A survey that the user may see.
+pub data Opened { id: Text, volunteer_id: Text, survey: Survey }
+
+// This is the only way for a query or a mutation to look inside a saved survey.
+pub fn open(user: User, id: Str, stored: Private<Survey>) -> Opened? {
+  claim if result is some(opened) {
+    stored.owner == user.id
+      or user.role >= Role.scientist.rank()
+      or opened.survey.stage is :accepted
+  }
+
+  saved = try stored.read(private_rows.read_as(stored.owner))
+  if not (stored.owner == user.id or is_scientist(user) or saved.stage is :accepted) { return none }
+  Opened { id, volunteer_id: stored.owner, survey: saved }
+}
+
+pub type Action = read | correct | review
+
+// Returns why the user may not do this to a survey that they can see, or none if they may. The
+// screens ask too, so they offer only what the server would allow.
+pub fn refusal(user: User, opened: Opened, action: Action) -> Str? {
+  claim if action is :correct {
+    (result is none) == (opened.volunteer_id == user.id and opened.survey.stage != :accepted)
+  }
+
+  claim if action is :review {
+    (result is none) == (user.role >= Role.scientist.rank() and opened.survey.stage is :handed_in)
+  }
+
+  match action {
+    :read => none
+    :correct => correcting_refusal(opened.volunteer_id == user.id, opened.survey.stage)
+    :review => reviewing_refusal(is_scientist(user), opened.survey.stage)
+  }
+}
+
+table correcting_refusal(is_own: Bool, stage: Stage) -> Str? {
+  false | _         => "Only the volunteer who walked this survey can change it."
+  true  | :accepted => "This survey has been accepted, so it can't be changed any more."
+  true  | _         => none
+}
+
+table reviewing_refusal(is_reviewer: Bool, stage: Stage) -> Str? {
+  false | _          => "Only a scientist can review a survey."
+  true  | :handed_in => none
+  true  | :accepted  => "This survey has already been accepted."
+  true  | _          => "This survey is with its volunteer, who has yet to hand it in."
+}
+
+// A survey that the user can't see gets the same answer as one that doesn't exist.
+pub fn survey(db: State, user: User, id: Str, action: Action) -> Opened {
+  stored = db.surveys.get(id) else fail no_such_survey()
+  opened = open(user, id, stored) else fail no_such_survey()
+  if refusal(user, opened, action) is some(reason) { fail calls.forbidden(reason) }
+  opened
+}
+
+fn no_such_survey() -> calls.CallError {
+  calls.not_found("That survey has been discarded, or isn't yours to see.")
 }

@@ -1,9 +1,13 @@
 import server/access_test { Customer }
-import server/scenarios { anonymous }
+import server/scenarios { TestClient, anonymous }
 import server/two_worlds
+import ../share/profile { Slot }
 import ./account { joined, signed_in }
 import ./main { play }
 import ./people { invited }
+import ./shore { handed_in, new_line, seen_by, walked_out }
+import ./fieldwork
+import ./lines
 
 // This fails if a user can see or change what's another's, or use what's only for staff. It finds
 // each export by itself. What the app is meant to share is listed here.
@@ -13,6 +17,7 @@ test "each route keeps users apart" with scenarios {
     :shared("/_calls/account/join"),
     :shared("/_calls/reset/*"),
     :shared("/_calls/lines/list"),
+    :shared_input("POST /_calls/fieldwork/start", "line_id"),
   ])
 }
 
@@ -31,6 +36,22 @@ test "only staff can tell what a member's email address is" with scenarios {
   })
 }
 
+test "other volunteers can't tell what's in a survey that hasn't been accepted" with scenarios {
+  set_time_limit(5m)
+  two_worlds.run(play, worlds => {
+    (ann, bo, north) = (joined("ann"), joined("bo"), new_line())
+    _ = handed_in(bo, north, [-10, -20], on: "2027-02-01")
+    id = handed_in(ann, north, [-30])
+    ann.send(Server.fieldwork.walk_on(seen_by(ann, id)))
+    (seen, slot) = (seen_by(ann, id), Slot { leg: :out, index: 1 })
+    _ = worlds.secretly(
+      owner: ann,
+      outsiders: [bo, anonymous()],
+      () => ann.post_call(Server.fieldwork.record(seen, slot, -77)),
+    )
+  })
+}
+
 // List what a lower role may use after `except`, so that a route that's added later is refused too.
 const only_for_admins = """
   /_calls/people/* except /_calls/people/list /_calls/people/invite /_calls/people/withdraw
@@ -44,6 +65,11 @@ fn set_up_users(name: Str) -> Customer {
   expect signed_out.post("/_calls/sign_out", "").status() == 204
   ((clerk, _), (leaver, leaver_id)) =
     (invited("clerk-{name}", :scientist), invited("left-{name}", :scientist))
+
+  // Everyone sees every line, so its name has to be one that gives neither user away.
+  line_id = new_line("Line {admin.send(Server.lines.list()).size + 1}")
+  walk_on_line(user, line_id)
+  _ = walked_out(leaver, line_id, [-10])
   Customer {
     people: [user],
     staff: [copy admin, copy clerk],  // They may see every user's data.
@@ -51,4 +77,10 @@ fn set_up_users(name: Str) -> Customer {
     refused: [(signed_out, "/_calls/account/my_name"), (clerk, only_for_admins)],
     leavers: [(leaver, admin.new_call(Server.people.set_disabled(leaver_id, true)))],
   }
+}
+
+// Sends each of a volunteer's calls once.
+fn walk_on_line(volunteer: TestClient, line_id: Str) {
+  id = handed_in(volunteer, line_id, [-10])
+  volunteer.send(Server.fieldwork.walk_on(seen_by(volunteer, id)))
 }

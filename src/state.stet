@@ -90,7 +90,8 @@ pub State is saved_state.Stored {
     proved require kept_terms
 
     surveyed_lines_stay = lines.all_changes(before.lines, (id, old_line, new_line) => {
-      old_line?.setup.spacing == new_line?.setup.spacing or surveys.count_by(it => it.line, id) == 0
+      was = old_line else return true
+      was.setup.spacing == new_line?.setup.spacing or surveys.count_by(it => it.line, id) == 0
     })
 
     kept_surveyed_lines =

@@ -12,6 +12,13 @@ pub type Notes = Text where it.char_count() <= 2_000, "Keep the notes to 2,000 c
 
 pub data Details { day: Day, notes: Notes = "" }
 
+// The server doesn't know where the beach is, and the earliest zone is 14 hours ahead of UTC.
+pub fn Details.check_day(self, now: Moment) {
+  if @day > time.date(now + 14h) {
+    fail calls.invalid("That day hasn't come yet.", field: "day")
+  }
+}
+
 pub type Stage = walking_out | walking_back | handed_in | accepted
 
 // A scientist's latest decision. It has a message if that was to send the survey back.
@@ -42,6 +49,27 @@ pub Indexes is store.Indexes<Text, Private<Survey>> {
 pub fn Survey.wanted(self) -> List<Slot> {
   if @stage is not :walking_out { return profile.still_to_measure(@steps, @tolerance) }
   if @steps.size < profile.most_steps { [Slot { leg: :out, index: @steps.size }] } else { [] }
+}
+
+// The stage in more detail, for people to read.
+pub type Progress =
+  | walking_out
+  | walking_back
+  | needs_repeats
+  | ready
+  | sent_back
+  | handed_in
+  | accepted
+
+pub fn Survey.progress(self) -> Progress {
+  match @stage {
+    :walking_out => :walking_out
+    :walking_back if @steps.any(step => step.back is none) => :walking_back
+    :walking_back if not profile.is_complete(@steps, @tolerance) => :needs_repeats
+    :walking_back => if @review is none { :ready } else { :sent_back }
+    :handed_in => :handed_in
+    :accepted => :accepted
+  }
 }
 
 // This only fills a slot that's wanted, so it can't overwrite a reading.
@@ -92,7 +120,3 @@ pub fn Survey.handed_in(self) -> Survey {
 
   Survey { ..self, stage: :handed_in }
 }
-
-// It's already tomorrow somewhere 14 hours before it is in UTC, and the server doesn't know where
-// the beach is.
-pub fn latest_day(now: Moment) -> time.Date { time.date(now + 14h) }

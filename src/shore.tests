@@ -1,0 +1,57 @@
+// What the scenes share. These call the server as the page would, to get a survey to where a test
+// begins.
+import calls { Seen }
+import server/scenarios { TestClient }
+import ../share/profile { Reading }
+import ../share/units { Spacing }
+import ./account { signed_in }
+import ./fieldwork
+import ./line { Setup }
+import ./lines
+import ./survey { day, Details }
+import ./surveys { FullSurvey, Version }
+
+// Sets up a line at Tern Bay, with a tolerance of 20 mm, and returns its id.
+pub fn new_line(name: Str = "North", spacing: Spacing = 2) -> Text {
+  signed_in("admin").send(Server.lines.add(Setup { beach: "Tern Bay", name, spacing }))
+}
+
+pub fn shown_to(person: TestClient, id: Str) -> FullSurvey { person.send(Server.surveys.one(id)) }
+
+pub fn seen_by(person: TestClient, id: Str) -> Seen<Version> {
+  Seen.of(shown_to(person, id).version)
+}
+
+// Gives each reading to the first slot that's wanted.
+pub fn enter(volunteer: TestClient, id: Str, readings: [Reading]) {
+  for reading in readings {
+    shown = shown_to(volunteer, id)
+    volunteer.send(Server.fieldwork.record(Seen.of(shown.version), shown.wanted[0], reading))
+  }
+}
+
+// Starts a survey and walks out, and returns its id.
+pub fn walked_out(
+  volunteer: TestClient,
+  line_id: Str,
+  out: [Reading],
+  on: Str = "2027-03-01",
+) -> Text {
+  id = volunteer.send(Server.fieldwork.start(line_id, Details { day: day(on) }))
+  enter(volunteer, id, out)
+  id
+}
+
+// The same, but with a walk back that agrees exactly, after which it's handed in.
+pub fn handed_in(
+  volunteer: TestClient,
+  line_id: Str,
+  out: [Reading],
+  on: Str = "2027-03-01",
+) -> Text {
+  id = walked_out(volunteer, line_id, out, on)
+  volunteer.send(Server.fieldwork.turn_back(seen_by(volunteer, id)))
+  for reading in reverse out { enter(volunteer, id, [-reading]) }
+  volunteer.send(Server.fieldwork.hand_in(seen_by(volunteer, id)))
+  id
+}

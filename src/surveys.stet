@@ -1,0 +1,43 @@
+// Reading surveys.
+import server/backend { User }
+import ../share/profile { Slot, Step }
+import ../share/units { Tolerance }
+import ./access
+import ./account
+import ./line { Setup }
+import ./state { State }
+import ./survey { Details, Progress }
+
+// A survey as someone saw it. Their screen may be out of date, so the page passes this back in
+// place of an id.
+pub data Version { key id: Text, revision: Int }
+
+pub data FullSurvey {
+  version: Version,
+  line_id: Text,
+  setup: Setup,
+  volunteer: Text,
+  details: Details,
+  tolerance: Tolerance,
+  steps: List<Step>,
+  progress: Progress,
+  wanted: List<Slot>,
+  may_correct: Bool,
+}
+
+export query one(user: User, db: State, id: Text) -> FullSurvey {
+  opened = access.survey(db, user, id, :read)
+  saved = opened.survey
+  FullSurvey {
+    version: Version { id, revision: saved.revision },
+    line_id: saved.line_id,
+    setup: access.line(db, user, saved.line_id).setup,
+    volunteer: account.name_of(db, opened.volunteer_id),
+    details: saved.details,
+    tolerance: saved.tolerance,
+    steps: saved.steps,
+    progress: saved.progress(),
+    wanted: saved.wanted(),
+    may_correct: access.refusal(user, opened, :correct) is none,
+  }
+}
