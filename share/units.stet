@@ -22,3 +22,15 @@ pub fn in_meters(millimeters: Int) -> Text {
 }
 
 expect [0, 250, 12_500, 100_000, -1_001].map(in_meters) == ["0", "0.25", "12.5", "100", "−1.001"]
+
+// Puts a plus or a minus before the size of anything but 0.
+pub fn signed(number: Int, size: Str) -> Text {
+  if number > 0 { "+{size}" } else if number < 0 { "−{size}" } else { size }
+}
+
+// Writes a rise, a fall or a height, as in "−1,250".
+pub fn signed_millimeters(millimeters: Int) -> Text {
+  signed(millimeters, millimeters.abs().with_commas())
+}
+
+expect [0, 7, -1_250].map(signed_millimeters) == ["0", "+7", "−1,250"]

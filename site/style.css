@@ -25,3 +25,16 @@ h2 { font-size: 1.35rem }
 .sign-in-again > .row { order: -1 }
 .sign-in-again::backdrop { background: var(--background) }
 fieldset[name=code] { display: contents }
+
+/* Text */
+.eyebrow {
+  font-size: 0.8rem;
+  font-weight: 600;
+  letter-spacing: 0.06em;
+  text-transform: uppercase;
+  text-decoration: none;
+}
+.eyebrow:not(.warning) { color: var(--primary-text) }
+a.eyebrow:hover { text-decoration: underline }
+.note { display: flex; gap: 0.6rem; max-width: 46rem; white-space: pre-line; overflow-wrap: anywhere }
+.note > svg { flex: none; margin-top: 0.2em; color: var(--muted-foreground) }

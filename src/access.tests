@@ -17,6 +17,7 @@ test "each route keeps users apart" with scenarios {
     :shared("/_calls/account/join"),
     :shared("/_calls/reset/*"),
     :shared("/_calls/lines/list"),
+    :shared("/_calls/lines/one"),
     :shared_input("POST /_calls/fieldwork/start", "line_id"),
   ])
 }
@@ -73,7 +74,7 @@ fn set_up_users(name: Str) -> Customer {
   Customer {
     people: [user],
     staff: [copy admin, copy clerk],  // They may see every user's data.
-    staff_only: ["/_calls/people/*", "/_calls/lines/* except /_calls/lines/list"],
+    staff_only: ["/_calls/people/*", "/_calls/lines/* except /_calls/lines/list /_calls/lines/one"],
     refused: [(signed_out, "/_calls/account/my_name"), (clerk, only_for_admins)],
     leavers: [(leaver, admin.new_call(Server.people.set_disabled(leaver_id, true)))],
   }

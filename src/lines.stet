@@ -7,10 +7,16 @@ import ./state { State }
 
 pub data ListedLine { key id: Text, setup: Setup, is_retired: Bool }
 
+fn listed(id: Str, saved: Line) -> ListedLine {
+  ListedLine { id, setup: saved.setup, is_retired: saved.is_retired }
+}
+
 export query list(user: User, db: State) -> List<ListedLine> {
-  access.lines(db, user).map(((id, saved)) => {
-    ListedLine { id, setup: saved.setup, is_retired: saved.is_retired }
-  })
+  access.lines(db, user).map(((id, saved)) => listed(id, saved))
+}
+
+export query one(user: User, db: State, id: Text) -> ListedLine {
+  listed(id, access.line(db, user, id))
 }
 
 // Returns the new line's id.

@@ -6,9 +6,11 @@ import ./layout { Doorway, Layout }
 import ./account_screen
 import ./home_screen
 import ./line_forms
+import ./line_screen
 import ./people_screen
 import ./reset_screens
 import ./sign_in { SignInForm }
+import ./survey_screen
 
 // The page's settings, which an ordinary app leaves as they are.
 const config = site.Config {}

@@ -1,10 +1,10 @@
 // The first screen, which has every line, by its beach.
 import icons { Icon }
 import unicode
-import ../../share/units
 import ../../src/account
 import ../../src/lines { ListedLine }
 import ./layout { Shell }
+import ./words
 
 view HomeScreen() at "/" in Shell {
   live all_lines = await Server.lines.list()
@@ -44,7 +44,7 @@ fn by_beach(all_lines: [ListedLine]) -> Map<Text, List<ListedLine>> {
 
 view LineCard(listed: ListedLine) {
   <li class="card line-card">
-    <h3>{listed.setup.name}</h3>
-    <p class="muted">"{units.in_meters(units.distance(listed.setup.spacing, 1))} m steps"</p>
+    <h3><a href="/lines/{listed.id}">{listed.setup.name}</a></h3>
+    <p class="muted">"{words.distance(listed.setup.spacing, 1)} steps"</p>
   </li>
 }

@@ -15,9 +15,9 @@ view NewLineScreen() at "/new-line" in Shell {
     edits={edit @draft}
     key={1}
     on.submit={
-      _ = await Server.lines.add(form)
+      id = await Server.lines.add(form)
       form.reset()
-      router.push("/")
+      router.push("/lines/{id}")
     }
   >
     <SetupFields setup={edit @draft}/>

@@ -1,0 +1,19 @@
+/* It's used with cold hands in bright light, so the controls are large. */
+.recorder { border-top: 4px solid var(--primary) }
+.recorder button:not(.link) { min-height: 3rem; width: 100%; font-size: 1.05rem }
+.recorder form { gap: 0.75rem }
+
+.prompt { display: grid; gap: 0.35rem }
+.prompt h2 { font-size: 1.6rem }
+
+.directions { display: grid; grid-template-columns: 1fr 1fr; gap: 0.75rem }
+.directions [aria-pressed="true"] {
+  background: color-mix(in srgb, var(--primary) 14%, var(--card));
+  box-shadow: inset 0 0 0 2px var(--primary);
+  color: var(--primary-text);
+  font-weight: 700;
+}
+
+.reading { height: 4rem; font-size: 1.2rem }
+.reading input { font-size: 2.2rem; text-align: end; font-variant-numeric: tabular-nums }
+.last-saved { text-align: center }

@@ -1,0 +1,165 @@
+// The panel that leads a volunteer along the line, one reading at a time.
+import calls { Seen }
+import icons { Icon }
+import widgets/toasts
+import ../../share/profile { Leg, Slot }
+import ../../src/fieldwork
+import ../../src/surveys { FullSurvey, Version }
+import ./slope { Direction, Millimeters }
+import ./words
+
+pub view Recorder(survey: FullSurvey) {
+  // If another device moves the survey on, what was typed here may be for a different step.
+  live decision = calls.deciding_on(survey.version)
+  var put_off = List<Slot>()
+  live next = survey.wanted.first_where(slot => not @put_off.has(slot)) else survey.wanted.first()
+
+  <div class="card stack recorder" tabindex="-1">
+    if @next is some(slot) {
+      <Prompt survey={survey} slot={slot}/>
+      <ReadingForm
+        survey={survey}
+        slot={slot}
+        seen={@decision.seen}
+        on.put_off={@put_off.push(slot)}
+      />
+    } else if survey.progress is :walking_out {
+      <h2>"That's as far as a survey can go"</h2>
+      <button class="primary" on.click={await Server.fieldwork.turn_back(@decision.seen)}>
+        "Turn back here"
+      </button>
+    } else {
+      <HandIn seen={@decision.seen}/>
+    }
+    if survey.progress is not :walking_out {
+      <button class="link small" on.click={await Server.fieldwork.walk_on(@decision.seen)}>
+        "Add steps at the sea end"
+      </button>
+    }
+  </div>
+}
+
+table leg_title(leg: Leg) -> Str {
+  :out    => "Walking out"
+  :back   => "Walking back"
+  :repeat => "Please repeat"
+}
+
+// The outward reading isn't shown on the way back, so that it can't sway the check.
+view Prompt(survey: FullSurvey, slot: Slot) {
+  live near = words.distance(survey.setup.spacing, slot.index)
+  live far = words.distance(survey.setup.spacing, slot.index + 1)
+
+  <div class="prompt" role="status">
+    <p class="eyebrow" class.warning={slot.leg is :repeat}>
+      "{leg_title(slot.leg)} · step {slot.index + 1}"
+    </p>
+    <h2>
+      if slot.leg is :back { "From {@far} to {@near}" } else { "From {@near} to {@far}" }
+    </h2>
+    if slot.leg is :repeat and survey.steps.get(slot.index)?.disagreement() is some(gap) {
+      <p class="alert warning">
+        "Your two readings are {gap.with_commas()} mm apart, and this survey allows {survey.tolerance} mm. Measure the step once more, facing the sea."
+      </p>
+    } else {
+      <p class="muted">
+        "Facing the {if slot.leg is :back { "marker" } else { "sea" }}, does the ground rise or fall?"
+      </p>
+    }
+  </div>
+}
+
+view ReadingForm(survey: FullSurvey, slot: Slot, seen: Seen<Version>, on.put_off) {
+  // A beach mostly keeps its slope, so a choice lasts for as long as the leg does.
+  var chosen = Map<Leg, Direction>()
+  live direction = @chosen.get(slot.leg) else usual_direction(slot.leg)
+  var has_typed = false
+  var last_saved = ""
+
+  fn choose(new_direction: Direction) {
+    @chosen[slot.leg] = new_direction
+    Window.focus("reading")
+  }
+
+  fn save(size: Millimeters) {
+    (reading, number) = (slope.reading(@direction, size), slot.index + 1)
+    await Server.fieldwork.record(seen, slot, reading)
+    (@has_typed, @last_saved) = (false, "Saved {slope.in_words(reading)} for step {number}.")
+  }
+
+  <form
+    on.submit={
+      Window.focus("reading")  // This keeps a phone's keypad open for the next one.
+      await save(form)
+      form.reset()
+    }
+  >
+    <DirectionButtons chosen={@direction} on.choose={choose(value)}/>
+    <div>
+      <label class="input reading">
+        <input
+          id="reading"
+          name="size"
+          aria-label="Reading in millimeters"
+          inputmode="numeric"
+          autocomplete="off"
+          required
+          on.input={@has_typed = not value.is_empty()}
+          on.keydown={
+            if event.key is "+" | "-" {
+              event.prevent_default()
+              choose(if event.key == "+" { :rise } else { :fall })
+            }
+          }
+        />
+        <span>"mm"</span>
+      </label>
+    </div>
+    <button class="primary">"Save the reading"</button>
+    if not @last_saved.is_empty() { <p class="muted last-saved">{@last_saved}</p> }
+  </form>
+
+  // These wait while there's a reading to save, which would otherwise go to a different slot.
+  if slot.leg is :out and slot.index > 0 {
+    <button disabled={@has_typed} on.click={await Server.fieldwork.turn_back(seen)}>
+      <Icon name={icons.undo_2}/>"Turn back at {words.distance(survey.setup.spacing, slot.index)}"
+    </button>
+  }
+  if slot.leg is :repeat and survey.wanted.any(other => other.leg is :back) {
+    <button disabled={@has_typed} on.click={on.put_off()}>"Repeat it later"</button>
+  }
+}
+
+fn usual_direction(leg: Leg) -> Direction {
+  if leg is :back { :rise } else { :fall }
+}
+
+view DirectionButtons(chosen: Direction, on.choose: Direction) {
+  <div class="directions" role="group" aria-label="Direction">
+    <button type="button" aria-pressed={chosen is :rise} on.click={on.choose(:rise)}>
+      <Icon name={icons.move_up_right}/>"Rise"
+    </button>
+    <button type="button" aria-pressed={chosen is :fall} on.click={on.choose(:fall)}>
+      <Icon name={icons.move_down_right}/>"Fall"
+    </button>
+  </div>
+}
+
+view HandIn(seen: Seen<Version>) {
+  <div class="prompt" role="status">
+    <p class="eyebrow">"Back at the marker"</p>
+    <h2>"Every step is checked"</h2>
+    <p class="muted">
+      "You can still correct a reading after you hand this in, until it's accepted."
+    </p>
+  </div>
+  <button
+    class="primary"
+    on.click={
+      await Server.fieldwork.hand_in(seen)
+      toasts.show("Handed in. Thank you!", kind: :success)
+    }
+  >
+    "Hand it in"
+  </button>
+}

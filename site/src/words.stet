@@ -1,0 +1,29 @@
+// How surveys and their steps are put into words.
+import ../../share/units { Spacing }
+import ../../src/survey { Progress }
+
+// The distance from the marker after a number of steps, as in "12.5 m".
+pub fn distance(spacing: Spacing, step_count: Int) -> Text {
+  "{units.in_meters(units.distance(spacing, step_count))} m"
+}
+
+pub table progress_label(progress: Progress) -> Str {
+  :walking_out   => "Walking out"
+  :walking_back  => "Walking back"
+  :needs_repeats => "Needs a repeat"
+  :ready         => "Ready to hand in"
+  :sent_back     => "Sent back"
+  :handed_in     => "Awaiting review"
+  :accepted      => "Accepted"
+}
+
+table progress_tone(progress: Progress) -> Literal {
+  :walking_out or :walking_back or :ready => ""
+  :needs_repeats or :sent_back            => "warning"
+  :handed_in                              => "primary"
+  :accepted                               => "success"
+}
+
+pub view ProgressBadge(progress: Progress) {
+  <span class="badge {progress_tone(progress)}">{progress_label(progress)}</span>
+}

@@ -1,0 +1,123 @@
+// A volunteer records a survey through the page.
+import test_tabs { BrowserTab, css }
+import server/scenarios { becomes_true, wait }
+import ../share/profile { Step }
+import ./account { joined }
+import ./main { play }
+import ./shore { enter, new_line, shown_to, walked_out }
+
+with scenarios, test_tabs
+
+const field = "Reading in millimeters"
+
+pub fn save(tab: BrowserTab, size: Str) {
+  tab.type(field, size)
+  tab.click("Save the reading")
+}
+
+fn prompt(tab: BrowserTab) -> List<Text> { tab.texts(css(".prompt .eyebrow, .prompt h2")) }
+
+test "a volunteer walks out and back, repeats a step, and hands the survey in" {
+  play(() => {
+    (ann, _) = (joined("ann"), new_line(spacing: 1.5))
+    tab = ann.open_tab("/")
+    tab.click("North")
+    tab.click("Start a survey")
+    tab.click("Begin at the marker")
+    expect tab.is_visible("Survey of Mar 1, 2027")
+    expect prompt(tab) == ["Walking out · step 1", "From 0 m to 1.5 m"]
+
+    tab.click("Rise")
+    save(tab, "40")
+    tab.click("Fall")
+    save(tab, "300")
+    save(tab, "75")
+    expect tab.is_visible("Saved a fall of 75 mm for step 3.") and tab.is_focused(field)
+    tab.click("Turn back at 4.5 m")
+    expect prompt(tab) == ["Walking back · step 3", "From 4.5 m to 3 m"]
+
+    save(tab, "95")
+    save(tab, "200")
+    expect prompt(tab) == ["Please repeat · step 2", "From 1.5 m to 3 m"]
+    expect tab.has_text(css(".prompt"), "are 100 mm apart, and this survey allows 20 mm")
+    save(tab, "204")
+    save(tab, "-38")  // A typed sign chooses the direction.
+    tab.click("Hand it in")
+    expect tab.is_visible("Awaiting review") and not tab.is_visible("Save the reading")
+    expect shown_to(ann, tab.address().cut_last('/').1 else "").steps == [
+      Step { out: 40, back: -38 },
+      Step { out: -300, back: 200, repeat: -204 },
+      Step { out: -75, back: 95 },
+    ]
+  })
+}
+
+test "a repeat that's put off is asked for again at the marker" {
+  play(() => {
+    ann = joined("ann")
+    tab = ann.open_tab("/surveys/{walked_out(ann, new_line(), [-10, -20])}")
+    tab.click("Turn back at 4 m")
+    save(tab, "90")
+    tab.click("Repeat it later")
+    save(tab, "10")
+    expect prompt(tab) == ["Please repeat · step 2", "From 2 m to 4 m"]
+    expect tab.is_visible("Needs a repeat")
+    expect not tab.is_visible("Hand it in") and not tab.is_visible("Repeat it later")
+  })
+}
+
+test "a reading that can't be right is explained, and one that's unsaved stops a turn" {
+  play(() => {
+    ann = joined("ann")
+    id = walked_out(ann, new_line(), [-10])
+    tab = ann.open_tab("/surveys/{id}")
+    save(tab, "5001")
+    expect tab.is_visible("Enter a whole number of millimeters, from 0 to 5,000.")
+    save(tab, "12.5")
+    expect tab.is_visible("Enter a whole number.")
+    expect tab.is_disabled("Turn back at 2 m") and shown_to(ann, id).steps.size == 1
+  })
+}
+
+test "a reading is saved once, whatever the network does" {
+  play(() => {
+    ann = joined("ann")
+    id = walked_out(ann, new_line(), [-10])
+    tab = ann.open_tab("/surveys/{id}")
+    tab.set_network(each(:lost_request(1), :lost_reply(1), :repeat(5s)))
+    save(tab, "55")
+    wait(45s)
+    expect shown_to(ann, id).steps == [Step { out: -10 }, Step { out: -55 }]
+    expect tab.value(field) == "" and prompt(tab)[0] == "Walking out · step 3"
+  })
+}
+
+test "a reading that's typed with no signal stays, and is saved when that's back" {
+  play(() => {
+    ann = joined("ann")
+    id = walked_out(ann, new_line(), [-10])
+    tab = ann.open_tab("/surveys/{id}")
+    tab.set_network(:offline)
+    save(tab, "55")
+    wait(2m)
+    expect tab.value(field) == "55" and shown_to(ann, id).steps.size == 1
+    tab.set_network(:ok)
+    tab.click("Save the reading")
+    expect shown_to(ann, id).steps == [Step { out: -10 }, Step { out: -55 }]
+  })
+}
+
+test "a reading doesn't slip to the next step when another device has saved this one" {
+  play(() => {
+    ann = joined("ann")
+    id = walked_out(ann, new_line(), [-10])
+    tab = ann.open_tab("/surveys/{id}")
+    tab.type(field, "55")
+    enter(ann, id, [-54])
+    expect becomes_true(2s, () => prompt(tab)[0] == "Walking out · step 3")
+    wait(1s)
+    tab.click("Save the reading")
+    expect tab.has_text(css("body"), "has changed since")
+    expect shown_to(ann, id).steps == [Step { out: -10 }, Step { out: -54 }]
+  })
+}
