@@ -1,4 +1,5 @@
 @import "stet/look";
+@import "./charts.css";
 
 /* The build works out the page's colors from this one, which is deep water on warm sand. */
 @palette { color: #11607d; gray: warm }
@@ -8,7 +9,8 @@
 }
 
 h1 { font-size: 2rem }
-h2 { font-size: 1.35rem }
+h2 { font-size: 1.4rem }
+h2, h3 { font-family: var(--font-heading) }
 
 .account-link { display: flex; align-items: center; gap: 0.5rem; color: inherit; text-decoration: none }
 
@@ -38,3 +40,9 @@ fieldset[name=code] { display: contents }
 a.eyebrow:hover { text-decoration: underline }
 .note { display: flex; gap: 0.6rem; max-width: 46rem; white-space: pre-line; overflow-wrap: anywhere }
 .note > svg { flex: none; margin-top: 0.2em; color: var(--muted-foreground) }
+
+/* The panel beside a survey's profile, which says what to do next. */
+.panel { border-top: 4px solid var(--primary) }
+.prompt { display: grid; gap: 0.35rem }
+.prompt > * { margin: 0 }
+.prompt h2 { font-size: 1.6rem }

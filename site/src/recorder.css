@@ -1,10 +1,6 @@
 /* It's used with cold hands in bright light, so the controls are large. */
-.recorder { border-top: 4px solid var(--primary) }
 .recorder button:not(.link) { min-height: 3rem; width: 100%; font-size: 1.05rem }
 .recorder form { gap: 0.75rem }
-
-.prompt { display: grid; gap: 0.35rem }
-.prompt h2 { font-size: 1.6rem }
 
 .directions { display: grid; grid-template-columns: 1fr 1fr; gap: 0.75rem }
 .directions [aria-pressed="true"] {

@@ -8,21 +8,14 @@ import ../../src/surveys { FullSurvey, Version }
 import ./slope { Direction, Millimeters }
 import ./words
 
-pub view Recorder(survey: FullSurvey) {
+pub view Recorder(survey: FullSurvey, next: Slot?, on.put_off: Slot) {
   // If another device moves the survey on, what was typed here may be for a different step.
   live decision = calls.deciding_on(survey.version)
-  var put_off = List<Slot>()
-  live next = survey.wanted.first_where(slot => not @put_off.has(slot)) else survey.wanted.first()
 
-  <div class="card stack recorder" tabindex="-1">
-    if @next is some(slot) {
+  <div class="card stack panel recorder" tabindex="-1">
+    if next is some(slot) {
       <Prompt survey={survey} slot={slot}/>
-      <ReadingForm
-        survey={survey}
-        slot={slot}
-        seen={@decision.seen}
-        on.put_off={@put_off.push(slot)}
-      />
+      <ReadingForm survey={survey} slot={slot} seen={@decision.seen} on.put_off={on.put_off(slot)}/>
     } else if survey.progress is :walking_out {
       <h2>"That's as far as a survey can go"</h2>
       <button class="primary" on.click={await Server.fieldwork.turn_back(@decision.seen)}>

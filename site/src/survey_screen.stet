@@ -1,13 +1,20 @@
 // One survey. Its volunteer records it here, and everyone else who may see it reads it.
 import locale
+import ../../share/profile { Slot }
 import ../../src/surveys
 import ./layout { Shell }
+import ./profile_chart { ProfileChart }
 import ./recorder { Recorder }
 import ./words { ProgressBadge }
 
 view SurveyScreen(id: Text) at "/surveys/{id}" in Shell {
   live survey = await Server.surveys.one(id)
   live day = locale.date(@survey.details.day)
+  live is_recording = @survey.may_correct and @survey.progress is not :handed_in
+
+  // A repeat that's put off is asked for once there's nothing else to measure.
+  var put_off = List<Slot>()
+  live next = @survey.wanted.first_where(slot => not @put_off.has(slot)) else @survey.wanted.first()
 
   <title>"{@survey.setup.name}, {@day}"</title>
   <header>
@@ -21,5 +28,10 @@ view SurveyScreen(id: Text) at "/surveys/{id}" in Shell {
       </p>
     </hgroup>
   </header>
-  if @survey.may_correct and @survey.progress is not :handed_in { <Recorder survey={@survey}/> }
+  <div class="workspace" class.has-panel={@is_recording}>
+    if @is_recording {
+      <Recorder survey={@survey} next={@next} on.put_off={@put_off.push(value)}/>
+    }
+    <ProfileChart survey={@survey} next={if @is_recording { @next } else { none }}/>
+  </div>
 }

@@ -1,4 +1,5 @@
 // How surveys and their steps are put into words.
+import ../../share/profile { Check }
 import ../../share/units { Spacing }
 import ../../src/survey { Progress }
 
@@ -26,4 +27,11 @@ table progress_tone(progress: Progress) -> Literal {
 
 pub view ProgressBadge(progress: Progress) {
   <span class="badge {progress_tone(progress)}">{progress_label(progress)}</span>
+}
+
+pub table check_label(check: Check) -> Str {
+  :unchecked    => "Not walked back"
+  :agrees       => "Agrees"
+  :needs_repeat => "Needs a repeat"
+  :repeated     => "Repeated"
 }

@@ -1,0 +1,75 @@
+/* Charts. Gain is blue and loss is orange, which people who can't tell red from green can tell apart. */
+:root {
+  --sand: light-dark(#f0dfb8, #4a3f29);
+  --ground: light-dark(#8a6524, #dfbd78);
+  --gain: light-dark(#1479a8, #62bde8);
+  --loss: light-dark(#c2490f, #f59a62);
+  --sky: light-dark(#eef6f9, #16222a);
+}
+
+.chart { display: grid; gap: 0.5rem; margin: 0; min-width: 0 }
+.plot { display: grid; font-size: 0.8rem; color: var(--muted-foreground) }
+.plot p { margin: 0; max-width: none }
+.x-title { text-align: center }
+
+.plot-area {
+  position: relative;
+  height: var(--plot-height, clamp(11rem, 24vw, 19rem));
+  margin: 1.5rem 0.75rem 1.6rem 2.75rem;
+  background: linear-gradient(var(--sky), transparent);
+  border-bottom: 1px solid var(--border);
+  touch-action: pan-y;
+  user-select: none;
+}
+.plot-area > svg { position: absolute; inset: 0; width: 100%; height: 100%; overflow: visible }
+.plot-area > :not(svg) { position: absolute; pointer-events: none; white-space: nowrap }
+.x-tick { top: 100%; translate: -50% 0.3rem }
+.y-tick { right: 100%; translate: -0.6rem -50% }
+
+:is(.plot, .sparkline) :is(line, polyline, polygon) { vector-effect: non-scaling-stroke; stroke-linejoin: round }
+:is(.plot, .sparkline) polyline { fill: none; stroke: var(--ink); stroke-width: 2.5 }
+.rule { stroke: var(--border) }
+.rule.zero { stroke: var(--muted-foreground); stroke-opacity: 0.5 }
+polygon.sand { fill: var(--sand); fill-opacity: 0.85 }
+
+/* Each kind of line has an ink, which its swatch in a legend shares. */
+.surface, .agrees { --ink: var(--ground) }
+.unchecked { --ink: light-dark(#a8a29e, #8d8781) }
+.needs_repeat { --ink: var(--loss) }
+.repeated { --ink: var(--gain) }
+.plot :is(polyline.needs_repeat, polyline.repeated) { stroke-width: 5; stroke-linecap: round }
+
+.marker { width: 7px; height: 20px; translate: -50% -100%; border-radius: 2px 2px 0 0; background: var(--foreground) }
+.pole {
+  width: 4px;
+  height: 32px;
+  translate: -50% -100%;
+  outline: 1px solid #c0392b;
+  background: repeating-linear-gradient(#c0392b 0 8px, #fff 8px 16px);
+}
+.dot {
+  width: 11px;
+  height: 11px;
+  translate: -50% -50%;
+  border: 2px solid var(--card);
+  border-radius: 50%;
+  background: var(--ink, var(--ground));
+}
+
+.cursor { inset-block: 0; border-left: 1px dashed var(--muted-foreground) }
+.readout {
+  position: absolute;
+  top: 0.25rem;
+  left: 0.5rem;
+  display: grid;
+  padding: 0.35rem 0.6rem;
+  border: 1px solid var(--border);
+  border-radius: var(--radius);
+  background: var(--card);
+  color: var(--foreground);
+}
+.past-middle .readout { left: auto; right: 0.5rem }
+
+.legend { display: flex; flex-wrap: wrap; gap: 0.25rem 1.1rem; font-size: 0.8rem; color: var(--muted-foreground) }
+.legend > span { display: flex; align-items: center; gap: 0.4rem }
+.swatch { flex: none; width: 1.1rem; height: 4px; border-radius: 2px; background: var(--ink) }

@@ -1,0 +1,22 @@
+// Profiles as points to draw.
+import ../../share/units { Spacing }
+import ./scale { Axis, Point, Scale }
+
+pub fn points(heights: [Int], spacing: Spacing) -> List<Point> {
+  List.filled_by(heights.size, pole => Point { x: units.distance(spacing, pole), y: heights[pole] })
+}
+
+// A scale that fits these profiles, with room for `least_steps`.
+pub fn scale_for(profiles: [List<Int>], spacing: Spacing, least_steps: Int = 1) -> Scale {
+  step_count = max(profiles.map(heights => heights.size - 1).max() else 0, least_steps)
+  Scale {
+    x: Axis.up_to(units.distance(spacing, step_count)),
+    y: Axis.covering(profiles.flat_map(heights => heights), 500),
+  }
+}
+
+// The number of the pole that's nearest to a distance. The marker's is 0.
+pub fn nearest_pole(x: Int, spacing: Spacing) -> Int {
+  width = units.distance(spacing, 1)
+  (x + width / 2) / width
+}
