@@ -46,3 +46,11 @@ a.eyebrow:hover { text-decoration: underline }
 .prompt { display: grid; gap: 0.35rem }
 .prompt > * { margin: 0 }
 .prompt h2 { font-size: 1.6rem }
+
+/* Tables */
+.readings tr:has(.needs_repeat) { --row-background: color-mix(in srgb, var(--loss) 11%, var(--card)) }
+.replaced { color: var(--muted-foreground); text-decoration: line-through }
+
+@media (max-width: 40rem) {
+  .roomy-only { display: none }
+}

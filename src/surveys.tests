@@ -41,3 +41,49 @@ test "pointing at the profile reads out the nearest pole" {
     expect tab.texts(css(".readout > *")) == ["7.5 m out", "−400 mm"]
   })
 }
+
+pub fn figures(tab: BrowserTab) -> List<Text> { tab.texts(css(".stats dd")) }
+
+// The text of each cell of a table, by row.
+pub fn table_rows(tab: BrowserTab, table: Str) -> List<Text> {
+  (cells, row_count) =
+    (tab.texts(css("{table} tbody td")), tab.count(css("{table} tbody tr:has(td)")))
+  cells.chunks(cells.size / row_count).map(row => row.join(" | "))
+}
+
+test "the table has each reading, how far apart they are, and the height that they lead to" {
+  play(() => {
+    ann = joined("ann")
+    tab = ann.open_tab("/surveys/{half_checked(ann)}")
+    expect table_rows(tab, ".readings") == [
+      "1 | 2.5 | +100 |  |  |  | +100 | Not walked back",
+      "2 | 5 | −300 | +279 | 21 |  | −200 | Needs a repeat",
+      "3 | 7.5 | −999 | +210 | 789 | −200 | −400 | Repeated",
+      "4 | 10 | −100 | +105 | 5 |  | −500 | Agrees",
+    ]
+  })
+}
+
+test "the figures follow the walk back, and a repeat that matches neither reading is marked" {
+  play(() => {
+    ann = joined("ann")
+    id = half_checked(ann)
+    tab = ann.open_tab("/surveys/{id}")
+    expect figures(tab)[..7]
+      == ["10 m", "4 steps of 2.5 m", "−500 mm", "from the marker", "3 of 4", "1 repeat", "–"]
+    expect not tab.is_visible("Repeat matches neither")
+
+    enter(ann, id, [-350, -98])
+    tab.reload()
+    expect figures(tab)[2..7] == ["−550 mm", "from the marker", "4 of 4", "2 repeats", "−54 mm"]
+    expect tab.is_visible("Repeat matches neither")
+  })
+}
+
+test "a survey with no readings has a screen too" {
+  play(() => {
+    ann = joined("ann")
+    tab = ann.open_tab("/surveys/{walked_out(ann, new_line(), [])}")
+    expect tab.is_visible("No readings yet.") and figures(tab)[0] == "0 m"
+  })
+}

@@ -44,7 +44,7 @@ pub view ProfileChart(survey: FullSurvey, next: Slot?) {
           <Mark class="dot" scale={@scale} at={point}/>
           <Readout scale={@scale} x={point.x}>
             <b>"{words.distance(@spacing, pole)} out"</b>
-            <span>"{units.signed_millimeters(point.y)} mm"</span>
+            <span>{words.millimeters(point.y)}</span>
           </Readout>
         }
       }

@@ -1,9 +1,11 @@
 // One survey. Its volunteer records it here, and everyone else who may see it reads it.
+import icons { Icon }
 import locale
 import ../../share/profile { Slot }
 import ../../src/surveys
 import ./layout { Shell }
 import ./profile_chart { ProfileChart }
+import ./readings
 import ./recorder { Recorder }
 import ./words { ProgressBadge }
 
@@ -32,6 +34,23 @@ view SurveyScreen(id: Text) at "/surveys/{id}" in Shell {
     if @is_recording {
       <Recorder survey={@survey} next={@next} on.put_off={@put_off.push(value)}/>
     }
-    <ProfileChart survey={@survey} next={if @is_recording { @next } else { none }}/>
+    <div class="stack">
+      <ProfileChart survey={@survey} next={if @is_recording { @next } else { none }}/>
+      <readings.Figures survey={@survey}/>
+    </div>
   </div>
+  if not @survey.details.notes.is_blank() {
+    <p class="note"><Icon name={icons.notebook_pen}/><span>{@survey.details.notes}</span></p>
+  }
+  <section>
+    <header>
+      <hgroup>
+        <h2>"Readings"</h2>
+        <p>
+          "In millimeters, as read in the direction of walking. Out and back should cancel to within {@survey.tolerance} mm."
+        </p>
+      </hgroup>
+    </header>
+    <readings.ReadingsTable survey={@survey}/>
+  </section>
 }

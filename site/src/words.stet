@@ -8,6 +8,8 @@ pub fn distance(spacing: Spacing, step_count: Int) -> Text {
   "{units.in_meters(units.distance(spacing, step_count))} m"
 }
 
+pub fn millimeters(height: Int) -> Text { "{units.signed_millimeters(height)} mm" }
+
 pub table progress_label(progress: Progress) -> Str {
   :walking_out   => "Walking out"
   :walking_back  => "Walking back"

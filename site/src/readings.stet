@@ -1,0 +1,137 @@
+// A survey's readings in a table, and the figures that sum them up.
+import fields
+import extra/data_table
+import ../../share/profile { Check }
+import ../../share/units
+import ../../src/surveys { FullSurvey }
+import ./words
+
+// `distance` and `height` are those of the step's seaward pole.
+pub data Row {
+  number: Int,
+  distance: Int,
+  out: Int,
+  back: Int?,
+  apart: Int?,
+  repeat: Int?,
+  height: Int,
+  check: Check,
+  is_doubtful: Bool,
+}
+
+pub Row is fields.Fields
+
+pub fn rows(survey: FullSurvey) -> List<Row> {
+  heights = profile.heights(survey.steps)
+  List.filled_by(survey.steps.size, index => {
+    step = survey.steps[index]
+    Row {
+      number: index + 1,
+      distance: units.distance(survey.setup.spacing, index + 1),
+      out: step.out,
+      back: step.back,
+      apart: step.disagreement(),
+      repeat: step.repeat,
+      height: heights[index + 1],
+      check: step.check(survey.tolerance),
+      is_doubtful: step.is_doubtful(survey.tolerance),
+    }
+  })
+}
+
+pub view Figures(survey: FullSurvey) {
+  live steps = survey.steps
+  live checked = @steps.count(step => step.back is not none)
+
+  <dl class="stats">
+    <div>
+      <dt>"Length"</dt>
+      <dd>{words.distance(survey.setup.spacing, @steps.size)}</dd>
+      <dd>
+        "{@steps.size.with_noun("step", "steps")} of {words.distance(survey.setup.spacing, 1)}"
+      </dd>
+    </div>
+    <div>
+      <dt>"Height at the end"</dt>
+      <dd>{words.millimeters(profile.heights(@steps).last() else 0)}</dd>
+      <dd>"from the marker"</dd>
+    </div>
+    <div>
+      <dt>"Walked back"</dt>
+      <dd>"{@checked} of {@steps.size}"</dd>
+      <dd>{@steps.count(step => step.repeat is not none).with_noun("repeat", "repeats")}</dd>
+    </div>
+    <div>
+      <dt>"Closing error"</dt>
+      <dd>
+        if profile.closing_error(@steps) is some(error) { {words.millimeters(error)} } else { "–" }
+      </dd>
+      <dd>"out and back, added up"</dd>
+    </div>
+  </dl>
+}
+
+const page_size = 50
+
+pub view ReadingsTable(survey: FullSurvey) {
+  live columns = [
+    data_table.column("number", "Step"),
+    data_table.column("distance", "To (m)", cell_class: "roomy-only"),
+    data_table.column("out", "Out"),
+    data_table.column("back", "Back"),
+    data_table.column("apart", "Apart", cell_class: "roomy-only"),
+    data_table.column("repeat", "Repeat"),
+    data_table.column("height", "Height"),
+    data_table.column("check", "Check", cell_class: "roomy-only"),
+  ]
+
+  var query = data_table.Query { page_size }
+  live table = data_table.table(
+    rows(survey),
+    row => "{row.number}",
+    @columns,
+    @query,
+    on.query: @query = value,
+  )
+
+  <data_table.Table
+    table={@table}
+    label="Readings"
+    empty="No readings yet."
+    cards={false}
+    class="readings"
+  >
+    view cell(row, field) {
+      match field {
+        "number" => "{row.number}"
+        "distance" => "{units.in_meters(row.distance)}"
+        "out" => <span class={row.check.name} class.replaced={row.repeat is not none}>
+          {reading(row.out)}
+        </span>
+        "back" => "{reading(row.back)}"
+        "apart" => "{row.apart?.with_commas() else ""}"
+        "repeat" => "{reading(row.repeat)}"
+        "height" => <b>{reading(row.height)}</b>
+        else => <CheckStatus row={row}/>
+      }
+    }
+  </data_table.Table>
+  if survey.steps.size > page_size { <data_table.Footer table={@table}/> }
+}
+
+fn reading(millimeters: Int?) -> Text { units.signed_millimeters(millimeters else return "") }
+
+table check_tone(check: Check) -> Literal {
+  :unchecked    => "muted"
+  :agrees       => "success"
+  :needs_repeat => "warning"
+  :repeated     => "primary"
+}
+
+view CheckStatus(row: Row) {
+  if row.is_doubtful {
+    <span class="status danger">"Repeat matches neither"</span>
+  } else {
+    <span class="status {check_tone(row.check)}">{words.check_label(row.check)}</span>
+  }
+}
