@@ -1,11 +1,13 @@
 import server/access_test { Customer }
 import server/scenarios { TestClient, anonymous }
 import server/two_worlds
-import ../share/profile { Slot }
+import ../share/profile { Slot, Step }
 import ./account { joined, signed_in }
 import ./main { play }
 import ./people { invited }
-import ./shore { handed_in, new_line, seen_by, walked_out }
+import ./reset
+import ./shore { enter, handed_in, new_line, seen_by, walked_out }
+import ./corrections { redating }
 import ./fieldwork
 import ./lines
 
@@ -50,6 +52,9 @@ test "other volunteers can't tell what's in a survey that hasn't been accepted" 
       outsiders: [bo, anonymous()],
       () => ann.post_call(Server.fieldwork.record(seen, slot, -77)),
     )
+
+    _ = bo.post_call(Server.corrections.change_step(seen, 1, :remove))
+    _ = anonymous().post_call(Server.reset.set_password("a-guess", "a-password"))
   })
 }
 
@@ -80,8 +85,17 @@ fn set_up_users(name: Str) -> Customer {
   }
 }
 
-// Sends each of a volunteer's calls once.
+// Sends each of a volunteer's calls, and leaves them a survey that's handed in.
 fn walk_on_line(volunteer: TestClient, line_id: Str) {
+  _ = handed_in(volunteer, line_id, [-10, -20])
   id = handed_in(volunteer, line_id, [-10])
+  volunteer.send(Server.corrections.change_step(seen_by(volunteer, id), 0, :replace(Step {
+    out: -90,
+    back: 10,
+  })))
+
+  enter(volunteer, id, [-11])
   volunteer.send(Server.fieldwork.walk_on(seen_by(volunteer, id)))
+  _ = volunteer.send(redating(volunteer, id))
+  volunteer.send(Server.corrections.discard(seen_by(volunteer, id)))
 }

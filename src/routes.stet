@@ -3,6 +3,7 @@ import server/backend
 import server/http
 import ./account
 import ./account_mail
+import ./corrections
 import ./fieldwork
 import ./lines
 import ./people
@@ -23,6 +24,7 @@ pub fn add(edit router: backend.Router) {
   lines.add_routes(edit router)
   surveys.add_routes(edit router)
   fieldwork.add_routes(edit router)
+  corrections.add_routes(edit router)
   people.add_routes(edit router)
   reset.add_routes(edit router)
   backend.add_sign_out(edit router, database)

@@ -1,9 +1,11 @@
 // A survey's readings in a table, and the figures that sum them up.
 import fields
+import icons { Icon }
 import extra/data_table
 import ../../share/profile { Check }
 import ../../share/units
 import ../../src/surveys { FullSurvey }
+import ./step_dialog { StepDialog }
 import ./words
 
 // `distance` and `height` are those of the step's seaward pole.
@@ -73,8 +75,8 @@ pub view Figures(survey: FullSurvey) {
 
 const page_size = 50
 
-pub view ReadingsTable(survey: FullSurvey) {
-  live columns = [
+fn columns(may_correct: Bool) -> List<data_table.Column> {
+  var shown: List<data_table.Column> = [
     data_table.column("number", "Step"),
     data_table.column("distance", "To (m)", cell_class: "roomy-only"),
     data_table.column("out", "Out"),
@@ -85,11 +87,17 @@ pub view ReadingsTable(survey: FullSurvey) {
     data_table.column("check", "Check", cell_class: "roomy-only"),
   ]
 
+  if may_correct { shown.push(data_table.actions_column("Correct", width: 48)) }
+  shown
+}
+
+pub view ReadingsTable(survey: FullSurvey) {
+  var correcting: Int? = none
   var query = data_table.Query { page_size }
   live table = data_table.table(
     rows(survey),
     row => "{row.number}",
-    @columns,
+    columns(survey.may_correct),
     @query,
     on.query: @query = value,
   )
@@ -112,11 +120,21 @@ pub view ReadingsTable(survey: FullSurvey) {
         "apart" => "{row.apart?.with_commas() else ""}"
         "repeat" => "{reading(row.repeat)}"
         "height" => <b>{reading(row.height)}</b>
-        else => <CheckStatus row={row}/>
+        "check" => <CheckStatus row={row}/>
+        else => <button
+          class="icon ghost small"
+          aria-label="Correct step {row.number}"
+          on.click={@correcting = row.number - 1}
+        >
+          <Icon name={icons.pencil}/>
+        </button>
       }
     }
   </data_table.Table>
   if survey.steps.size > page_size { <data_table.Footer table={@table}/> }
+  if @correcting is some(index) and index < survey.steps.size and survey.may_correct {
+    <StepDialog survey={survey} index={index} on.close={@correcting = none}/>
+  }
 }
 
 fn reading(millimeters: Int?) -> Text { units.signed_millimeters(millimeters else return "") }

@@ -12,4 +12,4 @@
 
 .reading { height: 4rem; font-size: 1.2rem }
 .reading input { font-size: 2.2rem; text-align: end; font-variant-numeric: tabular-nums }
-.last-saved { text-align: center }
+.last-saved { display: flex; flex-wrap: wrap; gap: 0 0.5rem; align-items: baseline }

@@ -6,16 +6,24 @@ import ../../share/profile { Leg, Slot }
 import ../../src/fieldwork
 import ../../src/surveys { FullSurvey, Version }
 import ./slope { Direction, Millimeters }
+import ./step_dialog { StepDialog }
 import ./words
 
 pub view Recorder(survey: FullSurvey, next: Slot?, on.put_off: Slot) {
   // If another device moves the survey on, what was typed here may be for a different step.
   live decision = calls.deciding_on(survey.version)
+  var last_saved: Slot? = none
 
   <div class="card stack panel recorder" tabindex="-1">
     if next is some(slot) {
       <Prompt survey={survey} slot={slot}/>
-      <ReadingForm survey={survey} slot={slot} seen={@decision.seen} on.put_off={on.put_off(slot)}/>
+      <ReadingForm
+        survey={survey}
+        slot={slot}
+        seen={@decision.seen}
+        on.save={@last_saved = value}
+        on.put_off={on.put_off(slot)}
+      />
     } else if survey.progress is :walking_out {
       <h2>"That's as far as a survey can go"</h2>
       <button class="primary" on.click={await Server.fieldwork.turn_back(@decision.seen)}>
@@ -24,6 +32,7 @@ pub view Recorder(survey: FullSurvey, next: Slot?, on.put_off: Slot) {
     } else {
       <HandIn seen={@decision.seen}/>
     }
+    if @last_saved is some(slot) { <LastSaved survey={survey} slot={slot}/> }
     if survey.progress is not :walking_out {
       <button class="link small" on.click={await Server.fieldwork.walk_on(@decision.seen)}>
         "Add steps at the sea end"
@@ -62,12 +71,11 @@ view Prompt(survey: FullSurvey, slot: Slot) {
   </div>
 }
 
-view ReadingForm(survey: FullSurvey, slot: Slot, seen: Seen<Version>, on.put_off) {
+view ReadingForm(survey: FullSurvey, slot: Slot, seen: Seen<Version>, on.save: Slot, on.put_off) {
   // A beach mostly keeps its slope, so a choice lasts for as long as the leg does.
   var chosen = Map<Leg, Direction>()
   live direction = @chosen.get(slot.leg) else usual_direction(slot.leg)
   var has_typed = false
-  var last_saved = ""
 
   fn choose(new_direction: Direction) {
     @chosen[slot.leg] = new_direction
@@ -75,9 +83,9 @@ view ReadingForm(survey: FullSurvey, slot: Slot, seen: Seen<Version>, on.put_off
   }
 
   fn save(size: Millimeters) {
-    (reading, number) = (slope.reading(@direction, size), slot.index + 1)
-    await Server.fieldwork.record(seen, slot, reading)
-    (@has_typed, @last_saved) = (false, "Saved {slope.in_words(reading)} for step {number}.")
+    await Server.fieldwork.record(seen, slot, slope.reading(@direction, size))
+    @has_typed = false
+    on.save(slot)
   }
 
   <form
@@ -109,7 +117,6 @@ view ReadingForm(survey: FullSurvey, slot: Slot, seen: Seen<Version>, on.put_off
       </label>
     </div>
     <button class="primary">"Save the reading"</button>
-    if not @last_saved.is_empty() { <p class="muted last-saved">{@last_saved}</p> }
   </form>
 
   // These wait while there's a reading to save, which would otherwise go to a different slot.
@@ -136,6 +143,28 @@ view DirectionButtons(chosen: Direction, on.choose: Direction) {
       <Icon name={icons.move_down_right}/>"Fall"
     </button>
   </div>
+}
+
+// A slip is easiest to put right straight away.
+view LastSaved(survey: FullSurvey, slot: Slot) {
+  var is_correcting = false
+
+  step = survey.steps.get(slot.index) else return
+  reading = match slot.leg {
+    :out => some(step.out)
+    :back => step.back
+    :repeat => step.repeat
+  }
+
+  if reading is some(saved) {
+    <p class="muted last-saved">
+      <span>"Saved {slope.in_words(saved)} for step {slot.index + 1}."</span>
+      <button class="link" on.click={@is_correcting = true}>"Correct it"</button>
+    </p>
+  }
+  if @is_correcting {
+    <StepDialog survey={survey} index={slot.index} on.close={@is_correcting = false}/>
+  }
 }
 
 view HandIn(seen: Seen<Version>) {

@@ -12,6 +12,6 @@ pub fn reading(direction: Direction, size: Millimeters) -> Reading {
 }
 
 pub fn in_words(value: Reading) -> Text {
-  if value == 0 { return "level" }
+  if value == 0 { return "level ground" }
   "a {if value > 0 { "rise" } else { "fall" }} of {value.abs().with_commas()} mm"
 }

@@ -1,9 +1,12 @@
 // The forms for a survey's date and notes.
+import editing { Draft }
 import locale
 import router
 import widgets/dialog
+import ../../src/corrections
 import ../../src/fieldwork
 import ../../src/lines { ListedLine }
+import ../../src/surveys { FullSurvey }
 import ./layout { Field }
 import ./words
 
@@ -26,6 +29,31 @@ pub view StartDialog(line: ListedLine, on.close) {
       <footer>
         <button type="button" on.click={on.close()}>"Cancel"</button>
         <button class="primary">"Begin at the marker"</button>
+      </footer>
+    </form>
+  </dialog.Dialog>
+}
+
+pub view DetailsDialog(survey: FullSurvey, on.close) {
+  var draft = Draft.of(survey.details)
+
+  <dialog.Dialog aria-label="Change the date and notes" on.close={on.close()}>
+    <form
+      edits={edit @draft}
+      key={survey.version.id}
+      on.submit={
+        await Server.corrections.change_details(survey.version.id, form)
+        on.close()
+      }
+    >
+      <h2>"About this survey"</h2>
+      <Field label="Date" type="date" value={edit @draft.day} required/>
+      <label>
+        "Notes" <textarea rows="3" placeholder={notes_hint} value={edit @draft.notes}></textarea>
+      </label>
+      <footer>
+        <button type="button" on.click={on.close()}>"Cancel"</button>
+        <button class="primary">"Save"</button>
       </footer>
     </form>
   </dialog.Dialog>

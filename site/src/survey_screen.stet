@@ -1,12 +1,17 @@
 // One survey. Its volunteer records it here, and everyone else who may see it reads it.
+import calls
 import icons { Icon }
 import locale
+import router
+import widgets/dialog
 import ../../share/profile { Slot }
-import ../../src/surveys
+import ../../src/corrections
+import ../../src/surveys { FullSurvey }
 import ./layout { Shell }
 import ./profile_chart { ProfileChart }
 import ./readings
 import ./recorder { Recorder }
+import ./survey_forms { DetailsDialog }
 import ./words { ProgressBadge }
 
 view SurveyScreen(id: Text) at "/surveys/{id}" in Shell {
@@ -29,6 +34,7 @@ view SurveyScreen(id: Text) at "/surveys/{id}" in Shell {
         "Walked by {@survey.volunteer}" <ProgressBadge progress={@survey.progress}/>
       </p>
     </hgroup>
+    if @survey.may_correct { <OwnerButtons survey={@survey}/> }
   </header>
   <div class="workspace" class.has-panel={@is_recording}>
     if @is_recording {
@@ -53,4 +59,32 @@ view SurveyScreen(id: Text) at "/surveys/{id}" in Shell {
     </header>
     <readings.ReadingsTable survey={@survey}/>
   </section>
+}
+
+view OwnerButtons(survey: FullSurvey) {
+  live decision = calls.deciding_on(survey.version)
+  var is_editing = false
+
+  fn discard() {
+    detail = "Its readings will be deleted, and can't be brought back."
+    if await dialog.confirm(
+      "Discard this survey?",
+      detail,
+      accept: "Discard it",
+      is_destructive: true,
+    ) {
+      await Server.corrections.discard(@decision.seen)
+      router.replace("/lines/{survey.line_id}")
+    }
+  }
+
+  <div class="row">
+    <button class="ghost" on.click={@is_editing = true}>
+      <Icon name={icons.pencil}/>"Date and notes"
+    </button>
+    <button class="ghost" on.click={await discard()}><Icon name={icons.trash}/>"Discard"</button>
+  </div>
+  if @is_editing {
+    <DetailsDialog survey={survey} on.close={@is_editing = false}/>
+  }
 }

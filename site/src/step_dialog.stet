@@ -1,0 +1,99 @@
+// Where a volunteer corrects one step, removes it, or puts in one that they missed.
+import calls
+import widgets/dialog
+import ../../share/profile { Reading, Step }
+import ../../src/corrections { StepChange }
+import ../../src/surveys { FullSurvey }
+import ./slope { Direction, Millimeters }
+import ./words
+
+// A reading's two fields. It's left out if its size is blank.
+data Entry { direction: Direction, size: Millimeters? }
+
+fn Entry.reading(self) -> Reading? { slope.reading(@direction, try @size) }
+
+pub view StepDialog(survey: FullSurvey, index: Int, on.close) {
+  live decision = calls.deciding_on(survey.version)
+  var is_inserting = false
+  live shown = if @is_inserting { none } else { survey.steps.get(index) }
+  live title = if @is_inserting {
+    "A missed step before step {index + 1}"
+  } else {
+    "Correct step {index + 1}"
+  }
+
+  fn send(change: StepChange) {
+    await Server.corrections.change_step(@decision.seen, index, change)
+    await on.close()
+  }
+
+  fn save(out: Entry, back: Entry, repeat: Entry) {
+    outward = out.reading() else fail calls.invalid("Enter the outward reading.", field: "out.size")
+    step = Step { out: outward, back: back.reading(), repeat: repeat.reading() }
+    await send(if @is_inserting { :insert_before(step) } else { :replace(step) })
+  }
+
+  fn remove() {
+    question = "Remove step {index + 1}?"
+    detail = "Each step beyond it moves one place toward the marker."
+    if await dialog.confirm(question, detail, accept: "Remove it", is_destructive: true) {
+      await send(:remove)
+    }
+  }
+
+  <dialog.Dialog aria-label={@title} on.close={on.close()}>
+    <form key={@is_inserting} on.submit={await save(form)}>
+      <hgroup>
+        <h2>{@title}</h2>
+        <p>
+          "From {words.distance(survey.setup.spacing, index)} to {words.distance(survey.setup.spacing, index + 1)}"
+        </p>
+      </hgroup>
+      <EntryFields name="out" label="Out" facing="sea" saved={@shown?.out} usual={:fall}/>
+      <EntryFields name="back" label="Back" facing="marker" saved={@shown?.back} usual={:rise}/>
+      <EntryFields name="repeat" label="Repeat" facing="sea" saved={@shown?.repeat} usual={:fall}/>
+      if not @is_inserting {
+        <div class="row">
+          <button type="button" class="link small" on.click={@is_inserting = true}>
+            "Insert a step before it"
+          </button>
+          <button type="button" class="link small" on.click={await remove()}>
+            "Remove this step"
+          </button>
+        </div>
+      }
+      <footer>
+        <button type="button" on.click={on.close()}>"Cancel"</button>
+        <button class="primary">"Save"</button>
+      </footer>
+    </form>
+  </dialog.Dialog>
+}
+
+view EntryFields(name: HtmlName, label: Str, facing: Str, saved: Reading?, usual: Direction) {
+  live direction: Direction = match saved {
+    some(reading) if reading > 0 => :rise
+    some(reading) if reading < 0 => :fall
+    else => usual
+  }
+
+  <div class="entry">
+    <p>{label} <small class="muted">"facing the {facing}"</small></p>
+    <select name="{name}.direction" aria-label="{label}: rise or fall" value={@direction}>
+      <option value="rise">"Rise"</option>
+      <option value="fall">"Fall"</option>
+    </select>
+    <div>
+      <label class="input">
+        <input
+          name="{name}.size"
+          aria-label="{label} in millimeters"
+          inputmode="numeric"
+          autocomplete="off"
+          value={saved?.abs()}
+        />
+        <span>"mm"</span>
+      </label>
+    </div>
+  </div>
+}

@@ -1,0 +1,151 @@
+import calls { ExportCall }
+import test_tabs { css }
+import server/scenarios { TestClient, becomes_true, wait }
+import ./account { joined, signed_in }
+import ./main { play }
+import ./recording { save }
+import ./shore { handed_in, new_line, seen_by, shown_to, walked_out }
+import ./survey { day }
+import ./surveys { table_rows }
+
+with scenarios
+
+test "a correction moves every height beyond it, and the survey stays handed in" with test_tabs {
+  play(() => {
+    ann = joined("ann")
+    tab = ann.open_tab("/surveys/{handed_in(ann, new_line(), [100, -300, -50])}")
+    tab.click("Correct step 2")
+    expect tab.value("Out: rise or fall") == "fall" and tab.value("Out in millimeters") == "300"
+    expect tab.value("Back: rise or fall") == "rise" and tab.value("Repeat in millimeters") == ""
+    tab.type("Out in millimeters", "310")
+    tab.click("Save")
+    expect tab.texts(css(".readings b")) == ["+100", "−210", "−260"]
+    expect tab.is_visible("Awaiting review") and not tab.is_visible("Save")
+  })
+}
+
+test "a correction that breaks the agreement brings the survey back for a repeat" with test_tabs {
+  play(() => {
+    ann = joined("ann")
+    tab = ann.open_tab("/surveys/{handed_in(ann, new_line(), [100, -300])}")
+    tab.click("Correct step 1")
+    tab.type("Out in millimeters", "")
+    tab.click("Save")
+    expect tab.is_visible("Enter the outward reading.")
+    tab.type("Out in millimeters", "100")
+    tab.type("Out: rise or fall", "fall")
+    tab.click("Save")
+    expect tab.is_visible("Please repeat · step 1") and not tab.is_visible("Awaiting review")
+  })
+}
+
+test "the reading that was just saved can be corrected on the spot" with test_tabs {
+  play(() => {
+    ann = joined("ann")
+    tab = ann.open_tab("/surveys/{walked_out(ann, new_line(), [-10])}")
+    save(tab, "55")
+    tab.click("Correct it")
+    tab.type("Out: rise or fall", "rise")
+    tab.click("Save")
+    expect tab.is_visible("Saved a rise of 55 mm for step 2.")
+    expect tab.texts(css(".readings b")) == ["−10", "+45"]
+  })
+}
+
+test "a volunteer puts in a step that they missed, and removes another" with test_tabs {
+  play(() => {
+    ann = joined("ann")
+    tab = ann.open_tab("/surveys/{handed_in(ann, new_line(), [100, -300])}")
+    tab.click("Correct step 2")
+    tab.click("Insert a step before it")
+    expect tab.value("Back in millimeters") == ""
+    tab.type("Out in millimeters", "7")
+    tab.click("Save")
+    tab.click("Correct step 1")
+    tab.click("Remove this step")
+    tab.click("Remove it")
+    expect table_rows(tab, ".readings") == [
+      "1 | 2 | −7 |  |  |  | −7 | Not walked back | ",
+      "2 | 4 | −300 | +300 | 0 |  | −307 | Agrees | ",
+    ]
+  })
+}
+
+test "a correction doesn't land on another step when one was removed elsewhere" with test_tabs {
+  play(() => {
+    ann = joined("ann")
+    id = handed_in(ann, new_line(), [100, -300, -50])
+    tab = ann.open_tab("/surveys/{id}")
+    tab.click("Correct step 2")
+    tab.type("Out in millimeters", "310")
+    ann.send(Server.corrections.change_step(seen_by(ann, id), 0, :remove))
+    expect becomes_true(2s, () => tab.count(css(".readings b")) == 2)
+    wait(1s)
+    tab.click("Save")
+    expect tab.has_text(css("body"), "has changed since")
+    expect shown_to(ann, id).steps.map(step => step.out) == [-300, -50]
+  })
+}
+
+test "a volunteer changes the date and the notes, and then discards the survey" with test_tabs {
+  play(() => {
+    ann = joined("ann")
+    id = handed_in(ann, new_line(), [100])
+    tab = ann.open_tab("/surveys/{id}")
+    tab.click("Date and notes")
+    tab.type("Date", "2027-04-01")
+    tab.type("Notes", "Spring tide")
+    tab.click("Save")
+    expect tab.is_visible("That day hasn't come yet.")
+    tab.type("Date", "2027-02-20")
+    tab.click("Save")
+    expect tab.is_visible("Survey of Feb 20, 2027") and tab.is_visible("Spring tide")
+
+    tab.click("Discard")
+    tab.click("Discard it")
+    expect tab.address().starts_with("/lines/")
+    expect ann.send(Server.surveys.one(id)) fails e and e.kind is :not_found
+  })
+}
+
+// Each way to correct a survey that has a step, as its volunteer sees it now.
+pub fn every_correction(volunteer: TestClient, id: Str) -> List<ExportCall<()>> {
+  (seen, step) = (seen_by(volunteer, id), Step { out: 1, back: -1 })
+  [
+    Server.corrections.change_step(seen, 0, :replace(step)),
+    Server.corrections.change_step(seen, 0, :insert_before(step)),
+    Server.corrections.change_step(seen, 0, :remove),
+    Server.corrections.discard(seen),
+  ]
+}
+
+pub fn redating(volunteer: TestClient, id: Str) -> ExportCall<Details> {
+  change = Edit.of(shown_to(volunteer, id).details, Details { day: day("2020-01-01") })
+  Server.corrections.change_details(id, change)
+}
+
+test "nobody else can correct a survey, not even a scientist" with test_tabs {
+  play(() => {
+    (ann, bo, sue) = (joined("ann"), joined("bo"), signed_in("admin"))
+    id = handed_in(ann, new_line(), [100])
+    for call in every_correction(ann, id) {
+      expect bo.send(call) fails e and e.kind is :not_found
+      expect sue.send(call) fails e and e.kind is :forbidden
+    }
+
+    expect bo.send(redating(ann, id)) fails e and e.kind is :not_found
+    expect sue.send(redating(ann, id)) fails e and e.kind is :forbidden
+    tab = sue.open_tab("/surveys/{id}")
+    expect tab.is_visible("Readings")
+    expect not tab.is_visible(each("Correct step 1", "Date and notes", "Discard"))
+  })
+}
+
+test "a step that isn't there can't be corrected" {
+  play(() => {
+    ann = joined("ann")
+    id = handed_in(ann, new_line(), [100])
+    removing = Server.corrections.change_step(seen_by(ann, id), each(-1, 1), :remove)
+    expect ann.send(removing) fails e and e.message == "This survey has no such step."
+  })
+}
