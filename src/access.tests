@@ -6,6 +6,7 @@ import ./account { joined, signed_in }
 import ./main { play }
 import ./people { invited }
 import ./reset
+import ./review
 import ./shore { enter, handed_in, new_line, seen_by, walked_out }
 import ./corrections { redating }
 import ./fieldwork
@@ -74,21 +75,27 @@ fn set_up_users(name: Str) -> Customer {
 
   // Everyone sees every line, so its name has to be one that gives neither user away.
   line_id = new_line("Line {admin.send(Server.lines.list()).size + 1}")
-  walk_on_line(user, line_id)
+  walk_on_line(user, clerk, line_id)
+  admin.send(Server.review.accept(seen_by(admin, handed_in(admin, line_id, [-10]))))
   _ = walked_out(leaver, line_id, [-10])
   Customer {
     people: [user],
     staff: [copy admin, copy clerk],  // They may see every user's data.
-    staff_only: ["/_calls/people/*", "/_calls/lines/* except /_calls/lines/list /_calls/lines/one"],
+    staff_only: [
+      "/_calls/review/*",
+      "/_calls/people/*",
+      "/_calls/lines/* except /_calls/lines/list /_calls/lines/one",
+    ],
     refused: [(signed_out, "/_calls/account/my_name"), (clerk, only_for_admins)],
     leavers: [(leaver, admin.new_call(Server.people.set_disabled(leaver_id, true)))],
   }
 }
 
 // Sends each of a volunteer's calls, and leaves them a survey that's handed in.
-fn walk_on_line(volunteer: TestClient, line_id: Str) {
+fn walk_on_line(volunteer: TestClient, scientist: TestClient, line_id: Str) {
   _ = handed_in(volunteer, line_id, [-10, -20])
   id = handed_in(volunteer, line_id, [-10])
+  scientist.send(Server.review.send_back(seen_by(scientist, id), "Check this."))
   volunteer.send(Server.corrections.change_step(seen_by(volunteer, id), 0, :replace(Step {
     out: -90,
     back: 10,

@@ -8,6 +8,7 @@ import ./fieldwork
 import ./lines
 import ./people
 import ./reset
+import ./review
 import ./state { database }
 import ./surveys
 
@@ -25,6 +26,7 @@ pub fn add(edit router: backend.Router) {
   surveys.add_routes(edit router)
   fieldwork.add_routes(edit router)
   corrections.add_routes(edit router)
+  review.add_routes(edit router)
   people.add_routes(edit router)
   reset.add_routes(edit router)
   backend.add_sign_out(edit router, database)

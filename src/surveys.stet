@@ -12,6 +12,8 @@ import ./survey { Details, Progress }
 // place of an id.
 pub data Version { key id: Text, revision: Int }
 
+pub data ShownReview { scientist: Text, at: Moment, message: Text }
+
 pub data FullSurvey {
   version: Version,
   line_id: Text,
@@ -22,7 +24,9 @@ pub data FullSurvey {
   steps: List<Step>,
   progress: Progress,
   wanted: List<Slot>,
+  review: ShownReview?,
   may_correct: Bool,
+  may_review: Bool,
 }
 
 export query one(user: User, db: State, id: Text) -> FullSurvey {
@@ -38,6 +42,14 @@ export query one(user: User, db: State, id: Text) -> FullSurvey {
     steps: saved.steps,
     progress: saved.progress(),
     wanted: saved.wanted(),
+    review: saved.review.map(it => {
+      ShownReview {
+        scientist: account.name_of(db, it.scientist_id),
+        at: it.at,
+        message: it.message,
+      }
+    }),
+    may_review: access.refusal(user, opened, :review) is none,
     may_correct: access.refusal(user, opened, :correct) is none,
   }
 }

@@ -88,6 +88,7 @@ view ReadingForm(survey: FullSurvey, slot: Slot, seen: Seen<Version>, on.save: S
     on.save(slot)
   }
 
+  // allow(unchecked-edit): the field starts blank, and only fills a slot that has no reading.
   <form
     on.submit={
       Window.focus("reading")  // This keeps a phone's keypad open for the next one.

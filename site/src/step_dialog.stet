@@ -42,6 +42,7 @@ pub view StepDialog(survey: FullSurvey, index: Int, on.close) {
   }
 
   <dialog.Dialog aria-label={@title} on.close={on.close()}>
+    // allow(unchecked-edit): it sends the version that it showed, so it can't undo a later change.
     <form key={@is_inserting} on.submit={await save(form)}>
       <hgroup>
         <h2>{@title}</h2>

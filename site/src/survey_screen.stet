@@ -11,6 +11,7 @@ import ./layout { Shell }
 import ./profile_chart { ProfileChart }
 import ./readings
 import ./recorder { Recorder }
+import ./review_panel { ReviewNotice, ReviewPanel }
 import ./survey_forms { DetailsDialog }
 import ./words { ProgressBadge }
 
@@ -36,7 +37,9 @@ view SurveyScreen(id: Text) at "/surveys/{id}" in Shell {
     </hgroup>
     if @survey.may_correct { <OwnerButtons survey={@survey}/> }
   </header>
-  <div class="workspace" class.has-panel={@is_recording}>
+  <ReviewNotice survey={@survey}/>
+  <div class="workspace" class.has-panel={@is_recording or @survey.may_review}>
+    if @survey.may_review { <ReviewPanel survey={@survey}/> }
     if @is_recording {
       <Recorder survey={@survey} next={@next} on.put_off={@put_off.push(value)}/>
     }

@@ -1,0 +1,29 @@
+// What a scientist decides about a survey that has been handed in.
+import calls { Seen }
+import server/backend { Tx, User }
+import ./changes
+import ./state { State }
+import ./survey { Review, Survey }
+import ./surveys { Version }
+
+pub type Reason = Text
+  where not it.is_blank() and it.char_count() <= 2_000,
+    "Say what needs another look, in up to 2,000 characters."
+
+export mutation accept(user: User, edit db: State, edit tx: Tx, seen: Seen<Version>) {
+  opened = changes.as_seen(db, user, seen, :review)
+  review = Review { scientist_id: user.id, at: tx.now }
+  changes.save(edit db, opened, Survey { ..opened.survey, stage: :accepted, review })
+}
+
+export mutation send_back(
+  user: User,
+  edit db: State,
+  edit tx: Tx,
+  seen: Seen<Version>,
+  reason: Reason,
+) {
+  opened = changes.as_seen(db, user, seen, :review)
+  review = Review { scientist_id: user.id, at: tx.now, message: reason }
+  changes.save(edit db, opened, Survey { ..opened.survey, stage: :walking_back, review })
+}

@@ -1,0 +1,144 @@
+import tasks
+import test_tabs { css }
+import server/scenarios { becomes_true, kill, start, wait }
+import ../share/profile { Step }
+import ./account { joined }
+import ./corrections { every_correction, redating }
+import ./fieldwork
+import ./main { play }
+import ./people { invited }
+import ./shore { handed_in, new_line, seen_by, shown_to, walked_out }
+
+with scenarios
+
+test "a scientist accepts a survey, which everyone can then see" with test_tabs {
+  play(() => {
+    (ann, bo, (sue, _)) = (joined("ann"), joined("bo"), invited("sue", :scientist))
+    address = "/surveys/{handed_in(ann, new_line(), [100, -300])}"
+    (anns, bos) = (ann.open_tab(address, browser: "ann"), bo.open_tab(address, browser: "bo"))
+    expect bos.is_visible("That survey has been discarded, or isn't yours to see.")
+    expect anns.is_visible("Correct step 1") and not anns.is_visible("Accept")
+
+    office = sue.open_tab(address)
+    expect office.texts(css(".findings li"))
+      == ["Every step was walked both ways.", "They all agree to within 20 mm."]
+    office.click("Accept")
+    office.click("Accept it")
+    expect becomes_true(2s, () => anns.is_visible("Accepted by sue on Mar 1, 2027."))
+    expect not anns.is_visible("Correct step 1") and not office.is_visible("Accept")
+    bos.reload()
+    expect bos.texts(css(".readings b")) == ["+100", "−200"]
+  })
+}
+
+test "a survey is sent back with a reason, which is gone once it's accepted" with test_tabs {
+  play(() => {
+    (ann, (sue, _)) = (joined("ann"), invited("sue", :scientist))
+    id = handed_in(ann, new_line(), [100, -300])
+    office = sue.open_tab("/surveys/{id}")
+    office.click("Send back")
+    office.type("What needs another look?", "Step 2 is steep.")
+    office.click("Send it back")
+    expect office.is_visible("Sent back") and not office.is_visible("Accept")
+
+    tab = ann.open_tab("/surveys/{id}", browser: "ann")
+    expect tab.texts(css(".decision")) == ["sue sent this back on Mar 1, 2027: “Step 2 is steep.”"]
+    tab.click("Correct step 2")
+    tab.type("Repeat in millimeters", "130")
+    tab.click("Save")
+    tab.click("Hand it in")
+    office.reload()
+    expect office.texts(css(".findings li"))[1..]
+      == ["1 step was repeated.", "1 repeat matches neither reading."]
+
+    sue.send(Server.review.accept(seen_by(sue, id)))
+    expect shown_to(joined("bo"), id).review?.message == ""
+  })
+}
+
+test "an accepted survey can't be corrected, reopened or sent back, even after a restart" {
+  play(() => {
+    (ann, (sue, _)) = (joined("ann"), invited("sue", :scientist))
+    id = handed_in(ann, new_line(), [100])
+    sue.send(Server.review.accept(seen_by(sue, id)))
+    kill()
+    start([])
+
+    (seen, final) =
+      (seen_by(ann, id), "This survey has been accepted, so it can't be changed any more.")
+    for call in every_correction(ann, id) { expect ann.send(call) fails e and e.message == final }
+    expect ann.send(redating(ann, id)) fails e and e.message == final
+    expect ann.send(Server.fieldwork.walk_on(seen)) fails e and e.message == final
+    expect ann.send(Server.fieldwork.hand_in(seen)) fails e and e.message == final
+    expect sue.send(Server.review.send_back(seen, "Hm.")) fails e
+      and e.message == "This survey has already been accepted."
+  })
+}
+
+test "a volunteer can't review a survey, and a scientist can't until it's handed in" {
+  play(() => {
+    (ann, (sue, _), north) = (joined("ann"), invited("sue", :scientist), new_line())
+    finished = seen_by(ann, handed_in(ann, north, [100]))
+    expect ann.send(
+      each(Server.review.accept(finished), Server.review.send_back(finished, "Hm."))
+    ) fails e and e.message == "Only a scientist can review a survey."
+    expect sue.send(Server.review.accept(seen_by(sue, walked_out(ann, north, [100])))) fails e
+      and e.message.contains("has yet to hand it in")
+  })
+}
+
+test "a survey that's corrected under the scientist's eyes isn't accepted unread" with test_tabs {
+  play(() => {
+    (ann, (sue, _)) = (joined("ann"), invited("sue", :scientist))
+    id = handed_in(ann, new_line(), [100])
+    office = sue.open_tab("/surveys/{id}")
+    office.click("Accept")
+    ann.send(Server.corrections.change_step(seen_by(ann, id), 0, :replace(Step {
+      out: 900,
+      back: -900,
+    })))
+
+    wait(2s)
+    office.click("Accept it")
+    expect office.has_text(css("body"), "has changed since")
+    expect shown_to(ann, id).progress is :handed_in
+  })
+}
+
+test "of a correction and an acceptance that race, exactly one is saved" {
+  play(() => {
+    simulate(only: [], () => {
+      (ann, (sue, _)) = (joined("ann"), invited("sue", :scientist))
+      id = handed_in(ann, new_line(), [100])
+      seen = seen_by(ann, id)
+      correcting = Server.corrections.change_step(seen, 0, :replace(Step { out: 900, back: -900 }))
+      replies = tasks.map_index(2, i => {
+        if i == 0 { sue.post_call(Server.review.accept(seen)) } else { ann.post_call(correcting) }
+      })
+
+      expect replies.count(reply => reply.status() == 200) == 1
+      shown = shown_to(ann, id)
+      expect (shown.progress, shown.steps[0].out) is (:accepted, 100) | (:handed_in, 900)
+    })
+  })
+}
+
+test "a correction that's typed as the survey is accepted is refused, with the reason"
+    with test_tabs {
+  play(() => {
+    (ann, (sue, _)) = (joined("ann"), invited("sue", :scientist))
+    id = handed_in(ann, new_line(), [100])
+    tab = ann.open_tab("/surveys/{id}")
+    tab.click("Correct step 1")
+    tab.type("Out in millimeters", "105")
+    tab.set_network(:late_request(2s))
+    tab.click("Save")
+    sue.send(Server.review.accept(seen_by(sue, id)))
+    wait(5s)
+    expect tab.has_text(
+      css("body"),
+      "This survey has been accepted, so it can't be changed any more.",
+    )
+    expect shown_to(ann, id).steps[0].out == 100
+  })
+}
