@@ -1,0 +1,82 @@
+import ./profile { largest_reading, most_steps, Reading }
+
+fn walked(readings: [Reading]) -> List<Step> { readings.map(out => Step { out }) }
+
+test "a beach that lost its top and built a bar" {
+  // The heights were 0, −100, −300, −600, and are now 0, −400, −200, −500, −900.
+  found = compare(walked([-100, -200, -300]), walked([-400, 200, -300, -400]), 2)
+  expect found.changes == [0, -300, 100, 100]
+
+  // The profiles cross at 3.5 m. The loss is a triangle 3.5 m long and 300 mm deep. The gain is one
+  // that's 0.5 m long and 100 mm high, and then a block of 2 m.
+  expect found.balance == Balance { gained: 225_000, lost: 525_000 }
+  expect stretches(found.changes, 2) == [
+    Stretch { from: 0, to: 3_500, amount: -525_000 },
+    Stretch { from: 3_500, to: 6_000, amount: 225_000 },
+  ]
+}
+
+test "a survey with no steps shares only the marker" {
+  found = compare([], walked([-100]), 2)
+  expect found.step_count() == 0 and found.balance == Balance {}
+}
+
+test "ground that didn't change parts two stretches" {
+  expect stretches([0, 10, 0, 0, 10], 1).map(it => (it.from, it.to)) == [(0, 2_000), (3_000, 4_000)]
+}
+
+test "the most different surveys that can be saved are compared without overflow" {
+  rising = walked(List.filled(most_steps, largest_reading))
+  falling = walked(List.filled(most_steps, -largest_reading))
+  expect compare(rising, falling, 20).balance == Balance { lost: 10_000_000 * 5_000_000 / 2 }
+}
+
+// Cuts each step into slices a millimeter wide, and adds up those above and below.
+fn sliced(changes: [Int], width: Int) -> (F64, F64) {
+  var gained = 0.0, lost = 0.0
+  for pole in 1..changes.size {
+    (near, far) = (F64(changes[pole - 1]), F64(changes[pole]))
+    for slice in 0..width {
+      height = near + (far - near) * (F64(slice) + 0.5) / F64(width)
+      if height > 0.0 { gained += height } else { lost -= height }
+    }
+  }
+
+  (gained, lost)
+}
+
+test "the gain and the loss are what thin slices add up to" (earlier: List<i8>, later: List<i8>) {
+  found = compare(walked(earlier.map(n => Int(n))), walked(later.map(n => Int(n))), 0.5)
+  (gained, lost) = sliced(found.changes, 500)
+  rounding = 1.1 * F64(found.step_count())
+  expect (F64(found.balance.gained) - gained).abs() <= rounding
+  expect (F64(found.balance.lost) - lost).abs() <= rounding
+}
+
+test "swapping two surveys swaps the gain and the loss" (
+  a: List<Reading>,
+  b: List<Reading>,
+  spacing: Spacing,
+) {
+  (forward, backward) =
+    (compare(walked(a), walked(b), spacing), compare(walked(b), walked(a), spacing))
+  expect (forward.balance.gained, forward.balance.lost)
+    == (backward.balance.lost, backward.balance.gained)
+}
+
+test "the stretches add up to the totals, and stay on shared ground" (
+  a: List<Reading>,
+  b: List<Reading>,
+  spacing: Spacing,
+) {
+  found = compare(walked(a), walked(b), spacing)
+  parts = stretches(found.changes, spacing)
+  expect parts.sum(part => max(part.amount, 0)) == found.balance.gained
+  expect parts.sum(part => max(-part.amount, 0)) == found.balance.lost
+
+  var reached = 0
+  for part in parts {
+    expect reached <= part.from <= part.to <= units.distance(spacing, min(a.size, b.size))
+    reached = part.to
+  }
+}
