@@ -1,6 +1,7 @@
 // Who may see and do what. Queries and mutations get their rows from these functions, and don't
 // test the user themselves.
 import calls
+import time
 import server/backend { User }
 import server/private_rows { Private }
 import ./line { Line }
@@ -26,6 +27,9 @@ pub fn line(db: State, _user: User, id: Str) -> Line {
 
 // A survey that the user may see.
 pub data Opened { id: Text, volunteer_id: Text, survey: Survey }
+
+// Of two on the same day, the one that was started first has the lower id.
+pub fn Opened.order(self) -> (time.Date, Text) { (@survey.details.day, @id) }
 
 // This is the only way for a query or a mutation to look inside a saved survey.
 pub fn open(user: User, id: Str, stored: Private<Survey>) -> Opened? {
@@ -83,4 +87,23 @@ pub fn survey(db: State, user: User, id: Str, action: Action) -> Opened {
 
 fn no_such_survey() -> calls.CallError {
   calls.not_found("That survey has been discarded, or isn't yours to see.")
+}
+
+// These lists have only the surveys that the user may see, with the earliest first.
+
+pub fn surveys(db: State, user: User) -> List<Opened> {
+  open_all(db, user, db.surveys.all().keys())
+}
+
+pub fn own_surveys(db: State, user: User) -> List<Opened> {
+  open_all(db, user, db.surveys.all_with_key(it => it.volunteer, user.id).keys())
+}
+
+pub fn surveys_to_review(db: State, user: User) -> List<Opened> {
+  ids = db.surveys.all_with_key(it => it.stage, Stage.handed_in.name).keys()
+  open_all(db, user, ids).filter(opened => refusal(user, opened, :review) is none)
+}
+
+fn open_all(db: State, user: User, ids: [Text]) -> List<Opened> {
+  ids.filter_map(id => open(user, id, try db.surveys.get(id))).sorted_by(opened => opened.order())
 }

@@ -7,7 +7,7 @@ import ./main { play }
 import ./people { invited }
 import ./reset
 import ./review
-import ./shore { enter, handed_in, new_line, seen_by, walked_out }
+import ./shore { accepted, enter, handed_in, new_line, seen_by, walked_out }
 import ./corrections { redating }
 import ./fieldwork
 import ./lines
@@ -21,6 +21,7 @@ test "each route keeps users apart" with scenarios {
     :shared("/_calls/reset/*"),
     :shared("/_calls/lines/list"),
     :shared("/_calls/lines/one"),
+    :shared_reply("/_calls/log/all"),  // It has everyone's accepted surveys.
     :shared_input("POST /_calls/fieldwork/start", "line_id"),
   ])
 }
@@ -55,6 +56,22 @@ test "other volunteers can't tell what's in a survey that hasn't been accepted" 
     )
 
     _ = bo.post_call(Server.corrections.change_step(seen, 1, :remove))
+    _ = anonymous().post_call(Server.reset.set_password("a-guess", "a-password"))
+  })
+}
+
+test "other volunteers can't tell that there's a survey waiting for review" with scenarios {
+  set_time_limit(5m)
+  two_worlds.run(play, worlds => {
+    (ann, bo, north) = (joined("ann"), joined("bo"), new_line())
+    _ = accepted(bo, north, [-10, -20], on: "2027-01-01")
+    own = handed_in(bo, north, [-15, -20], on: "2027-02-20")
+    _ = worlds.secretly(owner: ann, outsiders: [bo, anonymous()], () => {
+      id = handed_in(ann, north, [-30], on: "2027-02-01")
+      ann.post_call(Server.fieldwork.hand_in(seen_by(ann, id)))
+    })
+
+    _ = bo.post_call(Server.corrections.change_step(seen_by(bo, own), 1, :remove))
     _ = anonymous().post_call(Server.reset.set_password("a-guess", "a-password"))
   })
 }

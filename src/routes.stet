@@ -6,6 +6,7 @@ import ./account_mail
 import ./corrections
 import ./fieldwork
 import ./lines
+import ./log
 import ./people
 import ./reset
 import ./review
@@ -24,6 +25,7 @@ pub fn add(edit router: backend.Router) {
   account.add_routes(edit router)
   lines.add_routes(edit router)
   surveys.add_routes(edit router)
+  log.add_routes(edit router)
   fieldwork.add_routes(edit router)
   corrections.add_routes(edit router)
   review.add_routes(edit router)

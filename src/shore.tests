@@ -8,6 +8,7 @@ import ./account { signed_in }
 import ./fieldwork
 import ./line { Setup }
 import ./lines
+import ./review
 import ./survey { day, Details }
 import ./surveys { FullSurvey, Version }
 
@@ -53,5 +54,17 @@ pub fn handed_in(
   volunteer.send(Server.fieldwork.turn_back(seen_by(volunteer, id)))
   for reading in reverse out { enter(volunteer, id, [-reading]) }
   volunteer.send(Server.fieldwork.hand_in(seen_by(volunteer, id)))
+  id
+}
+
+// The same, and then the admin accepts it.
+pub fn accepted(
+  volunteer: TestClient,
+  line_id: Str,
+  out: [Reading],
+  on: Str = "2027-03-01",
+) -> Text {
+  id = handed_in(volunteer, line_id, out, on)
+  signed_in("admin").send(Server.review.accept(seen_by(volunteer, id)))
   id
 }

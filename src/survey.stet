@@ -35,12 +35,14 @@ pub data Survey {
 } where stage is :walking_out | :walking_back or profile.is_complete(steps, tolerance)
 
 // A saved survey's owner is its volunteer.
-pub data Indexes { line: store.Index<Text>, volunteer: store.Index<Text> }
+pub data Indexes { line: store.Index<Text>, volunteer: store.Index<Text>, stage: store.Index<Text> }
 
 pub Indexes is store.Indexes<Text, Private<Survey>> {
   fn add_keys(edit self, _id: Text, stored: Private<Survey>) {
     line_id = copy stored.read_for_index(@line).line_id
     @line.add(line_id)
+    stage = stored.read_for_index(@stage).stage
+    @stage.add(stage.name)
     @volunteer.add(stored.owner)
   }
 }

@@ -7,6 +7,7 @@ import ./account_screen
 import ./home_screen
 import ./line_forms
 import ./line_screen
+import ./log_screen
 import ./people_screen
 import ./reset_screens
 import ./sign_in { SignInForm }

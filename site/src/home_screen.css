@@ -5,3 +5,12 @@
   padding: 0;
   list-style: none;
 }
+
+.to-do { display: grid; gap: 0.25rem; padding-block: 1rem 0.5rem; border-left: 4px solid var(--primary) }
+.to-do h2 { font-size: 1.15rem }
+
+/* A link that takes a click anywhere on its row or card. */
+li { position: relative }
+.covering { color: inherit; font-weight: 600; text-decoration: none }
+.covering::after { content: ""; position: absolute; inset: 0 }
+.covering:hover { color: var(--primary-text) }

@@ -1,13 +1,16 @@
 // The first screen, which has every line, by its beach.
 import icons { Icon }
+import locale
 import unicode
 import ../../src/account
 import ../../src/lines { ListedLine }
+import ../../src/log { Entry }
 import ./layout { Shell }
-import ./words
+import ./words { ProgressBadge }
 
 view HomeScreen() at "/" in Shell {
   live all_lines = await Server.lines.list()
+  live to_do = await Server.log.to_do()
   live is_scientist = await Server.account.is_scientist()
 
   <title>"Lines"</title>
@@ -20,6 +23,8 @@ view HomeScreen() at "/" in Shell {
       <a class="button primary" href="/new-line"><Icon name={icons.plus}/>"Set up a line"</a>
     }
   </header>
+  <ToDoList title="Pick up where you left off" entries={@to_do.to_finish}/>
+  <ToDoList title="Waiting for your review" entries={@to_do.to_review}/>
   if @all_lines.is_empty() {
     <p class="empty">"No lines yet. Once a scientist has set one up, anyone can survey it."</p>
   }
@@ -31,6 +36,27 @@ view HomeScreen() at "/" in Shell {
       </ul>
     </section>
   }
+}
+
+view ToDoList(title: Str, entries: [Entry]) {
+  if entries.is_empty() { return }
+
+  <div class="card to-do">
+    <h2>{title}</h2>
+    <ul class="list">
+      for entry in entries {
+        <li>
+          <div>
+            <a class="covering" href="/surveys/{entry.id}">"{entry.line}, {entry.beach}"</a>
+            <small>
+              "{locale.date(entry.day)} · {words.meters(entry.length)} · {entry.volunteer}"
+            </small>
+          </div>
+          <ProgressBadge progress={entry.progress}/>
+        </li>
+      }
+    </ul>
+  </div>
 }
 
 fn by_beach(all_lines: [ListedLine]) -> Map<Text, List<ListedLine>> {

@@ -35,6 +35,9 @@ pub view Shell(children: view()) in Layout {
         <a href="/" aria-current={current_in(["", "lines", "new-line"])}>
           <Icon name={icons.map_pin}/>"Lines"
         </a>
+        <a href="/surveys" aria-current={current_in(["surveys", "compare"])}>
+          <Icon name={icons.notebook_text}/>"Survey log"
+        </a>
         if @is_scientist {
           <a href="/people" aria-current={current_in(["people"])}>
             <Icon name={icons.users}/>"People"

@@ -3,9 +3,11 @@ import ../../share/profile { Check }
 import ../../share/units { Spacing }
 import ../../src/survey { Progress }
 
+pub fn meters(length: Int) -> Text { "{units.in_meters(length)} m" }
+
 // The distance from the marker after a number of steps, as in "12.5 m".
 pub fn distance(spacing: Spacing, step_count: Int) -> Text {
-  "{units.in_meters(units.distance(spacing, step_count))} m"
+  meters(units.distance(spacing, step_count))
 }
 
 pub fn millimeters(height: Int) -> Text { "{units.signed_millimeters(height)} mm" }

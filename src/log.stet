@@ -1,0 +1,51 @@
+// Lists of surveys.
+import fields
+import time
+import server/backend { User }
+import ../share/units
+import ./access { Opened }
+import ./account
+import ./state { State }
+import ./survey { Progress }
+
+pub data Entry {
+  key id: Text,
+  day: time.Date,
+  beach: Text,
+  line: Text,
+  volunteer: Text,
+  length: Int,  // in millimeters
+  progress: Progress,
+}
+
+pub Entry is fields.Fields
+
+pub fn entry(db: State, user: User, opened: Opened) -> Entry {
+  setup = access.line(db, user, opened.survey.line_id).setup
+  Entry {
+    id: opened.id,
+    day: opened.survey.details.day,
+    beach: setup.beach,
+    line: setup.name,
+    volunteer: account.name_of(db, opened.volunteer_id),
+    length: units.distance(setup.spacing, opened.survey.steps.size),
+    progress: opened.survey.progress(),
+  }
+}
+
+// Every survey that the user may see, with the newest first.
+export query all(user: User, db: State) -> List<Entry> {
+  access.surveys(db, user).reversed().map(opened => entry(db, user, opened))
+}
+
+// The surveys that are waiting on the user, with the oldest first.
+pub data ToDo { to_finish: List<Entry>, to_review: List<Entry> }
+
+export query to_do(user: User, db: State) -> ToDo {
+  unfinished =
+    access.own_surveys(db, user).filter(it => it.survey.stage is :walking_out | :walking_back)
+  ToDo {
+    to_finish: unfinished.map(opened => entry(db, user, opened)),
+    to_review: access.surveys_to_review(db, user).map(opened => entry(db, user, opened)),
+  }
+}
