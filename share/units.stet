@@ -23,6 +23,11 @@ pub fn in_meters(millimeters: Int) -> Text {
 
 expect [0, 250, 12_500, 100_000, -1_001].map(in_meters) == ["0", "0.25", "12.5", "100", "−1.001"]
 
+// Writes an area in square millimeters as square meters, to the nearest hundredth. It has no sign.
+pub fn in_square_meters(area: Int) -> Text { "{Meters.units((area.abs() + 5_000) / 10_000)}" }
+
+expect [4_999, 5_000, -1_234_567].map(in_square_meters) == ["0.00", "0.01", "1.23"]
+
 // Puts a plus or a minus before the size of anything but 0.
 pub fn signed(number: Int, size: Str) -> Text {
   if number > 0 { "+{size}" } else if number < 0 { "−{size}" } else { size }

@@ -39,6 +39,29 @@ polygon.sand { fill: var(--sand); fill-opacity: 0.85 }
 .repeated { --ink: var(--gain) }
 .plot :is(polyline.needs_repeat, polyline.repeated) { stroke-width: 5; stroke-linecap: round }
 
+.earlier { --ink: var(--muted-foreground) }
+.later, .difference { --ink: var(--foreground) }
+.gain { --ink: var(--gain) }
+.loss { --ink: var(--loss) }
+.plot polyline.earlier { stroke-dasharray: 5 4; stroke-width: 2 }
+.plot :is(polyline.later, polyline.difference) { stroke-width: 2 }
+polygon.gain, polygon.loss { fill: var(--ink); fill-opacity: 0.6 }
+.sand-change { color: var(--ink, inherit); font-weight: 600; white-space: nowrap }
+.low-plot { --plot-height: 8rem }
+
+.unshared {
+  inset-block: 0;
+  right: 0;
+  overflow: hidden;
+  container-type: inline-size;
+  text-align: center;
+  border-left: 1px solid var(--muted-foreground);
+  background: repeating-linear-gradient(135deg, transparent 0 7px, var(--border) 7px 8px);
+}
+@container (max-width: 5.5rem) {
+  .unshared > span { writing-mode: vertical-rl; padding-top: 0.25rem }
+}
+
 .marker { width: 7px; height: 20px; translate: -50% -100%; border-radius: 2px 2px 0 0; background: var(--foreground) }
 .pole {
   width: 4px;
@@ -73,3 +96,5 @@ polygon.sand { fill: var(--sand); fill-opacity: 0.85 }
 .legend { display: flex; flex-wrap: wrap; gap: 0.25rem 1.1rem; font-size: 0.8rem; color: var(--muted-foreground) }
 .legend > span { display: flex; align-items: center; gap: 0.4rem }
 .swatch { flex: none; width: 1.1rem; height: 4px; border-radius: 2px; background: var(--ink) }
+.swatch.block { width: 0.8rem; height: 0.8rem; opacity: 0.6 }
+.swatch.earlier { background: repeating-linear-gradient(90deg, var(--ink) 0 5px, transparent 5px 7px) }

@@ -95,6 +95,10 @@ pub fn surveys(db: State, user: User) -> List<Opened> {
   open_all(db, user, db.surveys.all().keys())
 }
 
+pub fn surveys_of(db: State, user: User, line_id: Str) -> List<Opened> {
+  open_all(db, user, db.surveys.all_with_key(it => it.line, line_id).keys())
+}
+
 pub fn own_surveys(db: State, user: User) -> List<Opened> {
   open_all(db, user, db.surveys.all_with_key(it => it.volunteer, user.id).keys())
 }

@@ -8,6 +8,7 @@ import ./people { invited }
 import ./reset
 import ./review
 import ./shore { accepted, enter, handed_in, new_line, seen_by, walked_out }
+import ./comparing
 import ./corrections { redating }
 import ./fieldwork
 import ./lines
@@ -110,8 +111,9 @@ fn set_up_users(name: Str) -> Customer {
 
 // Sends each of a volunteer's calls, and leaves them a survey that's handed in.
 fn walk_on_line(volunteer: TestClient, scientist: TestClient, line_id: Str) {
-  _ = handed_in(volunteer, line_id, [-10, -20])
+  kept = handed_in(volunteer, line_id, [-10, -20])
   id = handed_in(volunteer, line_id, [-10])
+  _ = volunteer.send(Server.comparing.pair(kept, id))
   scientist.send(Server.review.send_back(seen_by(scientist, id), "Check this."))
   volunteer.send(Server.corrections.change_step(seen_by(volunteer, id), 0, :replace(Step {
     out: -90,

@@ -3,6 +3,7 @@ import server/backend
 import server/http
 import ./account
 import ./account_mail
+import ./comparing
 import ./corrections
 import ./fieldwork
 import ./lines
@@ -26,6 +27,7 @@ pub fn add(edit router: backend.Router) {
   lines.add_routes(edit router)
   surveys.add_routes(edit router)
   log.add_routes(edit router)
+  comparing.add_routes(edit router)
   fieldwork.add_routes(edit router)
   corrections.add_routes(edit router)
   review.add_routes(edit router)

@@ -4,6 +4,7 @@ import calls { CallError }
 import site
 import ./layout { Doorway, Layout }
 import ./account_screen
+import ./compare_screen
 import ./home_screen
 import ./line_forms
 import ./line_screen

@@ -20,3 +20,23 @@ pub fn nearest_pole(x: Int, spacing: Spacing) -> Int {
   width = units.distance(spacing, 1)
   (x + width / 2) / width
 }
+
+// The lower of two lines, as far as both go, with a point added wherever they cross. Their points
+// have to be at the same distances.
+pub fn lower_of(one: [Point], other: [Point]) -> List<Point> {
+  var lower = List<Point>()
+  for i in 0..min(one.size, other.size) {
+    if i > 0 {
+      (near, far) = (other[i - 1].y - one[i - 1].y, other[i].y - one[i].y)
+      if near * far < 0 { lower.push(part_way(one[i - 1], one[i], near, near - far)) }
+    }
+
+    lower.push(Point { x: one[i].x, y: min(one[i].y, other[i].y) })
+  }
+
+  lower
+}
+
+fn part_way(from: Point, to: Point, part: Int, whole: Int) -> Point {
+  Point { x: from.x + (to.x - from.x) * part / whole, y: from.y + (to.y - from.y) * part / whole }
+}

@@ -12,6 +12,18 @@ pub fn distance(spacing: Spacing, step_count: Int) -> Text {
 
 pub fn millimeters(height: Int) -> Text { "{units.signed_millimeters(height)} mm" }
 
+// For a distance that wasn't measured, such as where two profiles cross.
+pub fn rough_meters(length: Int) -> Text { "{(F64(length) / 1000.0).to_fixed(1)} m" }
+
+// Each square meter between two profiles is a cubic meter of sand for each meter of shore.
+pub fn sand(amount: Int) -> Text { "{units.in_square_meters(amount)} m³/m" }
+
+pub view SandChange(amount: Int) {
+  <span class="sand-change" class.gain={amount > 0} class.loss={amount < 0}>
+    {units.signed(amount, sand(amount))}
+  </span>
+}
+
 pub table progress_label(progress: Progress) -> Str {
   :walking_out   => "Walking out"
   :walking_back  => "Walking back"

@@ -1,0 +1,100 @@
+import test_tabs { BrowserTab, css }
+import server/scenarios { TestClient }
+import ./account { joined, signed_in }
+import ./main { play }
+import ./shore { accepted, handed_in, new_line, walked_out }
+import ./surveys { drawn, figures, table_rows }
+
+with scenarios, test_tabs
+
+// The heights are 0, −100, −300 and −600 mm in January. In February they're 0, −400, −200, −500
+// and −1,000. February's is saved first, so that only their dates put them in order.
+fn two_surveys(ann: TestClient, north: Str) -> (Text, Text) {
+  february = accepted(ann, north, [-400, 200, -300, -500], on: "2027-02-10")
+  (accepted(ann, north, [-100, -200, -300], on: "2027-01-05"), february)
+}
+
+fn comparing(person: TestClient, first: Str, second: Str) -> BrowserTab {
+  person.open_tab("/compare?first={first}&second={second}")
+}
+
+test "a comparison runs forward in time, over the ground that both covered" {
+  play(() => {
+    (january, february) = two_surveys(joined("ann"), new_line(spacing: 4))
+    (first, second) = each((copy january, copy february), (copy february, copy january))
+    tab = comparing(signed_in("admin"), first, second)
+    expect tab.is_visible("From Jan 5, 2027 to Feb 10, 2027") and tab.count(css(".alert")) == 0
+
+    // They cross at 7 m. The loss is ½ × 7 × 0.3, and the gain is ½ × 1 × 0.1 + 4 × 0.1.
+    expect figures(tab) == [
+      "−0.60 m³/m",
+      "for each meter of shore",
+      "0.45 m³/m",
+      "1.05 m³/m",
+      "12 m",
+      "4 m more isn't compared",
+    ]
+    expect table_rows(tab, ".stretches")
+      == ["0.0 m | 7.0 m | −1.05 m³/m", "7.0 m | 12.0 m | +0.45 m³/m"]
+  })
+}
+
+test "the chart colors just the sand between the profiles, and shades the rest" {
+  play(() => {
+    (january, february) = two_surveys(joined("ann"), new_line(spacing: 4))
+    tab = comparing(signed_in("admin"), january, february)
+    (chart, floor) = (".chart > .plot", "75.00,60.00 50.00,30.00 43.75,25.00 25.00,40.00 0.00,0.00")
+    expect drawn(tab, "polyline.earlier") == "0.00,0.00 25.00,10.00 50.00,30.00 75.00,60.00"
+    expect drawn(tab, "polyline.later")
+      == "0.00,0.00 25.00,40.00 50.00,20.00 75.00,50.00 100.00,100.00"
+    expect drawn(tab, "{chart} .gain") == "0.00,0.00 25.00,40.00 50.00,20.00 75.00,50.00 {floor}"
+    expect drawn(tab, "{chart} .loss") == "0.00,0.00 25.00,10.00 50.00,30.00 75.00,60.00 {floor}"
+    expect tab.attribute(css("{chart} .unshared"), "style")?.contains("left: 75") == true
+
+    // The changes are 0, −300, 100 and 100 mm, on an axis from 100 down to −300.
+    expect drawn(tab, "polyline.difference") == "0.00,25.00 25.00,100.00 50.00,0.00 75.00,0.00"
+    tab.point_at(
+      css("{chart} .plot-area"),
+      tab.bounding_box(css("{chart} .plot-area")).width * 0.52,
+      20.0,
+    )
+    expect tab.texts(css(".readout > *"))
+      == ["8 m out", "Jan 5, 2027: −300 mm", "Feb 10, 2027: −200 mm", "Change: +100 mm"]
+  })
+}
+
+test "a scientist can choose any two, and is told when one isn't accepted" {
+  play(() => {
+    (ann, north) = (joined("ann"), new_line(spacing: 4))
+    (january, february) = two_surveys(ann, north)
+    (march, empty) = (handed_in(ann, north, [100]), walked_out(ann, north, [], on: "2027-02-28"))
+    tab = comparing(signed_in("admin"), january, february)
+    tab.type("With", march)
+    expect figures(tab)[0] == "+0.40 m³/m" and tab.has_text(css(".alert"), "This is provisional")
+    tab.type("With", january)
+    expect tab.is_visible("That's the same survey twice. Choose two different ones.")
+    tab.type("With", empty)
+    expect tab.is_visible("One of these has no readings yet, so there's no ground to compare.")
+  })
+}
+
+test "surveys of different lines, or that the user can't see, aren't compared" {
+  play(() => {
+    (ann, bo, north) = (joined("ann"), joined("bo"), new_line())
+    (january, february) = two_surveys(ann, north)
+    (elsewhere, waiting) = (accepted(ann, new_line("Pier"), [-1]), handed_in(ann, north, [-1]))
+    expect bo.send(Server.comparing.pair(january, elsewhere)) fails e
+      and e.message.contains("different lines")
+    expect bo.send(Server.comparing.pair(january, waiting)) fails e and e.kind is :not_found
+    expect bo.send(Server.comparing.pair(january, february)).choices.map(it => it.id)
+      == [february, january]
+  })
+}
+
+test "of two surveys on one day, the one that was started first is the earlier" {
+  play(() => {
+    (ann, north) = (joined("ann"), new_line())
+    (morning, evening) = (handed_in(ann, north, [-10]), handed_in(ann, north, [-30]))
+    expect ann.send(Server.comparing.pair(evening, morning)).comparison.changes == [0, -20]
+  })
+}
