@@ -7,7 +7,8 @@
   --sky: light-dark(#eef6f9, #16222a);
 }
 
-.chart { display: grid; gap: 0.5rem; margin: 0; min-width: 0 }
+.chart { display: grid; gap: 0.5rem; align-content: start; margin: 0; min-width: 0 }
+.chart h2 { margin: 0; font-size: 1.15rem }
 .plot { display: grid; font-size: 0.8rem; color: var(--muted-foreground) }
 .plot p { margin: 0; max-width: none }
 .x-title { text-align: center }
@@ -39,6 +40,12 @@ polygon.sand { fill: var(--sand); fill-opacity: 0.85 }
 .repeated { --ink: var(--gain) }
 .plot :is(polyline.needs_repeat, polyline.repeated) { stroke-width: 5; stroke-linecap: round }
 
+.age-0 { --ink: var(--ground) }
+.age-1 { --ink: light-dark(#11607d, #8fd3ee) }
+.age-2 { --ink: light-dark(#3f97b8, #56a5c4) }
+.age-3 { --ink: light-dark(#8b7fc0, #9388c9) }
+.age-4 { --ink: light-dark(#a3a3a3, #777) }
+.recent polyline:not(.age-0) { stroke-width: 1.5 }
 .earlier { --ink: var(--muted-foreground) }
 .later, .difference { --ink: var(--foreground) }
 .gain { --ink: var(--gain) }

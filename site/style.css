@@ -49,6 +49,7 @@ a.eyebrow:hover { text-decoration: underline }
 
 /* Tables */
 .readings tr:has(.needs_repeat) { --row-background: color-mix(in srgb, var(--loss) 11%, var(--card)) }
+.change-link { color: var(--muted-foreground) }
 .replaced { color: var(--muted-foreground); text-decoration: line-through }
 
 @media (max-width: 40rem) {

@@ -40,6 +40,6 @@ export query pair(user: User, db: State, first: Text, second: Text) -> Pair {
   }
 }
 
-fn side(db: State, user: User, opened: Opened) -> Side {
+pub fn side(db: State, user: User, opened: Opened) -> Side {
   Side { entry: log.entry(db, user, opened), heights: profile.heights(opened.survey.steps) }
 }

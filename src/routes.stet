@@ -6,6 +6,7 @@ import ./account_mail
 import ./comparing
 import ./corrections
 import ./fieldwork
+import ./history
 import ./lines
 import ./log
 import ./people
@@ -28,6 +29,7 @@ pub fn add(edit router: backend.Router) {
   surveys.add_routes(edit router)
   log.add_routes(edit router)
   comparing.add_routes(edit router)
+  history.add_routes(edit router)
   fieldwork.add_routes(edit router)
   corrections.add_routes(edit router)
   review.add_routes(edit router)

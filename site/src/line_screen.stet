@@ -1,12 +1,16 @@
-// One line, with how to find it and a way to start a survey of it.
+// One line, with how to find it, how it has changed, and its surveys.
 import icons { Icon }
+import ../../src/history { History }
 import ../../src/lines
+import ./history_charts { RecentProfiles, TrendChart }
 import ./layout { Shell }
 import ./survey_forms { StartDialog }
+import ./visits_table { VisitsTable }
 import ./words
 
 view LineScreen(id: Text) at "/lines/{id}" in Shell {
   live line = await Server.lines.one(id)
+  live past = await Server.history.of_line(id)
   live setup = @line.setup
   var is_starting = false
 
@@ -24,7 +28,31 @@ view LineScreen(id: Text) at "/lines/{id}" in Shell {
   if not @setup.directions.is_blank() {
     <p class="note"><Icon name={icons.map_pin}/><span>{@setup.directions}</span></p>
   }
+  if not @past.recent.is_empty() {
+    <div class="history" class.has-trend={@past.trend is not none}>
+      <RecentProfiles recent={@past.recent} spacing={@setup.spacing}/>
+      if @past.trend is some(trend) { <TrendChart trend={trend}/> }
+    </div>
+  }
+  <section>
+    <header>
+      <h2>"Surveys"</h2>
+      if pair_to_offer(@past) is some((first, second)) {
+        <a class="button" href="/compare?first={first}&second={second}">
+          <Icon name={icons.layers_2}/>"Compare surveys"
+        </a>
+      }
+    </header>
+    <VisitsTable visits={@past.visits}/>
+  </section>
   if @is_starting {
     <StartDialog line={@line} on.close={@is_starting = false}/>
   }
+}
+
+// The ids of the last two accepted surveys, or else of the last two of any kind.
+fn pair_to_offer(past: History) -> (Text, Text)? {
+  if past.recent is [later, earlier, ..] { return (earlier.entry.id, later.entry.id) }
+  if past.visits is [later, earlier, ..] { return (earlier.entry.id, later.entry.id) }
+  none
 }

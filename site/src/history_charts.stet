@@ -1,0 +1,109 @@
+// A line's latest profiles, and its sand over time.
+import locale
+import time
+import ../../share/units { Spacing }
+import ../../src/comparing { Side }
+import ../../src/history { Trend }
+import ./ground
+import ./plot { LinePlot, Mark, Plot, Readout, Tick }
+import ./scale { Axis, Point, Scale }
+import ./words { SandChange }
+
+// `recent` has the newest first, and isn't empty.
+pub view RecentProfiles(recent: [Side], spacing: Spacing) {
+  live scale = ground.scale_for(recent.map(side => side.heights), spacing)
+  live newest = ground.points(recent[0].heights, spacing)
+  var pointed: Int? = none
+
+  <figure class="card chart recent">
+    <h2>"Latest profiles"</h2>
+    <LinePlot
+      label="The latest profiles"
+      scale={@scale}
+      on.point={@pointed = value.map(x => ground.nearest_pole(x, spacing))}
+    >
+      view shapes() {
+        <polygon class="sand" points={@scale.area(@newest, @scale.y.low)}/>
+        for age, side in reverse recent key side.entry.id {
+          <polyline class="age-{age}" points={@scale.path(ground.points(side.heights, spacing))}/>
+        }
+      }
+      view marks() {
+        <Mark class="marker" scale={@scale} at={@newest[0]}/>
+        if @pointed is some(pole) {
+          <Readout scale={@scale} x={units.distance(spacing, pole)}>
+            <b>"{words.distance(spacing, pole)} out"</b>
+            for side in recent key side.entry.id {
+              height = side.heights.get(pole) else continue
+              <span>"{locale.date(side.entry.day)}: {words.millimeters(height)}"</span>
+            }
+          </Readout>
+        }
+      }
+    </LinePlot>
+    <figcaption class="legend">
+      for age, side in recent key side.entry.id {
+        <span><i class="swatch age-{age}"></i>{locale.date(side.entry.day)}</span>
+      }
+    </figcaption>
+  </figure>
+}
+
+const square_meter = 1_000_000
+
+pub view TrendChart(trend: Trend) {
+  live first_day = trend.points[0].day
+  live points =
+    trend.points.map(it => Point { x: time.days_between(@first_day, it.day), y: it.amount })
+  live scale = Scale {
+    x: Axis.up_to(@points.last()?.x else 0),
+    y: Axis.covering(@points.map(point => point.y), square_meter),
+  }
+
+  var pointed: Int? = none
+
+  <figure class="card chart trend">
+    <h2>"Sand over time"</h2>
+    <Plot
+      label="The sand at each survey, against the first"
+      scale={@scale}
+      x_title="Date of the survey"
+      y_title="Since {locale.date(@first_day)} (m³/m)"
+      x_ticks={date_ticks(@first_day, @scale.x.high)}
+      y_ticks={@scale.y.ticks().map(at => Tick { at, label: units.in_meters(at / 1_000) })}
+      on.point={@pointed = value}
+    >
+      view shapes() {
+        <polyline class="difference" points={@scale.path(@points)}/>
+      }
+      view marks() {
+        for i, point in @points key i {
+          <Mark
+            class="dot"
+            class.gain={point.y > 0}
+            class.loss={point.y < 0}
+            scale={@scale}
+            at={point}
+          />
+        }
+        if @pointed is some(x) and @points.min_by(point => (point.x - x).abs()) is some(nearest) {
+          <Readout scale={@scale} x={nearest.x}>
+            for i, point in @points if point.x == nearest.x key i {
+              <b>{locale.date(trend.points[i].day)}</b>
+              <SandChange amount={point.y}/>
+            }
+          </Readout>
+        }
+      }
+    </Plot>
+    <figcaption class="legend">
+      "Over the first {words.meters(trend.length)}, which every accepted survey covered."
+    </figcaption>
+  </figure>
+}
+
+// Two dates are all that fit on a phone.
+fn date_ticks(first_day: time.Date, day_count: Int) -> List<Tick> {
+  days = if day_count < 5 { [day_count / 2][..] } else { [day_count / 5, day_count * 4 / 5][..] }
+  days.filter_map(at => Tick { at, label: locale.date(try first_day.plus_days(at)) })
+}

@@ -1,0 +1,60 @@
+import test_tabs { css }
+import server/scenarios { TestClient }
+import ./account { joined, signed_in }
+import ./main { play }
+import ./shore { accepted, handed_in, new_line }
+import ./surveys { drawn, table_rows }
+
+with scenarios, test_tabs
+
+// Returns a line of 2 m steps. Its surveys are saved out of order, and one isn't accepted.
+pub fn surveyed_line(ann: TestClient) -> Text {
+  north = new_line()
+  _ = accepted(ann, north, [-400, -100, -100], on: "2027-02-10")     // 0, −400, −500, −600
+  _ = accepted(ann, north, [-100, -100], on: "2027-01-01")           // 0, −100, −200
+  _ = handed_in(ann, north, [900], on: "2027-01-21")                 // 0, 900
+  _ = accepted(ann, north, [0, -100, -100, -100], on: "2027-01-11")  // 0, 0, −100, −200, −300
+  north
+}
+
+test "each survey is set against the accepted one before it, over the ground that they share" {
+  play(() => {
+    tab = signed_in("admin").open_tab("/lines/{surveyed_line(joined("ann"))}")
+    expect table_rows(tab, ".visits") == [
+      "Feb 10, 2027 | ann | 6 m | Accepted | −2.00 m³/m over 6 m",
+      "Jan 21, 2027 | ann | 2 m | Awaiting review | +0.90 m³/m over 2 m",
+      "Jan 11, 2027 | ann | 8 m | Accepted | +0.30 m³/m over 4 m",
+      "Jan 1, 2027 | ann | 4 m | Accepted | ",
+    ]
+    tab.click("Compare surveys")
+    expect tab.is_visible("From Jan 11, 2027 to Feb 10, 2027")
+  })
+}
+
+test "the charts have only accepted surveys, and the trend only ground that they all covered" {
+  play(() => {
+    tab = signed_in("admin").open_tab("/lines/{surveyed_line(joined("ann"))}")
+    expect tab.texts(css(".recent .legend span")) == ["Feb 10, 2027", "Jan 11, 2027", "Jan 1, 2027"]
+    expect drawn(tab, "polyline.age-0") == "0.00,0.00 25.00,66.67 50.00,83.33 75.00,100.00"
+
+    // Over the first 4 m, that's 0, +0.3 and −0.9 m³/m, on days 0, 10 and 40.
+    expect tab.has_text(css(".trend"), "Over the first 4 m,")
+    expect tab.texts(css(".trend .y-tick"))
+      == ["−1", "−0.8", "−0.6", "−0.4", "−0.2", "0", "0.2", "0.4"]
+    expect tab.texts(css(".trend .x-tick")) == ["Jan 9, 2027", "Feb 2, 2027"]
+    expect drawn(tab, ".trend polyline") == "0.00,28.57 25.00,7.14 100.00,92.86"
+  })
+}
+
+test "a line shows more as its first surveys come in, even on one day" {
+  play(() => {
+    (ann, north) = (joined("ann"), new_line())
+    tab = ann.open_tab("/lines/{north}")
+    expect tab.is_visible("No surveys yet. Yours could be the first.")
+    for count in 1..=2 {
+      _ = accepted(ann, north, [-100])
+      tab.reload()
+      expect tab.count(css(".chart")) == count and tab.is_visible("Compare surveys") == (count == 2)
+    }
+  })
+}
