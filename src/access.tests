@@ -11,7 +11,7 @@ import ./shore { accepted, enter, handed_in, new_line, seen_by, walked_out }
 import ./comparing
 import ./corrections { redating }
 import ./fieldwork
-import ./lines
+import ./history
 
 // This fails if a user can see or change what's another's, or use what's only for staff. It finds
 // each export by itself. What the app is meant to share is listed here.
@@ -20,7 +20,7 @@ test "each route keeps users apart" with scenarios {
   access_test.run(play, set_up_users, [
     :shared("/_calls/account/join"),
     :shared("/_calls/reset/*"),
-    :shared("/_calls/lines/list"),
+    :shared("/_calls/history/overview"),
     :shared("/_calls/lines/one"),
     :shared_reply("/_calls/log/all"),  // It has everyone's accepted surveys.
     :shared_input("POST /_calls/history/of_line", "line_id"),
@@ -93,7 +93,7 @@ fn set_up_users(name: Str) -> Customer {
     (invited("clerk-{name}", :scientist), invited("left-{name}", :scientist))
 
   // Everyone sees every line, so its name has to be one that gives neither user away.
-  line_id = new_line("Line {admin.send(Server.lines.list()).size + 1}")
+  line_id = new_line("Line {admin.send(Server.history.overview()).size + 1}")
   walk_on_line(user, clerk, line_id)
   admin.send(Server.review.accept(seen_by(admin, handed_in(admin, line_id, [-10]))))
   _ = walked_out(leaver, line_id, [-10])
@@ -103,7 +103,7 @@ fn set_up_users(name: Str) -> Customer {
     staff_only: [
       "/_calls/review/*",
       "/_calls/people/*",
-      "/_calls/lines/* except /_calls/lines/list /_calls/lines/one",
+      "/_calls/lines/* except /_calls/lines/one",
     ],
     refused: [(signed_out, "/_calls/account/my_name"), (clerk, only_for_admins)],
     leavers: [(leaver, admin.new_call(Server.people.set_disabled(leaver_id, true)))],

@@ -6,6 +6,7 @@ import ../share/sand
 import ../share/units { Spacing }
 import ./access { Opened }
 import ./comparing { Side }
+import ./lines { ListedLine }
 import ./log { Entry }
 import ./state { State }
 
@@ -68,4 +69,23 @@ export query of_line(user: User, db: State, line_id: Text) -> History {
       .map(it => comparing.side(db, user, it)),
     trend: trend(accepted, spacing),
   }
+}
+
+// A line at a glance. This goes by its accepted surveys alone.
+pub data Overview { line: ListedLine, survey_count: Int, latest: Side?, change: Change? }
+
+export query overview(user: User, db: State) -> List<Overview> {
+  access.lines(db, user).map(((id, saved)) => {
+    accepted = access.surveys_of(db, user, id).filter(it => it.survey.stage is :accepted)
+    Overview {
+      line: lines.listed(id, saved),
+      survey_count: accepted.size,
+      latest: accepted.last().map(it => comparing.side(db, user, it)),
+      change: if accepted.last() is some(latest) {
+        since_previous(latest, accepted, saved.setup.spacing)
+      } else {
+        none
+      },
+    }
+  })
 }

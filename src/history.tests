@@ -58,3 +58,25 @@ test "a line shows more as its first surveys come in, even on one day" {
     }
   })
 }
+
+test "a line's card goes by its accepted surveys" {
+  play(() => {
+    ann = joined("ann")
+    _ = handed_in(ann, surveyed_line(ann), [500])
+    tab = ann.open_tab("/")
+    expect tab.texts(css(".line-card p"))
+      == ["3 surveys, last on Feb 10, 2027", "−2.00 m³/m since Jan 11, 2027"]
+    expect drawn(tab, ".sparkline polyline") == "0.00,0.00 33.33,66.67 66.67,83.33 100.00,100.00"
+  })
+}
+
+test "a scientist can set a survey against the one before it, before accepting it" {
+  play(() => {
+    tab = signed_in("admin").open_tab("/lines/{surveyed_line(joined("ann"))}")
+    tab.click("Jan 21, 2027")
+    expect tab.texts(css(".since p"))
+      == ["+0.90 m³/m since Jan 11, 2027, over the 2 m that both covered"]
+    tab.click("Compare")
+    expect tab.is_visible("From Jan 11, 2027 to Jan 21, 2027")
+  })
+}

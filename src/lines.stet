@@ -1,4 +1,4 @@
-// Setting up the lines, and listing them.
+// Setting up the lines.
 import calls
 import server/backend { Staff, Tx, User }
 import ./access
@@ -7,12 +7,8 @@ import ./state { State }
 
 pub data ListedLine { key id: Text, setup: Setup, is_retired: Bool }
 
-fn listed(id: Str, saved: Line) -> ListedLine {
+pub fn listed(id: Str, saved: Line) -> ListedLine {
   ListedLine { id, setup: saved.setup, is_retired: saved.is_retired }
-}
-
-export query list(user: User, db: State) -> List<ListedLine> {
-  access.lines(db, user).map(((id, saved)) => listed(id, saved))
 }
 
 export query one(user: User, db: State, id: Text) -> ListedLine {

@@ -1,6 +1,7 @@
 import test_tabs { BrowserTab, css }
 import server/scenarios { anonymous }
 import ./account { joined, signed_in }
+import ./history
 import ./main { play }
 
 with scenarios
@@ -43,6 +44,6 @@ test "a volunteer can't set up a line, and a visitor can't see one" {
   play(() => {
     adding = Server.lines.add(Setup { beach: "Tern Bay", name: "North" })
     expect joined("ann").send(adding) fails e and e.kind is :forbidden
-    expect anonymous().send(Server.lines.list()) fails e and e.kind is :signed_out
+    expect anonymous().send(Server.history.overview()) fails e and e.kind is :signed_out
   })
 }

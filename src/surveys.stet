@@ -4,6 +4,7 @@ import ../share/profile { Slot, Step }
 import ../share/units { Tolerance }
 import ./access
 import ./account
+import ./history { Change }
 import ./line { Setup }
 import ./state { State }
 import ./survey { Details, Progress }
@@ -24,6 +25,7 @@ pub data FullSurvey {
   steps: List<Step>,
   progress: Progress,
   wanted: List<Slot>,
+  change: Change?,
   review: ShownReview?,
   may_correct: Bool,
   may_review: Bool,
@@ -32,16 +34,22 @@ pub data FullSurvey {
 export query one(user: User, db: State, id: Text) -> FullSurvey {
   opened = access.survey(db, user, id, :read)
   saved = opened.survey
+  setup = access.line(db, user, saved.line_id).setup
   FullSurvey {
     version: Version { id, revision: saved.revision },
     line_id: saved.line_id,
-    setup: access.line(db, user, saved.line_id).setup,
+    setup,
     volunteer: account.name_of(db, opened.volunteer_id),
     details: saved.details,
     tolerance: saved.tolerance,
     steps: saved.steps,
     progress: saved.progress(),
     wanted: saved.wanted(),
+    change: history.since_previous(
+      opened,
+      access.surveys_of(db, user, saved.line_id),
+      setup.spacing,
+    ),
     review: saved.review.map(it => {
       ShownReview {
         scientist: account.name_of(db, it.scientist_id),

@@ -2,14 +2,16 @@
 import icons { Icon }
 import locale
 import unicode
+import ../../share/units { Spacing }
 import ../../src/account
-import ../../src/lines { ListedLine }
+import ../../src/history { Overview }
 import ../../src/log { Entry }
+import ./ground
 import ./layout { Shell }
-import ./words { ProgressBadge }
+import ./words { ProgressBadge, SandChange }
 
 view HomeScreen() at "/" in Shell {
-  live all_lines = await Server.lines.list()
+  live all_lines = await Server.history.overview()
   live to_do = await Server.log.to_do()
   live is_scientist = await Server.account.is_scientist()
 
@@ -30,9 +32,9 @@ view HomeScreen() at "/" in Shell {
   }
   for beach, on_beach in by_beach(@all_lines) key beach {
     <section>
-      <h2>{on_beach[0].setup.beach}</h2>
+      <h2>{on_beach[0].line.setup.beach}</h2>
       <ul class="line-cards">
-        for listed in on_beach { <LineCard listed={listed}/> }
+        for overview in on_beach key overview.line.id { <LineCard overview={overview}/> }
       </ul>
     </section>
   }
@@ -59,18 +61,49 @@ view ToDoList(title: Str, entries: [Entry]) {
   </div>
 }
 
-fn by_beach(all_lines: [ListedLine]) -> Map<Text, List<ListedLine>> {
-  var beaches = Map<Text, List<ListedLine>>()
-  for listed in all_lines {
-    beaches.get_or_insert(unicode.name_key(listed.setup.beach), []).push(listed)
+fn by_beach(all_lines: [Overview]) -> Map<Text, List<Overview>> {
+  var beaches = Map<Text, List<Overview>>()
+  for overview in all_lines {
+    beaches.get_or_insert(unicode.name_key(overview.line.setup.beach), []).push(overview)
   }
 
   beaches
 }
 
-view LineCard(listed: ListedLine) {
+view LineCard(overview: Overview) {
+  live line = overview.line
+
   <li class="card line-card">
-    <h3><a href="/lines/{listed.id}">{listed.setup.name}</a></h3>
-    <p class="muted">"{words.distance(listed.setup.spacing, 1)} steps"</p>
+    <div class="sparkline">
+      if overview.latest is some(latest) {
+        <Sparkline heights={latest.heights} spacing={@line.setup.spacing}/>
+      } else {
+        <p class="muted">"No accepted surveys yet"</p>
+      }
+    </div>
+    <div class="about">
+      <h3><a class="covering" href="/lines/{@line.id}">{@line.setup.name}</a></h3>
+      if overview.latest is some(latest) {
+        <p class="muted">
+          "{overview.survey_count.with_noun("survey", "surveys")}, last on {locale.date(latest.entry.day)}"
+        </p>
+      } else {
+        <p class="muted">"Steps of {words.distance(@line.setup.spacing, 1)}"</p>
+      }
+      if overview.change is some(change) {
+        <p><SandChange amount={change.amount}/>" since {locale.date(change.previous_day)}"</p>
+      }
+    </div>
   </li>
+}
+
+view Sparkline(heights: List<Int>, spacing: Spacing) {
+  live scale = ground.scale_for([heights], spacing)
+  live points = ground.points(heights, spacing)
+
+  // The room above and below keeps the profile off the card's edges.
+  <svg viewBox="0 -20 100 135" preserveAspectRatio="none" aria-hidden="true">
+    <polygon class="sand" points="{@scale.path(@points)} 100,115 0,115"/>
+    <polyline class="surface" points={@scale.path(@points)}/>
+  </svg>
 }

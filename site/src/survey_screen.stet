@@ -6,6 +6,7 @@ import router
 import widgets/dialog
 import ../../share/profile { Slot }
 import ../../src/corrections
+import ../../src/history { Change }
 import ../../src/surveys { FullSurvey }
 import ./layout { Shell }
 import ./profile_chart { ProfileChart }
@@ -13,7 +14,7 @@ import ./readings
 import ./recorder { Recorder }
 import ./review_panel { ReviewNotice, ReviewPanel }
 import ./survey_forms { DetailsDialog }
-import ./words { ProgressBadge }
+import ./words { ProgressBadge, SandChange }
 
 view SurveyScreen(id: Text) at "/surveys/{id}" in Shell {
   live survey = await Server.surveys.one(id)
@@ -46,6 +47,9 @@ view SurveyScreen(id: Text) at "/surveys/{id}" in Shell {
     <div class="stack">
       <ProfileChart survey={@survey} next={if @is_recording { @next } else { none }}/>
       <readings.Figures survey={@survey}/>
+      if not @is_recording and @survey.change is some(change) {
+        <SincePrevious id={id} change={change}/>
+      }
     </div>
   </div>
   if not @survey.details.notes.is_blank() {
@@ -62,6 +66,18 @@ view SurveyScreen(id: Text) at "/surveys/{id}" in Shell {
     </header>
     <readings.ReadingsTable survey={@survey}/>
   </section>
+}
+
+view SincePrevious(id: Str, change: Change) {
+  <div class="card row since">
+    <p>
+      <SandChange amount={change.amount}/>
+      " since {locale.date(change.previous_day)}, over the {words.meters(change.length)} that both covered"
+    </p>
+    <a class="button end" href="/compare?first={change.previous_id}&second={id}">
+      <Icon name={icons.layers_2}/>"Compare"
+    </a>
+  </div>
 }
 
 view OwnerButtons(survey: FullSurvey) {
