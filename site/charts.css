@@ -25,6 +25,8 @@
 .plot-area > svg { position: absolute; inset: 0; width: 100%; height: 100%; overflow: visible }
 .plot-area > :not(svg) { position: absolute; pointer-events: none; white-space: nowrap }
 .x-tick { top: 100%; translate: -50% 0.3rem }
+.trend .x-tick { translate: 0 0.3rem }
+.trend .x-tick + .x-tick { translate: -100% 0.3rem }
 .y-tick { right: 100%; translate: -0.6rem -50% }
 
 :is(.plot, .sparkline) :is(line, polyline, polygon) { vector-effect: non-scaling-stroke; stroke-linejoin: round }
@@ -105,3 +107,6 @@ polygon.gain, polygon.loss { fill: var(--ink); fill-opacity: 0.6 }
 .swatch { flex: none; width: 1.1rem; height: 4px; border-radius: 2px; background: var(--ink) }
 .swatch.block { width: 0.8rem; height: 0.8rem; opacity: 0.6 }
 .swatch.earlier { background: repeating-linear-gradient(90deg, var(--ink) 0 5px, transparent 5px 7px) }
+
+.stretches td:last-child { width: 55% }
+.bar { min-width: 2px; height: 0.8rem; border-radius: 2px; background: var(--ink); opacity: 0.6 }

@@ -8,7 +8,12 @@
   --font-heading: "Iowan Old Style", "Palatino Linotype", Charter, Georgia, "Liberation Serif", serif;
 }
 
-h1 { font-size: 2rem }
+body { font-variant-numeric: lining-nums }
+h1 { font-size: clamp(1.6rem, 5vw, 2rem); overflow-wrap: anywhere }
+
+/* Charts and figures need more air than paragraphs do. */
+main.flow > :is(.stats, .chart, .history, .workspace) { margin-top: 1.5rem }
+
 h2 { font-size: 1.4rem }
 h2, h3 { font-family: var(--font-heading) }
 
@@ -50,8 +55,10 @@ a.eyebrow:hover { text-decoration: underline }
 /* Tables */
 .readings tr:has(.needs_repeat) { --row-background: color-mix(in srgb, var(--loss) 11%, var(--card)) }
 .change-link { color: var(--muted-foreground) }
+.change-link > span { white-space: nowrap }
 .replaced { color: var(--muted-foreground); text-decoration: line-through }
 
 @media (max-width: 40rem) {
-  .roomy-only { display: none }
+  .roomy-only, th:has(.roomy-only) { display: none }
+  .readings :is(th, td) { padding-inline: 0.3rem }
 }

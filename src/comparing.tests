@@ -28,14 +28,15 @@ test "a comparison runs forward in time, over the ground that both covered" {
     // They cross at 7 m. The loss is ½ × 7 × 0.3, and the gain is ½ × 1 × 0.1 + 4 × 0.1.
     expect figures(tab) == [
       "−0.60 m³/m",
-      "for each meter of shore",
+      "cubic meters per meter of shore",
       "0.45 m³/m",
       "1.05 m³/m",
       "12 m",
       "4 m more isn't compared",
     ]
     expect table_rows(tab, ".stretches")
-      == ["0.0 m | 7.0 m | −1.05 m³/m", "7.0 m | 12.0 m | +0.45 m³/m"]
+      == ["0.0 m | 7.0 m | −1.05 m³/m | ", "7.0 m | 12.0 m | +0.45 m³/m | "]
+    expect tab.attribute(css(".bar.loss"), "style")?.contains("width: 70%") == true
   })
 }
 

@@ -41,7 +41,7 @@ test "the charts have only accepted surveys, and the trend only ground that they
     expect tab.has_text(css(".trend"), "Over the first 4 m,")
     expect tab.texts(css(".trend .y-tick"))
       == ["−1", "−0.8", "−0.6", "−0.4", "−0.2", "0", "0.2", "0.4"]
-    expect tab.texts(css(".trend .x-tick")) == ["Jan 9, 2027", "Feb 2, 2027"]
+    expect tab.texts(css(".trend .x-tick")) == ["Jan 1, 2027", "Feb 10, 2027"]
     expect drawn(tab, ".trend polyline") == "0.00,28.57 25.00,7.14 100.00,92.86"
   })
 }

@@ -87,3 +87,14 @@ test "a survey with no readings has a screen too" {
     expect tab.is_visible("No readings yet.") and figures(tab)[0] == "0 m"
   })
 }
+
+test "on a phone the table fits, and each column keeps its own heading" {
+  play(() => {
+    ann = joined("ann")
+    tab = ann.open_tab("/surveys/{half_checked(ann)}")
+    tab.resize(360, 800)
+    expect tab.texts(css(".readings th")) == ["Step", "Out", "Back", "Repeat", "Height", "Correct"]
+    expect table_rows(tab, ".readings")[2] == "3 | −999 | +210 | −200 | −400 | "
+    expect not tab.overflows_horizontally(css(each("html", ".readings")))
+  })
+}

@@ -70,7 +70,7 @@ view Totals(pair: Pair) {
     <div>
       <dt>"Net change"</dt>
       <dd><SandChange amount={@balance.net()}/></dd>
-      <dd>"for each meter of shore"</dd>
+      <dd>"cubic meters per meter of shore"</dd>
     </div>
     <div><dt>"Sand gained"</dt><dd>{words.sand(@balance.gained)}</dd></div>
     <div><dt>"Sand lost"</dt><dd>{words.sand(@balance.lost)}</dd></div>
@@ -93,7 +93,9 @@ view StretchTable(pair: Pair) {
     data_table.column("from", "From"),
     data_table.column("to", "To"),
     data_table.column("amount", "Sand"),
+    data_table.column("bar", "Share", has_data: false),
   ]
+  live total = max(pair.comparison.balance.gained + pair.comparison.balance.lost, 1)
   live table = data_table.table(@rows, row => "{row.from}-{row.to}", @columns)
 
   <data_table.Table
@@ -107,7 +109,11 @@ view StretchTable(pair: Pair) {
       match field {
         "from" => "{words.rough_meters(row.from)}"
         "to" => "{words.rough_meters(row.to)}"
-        else => <SandChange amount={row.amount}/>
+        "amount" => <SandChange amount={row.amount}/>
+        else => <div
+          class="bar {if row.amount > 0 { "gain" } else { "loss" }}"
+          style.width="{100 * row.amount.abs() / @total}%"
+        ></div>
       }
     }
   </data_table.Table>

@@ -69,7 +69,7 @@ pub view TrendChart(trend: Trend) {
       scale={@scale}
       x_title="Date of the survey"
       y_title="Since {locale.date(@first_day)} (m³/m)"
-      x_ticks={date_ticks(@first_day, @scale.x.high)}
+      x_ticks={date_ticks(trend)}
       y_ticks={@scale.y.ticks().map(at => Tick { at, label: units.in_meters(at / 1_000) })}
       on.point={@pointed = value}
     >
@@ -102,8 +102,13 @@ pub view TrendChart(trend: Trend) {
   </figure>
 }
 
-// Two dates are all that fit on a phone.
-fn date_ticks(first_day: time.Date, day_count: Int) -> List<Tick> {
-  days = if day_count < 5 { [day_count / 2][..] } else { [day_count / 5, day_count * 4 / 5][..] }
-  days.filter_map(at => Tick { at, label: locale.date(try first_day.plus_days(at)) })
+// The first and the last are all that fit on a phone.
+fn date_ticks(trend: Trend) -> List<Tick> {
+  (first, last) = (trend.points[0].day, trend.points[trend.points.size - 1].day)
+  var ticks: List<Tick> = [Tick { at: 0, label: locale.date(first) }]
+  if last > first {
+    ticks.push(Tick { at: time.days_between(first, last), label: locale.date(last) })
+  }
+
+  ticks
 }

@@ -79,11 +79,11 @@ fn columns(may_correct: Bool) -> List<data_table.Column> {
   var shown: List<data_table.Column> = [
     data_table.column("number", "Step"),
     data_table.column("distance", "To (m)", cell_class: "roomy-only"),
-    data_table.column("out", "Out"),
-    data_table.column("back", "Back"),
+    data_table.column("out", "Out", sortable: false),
+    data_table.column("back", "Back", sortable: false),
     data_table.column("apart", "Apart", cell_class: "roomy-only"),
-    data_table.column("repeat", "Repeat"),
-    data_table.column("height", "Height"),
+    data_table.column("repeat", "Repeat", sortable: false),
+    data_table.column("height", "Height", sortable: false),
     data_table.column("check", "Check", cell_class: "roomy-only"),
   ]
 
@@ -109,6 +109,14 @@ pub view ReadingsTable(survey: FullSurvey) {
     cards={false}
     class="readings"
   >
+    view header(index, column) {
+      <data_table.Header
+        table={@table}
+        index={index}
+        column={column}
+        class={column.cell_class else ""}
+      />
+    }
     view cell(row, field) {
       match field {
         "number" => "{row.number}"
