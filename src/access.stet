@@ -2,7 +2,7 @@
 // test the user themselves.
 import calls
 import time
-import server/backend { User }
+import server/backend { Staff, User }
 import server/private_rows { Private }
 import ./line { Line }
 import ./roles { Role }
@@ -12,15 +12,21 @@ import ./survey { Stage, Survey }
 pub fn is_scientist(user: User) -> Bool { user.role >= Role.scientist.rank() }
 
 // ## Lines
-// Everyone who is signed in may see every line. The exports that change one take `Staff`.
+// Everyone who is signed in may see every line. Only a scientist's call has a `Staff`.
 
 // They come in order of their beach and their name.
 pub fn lines(db: State, _user: User) -> List<(Text, Line)> {
   db.lines.all_by(it => it.name).map(row => (row.key(), row.value()))
 }
 
-pub fn line(db: State, _user: User, id: Str) -> Line {
-  db.lines.get(id) else fail calls.not_found("There's no such line. It may have been deleted.")
+pub fn line(db: State, _user: User, id: Str) -> Line { db.lines.get(id) else fail no_such_line() }
+
+pub fn line_to_change(db: State, _staff: Staff, id: Str) -> Line {
+  db.lines.get(id) else fail no_such_line()
+}
+
+fn no_such_line() -> calls.CallError {
+  calls.not_found("There's no such line. It may have been deleted.")
 }
 
 // ## Surveys

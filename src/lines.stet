@@ -1,5 +1,5 @@
-// Setting up the lines.
-import calls
+// Setting up the lines, and looking after them.
+import calls { Edit, Seen }
 import server/backend { Staff, Tx, User }
 import ./access
 import ./line { Line, Setup }
@@ -22,6 +22,38 @@ export mutation add(_: Staff, edit db: State, edit tx: Tx, setup: Setup) -> Text
   db.lines.insert(id, Line { setup })
   id
 }
+
+// A survey that has been started keeps the tolerance that it began with.
+export mutation change(staff: Staff, edit db: State, id: Text, edited: Edit<Setup>) -> Setup {
+  saved = access.line_to_change(db, staff, id)
+  setup = edited.over(saved.setup)
+  check_name_is_free(db, id, setup)
+  if setup.spacing != saved.setup.spacing and has_surveys(db, id) {
+    fail calls.invalid(
+      "This line has surveys, so its step length is fixed. For another length, set up a new line.",
+      field: "spacing",
+    )
+  }
+
+  db.lines.put(id, Line { ..saved, setup })
+  setup
+}
+
+export mutation set_retired(staff: Staff, edit db: State, id: Text, is_retired: Bool) {
+  db.lines.put(id, Line { ..access.line_to_change(db, staff, id), is_retired })
+}
+
+export mutation delete(staff: Staff, edit db: State, seen: Seen<ListedLine>) {
+  id = seen.value.id
+  seen.check_unchanged(listed(id, access.line_to_change(db, staff, id)))
+  if has_surveys(db, id) {
+    fail calls.invalid("This line has surveys, so it can't be deleted. You can retire it instead.")
+  }
+
+  db.lines.remove(id)
+}
+
+fn has_surveys(db: State, id: Str) -> Bool { db.surveys.count_by(it => it.line, id) > 0 }
 
 fn check_name_is_free(db: State, id: Str, setup: Setup) {
   if db.lines.find(it => it.name, setup.name_key()) is some((other_id, _)) and other_id != id {

@@ -1,8 +1,10 @@
 import test_tabs { BrowserTab, css }
-import server/scenarios { anonymous }
+import server/scenarios { anonymous, wait }
 import ./account { joined, signed_in }
+import ./corrections
 import ./history
 import ./main { play }
+import ./shore { enter, new_line, seen_by, shown_to, walked_out }
 
 with scenarios
 
@@ -40,10 +42,74 @@ test "a line with a taken name or an impossible step length is refused" with tes
   })
 }
 
-test "a volunteer can't set up a line, and a visitor can't see one" {
+test "only a scientist can set up or change a line, and a visitor can't see one" with test_tabs {
   play(() => {
-    adding = Server.lines.add(Setup { beach: "Tern Bay", name: "North" })
-    expect joined("ann").send(adding) fails e and e.kind is :forbidden
+    (ann, north) = (joined("ann"), new_line())
+    line = ann.send(Server.lines.one(north))
+    renamed = Setup { ..line.setup, name: "Mine" }
+    expect ann.send(Server.lines.add(renamed)) fails e and e.kind is :forbidden
+    expect ann.send(Server.lines.change(north, Edit.of(line.setup, renamed))) fails e
+      and e.kind is :forbidden
+    expect ann.send(Server.lines.set_retired(north, true)) fails e and e.kind is :forbidden
+    expect ann.send(Server.lines.delete(Seen.of(line))) fails e and e.kind is :forbidden
     expect anonymous().send(Server.history.overview()) fails e and e.kind is :signed_out
+
+    tab = ann.open_tab(each("/new-line", "/lines/{north}/edit"))
+    expect tab.is_visible("Only a scientist can set up or change a line.")
+  })
+}
+
+test "once a line has a survey its step length is fixed, and that survey keeps its tolerance"
+    with test_tabs {
+  play(() => {
+    (ann, north) = (joined("ann"), new_line())
+    office = signed_in("admin").open_tab("/lines/{north}")
+    office.click("Edit")
+    office.type("Step length (m)", "3")
+    office.type("Tolerance (mm)", "10")
+    started = walked_out(ann, north, [])
+    office.click("Save")
+    expect office.has_text(css(".field-error"), "its step length is fixed")
+
+    office.type("Step length (m)", "2")
+    office.click("Save")
+    expect office.is_visible("Steps of 2 m, checked to within 10 mm")
+    expect shown_to(ann, started).tolerance == 20
+    expect shown_to(ann, walked_out(ann, north, [])).tolerance == 10
+  })
+}
+
+test "a retired line takes no new surveys, but one that was started can go on" with test_tabs {
+  play(() => {
+    (ann, north) = (joined("ann"), new_line())
+    started = walked_out(ann, north, [-10])
+    tab = ann.open_tab("/lines/{north}", browser: "ann")
+    tab.click("Start a survey")
+    office = signed_in("admin").open_tab("/lines/{north}/edit")
+    office.click("Retire the line")
+    wait(2s)
+    tab.click("Begin at the marker")
+    expect tab.has_text(css("dialog"), "This line has been retired")
+    enter(ann, started, [-20])
+
+    office.click("Put it back in use")
+    expect shown_to(ann, walked_out(ann, north, [-5])).steps.size == 1
+  })
+}
+
+test "a line can only be deleted while it has no surveys" with test_tabs {
+  play(() => {
+    (ann, north) = (joined("ann"), new_line())
+    started = walked_out(ann, north, [])
+    office = signed_in("admin").open_tab("/lines/{north}/edit")
+    office.click("Delete the line")
+    office.click("Delete it")
+    expect office.has_text(css("body"), "This line has surveys, so it can't be deleted.")
+
+    ann.send(Server.corrections.discard(seen_by(ann, started)))
+    office.click("Delete the line")
+    office.click("Delete it")
+    expect office.address() == "/" and office.has_text(css(".empty"), "No lines yet")
+    expect walked_out(ann, north, []) fails e and e.message.starts_with("There's no such line.")
   })
 }

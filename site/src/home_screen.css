@@ -1,7 +1,7 @@
 .line-cards {
   display: grid;
   gap: 1rem;
-  grid-template-columns: repeat(auto-fill, minmax(17rem, 1fr));
+  grid-template-columns: repeat(auto-fill, minmax(min(19rem, 100%), 1fr));
   padding: 0;
   list-style: none;
 }
@@ -10,6 +10,7 @@
 .line-card:hover { border-color: var(--primary) }
 .sparkline { display: grid; place-items: center; height: 7rem; background: var(--sky) }
 .sparkline svg { width: 100%; height: 7rem }
+.retired { position: absolute; top: 0.6rem; right: 0.6rem }
 .about { display: grid; gap: 0.15rem; padding: 0.85rem 1rem 1rem; overflow-wrap: anywhere }
 .about > * { margin: 0 }
 .about h3 { font-size: 1.2rem }

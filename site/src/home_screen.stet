@@ -81,6 +81,7 @@ view LineCard(overview: Overview) {
         <p class="muted">"No accepted surveys yet"</p>
       }
     </div>
+    if @line.is_retired { <span class="badge retired">"Retired"</span> }
     <div class="about">
       <h3><a class="covering" href="/lines/{@line.id}">{@line.setup.name}</a></h3>
       if overview.latest is some(latest) {

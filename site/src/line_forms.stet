@@ -1,15 +1,23 @@
-// Where a scientist sets up a line.
+// Where a scientist sets up a line, changes it, retires it or deletes it.
+import calls
 import editing { Draft }
 import router
+import widgets/dialog
+import ../../src/account
 import ../../src/line { Setup }
-import ../../src/lines
+import ../../src/lines { ListedLine }
 import ./layout { Field, Shell }
 
 view NewLineScreen() at "/new-line" in Shell {
+  live is_scientist = await Server.account.is_scientist()
   var draft = Draft<Setup>.blank()
 
   <title>"Set up a line"</title>
   <h1>"Set up a line"</h1>
+  if not @is_scientist {
+    <ScientistsOnly/>
+    return
+  }
   <form
     class="card form-card"
     edits={edit @draft}
@@ -26,6 +34,69 @@ view NewLineScreen() at "/new-line" in Shell {
       <button class="primary">"Set up the line"</button>
     </footer>
   </form>
+}
+
+view EditLineScreen(id: Text) at "/lines/{id}/edit" in Shell {
+  live is_scientist = await Server.account.is_scientist()
+  live line = await Server.lines.one(id)
+  var draft = Draft.of(@line.setup)
+
+  <title>"Edit {@line.setup.name}"</title>
+  <h1>"Edit {@line.setup.name}"</h1>
+  if not @is_scientist {
+    <ScientistsOnly/>
+    return
+  }
+  <form
+    class="card form-card"
+    edits={edit @draft}
+    key={id}
+    on.submit={
+      await Server.lines.change(id, form)
+      router.push("/lines/{id}")
+    }
+  >
+    <SetupFields setup={edit @draft}/>
+    <footer>
+      <button type="button" on.click={router.push("/lines/{id}")}>"Cancel"</button>
+      <button class="primary">"Save"</button>
+    </footer>
+  </form>
+  <Retirement line={@line}/>
+}
+
+view ScientistsOnly() {
+  <p class="empty">"Only a scientist can set up or change a line."</p>
+}
+
+view Retirement(line: ListedLine) {
+  live decision = calls.deciding_on(line)
+
+  fn delete() {
+    if await dialog.confirm(
+      "Delete {line.setup.name}?",
+      accept: "Delete it",
+      is_destructive: true,
+    ) {
+      await Server.lines.delete(@decision.seen)
+      router.replace("/")
+    }
+  }
+
+  <div class="card stack form-card">
+    <h2>
+      if line.is_retired { "This line is retired" } else { "No longer in use?" }
+    </h2>
+    <p class="muted">
+      "A retired line keeps its surveys, but takes no new ones. If a marker has moved, retire its line and set up another. A line can only be deleted while it has no surveys."
+    </p>
+    <div class="row">
+      <button on.click={await Server.lines.set_retired(line.id, not line.is_retired)}>
+        if line.is_retired { "Put it back in use" } else { "Retire the line" }
+      </button>
+      <button class="ghost danger" on.click={await delete()}>"Delete the line"</button>
+    </div>
+  </div>
 }
 
 view SetupFields(edit setup: Draft<Setup>) {

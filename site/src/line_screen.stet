@@ -1,5 +1,6 @@
 // One line, with how to find it, how it has changed, and its surveys.
 import icons { Icon }
+import ../../src/account
 import ../../src/history { History }
 import ../../src/lines
 import ./history_charts { RecentProfiles, TrendChart }
@@ -11,6 +12,7 @@ import ./words
 view LineScreen(id: Text) at "/lines/{id}" in Shell {
   live line = await Server.lines.one(id)
   live past = await Server.history.of_line(id)
+  live is_scientist = await Server.account.is_scientist()
   live setup = @line.setup
   var is_starting = false
 
@@ -21,10 +23,20 @@ view LineScreen(id: Text) at "/lines/{id}" in Shell {
       <h1>{@setup.name}</h1>
       <p>"Steps of {words.distance(@setup.spacing, 1)}, checked to within {@setup.tolerance} mm"</p>
     </hgroup>
-    <button class="primary" on.click={@is_starting = true}>
-      <Icon name={icons.footprints}/>"Start a survey"
-    </button>
+    <div class="row">
+      if @is_scientist {
+        <a class="button ghost" href="/lines/{id}/edit"><Icon name={icons.pencil}/>"Edit"</a>
+      }
+      if not @line.is_retired {
+        <button class="primary" on.click={@is_starting = true}>
+          <Icon name={icons.footprints}/>"Start a survey"
+        </button>
+      }
+    </div>
   </header>
+  if @line.is_retired {
+    <p class="alert">"This line has been retired, so it takes no new surveys."</p>
+  }
   if not @setup.directions.is_blank() {
     <p class="note"><Icon name={icons.map_pin}/><span>{@setup.directions}</span></p>
   }
