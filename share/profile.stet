@@ -7,7 +7,7 @@ pub const most_steps = 500
 // How many millimeters the ground rises in the direction of walking. A fall is negative.
 pub type Reading = Int where -largest_reading <= it <= largest_reading
 
-// One pole's length of a line. `out` and `repeat` are read facing the sea, and `back` facing the
+// One pole's length of a line. `out` and `repeat` are read toward the sea, and `back` toward the
 // marker.
 pub data Step { out: Reading, back: Reading? = none, repeat: Reading? = none }
 

@@ -23,6 +23,7 @@ test "each route keeps users apart" with scenarios {
     :shared("/_calls/history/overview"),
     :shared("/_calls/lines/one"),
     :shared_reply("/_calls/log/all"),  // It has everyone's accepted surveys.
+    :shared_input("POST /_calls/surveys/accepted_on", "line_id"),
     :shared_input("POST /_calls/history/of_line", "line_id"),
     :shared_input("POST /_calls/fieldwork/start", "line_id"),
   ])

@@ -3,7 +3,7 @@ import server/scenarios { TestClient }
 import ./account { joined, signed_in }
 import ./main { play }
 import ./shore { accepted, handed_in, new_line }
-import ./surveys { drawn, table_rows }
+import ./surveys { downloaded_rows, drawn, table_rows }
 
 with scenarios, test_tabs
 
@@ -78,5 +78,18 @@ test "a scientist can set a survey against the one before it, before accepting i
       == ["+0.90 m³/m since Jan 11, 2027, over the 2 m that both covered"]
     tab.click("Compare")
     expect tab.is_visible("From Jan 11, 2027 to Jan 21, 2027")
+  })
+}
+
+test "a line's download has its accepted surveys, in order of their dates" {
+  play(() => {
+    tab = signed_in("admin").open_tab("/lines/{surveyed_line(joined("ann"))}")
+    tab.click("Download accepted")
+    expect downloaded_rows(tab).filter(row => row.contains("Accepted,2,")) == [
+      "Tern Bay,North,2027-01-01,ann,Accepted,2,-100,100,,-100",
+      "Tern Bay,North,2027-01-11,ann,Accepted,2,0,0,,0",
+      "Tern Bay,North,2027-02-10,ann,Accepted,2,-400,400,,-400",
+    ]
+    expect downloaded_rows(tab).size == 1 + 3 + 5 + 4
   })
 }

@@ -113,3 +113,14 @@ test "a line can only be deleted while it has no surveys" with test_tabs {
     expect walked_out(ann, north, []) fails e and e.message.starts_with("There's no such line.")
   })
 }
+
+test "a volunteer finds the guide, and a field sheet with the line's own distances" with test_tabs {
+  play(() => {
+    tab = joined("ann").open_tab("/lines/{new_line(spacing: 1.5)}")
+    tab.click("Field sheet")
+    tab.type("Steps", "2")
+    expect tab.texts(css("td:nth-child(2)")) == ["0 m and 1.5 m", "1.5 m and 3 m"]
+    tab.click("Field guide")
+    expect tab.is_visible("How to survey a line")
+  })
+}

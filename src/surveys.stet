@@ -2,7 +2,7 @@
 import server/backend { User }
 import ../share/profile { Slot, Step }
 import ../share/units { Tolerance }
-import ./access
+import ./access { Opened }
 import ./account
 import ./history { Change }
 import ./line { Setup }
@@ -33,10 +33,21 @@ pub data FullSurvey {
 
 export query one(user: User, db: State, id: Text) -> FullSurvey {
   opened = access.survey(db, user, id, :read)
+  in_full(db, user, opened, access.surveys_of(db, user, opened.survey.line_id))
+}
+
+// A line's accepted surveys, with the earliest first.
+export query accepted_on(user: User, db: State, line_id: Text) -> List<FullSurvey> {
+  accepted = access.surveys_of(db, user, line_id).filter(it => it.survey.stage is :accepted)
+  accepted.map(opened => in_full(db, user, opened, accepted))
+}
+
+// `others` are the surveys of the same line.
+fn in_full(db: State, user: User, opened: Opened, others: [Opened]) -> FullSurvey {
   saved = opened.survey
   setup = access.line(db, user, saved.line_id).setup
   FullSurvey {
-    version: Version { id, revision: saved.revision },
+    version: Version { id: opened.id, revision: saved.revision },
     line_id: saved.line_id,
     setup,
     volunteer: account.name_of(db, opened.volunteer_id),
@@ -45,11 +56,7 @@ export query one(user: User, db: State, id: Text) -> FullSurvey {
     steps: saved.steps,
     progress: saved.progress(),
     wanted: saved.wanted(),
-    change: history.since_previous(
-      opened,
-      access.surveys_of(db, user, saved.line_id),
-      setup.spacing,
-    ),
+    change: history.since_previous(opened, others, setup.spacing),
     review: saved.review.map(it => {
       ShownReview {
         scientist: account.name_of(db, it.scientist_id),

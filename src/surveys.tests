@@ -1,4 +1,5 @@
 // What a survey's screen shows.
+import csv
 import test_tabs { BrowserTab, css }
 import server/scenarios { TestClient }
 import ./account { joined }
@@ -96,5 +97,28 @@ test "on a phone the table fits, and each column keeps its own heading" {
     expect tab.texts(css(".readings th")) == ["Step", "Out", "Back", "Repeat", "Height", "Correct"]
     expect table_rows(tab, ".readings")[2] == "3 | −999 | +210 | −200 | −400 | "
     expect not tab.overflows_horizontally(css(each("html", ".readings")))
+  })
+}
+
+// The rows of the last file that was downloaded, without the ids in them.
+pub fn downloaded_rows(tab: BrowserTab) -> List<Text> {
+  text = (tab.downloads().last() else panic("nothing was downloaded")).text()
+  csv.rows(text, ',').map(cells => (cells[..5] + cells[6..]).join(","))
+}
+
+test "a survey downloads with a row for each pole, in plain numbers" {
+  play(() => {
+    ann = joined("ann")
+    tab = ann.open_tab("/surveys/{half_checked(ann)}")
+    tab.click("Download CSV")
+    expect tab.downloads()[0].name == "Tern Bay North 2027-03-01.csv"
+    expect downloaded_rows(tab)[0].ends_with("status,distance_m,out_mm,back_mm,repeat_mm,height_mm")
+    expect downloaded_rows(tab)[1..] == [
+      "Tern Bay,North,2027-03-01,ann,Walking back,0,,,,0",
+      "Tern Bay,North,2027-03-01,ann,Walking back,2.5,100,,,100",
+      "Tern Bay,North,2027-03-01,ann,Walking back,5,-300,279,,-200",
+      "Tern Bay,North,2027-03-01,ann,Walking back,7.5,-999,210,-200,-400",
+      "Tern Bay,North,2027-03-01,ann,Walking back,10,-100,105,,-500",
+    ]
   })
 }

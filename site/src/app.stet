@@ -5,12 +5,14 @@ import site
 import ./layout { Doorway, Layout }
 import ./account_screen
 import ./compare_screen
+import ./guide_screen
 import ./home_screen
 import ./line_forms
 import ./line_screen
 import ./log_screen
 import ./people_screen
 import ./reset_screens
+import ./sheet_screen
 import ./sign_in { SignInForm }
 import ./survey_screen
 

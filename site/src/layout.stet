@@ -38,6 +38,9 @@ pub view Shell(children: view()) in Layout {
         <a href="/surveys" aria-current={current_in(["surveys", "compare"])}>
           <Icon name={icons.notebook_text}/>"Survey log"
         </a>
+        <a href="/guide" aria-current={current_in(["guide"])}>
+          <Icon name={icons.compass}/>"Field guide"
+        </a>
         if @is_scientist {
           <a href="/people" aria-current={current_in(["people"])}>
             <Icon name={icons.users}/>"People"

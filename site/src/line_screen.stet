@@ -3,6 +3,8 @@ import icons { Icon }
 import ../../src/account
 import ../../src/history { History }
 import ../../src/lines
+import ../../src/surveys
+import ./downloads
 import ./history_charts { RecentProfiles, TrendChart }
 import ./layout { Shell }
 import ./survey_forms { StartDialog }
@@ -16,6 +18,11 @@ view LineScreen(id: Text) at "/lines/{id}" in Shell {
   live setup = @line.setup
   var is_starting = false
 
+  fn download_accepted() {
+    accepted = await Server.surveys.accepted_on(id)
+    downloads.download("{@setup.beach} {@setup.name}", accepted)
+  }
+
   <title>"{@setup.name}, {@setup.beach}"</title>
   <header>
     <hgroup>
@@ -28,6 +35,9 @@ view LineScreen(id: Text) at "/lines/{id}" in Shell {
         <a class="button ghost" href="/lines/{id}/edit"><Icon name={icons.pencil}/>"Edit"</a>
       }
       if not @line.is_retired {
+        <a class="button ghost" href="/lines/{id}/sheet">
+          <Icon name={icons.printer}/>"Field sheet"
+        </a>
         <button class="primary" on.click={@is_starting = true}>
           <Icon name={icons.footprints}/>"Start a survey"
         </button>
@@ -49,6 +59,11 @@ view LineScreen(id: Text) at "/lines/{id}" in Shell {
   <section>
     <header>
       <h2>"Surveys"</h2>
+      if not @past.recent.is_empty() {
+        <button class="ghost" on.click={await download_accepted()}>
+          <Icon name={icons.download}/>"Download accepted"
+        </button>
+      }
       if pair_to_offer(@past) is some((first, second)) {
         <a class="button" href="/compare?first={first}&second={second}">
           <Icon name={icons.layers_2}/>"Compare surveys"

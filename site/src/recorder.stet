@@ -61,11 +61,11 @@ view Prompt(survey: FullSurvey, slot: Slot) {
     </h2>
     if slot.leg is :repeat and survey.steps.get(slot.index)?.disagreement() is some(gap) {
       <p class="alert warning">
-        "Your two readings are {gap.with_commas()} mm apart, and this survey allows {survey.tolerance} mm. Measure the step once more, facing the sea."
+        "Your two readings are {gap.with_commas()} mm apart, and this survey allows {survey.tolerance} mm. Measure the step once more, toward the sea."
       </p>
     } else {
       <p class="muted">
-        "Facing the {if slot.leg is :back { "marker" } else { "sea" }}, does the ground rise or fall?"
+        "Toward the {if slot.leg is :back { "marker" } else { "sea" }}, does the ground rise or fall?"
       </p>
     }
   </div>

@@ -50,9 +50,9 @@ pub view StepDialog(survey: FullSurvey, index: Int, on.close) {
           "From {words.distance(survey.setup.spacing, index)} to {words.distance(survey.setup.spacing, index + 1)}"
         </p>
       </hgroup>
-      <EntryFields name="out" label="Out" facing="sea" saved={@shown?.out} usual={:fall}/>
-      <EntryFields name="back" label="Back" facing="marker" saved={@shown?.back} usual={:rise}/>
-      <EntryFields name="repeat" label="Repeat" facing="sea" saved={@shown?.repeat} usual={:fall}/>
+      <EntryFields name="out" label="Out" toward="sea" saved={@shown?.out} usual={:fall}/>
+      <EntryFields name="back" label="Back" toward="marker" saved={@shown?.back} usual={:rise}/>
+      <EntryFields name="repeat" label="Repeat" toward="sea" saved={@shown?.repeat} usual={:fall}/>
       if not @is_inserting {
         <div class="row">
           <button type="button" class="link small" on.click={@is_inserting = true}>
@@ -71,7 +71,7 @@ pub view StepDialog(survey: FullSurvey, index: Int, on.close) {
   </dialog.Dialog>
 }
 
-view EntryFields(name: HtmlName, label: Str, facing: Str, saved: Reading?, usual: Direction) {
+view EntryFields(name: HtmlName, label: Str, toward: Str, saved: Reading?, usual: Direction) {
   live direction: Direction = match saved {
     some(reading) if reading > 0 => :rise
     some(reading) if reading < 0 => :fall
@@ -79,7 +79,7 @@ view EntryFields(name: HtmlName, label: Str, facing: Str, saved: Reading?, usual
   }
 
   <div class="entry">
-    <p>{label} <small class="muted">"facing the {facing}"</small></p>
+    <p>{label} <small class="muted">"to the {toward}"</small></p>
     <select name="{name}.direction" aria-label="{label}: rise or fall" value={@direction}>
       <option value="rise">"Rise"</option>
       <option value="fall">"Fall"</option>

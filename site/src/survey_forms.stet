@@ -23,7 +23,8 @@ pub view StartDialog(line: ListedLine, on.close) {
     >
       <h2>"Survey {line.setup.name}"</h2>
       <p>
-        "Set your poles {words.distance(line.setup.spacing, 1)} apart, with the first on the marker."
+        "Set your poles {words.distance(line.setup.spacing, 1)} apart, with the first on the marker. First time? "
+        <a href="/guide">"Read the field guide."</a>
       </p>
       <Field label="Date" name="day" type="date" value={@today} required/>
       <label>"Notes" <textarea name="notes" rows="2" placeholder={notes_hint}></textarea></label>

@@ -8,6 +8,7 @@ import ../../share/profile { Slot }
 import ../../src/corrections
 import ../../src/history { Change }
 import ../../src/surveys { FullSurvey }
+import ./downloads
 import ./layout { Shell }
 import ./profile_chart { ProfileChart }
 import ./readings
@@ -63,6 +64,15 @@ view SurveyScreen(id: Text) at "/surveys/{id}" in Shell {
           "In millimeters, as read in the direction of walking. Out and back should cancel to within {@survey.tolerance} mm."
         </p>
       </hgroup>
+      <button
+        on.click={
+          downloads.download("{@survey.setup.beach} {@survey.setup.name} {@survey.details.day}", [
+            @survey,
+          ])
+        }
+      >
+        <Icon name={icons.download}/>"Download CSV"
+      </button>
     </header>
     <readings.ReadingsTable survey={@survey}/>
   </section>
