@@ -4,6 +4,8 @@
   --ground: light-dark(#8a6524, #dfbd78);
   --gain: light-dark(#1479a8, #62bde8);
   --loss: light-dark(#c2490f, #f59a62);
+  --sea: light-dark(#b9dcea, #1b4256);
+  --pole: #c0392b;
   --sky: light-dark(#eef6f9, #16222a);
 }
 
@@ -76,8 +78,8 @@ polygon.gain, polygon.loss { fill: var(--ink); fill-opacity: 0.6 }
   width: 4px;
   height: 32px;
   translate: -50% -100%;
-  outline: 1px solid #c0392b;
-  background: repeating-linear-gradient(#c0392b 0 8px, #fff 8px 16px);
+  outline: 1px solid var(--pole);
+  background: repeating-linear-gradient(var(--pole) 0 8px, #fff 8px 16px);
 }
 .dot {
   width: 11px;

@@ -2,7 +2,8 @@
 // import that file here.
 import calls { CallError }
 import site
-import ./layout { Doorway, Layout }
+import ./doorway { Doorway }
+import ./layout { Layout }
 import ./account_screen
 import ./compare_screen
 import ./guide_screen
@@ -16,7 +17,6 @@ import ./sheet_screen
 import ./sign_in { SignInForm }
 import ./survey_screen
 
-// The page's settings, which an ordinary app leaves as they are.
 const config = site.Config {}
 
 // This takes a screen's place if there's no such address, or if a query that the screen awaits is

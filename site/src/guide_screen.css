@@ -19,9 +19,9 @@ figure { display: grid; gap: 0.75rem; margin: 0 }
 
 .sighting { width: 100%; border-radius: var(--radius); fill: var(--foreground); font-size: 15px }
 .sky { fill: var(--sky) }
-.sea { fill: light-dark(#b9dcea, #1b4256) }
+.sea { fill: var(--sea) }
 .beach { fill: var(--sand); stroke: var(--ground); stroke-width: 2 }
-.staff { stroke: #c0392b; stroke-width: 8 }
+.staff { stroke: var(--pole); stroke-width: 8 }
 .stripes { stroke: #fff; stroke-width: 5; stroke-dasharray: 0 18 18 0 }
 .sight { stroke: var(--foreground); stroke-dasharray: 5 5 }
 .ink { fill: none; stroke: var(--foreground); stroke-width: 1.5 }

@@ -5,6 +5,7 @@ import router
 import widgets/dialog
 import widgets/toasts
 import ../../src/account
+import ./doorway { Doorway }
 import ./sign_in { SignInAgain }
 
 // Goes around every screen.
@@ -66,8 +67,6 @@ fn current_in(sections: [Str]) -> Literal? {
 
 // Goes around the screens that need no account.
 pub view VisitorLayout(children: view()) in Layout { <Doorway>children()</Doorway> }
-
-pub view Doorway(children: view()) { <main class="flow narrow">children()</main> }
 
 // An input and its label. If what's typed is refused, Stet puts the reason after the label, inside
 // the div.

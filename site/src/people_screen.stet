@@ -1,4 +1,6 @@
-// The staff's list of accounts. For anyone else the query is refused, and they get the error page.
+// The scientists' list of accounts. For anyone else the query is refused, and they get the error
+// page.
+import extra/data_table
 import ../../src/account
 import ../../src/people { Person }
 import ../../src/roles { Role }
@@ -9,18 +11,23 @@ view PeopleScreen() at "/people" in Shell {
   live is_admin = await Server.account.is_admin()
 
   <title>"People"</title>
-  <h1>"People"</h1>
-  <ul class="list">
-    for person in @everyone { <PersonRow person={person} is_admin={@is_admin}/> }
-  </ul>
-  <h2>"Invite someone"</h2>
+  <header>
+    <hgroup>
+      <h1>"People"</h1>
+      <p>
+        "Volunteers walk the lines. Scientists also set them up and accept surveys, and admins also give roles."
+      </p>
+    </hgroup>
+  </header>
+  <PeopleTable everyone={@everyone} is_admin={@is_admin}/>
   <form
-    class="card"
+    class="card form-card"
     on.submit={
       await Server.people.invite(form)
       form.reset()
     }
   >
+    <h2>"Invite someone"</h2>
     <Field label="Their name" name="name" required autocomplete="off"/>
     <Field label="Their email" name="email" type="email" required autocomplete="off"/>
     <label>
@@ -38,18 +45,36 @@ view PeopleScreen() at "/people" in Shell {
   </form>
 }
 
-view PersonRow(person: Person, is_admin: Bool) {
-  <li tabindex="-1">
-    <div>
-      "{person.name} ({person.email})"
-      <small>
-        {person.role.name}
-        if person.is_invited { ", invited" }
-      </small>
-    </div>
+view PeopleTable(everyone: List<Person>, is_admin: Bool) {
+  live columns = [
+    data_table.column("name", "Name"),
+    data_table.column("email", "Email"),
+    data_table.column("role", "Role", filter: true),
+    data_table.column("buttons", "Change", has_data: false),
+  ]
+  live table = data_table.table(everyone, person => person.id, @columns, default_sort: "name")
+
+  <data_table.DataTable table={@table} label="People">
+    view cell(person, field) {
+      match field {
+        "name" => {
+          "{person.name} "
+          if person.is_invited { <span class="badge">"Invited"</span> }
+          if person.is_disabled { <span class="badge warning">"Disabled"</span> }
+        }
+        "buttons" => <PersonButtons person={person} is_admin={is_admin}/>
+        else => "{@table.cell_text(person, field)}"
+      }
+    }
+  </data_table.DataTable>
+}
+
+view PersonButtons(person: Person, is_admin: Bool) {
+  <div class="row">
     if person.may_change {
       for role in Role.all.filter(it => is_admin and it != person.role) key role {
         <button
+          class="small"
           aria-label="Make {person.email} {role.name}"
           on.click={await Server.people.set_role(person.id, role)}
         >
@@ -58,6 +83,7 @@ view PersonRow(person: Person, is_admin: Bool) {
       }
       verb = if person.is_disabled { "Enable" } else { "Disable" }
       <button
+        class="small"
         aria-label="{verb} {person.email}"
         on.click={await Server.people.set_disabled(person.id, not person.is_disabled)}
       >
@@ -65,6 +91,7 @@ view PersonRow(person: Person, is_admin: Bool) {
       </button>
       if person.is_invited {
         <button
+          class="small"
           aria-label="Delete {person.email}"
           on.click={await Server.people.withdraw(person.id)}
         >
@@ -72,5 +99,5 @@ view PersonRow(person: Person, is_admin: Bool) {
         </button>
       }
     }
-  </li>
+  </div>
 }
