@@ -20,6 +20,7 @@ figure { display: grid; gap: 0.75rem; margin: 0 }
 .sighting { width: 100%; border-radius: var(--radius); fill: var(--foreground); font-size: 15px }
 .sky { fill: var(--sky) }
 .sea { fill: var(--sea) }
+.far-sand { fill: var(--sand); opacity: 0.35 }
 .beach { fill: var(--sand); stroke: var(--ground); stroke-width: 2 }
 .staff { stroke: var(--pole); stroke-width: 8 }
 .stripes { stroke: #fff; stroke-width: 5; stroke-dasharray: 0 18 18 0 }

@@ -16,7 +16,7 @@ view GuideScreen() at "/guide" in Shell {
       <li>
         <h2>"Start at the marker"</h2>
         <p>
-          "Go at low tide. Open the line, start a survey, and stand the first pole at the marker. Put the second one step toward the sea. A cord between them keeps every step the same."
+          "Go at low tide. Open the line, start a survey, and stand the first pole on the marker itself, since the sand beside it moves. Put the second one step toward the sea. A cord between them keeps every step the same."
         </p>
       </li>
       <li>
@@ -69,7 +69,8 @@ view Sighting() {
     aria-label="Two poles on a sloping beach, with a line of sight to the horizon"
   >
     <rect class="sky" width="480" height="280"/>
-    <rect class="sea" y="100" width="480" height="180"/>
+    <rect class="sea" y="100" width="480" height="26"/>
+    <rect class="far-sand" y="126" width="480" height="154"/>
     <path
       class="beach"
       d="M0 176 C50 176 80 184 130 198 S230 234 290 244 S420 264 480 268 V280 H0 Z"
@@ -77,10 +78,10 @@ view Sighting() {
     <path class="staff" d="M130 198 V54 M290 244 V100"/>
     <path class="stripes" d="M130 198 V54 M290 244 V100"/>
     <path class="sight" d="M84 100 H480"/>
-    <path class="ink" d="M52 100 Q66 88 80 100 Q66 112 52 100 M144 54 h8 V100 h-8 M136 150 H284"/>
+    <path class="ink" d="M52 100 Q66 88 80 100 Q66 112 52 100 M144 54 h8 V100 h-8 M136 168 H284"/>
     <circle cx="66" cy="100" r="4"/>
     <text x="160" y="82">"The reading"</text>
-    <text x="210" y="142" text-anchor="middle">"One step"</text>
+    <text x="210" y="160" text-anchor="middle">"One step"</text>
     <text x="468" y="90" text-anchor="end">"Horizon"</text>
   </svg>
 }
