@@ -49,6 +49,8 @@ test "the reading that was just saved can be corrected on the spot" with test_ta
     tab.click("Save")
     expect tab.is_visible("Saved a rise of 55 mm for step 2.")
     expect tab.texts(css(".readings b")) == ["−10", "+45"]
+    save(tab, "5")
+    expect tab.texts(css(".readings b")) == ["−10", "+45", "+40"]
   })
 }
 

@@ -1,6 +1,6 @@
 // A volunteer records a survey through the page.
 import test_tabs { BrowserTab, css }
-import server/scenarios { becomes_true, wait }
+import server/scenarios { becomes_true, kill, start, wait }
 import ../share/profile { Step }
 import ./account { joined }
 import ./main { play }
@@ -89,6 +89,9 @@ test "a reading is saved once, whatever the network does" {
     wait(45s)
     expect shown_to(ann, id).steps == [Step { out: -10 }, Step { out: -55 }]
     expect tab.value(field) == "" and prompt(tab)[0] == "Walking out · step 3"
+    tab.set_network(:ok)
+    save(tab, "60")
+    expect shown_to(ann, id).steps.map(step => step.out) == [-10, -55, -60]
   })
 }
 
@@ -119,5 +122,33 @@ test "a reading doesn't slip to the next step when another device has saved this
     tab.click("Save the reading")
     expect tab.has_text(css("body"), "has changed since")
     expect shown_to(ann, id).steps == [Step { out: -10 }, Step { out: -54 }]
+  })
+}
+
+test "a survey goes on from where it was, after a restart and on a later day" {
+  play(() => {
+    ann = joined("ann")
+    id = walked_out(ann, new_line(), [-10])
+    tab = ann.open_tab("/surveys/{id}")
+    tab.click("Turn back at 2 m")
+    tab.close()
+    kill()
+    start([])
+    wait(30h)
+
+    later = ann.open_tab("/")
+    later.click("North, Tern Bay")
+    expect later.is_visible("Survey of Mar 1, 2027") and prompt(later)[0] == "Walking back · step 1"
+    later.click("Add steps at the sea end")
+    expect prompt(later) == ["Walking out · step 2", "From 2 m to 4 m"]
+  })
+}
+
+test "random clicks and typing, from a survey's screen, don't make the page panic or hang" {
+  set_time_limit(3m)
+  play(() => {
+    ann = joined("ann")
+    tab = ann.open_tab("/surveys/{walked_out(ann, new_line(), [-10, -200, 30])}")
+    tab.run_random_steps(80)
   })
 }

@@ -2,7 +2,7 @@ import tasks
 import test_tabs { css }
 import server/scenarios { becomes_true, kill, start, wait }
 import ../share/profile { Step }
-import ./account { joined }
+import ./account { joined, signed_in }
 import ./corrections { every_correction, redating }
 import ./fieldwork
 import ./main { play }
@@ -84,6 +84,15 @@ test "a volunteer can't review a survey, and a scientist can't until it's handed
     ) fails e and e.message == "Only a scientist can review a survey."
     expect sue.send(Server.review.accept(seen_by(sue, walked_out(ann, north, [100])))) fails e
       and e.message.contains("has yet to hand it in")
+  })
+}
+
+test "a scientist who is made a volunteer can't accept from the screen that they had open" {
+  play(() => {
+    (ann, (sue, sues_id)) = (joined("ann"), invited("sue", :scientist))
+    seen = seen_by(sue, handed_in(ann, new_line(), [100]))
+    signed_in("admin").send(Server.people.set_role(sues_id, :volunteer))
+    expect sue.send(Server.review.accept(seen)) fails e and e.kind is :not_found
   })
 }
 

@@ -27,7 +27,13 @@ view SheetScreen(id: Text, edit steps: Int = 25) at "/lines/{id}/sheet" in Shell
   <div class="blanks"><span>"Name"</span><span>"Date"</span><span>"Tide and weather"</span></div>
   <table>
     <thead>
-      <tr><th>"Step"</th><th>"Between"</th><th>"Out, to the sea"</th><th>"Back, to the marker"</th><th>"Repeat"</th></tr>
+      <tr>
+        <th>"Step"</th>
+        <th>"Between"</th>
+        <th>"Out, to the sea"</th>
+        <th>"Back, to the marker"</th>
+        <th>"Repeat"</th>
+      </tr>
     </thead>
     <tbody>
       for number in 1..=@steps.clamp(1, most_steps) {

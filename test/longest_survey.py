@@ -1,0 +1,86 @@
+"""Run by longest_survey.sh, with the path of the built server."""
+import http.cookiejar
+import json
+import os
+import socket
+import subprocess
+import sys
+import tempfile
+import time
+import urllib.request
+import uuid
+
+STEPS, READING, SPACING = 500, 5_000, 20
+
+with socket.socket() as probe:
+    probe.bind(("127.0.0.1", 0))
+    port = probe.getsockname()[1]
+
+site = f"http://127.0.0.1:{port}"
+browser = urllib.request.build_opener(
+    urllib.request.ProxyHandler({}), urllib.request.HTTPCookieProcessor(http.cookiejar.CookieJar())
+)
+
+
+def call(name, **arguments):
+    headers = {"content-type": "application/json", "origin": site, "idempotency-key": str(uuid.uuid4())}
+    request = urllib.request.Request(f"{site}/_calls/{name}", json.dumps(arguments).encode(), headers)
+    with browser.open(request, timeout=30) as reply:
+        return json.loads(reply.read() or "null")
+
+
+def wait_for_server():
+    for _ in range(300):
+        try:
+            return browser.open(f"{site}/healthz", timeout=5).close()
+        except OSError:
+            time.sleep(0.1)
+    sys.exit("The server didn't start.")
+
+
+def accepted_survey(line_id, day, reading):
+    survey_id = call("fieldwork/start", line_id=line_id, details={"day": day, "notes": ""})
+    seen = {"id": survey_id, "revision": 1}
+
+    def change(name, **arguments):
+        call(name, seen=seen, **arguments)
+        seen["revision"] += 1
+
+    for index in range(STEPS):
+        change("fieldwork/record", slot={"leg": "out", "index": index}, reading=reading)
+    change("fieldwork/turn_back")
+    for index in reversed(range(STEPS)):
+        change("fieldwork/record", slot={"leg": "back", "index": index}, reading=-reading)
+    change("fieldwork/hand_in")
+    change("review/accept")
+    return survey_id
+
+
+def compare_the_extremes():
+    call("account/sign_in", email="admin@example.com", password="a-password")
+    setup = {"beach": "Cliffs", "name": "Steep", "directions": "", "spacing": SPACING, "tolerance": 1}
+    line_id = call("lines/add", setup=setup)
+    first = accepted_survey(line_id, "2020-01-01", READING)
+    second = accepted_survey(line_id, "2020-02-01", -READING)
+
+    # The ground between them is a triangle.
+    pair = call("comparing/pair", first=first, second=second)
+    length, depth = STEPS * SPACING * 1_000, 2 * STEPS * READING
+    assert pair["later"]["heights"][-1] == -STEPS * READING
+    assert pair["comparison"]["balance"] == {"gained": 0, "lost": length * depth // 2}
+
+
+with tempfile.TemporaryDirectory() as folder:
+    settings = {
+        "PORT": str(port),
+        "DATA": f"{folder}/data",
+        "ADMIN_EMAIL": "admin@example.com",
+        "ADMIN_PASSWORD": "a-password",
+    }
+    server = subprocess.Popen([sys.argv[1]], env=os.environ | settings, stderr=subprocess.DEVNULL)
+    try:
+        wait_for_server()
+        compare_the_extremes()
+    finally:
+        server.terminate()
+        server.wait()

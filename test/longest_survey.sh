@@ -1,0 +1,3 @@
+#!/bin/sh
+# Walks the longest and steepest surveys that there can be through the built server, and compares them.
+exec python3 "$(dirname "$0")/longest_survey.py" "$PROGRAM"
