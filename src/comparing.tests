@@ -3,7 +3,7 @@ import server/scenarios { TestClient }
 import ./account { joined, signed_in }
 import ./main { play }
 import ./shore { accepted, handed_in, new_line, walked_out }
-import ./surveys { drawn, figures, table_rows }
+import ./surveys { drawn, figures, point_across, table_rows }
 
 with scenarios, test_tabs
 
@@ -54,11 +54,7 @@ test "the chart colors just the sand between the profiles, and shades the rest" 
 
     // The changes are 0, −300, 100 and 100 mm, on an axis from 100 down to −300.
     expect drawn(tab, "polyline.difference") == "0.00,25.00 25.00,100.00 50.00,0.00 75.00,0.00"
-    tab.point_at(
-      css("{chart} .plot-area"),
-      tab.bounding_box(css("{chart} .plot-area")).width * 0.52,
-      20.0,
-    )
+    point_across(tab, chart, 0.52)
     expect tab.texts(css(".readout > *"))
       == ["8 m out", "Jan 5, 2027: −300 mm", "Feb 10, 2027: −200 mm", "Change: +100 mm"]
   })

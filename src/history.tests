@@ -2,8 +2,9 @@ import test_tabs { css }
 import server/scenarios { TestClient }
 import ./account { joined, signed_in }
 import ./main { play }
-import ./shore { accepted, handed_in, new_line }
-import ./surveys { downloaded_rows, drawn, table_rows }
+import ./shore { accepted, handed_in, new_line, shown_to }
+import ./survey { day }
+import ./surveys { downloaded_rows, drawn, point_across, table_rows }
 
 with scenarios, test_tabs
 
@@ -91,5 +92,38 @@ test "a line's download has its accepted surveys, in order of their dates" {
       "Tern Bay,North,2027-02-10,ann,Accepted,2,-400,400,,-400",
     ]
     expect downloaded_rows(tab).size == 1 + 3 + 5 + 4
+  })
+}
+
+test "a survey is never set against one that isn't accepted" {
+  play(() => {
+    ann = joined("ann")
+    north = surveyed_line(ann)
+    waiting_too = handed_in(ann, north, [500], on: "2027-01-25")
+    expect shown_to(ann, waiting_too).change?.previous_day == day("2027-01-11")
+  })
+}
+
+test "a short survey shortens the whole trend, and only the latest five profiles are drawn" {
+  play(() => {
+    (ann, north) = (joined("ann"), new_line())
+    _ = accepted(ann, north, [0, 0], on: "2027-01-01")
+    for date in 2..=5 { _ = accepted(ann, north, [100, 900], on: "2027-01-0{date}") }
+    _ = accepted(ann, north, [-200], on: "2027-01-06")
+
+    past = ann.send(Server.history.of_line(north))
+    expect past.trend?.points.map(it => it.amount / 1_000) == [0, 100, 100, 100, 100, -200]
+    expect past.recent.map(side => side.entry.day.day) == [6, 5, 4, 3, 2]
+  })
+}
+
+test "pointing at a line's charts reads out the heights at a pole, and the sand on a day" {
+  play(() => {
+    tab = signed_in("admin").open_tab("/lines/{surveyed_line(joined("ann"))}")
+    point_across(tab, ".recent", 0.75)
+    expect tab.texts(css(".recent .readout > *"))
+      == ["6 m out", "Feb 10, 2027: −600 mm", "Jan 11, 2027: −200 mm"]
+    point_across(tab, ".trend", 0.3)
+    expect tab.texts(css(".trend .readout > *")) == ["Jan 11, 2027", "+0.30 m³/m"]
   })
 }

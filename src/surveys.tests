@@ -31,14 +31,23 @@ test "the profile is drawn from the outward readings and the repeats" {
     expect drawn(tab, ".step.unchecked") == "0.00,16.67 25.00,0.00"
     expect drawn(tab, ".step.needs_repeat") == "25.00,0.00 50.00,50.00"
     expect drawn(tab, ".step.repeated") == "50.00,50.00 75.00,83.33"
+
+    // The poles stand at the ends of the step that's to be repeated.
+    expect tab.count(css(".pole")) == 2
+    expect tab.count(css(".pole[style*='left: {each(25, 50)}']")) == 1
   })
+}
+
+pub fn point_across(tab: BrowserTab, chart: Str, fraction: F64) {
+  area = css("{chart} .plot-area")
+  tab.point_at(area, tab.bounding_box(area).width * fraction, 20.0)
 }
 
 test "pointing at the profile reads out the nearest pole" {
   play(() => {
     ann = joined("ann")
     tab = ann.open_tab("/surveys/{half_checked(ann)}")
-    tab.point_at(css(".plot-area"), tab.bounding_box(css(".plot-area")).width * 0.7, 20.0)
+    point_across(tab, ".chart", 0.7)
     expect tab.texts(css(".readout > *")) == ["7.5 m out", "−400 mm"]
   })
 }
@@ -120,5 +129,14 @@ test "a survey downloads with a row for each pole, in plain numbers" {
       "Tern Bay,North,2027-03-01,ann,Walking back,7.5,-999,210,-200,-400",
       "Tern Bay,North,2027-03-01,ann,Walking back,10,-100,105,,-500",
     ]
+  })
+}
+
+test "a long survey's readings go on to a second page" {
+  play(() => {
+    ann = joined("ann")
+    tab = ann.open_tab("/surveys/{walked_out(ann, new_line(), List.filled(51, -10))}")
+    tab.click("Next page")
+    expect table_rows(tab, ".readings") == ["51 | 102 | −10 |  |  |  | −510 | Not walked back | "]
   })
 }
