@@ -40,72 +40,94 @@ pub State is saved_state.Stored {
   staff_role = Role.scientist.rank()  // An export that takes `Staff` is for scientists and admins.
 
   // This runs after every change, whichever mutation, job or sign-up made it. If a rule is broken,
-  // nothing is saved. A rule that's followed by `proved require` is also proved for every mutation.
+  // nothing is saved. A rule that's in a `proved require` is also proved for every mutation.
   fn rules(before: State, after: State, edit tx: saved_state.Tx) {
+    // A new table won't compile until it's listed here, as a reminder to give it a rule.
     State { names, lines, surveys } = after
     is_scientist = tx.role >= Role.scientist.rank()
 
     only_own_name = names.all_changes(before.names, (member_id, _, _) => member_id == tx.user_id)
     tx.guard_rule("only a scientist can set someone else's name", only_own_name or is_scientist)
 
-    only_scientists_lines = lines.all_changes(before.lines, (_, _, _) => is_scientist)
-    kept_lines =
-      tx.keeps_rule("only a scientist can set up, change or delete a line", only_scientists_lines)
+    kept_lines = tx.keeps_rule(
+      "only a scientist can set up, change or delete a line",
+      lines.all_changes(before.lines, (_, _, _) => is_scientist),
+    )
     proved require kept_lines
 
-    only_own_work = surveys.all_changes(before.surveys, (_, old_row, new_row) => {
-      is_own(old_row, tx.user_id) and is_own(new_row, tx.user_id)
-        or is_scientist and is_only_reviewed(old_row, new_row)
-    })
-
-    kept_own_work =
-      tx.keeps_rule("only its volunteer can start, correct or discard a survey", only_own_work)
+    kept_own_work = tx.keeps_rule(
+      "only its volunteer can start, correct or discard a survey",
+      only_own_work(before, after, tx.user_id, is_scientist),
+    )
     proved require kept_own_work
 
-    accepted_is_final = surveys.all_old_rows(before.surveys, row => inside(row).stage != :accepted)
-    kept_final = tx.keeps_rule("an accepted survey never changes", accepted_is_final)
+    kept_final = tx.keeps_rule(
+      "an accepted survey never changes",
+      surveys.all_old_rows(before.surveys, row => inside(row).stage != :accepted),
+    )
     proved require kept_final
-
-    only_scientists_accept = surveys.all_changes(before.surveys, (_, old_row, new_row) => {
-      row = new_row else return true
-      inside(row).stage != :accepted or is_scientist and is_only_reviewed(old_row, new_row)
-    })
 
     kept_accepting = tx.keeps_rule(
       "only a scientist can accept a survey, and only as it was handed in",
-      only_scientists_accept,
+      only_scientists_accept(before, after, is_scientist),
     )
     proved require kept_accepting
 
-    keeps_its_terms = surveys.all_changes(before.surveys, (_, old_row, new_row) => {
-      (some(previous), some(row)) = (old_row, new_row) else return true
-      (was, now) = (inside(previous), inside(row))
-      now.line_id == was.line_id and now.tolerance == was.tolerance and now.revision > was.revision
-    })
-
     kept_terms = tx.keeps_rule(
       "a survey keeps its line and its tolerance, and each change is a new revision",
-      keeps_its_terms,
+      surveys_keep_their_terms(before, after),
     )
     proved require kept_terms
 
-    surveyed_lines_stay = lines.all_changes(before.lines, (id, old_line, new_line) => {
-      was = old_line else return true
-      was.setup.spacing == new_line?.setup.spacing or surveys.count_by(it => it.line, id) == 0
-    })
-
-    kept_surveyed_lines =
-      tx.keeps_rule("a line that has surveys stays, and keeps its step length", surveyed_lines_stay)
+    kept_surveyed_lines = tx.keeps_rule(
+      "a line that has surveys stays, and keeps its step length",
+      surveyed_lines_stay(before, after),
+    )
     proved require kept_surveyed_lines
 
-    starts_on_open_line = surveys.all_new_values(
-      before.surveys,
-      row => inside(row).line_id,
-      id => { lines.get(id) is some(chosen) and not chosen.is_retired },
+    kept_open_line = tx.keeps_rule(
+      "a survey starts on a line that's in use",
+      surveys_start_on_open_lines(before, after),
     )
-    kept_open_line = tx.keeps_rule("a survey starts on a line that's in use", starts_on_open_line)
     proved require kept_open_line
   }
+}
+
+fn only_own_work(before: State, after: State, user_id: Str, is_scientist: Bool) -> Bool {
+  after.surveys.all_changes(before.surveys, (_, old_row, new_row) => {
+    (is_own(old_row, user_id) and is_own(new_row, user_id))
+      or (is_scientist and is_only_reviewed(old_row, new_row))
+  })
+}
+
+fn only_scientists_accept(before: State, after: State, is_scientist: Bool) -> Bool {
+  after.surveys.all_changes(before.surveys, (_, old_row, new_row) => {
+    row = new_row else return true
+    inside(row).stage != :accepted or (is_scientist and is_only_reviewed(old_row, new_row))
+  })
+}
+
+fn surveys_keep_their_terms(before: State, after: State) -> Bool {
+  after.surveys.all_changes(before.surveys, (_, old_row, new_row) => {
+    (some(previous), some(row)) = (old_row, new_row) else return true
+    (was, now) = (inside(previous), inside(row))
+    now.line_id == was.line_id and now.tolerance == was.tolerance and now.revision > was.revision
+  })
+}
+
+fn surveyed_lines_stay(before: State, after: State) -> Bool {
+  after.lines.all_changes(before.lines, (id, old_line, new_line) => {
+    was = old_line else return true
+    was.setup.spacing == new_line?.setup.spacing or after.surveys.count_by(it => it.line, id) == 0
+  })
+}
+
+fn surveys_start_on_open_lines(before: State, after: State) -> Bool {
+  after.surveys.all_new_values(
+    before.surveys,
+    row => inside(row).line_id,
+    id => after.lines.get(id)?.is_retired == false,
+  )
 }
 
 // The rules have to see every survey. A claim in main.stet keeps queries from using this.

@@ -56,25 +56,25 @@ view SurveyScreen(id: Text) at "/surveys/{id}" in Shell {
   if not @survey.details.notes.is_blank() {
     <p class="note"><Icon name={icons.notebook_pen}/><span>{@survey.details.notes}</span></p>
   }
+  <ReadingsSection survey={@survey}/>
+}
+
+view ReadingsSection(survey: FullSurvey) {
+  live file_name = "{survey.setup.beach} {survey.setup.name} {survey.details.day}"
+
   <section>
     <header>
       <hgroup>
         <h2>"Readings"</h2>
         <p>
-          "In millimeters, as read in the direction of walking. Out and back should cancel to within {@survey.tolerance} mm."
+          "In millimeters, as read in the direction of walking. Out and back should cancel to within {survey.tolerance} mm."
         </p>
       </hgroup>
-      <button
-        on.click={
-          downloads.download("{@survey.setup.beach} {@survey.setup.name} {@survey.details.day}", [
-            @survey,
-          ])
-        }
-      >
+      <button on.click={downloads.download(@file_name, [survey])}>
         <Icon name={icons.download}/>"Download CSV"
       </button>
     </header>
-    <readings.ReadingsTable survey={@survey}/>
+    <readings.ReadingsTable survey={survey}/>
   </section>
 }
 
