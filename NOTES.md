@@ -46,3 +46,8 @@ Anyone can join, as a volunteer. A visitor who isn't signed in sees none of the 
 - A line's trend uses only its accepted surveys, and only the ground that all of them covered.
 - A retired line takes no new surveys, but those that were started can be finished and accepted.
 - No two lines on a beach have the same name.
+- A survey's change "since the last accepted" is against the accepted survey of its line that comes just before it by date.
+- A line's chart has its latest five accepted profiles, and its download has all of them, with a row for each pole.
+- On the way back, a repeat is asked for at once, while the poles are in place. The volunteer can put it off until they reach the marker.
+- A repeat can also be entered as a correction, where none was asked for. It then counts like any other.
+- People can change their own name, and their earlier surveys then show the new one.

@@ -1,6 +1,50 @@
 # Beach Profile Field Guide
 
-A shoreline survey log. A scientist sets up fixed lines from a marker toward the sea, and volunteers measure them with two poles. SPEC.md is the brief, and NOTES.md has the rules.
+A shoreline survey log. A scientist sets up fixed lines from a marker toward the sea. Volunteers walk a line with two poles and enter each step's rise or fall, out and then back, and are asked for a repeat wherever the two disagree. The scientist accepts finished surveys, and anyone can then compare two to see where sand has come or gone. SPEC.md is the brief, and NOTES.md has the rules and the open questions.
+
+    ADMIN_EMAIL=you@example.com ADMIN_PASSWORD=a-long-password stet run --watch
+
+Open http://127.0.0.1:8081 and sign in with those, to set up a line. Anyone else can join as a volunteer, with a code that's mailed to them, which `stet run` prints. The admin is a scientist too, and makes others scientists on the People screen. Admins can demote or disable each other. Running and testing it needs Node 22.15 or later, and one test script needs Python 3.
+
+Each reading needs a connection to be saved. For a beach with no signal, each line has a sheet to print and type in later.
+
+## What's proved
+For every mutation:
+- Only its volunteer can start a survey in their name, change its readings, date or notes, or discard it.
+- Only a scientist can accept a survey, and only with the readings that it has while it's handed in. After that, nobody can change or remove it.
+- Only a scientist can set up, change or delete a line. A line that has surveys can't be deleted or given another step length. A survey starts on a line that's in use, and keeps its line and its tolerance.
+
+For the arithmetic, whatever the readings:
+- Each height is the exact sum of the outward readings before it, with repeats in their place. The walk back changes no height.
+- The list of what's still to measure has a repeat at just those steps that have none yet, and whose readings disagree by more than the tolerance.
+- A comparison is the same as if both surveys had stopped where the shorter one did. Its net change is exactly the area between the two profiles, counting a loss as negative.
+
+No query can look inside a saved survey except by one function, which gives an unaccepted one only to its volunteer or a scientist.
+
+## What's checked on every save
+A survey that's handed in or accepted has every step walked back, and every repeat taken. That's part of its type.
+
+## What's only tested
+- Everything on the page: each figure, table, chart and download, and that a reading goes to the step that was asked for.
+- How a net change divides into sand gained and sand lost, and into stretches. The division is tested against a slow model.
+- Which surveys and which step length are passed to a comparison, a trend or a "since the last accepted".
+- That a change from a screen that's out of date is refused, so that a scientist accepts only what they saw.
+- That no list or count gives away someone else's unaccepted survey.
+- That people can do what they're allowed to, even with lost replies, races and restarts.
+
+To run it all: `stet prove --thorough`, and then `stet test --thorough --scripts`.
+
+## Finding your way
+- share/ has the arithmetic, which the server and the page both use. Start with profile.stet and sand.stet.
+- src/ is the server. state.stet has the tables and their rules, access.stet says who may do what, and survey.stet is a survey's life. The .tests files include the scenes, which drive the page.
+- site/src/ is the page, which starts in app.stet.
+
+The page uses Stet's look, data tables, dialogs, toasts, icons and avatars. The charts are drawn by hand, since there's no part for them. These parts were left:
+- extra/data_table for the printed field sheet, which is blank paper with nothing to sort or page.
+- Its grid for corrections, since that edits a signed number, and a phone's keypad has no minus sign.
+- extra/zoomable for the charts, since it would scale their labels too, and take the drags that read out heights.
+- widgets/tooltips for those readouts, which follow the pointer along a line and don't belong to one element.
+- widgets/combobox for choosing two surveys, since one line's are few enough for a plain select.
 
 ## Putting it online
 Stet's pages are experimental, and `stet doc KNOWN.pages` lists their known bugs.
