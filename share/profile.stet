@@ -97,6 +97,7 @@ pub fn still_to_measure(steps: [Step], tolerance: Tolerance) -> List<Slot> {
   }
 
   claim every slot in result { 0 <= slot.index < steps.size and slot.leg != :out }
+  claim every i in 1..result.size { result[i - 1].index > result[i].index }
 
   var slots = List<Slot>()
   for index, step in reverse steps {

@@ -47,8 +47,30 @@ pub Indexes is store.Indexes<Text, Private<Survey>> {
   }
 }
 
+// The claims below go by these three, which are written from the rules and share no code with them.
+
+spec fn Survey.is_repeat_due(self, step: Step) -> Bool {
+  step.repeat is none and step.back is some(back) and (step.out + back).abs() > @tolerance
+}
+
+pub spec fn Survey.is_fully_measured(self) -> Bool {
+  @steps.size > 0 and every step in @steps { step.back is not none and not @is_repeat_due(step) }
+}
+
+pub spec fn Survey.asks_for(self, slot: Slot) -> Bool {
+  if @stage is :walking_out { return slot.leg is :out and slot.index == @steps.size < 500 }
+  step = @steps.get(slot.index) else return false
+  (slot.leg is :back and step.back is none) or (slot.leg is :repeat and @is_repeat_due(step))
+}
+
 // The readings that the volunteer is being asked for, with the nearest first.
 pub fn Survey.wanted(self) -> List<Slot> {
+  claim every slot: Slot { result.has(slot) == @asks_for(slot) }
+  claim every i in 1..result.size { result[i - 1].index > result[i].index }
+
+  // A volunteer on the way back is never stuck, with nothing to measure and unable to hand it in.
+  claim if @stage is :walking_back and @steps.size > 0 { result.is_empty() == @is_fully_measured() }
+
   if @stage is not :walking_out { return profile.still_to_measure(@steps, @tolerance) }
   if @steps.size < profile.most_steps { [Slot { leg: :out, index: @steps.size }] } else { [] }
 }
@@ -64,6 +86,17 @@ pub type Progress =
   | accepted
 
 pub fn Survey.progress(self) -> Progress {
+  spec is_walked_back = every step in @steps { step.back is not none }
+  claim match result {
+    :walking_out => @stage is :walking_out
+    :walking_back => @stage is :walking_back and not is_walked_back
+    :needs_repeats => @stage is :walking_back and is_walked_back and not @is_fully_measured()
+    :ready => @stage is :walking_back and @is_fully_measured() and @review is none
+    :sent_back => @stage is :walking_back and @is_fully_measured() and @review is not none
+    :handed_in => @stage is :handed_in and @is_fully_measured()
+    :accepted => @stage is :accepted and @is_fully_measured()
+  }
+
   match @stage {
     :walking_out => :walking_out
     :walking_back if @steps.any(step => step.back is none) => :walking_back
@@ -74,8 +107,29 @@ pub fn Survey.progress(self) -> Progress {
   }
 }
 
+pub spec fn Survey.reading_at(self, slot: Slot) -> Reading? {
+  step = try @steps.get(slot.index)
+  match slot.leg {
+    :out => some(step.out)
+    :back => step.back
+    :repeat => step.repeat
+  }
+}
+
 // This only fills a slot that's wanted, so it can't overwrite a reading.
 pub fn Survey.with_reading(self, slot: Slot, reading: Reading) -> Survey {
+  claim succeeds == @asks_for(slot)
+  claim if succeeds {
+    result.reading_at(slot) == reading and every other: Slot {
+      other == slot or result.reading_at(other) == @reading_at(other)
+    }
+  }
+
+  claim if succeeds { result == Survey { ..self, steps: result.steps } }
+
+  // No reading is ever lost.
+  claim if succeeds { @reading_at(slot) is none }
+
   if not @wanted().has(slot) { fail calls.invalid("That reading isn't needed now.") }
   var steps: List<Step> = @steps
   match slot.leg {
@@ -89,6 +143,18 @@ pub fn Survey.with_reading(self, slot: Slot, reading: Reading) -> Survey {
 
 // A survey that was handed in stays so, unless there's now something left to measure.
 pub fn Survey.with_steps(self, new_steps: [Step]) -> Survey {
+  claim succeeds == (new_steps.size <= 500)
+  claim if succeeds {
+    result.steps == new_steps
+      and result == Survey { ..self, steps: result.steps, stage: result.stage }
+  }
+
+  claim if succeeds {
+    (result.stage is :handed_in) == (@stage is :handed_in and result.is_fully_measured())
+      and (result.stage is :walking_out) == (@stage is :walking_out or new_steps.is_empty())
+      and result.stage is not :accepted
+  }
+
   steps = Steps.of(new_steps)
     else fail calls.invalid("A survey can't have more than {profile.most_steps} steps.")
 
@@ -104,6 +170,9 @@ pub fn Survey.with_steps(self, new_steps: [Step]) -> Survey {
 }
 
 pub fn Survey.turned_back(self) -> Survey {
+  claim succeeds == (@stage is :walking_out and @steps.size > 0)
+  claim if succeeds { result == Survey { ..self, stage: :walking_back } }
+
   if @stage is not :walking_out { fail calls.invalid("You've already turned back.") }
   if @steps.is_empty() {
     fail calls.invalid("Measure at least one step before you turn back.")
@@ -116,6 +185,9 @@ pub fn Survey.turned_back(self) -> Survey {
 pub fn Survey.walking_on(self) -> Survey { Survey { ..self, stage: :walking_out } }
 
 pub fn Survey.handed_in(self) -> Survey {
+  claim succeeds == @is_fully_measured()
+  claim if succeeds { result == Survey { ..self, stage: :handed_in } }
+
   if not profile.is_complete(@steps, @tolerance) {
     fail calls.invalid("Finish the walk back, and take every repeat, before you hand this in.")
   }

@@ -2,8 +2,8 @@ import ../share/profile { Leg }
 
 pub fn day(text: Str) -> Day { time.Date.parse(text) else panic("that's a date") }
 
-fn started() -> Survey {
-  Survey { line_id: "north", tolerance: 20, details: Details { day: day("2027-03-01") } }
+fn started(tolerance: Tolerance = 20) -> Survey {
+  Survey { line_id: "north", tolerance, details: Details { day: day("2027-03-01") } }
 }
 
 // Gives each reading to the first slot that's wanted.
@@ -57,4 +57,18 @@ test "a correction takes a survey back from the scientist only if it leaves work
   expect survey.with_steps([Step { out: -12, back: 10 }]).stage is :handed_in
   expect survey.with_steps([Step { out: -120, back: 10 }]).stage is :walking_back
   expect survey.with_steps([]).stage is :walking_out
+}
+
+test "a repeat is asked for just past the survey's own tolerance, however tight or loose" {
+  (tolerance, side) = (each(1, 5, 50, 500), each(-1, 1))
+  turned = after(started(tolerance), [-1_000]).turned_back()
+  agreed = after(turned, [1_000 + side * tolerance])
+  expect agreed.wanted().is_empty() and agreed.progress() is :ready
+  expect agreed.handed_in().with_steps(agreed.steps).stage is :handed_in
+
+  disagreed = after(turned, [1_000 + side * (tolerance + 1)])
+  expect disagreed.wanted() == [Slot { leg: :repeat, index: 0 }]
+  expect disagreed.progress() is :needs_repeats
+  expect disagreed.handed_in() fails _
+  expect agreed.handed_in().with_steps(disagreed.steps).stage is :walking_back
 }
