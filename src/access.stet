@@ -19,7 +19,11 @@ pub fn lines(db: State, _user: User) -> List<(Text, Line)> {
   db.lines.all_by(it => it.name).map(row => (row.key(), row.value()))
 }
 
-pub fn line(db: State, _user: User, id: Str) -> Line { db.lines.get(id) else fail no_such_line() }
+pub fn line(db: State, _user: User, id: Str) -> Line {
+  claim if succeeds { db.lines.row(id) == result } else { db.lines.row(id) is none }
+
+  db.lines.get(id) else fail no_such_line()
+}
 
 pub fn line_to_change(db: State, _staff: Staff, id: Str) -> Line {
   db.lines.get(id) else fail no_such_line()
@@ -39,15 +43,20 @@ pub fn Opened.order(self) -> (time.Date, Text) { (@survey.details.day, @id) }
 
 // This is the only way for a query or a mutation to look inside a saved survey.
 pub fn open(user: User, id: Str, stored: Private<Survey>) -> Opened? {
+  claim unsealed(id, stored) is some(whole)
+    and result == if may(user, whole, :read) { some(whole) } else { none }
   claim if result is some(opened) {
     stored.owner == user.id
       or user.role >= Role.scientist.rank()
       or opened.survey.stage is :accepted
   }
 
-  saved = try stored.read(private_rows.read_as(stored.owner))
-  if not (stored.owner == user.id or is_scientist(user) or saved.stage is :accepted) { return none }
-  Opened { id, volunteer_id: stored.owner, survey: saved }
+  inside = try stored.read(private_rows.read_as(stored.owner))
+  if not (stored.owner == user.id or is_scientist(user) or inside.stage is :accepted) {
+    return none
+  }
+
+  Opened { id, volunteer_id: stored.owner, survey: inside }
 }
 
 pub type Action = read | correct | review
@@ -85,6 +94,9 @@ table reviewing_refusal(is_reviewer: Bool, stage: Stage) -> Str? {
 
 // A survey that the user can't see gets the same answer as one that doesn't exist.
 pub fn survey(db: State, user: User, id: Str, action: Action) -> Opened {
+  claim succeeds == (saved(db, id) is some(found) and may(user, found, action))
+  claim if succeeds { saved(db, id) == result }
+
   stored = db.surveys.get(id) else fail no_such_survey()
   opened = open(user, id, stored) else fail no_such_survey()
   if refusal(user, opened, action) is some(reason) { fail calls.forbidden(reason) }
@@ -95,25 +107,98 @@ fn no_such_survey() -> calls.CallError {
   calls.not_found("That survey has been discarded, or isn't yours to see.")
 }
 
-// These lists have only the surveys that the user may see, with the earliest first.
+// Each list has all of its surveys that the user may see and no others, with the earliest first.
 
 pub fn surveys(db: State, user: User) -> List<Opened> {
+  claim every it: Opened { result.has(it) == is_visible(db, user, it) }
+  claim is_in_order(result)
+
   open_all(db, user, db.surveys.all().keys())
 }
 
 pub fn surveys_of(db: State, user: User, line_id: Str) -> List<Opened> {
+  claim every it: Opened {
+    result.has(it) == (is_visible(db, user, it) and it.survey.line_id == line_id)
+  }
+
+  claim is_in_order(result)
+
   open_all(db, user, db.surveys.all_with_key(it => it.line, line_id).keys())
 }
 
 pub fn own_surveys(db: State, user: User) -> List<Opened> {
+  claim every it: Opened {
+    result.has(it) == (saved(db, it.id) == it and it.volunteer_id == user.id)
+  }
+
+  claim is_in_order(result)
+
   open_all(db, user, db.surveys.all_with_key(it => it.volunteer, user.id).keys())
 }
 
 pub fn surveys_to_review(db: State, user: User) -> List<Opened> {
+  claim every it: Opened {
+    result.has(it) == (saved(db, it.id) == it and may(user, it, :review))
+  }
+
+  claim is_in_order(result)
+
   ids = db.surveys.all_with_key(it => it.stage, Stage.handed_in.name).keys()
+  prove every id: Text {
+    if saved(db, id)?.survey.stage == :handed_in { ids.has(id) }
+  }
+
   open_all(db, user, ids).filter(opened => refusal(user, opened, :review) is none)
 }
 
 fn open_all(db: State, user: User, ids: [Text]) -> List<Opened> {
+  proved require every i in 0..ids.size {
+    every j in i + 1..ids.size { ids[i] != ids[j] }
+  }
+
+  claim every it: Opened {
+    result.has(it) == (is_visible(db, user, it) and ids.has(it.id))
+  }
+
+  claim is_in_order(result)
+
   ids.filter_map(id => open(user, id, try db.surveys.get(id))).sorted_by(opened => opened.order())
+}
+
+// ## What the claims go by
+// These are written from the rules, and share no code with what they check. Only a claim can call
+// them, so they show a query nothing.
+
+spec fn unsealed(id: Str, stored: Private<Survey>) -> Opened? {
+  inside = try stored.read(private_rows.read_as(stored.owner))
+  Opened { id, volunteer_id: stored.owner, survey: inside }
+}
+
+// The survey that's saved under an id, whoever may see it.
+pub spec fn saved(db: State, id: Str) -> Opened? { unsealed(id, try db.surveys.row(id)) }
+
+pub spec fn may(user: User, opened: Opened, action: Action) -> Bool {
+  (is_own, is_staff) = (opened.volunteer_id == user.id, user.role >= Role.scientist.rank())
+  match action {
+    :read => is_own or is_staff or opened.survey.stage is :accepted
+    :correct => is_own and opened.survey.stage is not :accepted
+    :review => is_staff and opened.survey.stage is :handed_in
+  }
+}
+
+// Whether this is a survey just as it's saved, and one that the user may see.
+pub spec fn is_visible(db: State, user: User, opened: Opened) -> Bool {
+  saved(db, opened.id) == opened and may(user, opened, :read)
+}
+
+pub spec fn comes_before(one: Opened, other: Opened) -> Bool {
+  (day, other_day) = (one.survey.details.day, other.survey.details.day)
+  day < other_day or (day == other_day and one.id < other.id)
+}
+
+// Whether the earliest is first, and none comes twice.
+pub spec fn is_in_order(surveys: [Opened]) -> Bool {
+  every i in 0..surveys.size {
+    every j in i + 1..surveys.size { comes_before(surveys[i], surveys[j]) }
+  }
 }
