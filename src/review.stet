@@ -11,6 +11,16 @@ pub type Reason = Text
     "Say what needs another look, in up to 2,000 characters."
 
 export mutation accept(user: User, edit db: State, edit tx: Tx, seen: Seen<Version>) {
+  spec current = changes.current(old db, user, seen, :review)
+  claim succeeds == (current is not none)
+  claim if succeeds and current is some(was) {
+    changes.has_become(old db, db, seen.value.id, Survey {
+      ..was,
+      stage: :accepted,
+      review: Review { scientist_id: user.id, at: old tx.now, message: "" },
+    })
+  }
+
   opened = changes.as_seen(db, user, seen, :review)
   review = Review { scientist_id: user.id, at: tx.now }
   changes.save(edit db, opened, Survey { ..opened.survey, stage: :accepted, review })
@@ -23,6 +33,16 @@ export mutation send_back(
   seen: Seen<Version>,
   reason: Reason,
 ) {
+  spec current = changes.current(old db, user, seen, :review)
+  claim succeeds == (current is not none)
+  claim if succeeds and current is some(was) {
+    changes.has_become(old db, db, seen.value.id, Survey {
+      ..was,
+      stage: :walking_back,
+      review: Review { scientist_id: user.id, at: old tx.now, message: reason },
+    })
+  }
+
   opened = changes.as_seen(db, user, seen, :review)
   review = Review { scientist_id: user.id, at: tx.now, message: reason }
   changes.save(edit db, opened, Survey { ..opened.survey, stage: :walking_back, review })

@@ -12,6 +12,8 @@ pub type Notes = Text where it.char_count() <= 2_000, "Keep the notes to 2,000 c
 
 pub data Details { day: Day, notes: Notes = "" }
 
+pub spec fn Details.has_come(self, now: Moment) -> Bool { @day <= time.date(now + 14h) }
+
 // The server doesn't know where the beach is, and the earliest zone is 14 hours ahead of UTC.
 pub fn Details.check_day(self, now: Moment) {
   if @day > time.date(now + 14h) {
