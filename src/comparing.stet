@@ -22,6 +22,25 @@ pub data Pair {
 
 // The two may be given in either order.
 export query pair(user: User, db: State, first: Text, second: Text) -> Pair {
+  claim succeeds
+    == (access.saved(db, first) is some(one)
+      and access.saved(db, second) is some(other)
+      and access.may(user, one, :read)
+      and access.may(user, other, :read)
+      and one.survey.line_id == other.survey.line_id
+      and db.lines.has(one.survey.line_id))
+  claim if succeeds {
+    ids = (result.earlier.entry.id, result.later.entry.id)
+    (ids == (first, second) or ids == (second, first)) and is_as_saved(db, result)
+  }
+
+  // The sand figures never disagree with the heights beside them.
+  claim if succeeds {
+    (before, after) = (result.earlier.heights, result.later.heights)
+    result.comparison.changes.size == min(before.size, after.size)
+      and every pole, change in result.comparison.changes { change == after[pole] - before[pole] }
+  }
+
   (one, other) = (access.survey(db, user, first, :read), access.survey(db, user, second, :read))
   line_id = one.survey.line_id
   if other.survey.line_id != line_id {
@@ -40,6 +59,29 @@ export query pair(user: User, db: State, first: Text, second: Text) -> Pair {
   }
 }
 
+// Whether a pair runs forward in time, and has its surveys' own readings and their line's step
+// length.
+spec fn is_as_saved(db: State, shown: Pair) -> Bool {
+  earlier = access.saved(db, shown.earlier.entry.id) else return false
+  later = access.saved(db, shown.later.entry.id) else return false
+  on = db.lines.row(earlier.survey.line_id) else return false
+  not access.comes_before(later, earlier)
+    and shown.line_id == earlier.survey.line_id
+    and shown.setup == on.setup
+    and shown.earlier.is_of(earlier)
+    and shown.later.is_of(later)
+    and shown.comparison == sand.compare(earlier.survey.steps, later.survey.steps, on.setup.spacing)
+}
+
+pub spec fn Side.is_of(self, opened: Opened) -> Bool {
+  @entry.id == opened.id
+    and @entry.day == opened.survey.details.day
+    and @heights == profile.heights(opened.survey.steps)
+}
+
 pub fn side(db: State, user: User, opened: Opened) -> Side {
+  claim succeeds == db.lines.has(opened.survey.line_id)
+  claim if succeeds { result.is_of(opened) }
+
   Side { entry: log.entry(db, user, opened), heights: profile.heights(opened.survey.steps) }
 }

@@ -1,8 +1,9 @@
 import test_tabs { BrowserTab, css }
 import server/scenarios { TestClient }
+import ../share/profile { Step }
 import ./account { joined, signed_in }
 import ./main { play }
-import ./shore { accepted, handed_in, new_line, walked_out }
+import ./shore { accepted, correct, handed_in, new_line, walked_out }
 import ./surveys { drawn, figures, point_across, table_rows }
 
 with scenarios, test_tabs
@@ -93,5 +94,23 @@ test "of two surveys on one day, the one that was started first is the earlier" 
     (ann, north) = (joined("ann"), new_line())
     (morning, evening) = (handed_in(ann, north, [-10]), handed_in(ann, north, [-30]))
     expect ann.send(Server.comparing.pair(evening, morning)).comparison.changes == [0, -20]
+  })
+}
+
+test "the sand and the heights beside it both go by each survey's repeats" {
+  play(() => {
+    (ann, north) = (joined("ann"), new_line(spacing: 4))
+    january = handed_in(ann, north, [-100, -100], on: "2027-01-05")
+    february = handed_in(ann, north, [-100, -100], on: "2027-02-10")
+    correct(ann, january, 0, Step { out: -900, back: 200, repeat: -200 })
+    correct(ann, february, 1, Step { out: 700, back: 400, repeat: -400 })
+
+    shown = ann.send(Server.comparing.pair(january, february))
+    expect shown.earlier.heights == [0, -200, -300] and shown.later.heights == [0, -100, -500]
+    expect shown.comparison.changes == [0, 100, -200]
+
+    // The first step gained ½ × 4 × 0.1, and the second 4 × the mean of 0.1 and −0.2.
+    expect figures(comparing(ann, january, february))[..4]
+      == ["0.00 m³/m", "cubic meters per meter of shore", "0.27 m³/m", "0.27 m³/m"]
   })
 }

@@ -21,6 +21,15 @@ pub data Entry {
 pub Entry is fields.Fields
 
 pub fn entry(db: State, user: User, opened: Opened) -> Entry {
+  spec saved_line = db.lines.row(opened.survey.line_id)
+  claim succeeds == (saved_line is not none)
+  claim if succeeds and saved_line is some(on) {
+    result.id == opened.id
+      and result.day == opened.survey.details.day
+      and result.length == on.setup.spacing.units * 10 * opened.survey.steps.size
+      and result.progress == opened.survey.progress()
+  }
+
   setup = access.line(db, user, opened.survey.line_id).setup
   Entry {
     id: opened.id,

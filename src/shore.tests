@@ -2,9 +2,10 @@
 // begins.
 import calls { Seen }
 import server/scenarios { TestClient }
-import ../share/profile { Reading }
+import ../share/profile { Reading, Step }
 import ../share/units { Spacing }
 import ./account { signed_in }
+import ./corrections
 import ./fieldwork
 import ./line { Setup }
 import ./lines
@@ -57,7 +58,12 @@ pub fn handed_in(
   id
 }
 
-// The same, and then the admin accepts it.
+// Corrects one step of a survey that hasn't been accepted.
+pub fn correct(volunteer: TestClient, id: Str, index: Int, step: Step) {
+  volunteer.send(Server.corrections.change_step(seen_by(volunteer, id), index, :replace(step)))
+}
+
+// Hands a survey in, and then the admin accepts it.
 pub fn accepted(
   volunteer: TestClient,
   line_id: Str,
