@@ -16,6 +16,8 @@ pub fn is_scientist(user: User) -> Bool { user.role >= Role.scientist.rank() }
 
 // They come in order of their beach and their name.
 pub fn lines(db: State, _user: User) -> List<(Text, Line)> {
+  claim every (id, listed) in result { db.lines.row(id) == listed }
+
   db.lines.all_by(it => it.name).map(row => (row.key(), row.value()))
 }
 

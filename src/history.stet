@@ -2,10 +2,12 @@
 import fields
 import time
 import server/backend { User }
+import ../share/profile { Step }
 import ../share/sand
 import ../share/units { Spacing }
 import ./access { Opened }
 import ./comparing { Side }
+import ./line { Line }
 import ./lines { ListedLine }
 import ./log { Entry }
 import ./state { State }
@@ -17,6 +19,11 @@ pub Change is fields.Fields
 
 // `others` are the surveys of the same line, with the earliest first.
 pub fn since_previous(opened: Opened, others: [Opened], spacing: Spacing) -> Change? {
+  proved require access.is_in_order(others)
+  claim every db: State {
+    if has_past_of(db, opened, others, spacing) { is_change_of(db, opened.id, result) }
+  }
+
   if opened.survey.steps.is_empty() { return none }
   previous =
     try others.last_where(it => it.survey.stage is :accepted and it.order() < opened.order())
@@ -40,12 +47,14 @@ pub data TrendPoint { day: time.Date, amount: Int }
 pub data Trend { length: Int, points: List<TrendPoint> }
 
 fn trend(accepted: [Opened], spacing: Spacing) -> Trend? {
+  claim is_trend_of(result, accepted, spacing)
+
   if accepted.size < 2 { return none }
   step_count = try accepted.map(it => it.survey.steps.size).min()
   baseline = accepted[0].survey.steps[..step_count]
   points = accepted.map(it => TrendPoint {
     day: it.survey.details.day,
-    amount: sand.compare(baseline, it.survey.steps, spacing).balance.net(),
+    amount: sand.compare(baseline, it.survey.steps[..step_count], spacing).balance.net(),
   })
 
   Trend { length: units.distance(spacing, step_count), points }
@@ -58,34 +67,141 @@ pub data History { visits: List<Visit>, recent: List<Side>, trend: Trend? }
 const recent_count = 5
 
 export query of_line(user: User, db: State, line_id: Text) -> History {
+  claim succeeds == db.lines.has(line_id)
+  claim if succeeds {
+    result.visits.map(it => it.entry.id)
+        == access.surveys_of(db, user, line_id).reversed().map(it => it.id)
+      and every visit in result.visits { is_change_of(db, visit.entry.id, visit.change) }
+  }
+
+  claim if succeeds and db.lines.row(line_id) is some(on) {
+    past = accepted_on(db, user, line_id)
+    is_trend_of(result.trend, past, on.setup.spacing)
+      and result.recent.size == min(past.size, 5)
+      and every age, side in result.recent { side.is_of(past[past.size - 1 - age]) }
+  }
+
   spacing = access.line(db, user, line_id).setup.spacing
   visible = access.surveys_of(db, user, line_id)
   accepted = visible.filter(it => it.survey.stage is :accepted)
+  prove every it in visible { has_past_of(db, it, accepted, spacing) }
   History {
     visits: visible.reversed().map(it => {
       Visit { entry: log.entry(db, user, it), change: since_previous(it, accepted, spacing) }
     }),
-    recent: accepted[max(accepted.size - recent_count, 0)..].reversed()
-      .map(it => comparing.side(db, user, it)),
+    recent: recent_profiles(db, user, accepted),
     trend: trend(accepted, spacing),
   }
+}
+
+fn recent_profiles(db: State, user: User, accepted: [Opened]) -> List<Side> {
+  proved require every it in accepted { db.lines.has(it.survey.line_id) }
+  claim succeeds
+    and result.size == min(accepted.size, recent_count)
+    and every age, side in result { side.is_of(accepted[accepted.size - 1 - age]) }
+
+  accepted[max(accepted.size - recent_count, 0)..].reversed()
+    .map(it => comparing.side(db, user, it))
 }
 
 // A line at a glance. This goes by its accepted surveys alone.
 pub data Overview { line: ListedLine, survey_count: Int, latest: Side?, change: Change? }
 
 export query overview(user: User, db: State) -> List<Overview> {
-  access.lines(db, user).map(((id, saved)) => {
-    accepted = access.surveys_of(db, user, id).filter(it => it.survey.stage is :accepted)
-    Overview {
-      line: lines.listed(id, saved),
-      survey_count: accepted.size,
-      latest: accepted.last().map(it => comparing.side(db, user, it)),
-      change: if accepted.last() is some(latest) {
-        since_previous(latest, accepted, saved.setup.spacing)
-      } else {
-        none
-      },
+  claim succeeds and every card in result { card.is_of(db, user) }
+
+  access.lines(db, user).map(((id, saved)) => at_a_glance(db, user, id, saved))
+}
+
+fn at_a_glance(db: State, user: User, id: Str, saved: Line) -> Overview {
+  proved require db.lines.row(id) == saved
+  claim succeeds and result.line == lines.listed(id, saved) and result.is_of(db, user)
+
+  accepted = access.surveys_of(db, user, id).filter(it => it.survey.stage is :accepted)
+  prove every it in accepted { has_past_of(db, it, accepted, saved.setup.spacing) }
+  Overview {
+    line: lines.listed(id, saved),
+    survey_count: accepted.size,
+    latest: accepted.last().map(it => comparing.side(db, user, it)),
+    change: if accepted.last() is some(latest) {
+      since_previous(latest, accepted, saved.setup.spacing)
+    } else {
+      none
+    },
+  }
+}
+
+// ## What the claims go by
+// These are written from the rules, and go by what's saved and not by what a query passes along.
+
+// Whether `one` is an accepted survey of the same line as `other`, and came before it.
+spec fn is_past_of(db: State, one: Opened, other: Opened) -> Bool {
+  access.saved(db, one.id) == one
+    and one.survey.stage is :accepted
+    and one.survey.line_id == other.survey.line_id
+    and access.comes_before(one, other)
+}
+
+// Whether `shown` is the change in a saved survey since the accepted one just before it.
+pub spec fn is_change_of(db: State, id: Str, shown: Change?) -> Bool {
+  opaque
+
+  opened = access.saved(db, id) else return false
+  on = db.lines.row(opened.survey.line_id) else return false
+  if opened.survey.steps.is_empty() { return shown is none }
+  change = shown else return every it: Opened { not is_past_of(db, it, opened) }
+  previous = access.saved(db, change.previous_id) else return false
+  (earlier, later) = (previous.survey.steps, opened.survey.steps)
+  is_past_of(db, previous, opened)
+    and every it: Opened {
+      not (is_past_of(db, it, opened) and access.comes_before(previous, it))
     }
-  })
+    and change.previous_day == previous.survey.details.day
+    and change.amount == net_change(earlier, later, on.setup.spacing)
+    and change.length == on.setup.spacing.units * 10 * min(earlier.size, later.size)
+}
+
+// Whether `since_previous` has been given the line's own step length, and all that it has to
+// search.
+pub spec fn has_past_of(db: State, opened: Opened, others: [Opened], spacing: Spacing) -> Bool {
+  line_id = opened.survey.line_id
+  access.saved(db, opened.id) == opened
+    and db.lines.row(line_id)?.setup.spacing == spacing
+    and every it in others {
+      access.saved(db, it.id) == it and it.survey.line_id == line_id
+    }
+    and every it: Opened {
+      if is_past_of(db, it, opened) { others.has(it) }
+    }
+}
+
+spec fn net_change(earlier: [Step], later: [Step], spacing: Spacing) -> Int {
+  balance = sand.compare(earlier, later, spacing).balance
+  balance.gained - balance.lost
+}
+
+pub spec fn accepted_on(db: State, user: User, line_id: Str) -> [Opened] {
+  access.surveys_of(db, user, line_id).filter(it => it.survey.stage is :accepted)
+}
+
+spec fn is_trend_of(shown: Trend?, accepted: [Opened], spacing: Spacing) -> Bool {
+  found = shown else return accepted.size < 2
+  shared = accepted.map(it => it.survey.steps.size).min() else return false
+  accepted.size >= 2
+    and found.length == spacing.units * 10 * shared
+    and found.points.size == accepted.size
+    and every i, point in found.points {
+      (first, this) = (accepted[0].survey, accepted[i].survey)
+      point.day == this.details.day
+        and point.amount == net_change(first.steps[..shared], this.steps[..shared], spacing)
+    }
+}
+
+spec fn Overview.is_of(self, db: State, user: User) -> Bool {
+  accepted = accepted_on(db, user, @line.id)
+  last = accepted.last() else return @survey_count == 0 and @latest is none and @change is none
+  @survey_count == accepted.size
+    and @latest is some(side)
+    and side.is_of(last)
+    and is_change_of(db, last.id, @change)
 }

@@ -127,3 +127,28 @@ test "pointing at a line's charts reads out the heights at a pole, and the sand 
     expect tab.texts(css(".trend .readout > *")) == ["Jan 11, 2027", "+0.30 m³/m"]
   })
 }
+
+test "every figure goes by the line's own step length, and by a survey earlier on the same day" {
+  play(() => {
+    (ann, pier) = (joined("ann"), new_line("Pier", spacing: 5))
+    _ = accepted(ann, pier, [-100, -100], on: "2027-01-01")            // 0, −100, −200
+    morning = accepted(ann, pier, [-300, 0], on: "2027-01-11")         // 0, −300, −300
+    evening = accepted(ann, pier, [-200, 100, -50], on: "2027-01-11")  // 0, −200, −100, −150
+
+    // That's 5 m × (0.1 + ½ × 0.2), and from the first survey, 5 m × (−0.1 + ½ × 0.1).
+    since_morning = Change {
+      previous_id: morning,
+      previous_day: day("2027-01-11"),
+      amount: 1_000_000,
+      length: 10_000,
+    }
+
+    past = ann.send(Server.history.of_line(pier))
+    expect past.visits[0].change == since_morning
+    expect ann.send(Server.history.overview())[0].change == since_morning
+    expect shown_to(ann, evening).change == since_morning
+    expect ann.send(Server.surveys.accepted_on(pier))[2].change == since_morning
+    expect past.trend?.points.map(it => it.amount) == [0, -1_250_000, -250_000]
+    expect past.trend?.length == 10_000
+  })
+}
