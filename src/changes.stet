@@ -45,10 +45,13 @@ pub spec fn spares_the_rest(before: State, after: State, id: Str) -> Bool {
     and identical(after.names, before.names)
 }
 
-// Whether the survey under `id` is now `expected`, apart from its revision, and that's all that
-// has changed.
+// Whether the survey under `id` is now `expected`, and that's all that has changed. It's a new
+// revision, unless it's just as it was.
 pub spec fn has_become(before: State, after: State, id: Str, expected: Survey) -> Bool {
-  now = access.saved(after, id) else return false
-  now.survey == Survey { ..expected, revision: now.survey.revision }
+  was = access.saved(before, id) else return false
+  revision = was.survey.revision + if expected == was.survey { 0 } else { 1 }
+  access.saved(after, id) is some(now)
+    and now.survey.revision == revision
+    and now == Opened { ..was, survey: Survey { ..expected, revision: now.survey.revision } }
     and spares_the_rest(before, after, id)
 }

@@ -19,7 +19,6 @@ pub Change is fields.Fields
 
 // `others` are the surveys of the same line, with the earliest first.
 pub fn since_previous(opened: Opened, others: [Opened], spacing: Spacing) -> Change? {
-  proved require access.is_in_order(others)
   claim every db: State {
     if has_past_of(db, opened, others, spacing) { is_change_of(db, opened.id, result) }
   }
@@ -167,6 +166,7 @@ pub spec fn has_past_of(db: State, opened: Opened, others: [Opened], spacing: Sp
   line_id = opened.survey.line_id
   access.saved(db, opened.id) == opened
     and db.lines.row(line_id)?.setup.spacing == spacing
+    and access.is_in_order(others)
     and every it in others {
       access.saved(db, it.id) == it and it.survey.line_id == line_id
     }

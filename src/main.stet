@@ -13,12 +13,40 @@ import server/http
 import server/private_rows
 import server/saved_state
 import ./access
+import ./comparing
+import ./corrections
+import ./fieldwork
+import ./history
+import ./log
 import ./people
+import ./privacy
+import ./review
 import ./routes
 import ./state { database }
+import ./surveys
 
 // Only the rules and access.open can look inside a saved survey.
 claim never uses private_rows.read_as except [state.State.rules, access.open]
+
+// privacy.stet has a proof for each of these. Write one there before you add another export here.
+claim never uses access.open except [
+  surveys.one,
+  surveys.accepted_on,
+  log.all,
+  log.to_do,
+  comparing.pair,
+  history.of_line,
+  history.overview,
+  fieldwork.record,
+  fieldwork.turn_back,
+  fieldwork.walk_on,
+  fieldwork.hand_in,
+  corrections.change_step,
+  corrections.change_details,
+  corrections.discard,
+  review.accept,
+  review.send_back,
+]
 
 fn main() {
   system.private_file_modes()  // so that this machine's other users can't read what it saves

@@ -7,7 +7,7 @@ import ./account
 import ./history { Change }
 import ./line { Setup }
 import ./state { State }
-import ./survey { Details, Progress }
+import ./survey { Details, Progress, Review, Survey }
 
 // A survey as someone saw it. Their screen may be out of date, so the page passes this back in
 // place of an id.
@@ -39,34 +39,35 @@ export query one(user: User, db: State, id: Text) -> FullSurvey {
   claim if succeeds { result.version.id == id and result.is_as_saved(db, user) }
 
   opened = access.survey(db, user, id, :read)
-  in_full(db, user, opened, access.surveys_of(db, user, opened.survey.line_id))
+  line_id = opened.survey.line_id
+  setup = access.line(db, user, line_id).setup
+  in_full(db, user, opened, setup, access.surveys_of(db, user, line_id))
 }
 
 // A line's accepted surveys, with the earliest first.
 export query accepted_on(user: User, db: State, line_id: Text) -> List<FullSurvey> {
+  claim succeeds == (db.lines.has(line_id) or history.accepted_on(db, user, line_id).is_empty())
   claim if succeeds {
     every shown in result { shown.is_as_saved(db, user) }
       and result.map(it => it.version.id) == history.accepted_on(db, user, line_id).map(it => it.id)
   }
 
   accepted = access.surveys_of(db, user, line_id).filter(it => it.survey.stage is :accepted)
-  accepted.map(opened => in_full(db, user, opened, accepted))
+  if accepted.is_empty() { return [] }
+  setup = access.line(db, user, line_id).setup
+  prove every it in accepted { history.has_past_of(db, it, accepted, setup.spacing) }
+  accepted.map(opened => in_full(db, user, opened, setup, accepted))
 }
 
-// `others` are the surveys of the same line.
-fn in_full(db: State, user: User, opened: Opened, others: [Opened]) -> FullSurvey {
-  proved require access.is_in_order(others)
-  proved require if db.lines.row(opened.survey.line_id) is some(on) {
-    history.has_past_of(db, opened, others, on.setup.spacing)
-  }
-
-  claim succeeds == db.lines.has(opened.survey.line_id)
-  claim if succeeds {
-    result.version.id == opened.id and result.is_as_saved(db, user)
+// `setup` is the survey's line's, and `others` are the surveys of that line.
+fn in_full(db: State, user: User, opened: Opened, setup: Setup, others: [Opened]) -> FullSurvey {
+  claim result.version.id == opened.id
+  claim if history.has_past_of(db, opened, others, setup.spacing)
+      and db.lines.row(opened.survey.line_id)?.setup == setup {
+    result.is_as_saved(db, user)
   }
 
   saved = opened.survey
-  setup = access.line(db, user, saved.line_id).setup
   FullSurvey {
     version: Version { id: opened.id, revision: saved.revision },
     line_id: saved.line_id,
@@ -78,16 +79,15 @@ fn in_full(db: State, user: User, opened: Opened, others: [Opened]) -> FullSurve
     progress: saved.progress(),
     wanted: saved.wanted(),
     change: history.since_previous(opened, others, setup.spacing),
-    review: saved.review.map(it => {
-      ShownReview {
-        scientist: account.name_of(db, it.scientist_id),
-        at: it.at,
-        message: it.message,
-      }
-    }),
+    review: shown_review(db, saved),
     may_review: access.refusal(user, opened, :review) is none,
     may_correct: access.refusal(user, opened, :correct) is none,
   }
+}
+
+fn shown_review(db: State, saved: Survey) -> ShownReview? {
+  Review { scientist_id, at, message } = try saved.review
+  ShownReview { scientist: account.name_of(db, scientist_id), at, message }
 }
 
 // Whether a survey is shown just as it's saved, with its own tolerance and its line's step length.
