@@ -152,3 +152,25 @@ test "every figure goes by the line's own step length, and by a survey earlier o
     expect past.trend?.length == 10_000
   })
 }
+
+test "a line's screens go by its own step length and tolerance" {
+  play(() => {
+    (ann, pier) = (joined("ann"), new_line("Pier", spacing: 5, tolerance: 35))
+    tab = ann.open_tab("/")
+    expect tab.texts(css(".line-card .about p")) == ["Steps of 5 m"]
+    _ = accepted(ann, pier, [-100, -100, -100], on: "2027-01-01")
+
+    // The axes run out to 15 m, with a tick every 2, and down to −500 mm.
+    tab.click("Pier")
+    expect tab.is_visible("Steps of 5 m, checked to within 35 mm")
+    expect drawn(tab, "polyline.age-0") == "0.00,0.00 33.33,20.00 66.67,40.00 100.00,60.00"
+    expect tab.texts(css(".recent .x-tick")).last() == "14"
+    point_across(tab, ".recent", 0.7)
+    expect tab.texts(css(".recent .readout > *")) == ["10 m out", "Jan 1, 2027: −200 mm"]
+    tab.click("Start a survey")
+    expect tab.has_text(css("dialog"), "Set your poles 5 m apart")
+    tab.click("Cancel")
+    tab.click("Field sheet")
+    expect tab.has_text(css("main"), "don't cancel to within 35 mm")
+  })
+}

@@ -2,9 +2,9 @@
 import test_tabs { BrowserTab, css }
 import server/scenarios { becomes_true, kill, start, wait }
 import ../share/profile { Step }
-import ./account { joined }
+import ./account { joined, signed_in }
 import ./main { play }
-import ./shore { enter, new_line, shown_to, walked_out }
+import ./shore { enter, new_line, set_tolerance, shown_to, walked_out }
 
 with scenarios, test_tabs
 
@@ -49,6 +49,32 @@ test "a volunteer walks out and back, repeats a step, and hands the survey in" {
       Step { out: -300, back: 200, repeat: -204 },
       Step { out: -75, back: 95 },
     ]
+  })
+}
+
+test "every screen goes by the tolerance that a survey began with, whatever its line's is now" {
+  play(() => {
+    (ann, north) = (joined("ann"), new_line(tolerance: 50))
+    id = walked_out(ann, north, [-100, -200])
+    set_tolerance(north, each(5, 500))
+    tab = ann.open_tab("/surveys/{id}")
+    expect tab.has_text(css("main"), "Out and back should cancel to within 50 mm.")
+
+    tab.click("Turn back at 4 m")
+    save(tab, "250")
+    expect prompt(tab)[0] == "Walking back · step 1"
+    save(tab, "151")
+    expect prompt(tab)[0] == "Please repeat · step 1"
+    expect tab.has_text(css(".prompt"), "are 51 mm apart, and this survey allows 50 mm")
+    expect tab.texts(css(".readings .status")) == ["Needs a repeat", "Agrees"]
+    expect tab.count(css(".chart .step")) == 1 and tab.count(css(".step.needs_repeat")) == 1
+    expect tab.texts(css(".legend span:has(.swatch)")) == ["Agrees", "Needs a repeat"]
+
+    save(tab, "50")  // This is just within the tolerance of the outward reading.
+    expect tab.texts(css(".readings .status")) == ["Repeated", "Agrees"]
+    tab.click("Hand it in")
+    office = signed_in("admin").open_tab("/surveys/{id}", browser: "office")
+    expect office.texts(css(".findings li"))[1..] == ["1 step was repeated."]
   })
 }
 

@@ -7,7 +7,7 @@ import ./corrections { every_correction, redating }
 import ./fieldwork
 import ./main { play }
 import ./people { invited }
-import ./shore { handed_in, new_line, seen_by, shown_to, walked_out }
+import ./shore { handed_in, new_line, seen_by, set_tolerance, shown_to, walked_out }
 
 with scenarios
 
@@ -28,6 +28,17 @@ test "a scientist accepts a survey, which everyone can then see" with test_tabs 
     expect not anns.is_visible("Correct step 1") and not office.is_visible("Accept")
     bos.reload()
     expect bos.texts(css(".readings b")) == ["+100", "−200"]
+  })
+}
+
+test "a scientist is told the survey's own tolerance, and not its line's" with test_tabs {
+  play(() => {
+    north = new_line(tolerance: 50)
+    id = handed_in(joined("ann"), north, [100])
+    set_tolerance(north, 5)
+    expect signed_in("admin")
+      .open_tab("/surveys/{id}")
+      .is_visible("They all agree to within 50 mm.")
   })
 }
 

@@ -1,9 +1,9 @@
 // What the scenes share. These call the server as the page would, to get a survey to where a test
 // begins.
-import calls { Seen }
+import calls { Edit, Seen }
 import server/scenarios { TestClient }
 import ../share/profile { Reading, Step }
-import ../share/units { Spacing }
+import ../share/units { Spacing, Tolerance }
 import ./account { signed_in }
 import ./corrections
 import ./fieldwork
@@ -13,9 +13,15 @@ import ./review
 import ./survey { day, Details }
 import ./surveys { FullSurvey, Version }
 
-// Sets up a line at Tern Bay, with a tolerance of 20 mm, and returns its id.
-pub fn new_line(name: Str = "North", spacing: Spacing = 2) -> Text {
-  signed_in("admin").send(Server.lines.add(Setup { beach: "Tern Bay", name, spacing }))
+// Sets up a line at Tern Bay, and returns its id.
+pub fn new_line(name: Str = "North", spacing: Spacing = 2, tolerance: Tolerance = 20) -> Text {
+  signed_in("admin").send(Server.lines.add(Setup { beach: "Tern Bay", name, spacing, tolerance }))
+}
+
+pub fn set_tolerance(line_id: Str, tolerance: Tolerance) {
+  admin = signed_in("admin")
+  setup = admin.send(Server.lines.one(line_id)).setup
+  _ = admin.send(Server.lines.change(line_id, Edit.of(setup, Setup { ..setup, tolerance })))
 }
 
 pub fn shown_to(person: TestClient, id: Str) -> FullSurvey { person.send(Server.surveys.one(id)) }
