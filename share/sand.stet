@@ -39,6 +39,10 @@ pub fn balance(changes: [Int], spacing: Spacing) -> Balance {
   // The net change is exact: it's the sum of the trapezoids, and a spacing's units are centimeters.
   claim 2 * (result.gained - result.lost)
     == range_list(1, changes.size).sum(i => spacing.units * 10 * (changes[i - 1] + changes[i]))
+  claim result.gained
+    == range_list(1, changes.size).sum(i => area_above(changes[i - 1], changes[i], spacing))
+  claim result.lost
+    == range_list(1, changes.size).sum(i => area_above(-changes[i - 1], -changes[i], spacing))
   claim result.gained >= 0 and result.lost >= 0
   claim if changes.all(change => change >= 0) { result.lost == 0 }
   claim if changes.all(change => change <= 0) { result.gained == 0 }
@@ -53,9 +57,19 @@ pub fn balance(changes: [Int], spacing: Spacing) -> Balance {
   Balance { gained, lost }
 }
 
+// The area that's above 0 and under a straight line across one step, rounded down. Where the line
+// crosses 0, that's a triangle whose base is high / (high - low) of the step.
+spec fn area_above(near: Int, far: Int, spacing: Spacing) -> Int {
+  (high, low, width) = (max(near, far), min(near, far), spacing.units * 10)
+  if high <= 0 { return 0 }
+  if low >= 0 { width * (near + far) / 2 } else { width * high * high / (2 * (high - low)) }
+}
+
 // `near` and `far` are the changes at a step's two poles.
 fn step_balance(near: Int, far: Int, spacing: Spacing) -> Balance {
   claim 2 * (result.gained - result.lost) == spacing.units * 10 * (near + far)
+  claim result.gained == area_above(near, far, spacing)
+  claim result.lost == area_above(-near, -far, spacing)
   claim result.gained >= 0 and result.lost >= 0
   claim if near >= 0 and far >= 0 { result.lost == 0 }
   claim if near <= 0 and far <= 0 { result.gained == 0 }
