@@ -34,6 +34,11 @@ export query pair(user: User, db: State, first: Text, second: Text) -> Pair {
     (ids == (first, second) or ids == (second, first)) and is_as_saved(db, result)
   }
 
+  claim if succeeds {
+    result.choices.map(it => it.id)
+      == access.surveys_of(db, user, result.line_id).reversed().map(it => it.id)
+  }
+
   // The sand figures never disagree with the heights beside them.
   claim if succeeds {
     (before, after) = (result.earlier.heights, result.later.heights)

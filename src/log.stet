@@ -44,6 +44,10 @@ pub fn entry(db: State, user: User, opened: Opened) -> Entry {
 
 // Every survey that the user may see, with the newest first.
 export query all(user: User, db: State) -> List<Entry> {
+  claim if succeeds {
+    result.map(it => it.id) == access.surveys(db, user).reversed().map(it => it.id)
+  }
+
   access.surveys(db, user).reversed().map(opened => entry(db, user, opened))
 }
 
@@ -51,6 +55,14 @@ export query all(user: User, db: State) -> List<Entry> {
 pub data ToDo { to_finish: List<Entry>, to_review: List<Entry> }
 
 export query to_do(user: User, db: State) -> ToDo {
+  claim if succeeds {
+    result.to_finish.map(it => it.id)
+        == access.own_surveys(db, user)
+          .filter(it => it.survey.stage is not :handed_in | :accepted)
+          .map(it => it.id)
+      and result.to_review.map(it => it.id) == access.surveys_to_review(db, user).map(it => it.id)
+  }
+
   unfinished =
     access.own_surveys(db, user).filter(it => it.survey.stage is :walking_out | :walking_back)
   ToDo {
