@@ -80,3 +80,27 @@ test "the stretches add up to the totals, and stay on shared ground" (
     reached = part.to
   }
 }
+
+test "two stretches meet where the profiles cross, whichever is on top" {
+  sign = each(1, -1)
+  expect stretches([0, sign * 300, sign * -100], 2).map(it => (it.to, it.amount))
+    == [(3_500, sign * 525_000), (4_000, sign * -25_000)]
+}
+
+test "each pole that changed is in a stretch that went the same way" (
+  later: List<Reading>,
+  spacing: Spacing,
+) {
+  changes = profile.heights(walked(later))
+  parts = stretches(changes, spacing)
+  for pole, change in changes {
+    at = units.distance(spacing, pole)
+    expect not parts.any(part => part.from < at < part.to and part.amount * change < 0)
+
+    // Between two of the steepest steps, a change of 6 mm makes less than the square millimeter
+    // that counts.
+    if change.abs() > 6 {
+      expect parts.any(part => part.from <= at <= part.to and part.amount * change > 0)
+    }
+  }
+}

@@ -114,3 +114,14 @@ test "the sand and the heights beside it both go by each survey's repeats" {
       == ["0.00 m³/m", "cubic meters per meter of shore", "0.27 m³/m", "0.27 m³/m"]
   })
 }
+
+test "it's said when the earlier survey is the longer one, or the one that isn't accepted" {
+  play(() => {
+    (ann, north) = (joined("ann"), new_line(spacing: 4))
+    january = handed_in(ann, north, [-100, -100, -100], on: "2027-01-05")
+    tab = comparing(ann, january, accepted(ann, north, [-200], on: "2027-02-10"))
+    expect figures(tab)[0] == "−0.20 m³/m"
+      and figures(tab)[4..] == ["4 m", "8 m more isn't compared"]
+    expect tab.has_text(css(".alert"), "This is provisional")
+  })
+}

@@ -4,7 +4,7 @@ import server/scenarios { TestClient, becomes_true, wait }
 import ./account { joined, signed_in }
 import ./main { play }
 import ./recording { save }
-import ./shore { handed_in, new_line, seen_by, shown_to, walked_out }
+import ./shore { correct, handed_in, new_line, seen_by, shown_to, walked_out }
 import ./survey { day }
 import ./surveys { table_rows }
 
@@ -21,6 +21,23 @@ test "a correction moves every height beyond it, and the survey stays handed in"
     tab.click("Save")
     expect tab.texts(css(".readings b")) == ["+100", "−210", "−260"]
     expect tab.is_visible("Awaiting review") and not tab.is_visible("Save")
+  })
+}
+
+test "correcting one reading keeps the step's others, each with its direction" with test_tabs {
+  play(() => {
+    (ann, sign) = (joined("ann"), each(1, -1))
+    id = handed_in(ann, new_line(spacing: 1.5), [-10, -20])
+    correct(ann, id, 1, Step { out: sign * 300, back: sign * -200, repeat: sign * 205 })
+    tab = ann.open_tab("/surveys/{id}")
+    tab.click("Correct step 2")
+    expect tab.is_visible("From 1.5 m to 3 m")
+    tab.type("Back in millimeters", "210")
+    tab.click("Save")
+    expect shown_to(ann, id).steps == [
+      Step { out: -10, back: 10 },
+      Step { out: sign * 300, back: sign * -210, repeat: sign * 205 },
+    ]
   })
 }
 

@@ -38,9 +38,11 @@ test "a volunteer walks out and back, repeats a step, and hands the survey in" {
 
     save(tab, "95")
     save(tab, "200")
+    expect tab.is_visible("Saved a rise of 200 mm for step 2.")
     expect prompt(tab) == ["Please repeat · step 2", "From 1.5 m to 3 m"]
     expect tab.has_text(css(".prompt"), "are 100 mm apart, and this survey allows 20 mm")
     save(tab, "204")
+    expect tab.is_visible("Saved a fall of 204 mm for step 2.")
     save(tab, "-38")  // A typed sign chooses the direction.
     tab.click("Hand it in")
     expect tab.is_visible("Awaiting review") and not tab.is_visible("Save the reading")
