@@ -17,6 +17,12 @@ export query one(user: User, db: State, id: Text) -> ListedLine {
 
 // Returns the new line's id.
 export mutation add(_: Staff, edit db: State, edit tx: Tx, setup: Setup) -> Text {
+  claim if succeeds {
+    db.lines.row(result) == Line { setup, is_retired: false }
+      and (old db).lines.row(result) is none
+      and spares_the_rest(old db, db, result)
+  }
+
   id = tx.new_id()
   check_name_is_free(db, id, setup)
   db.lines.insert(id, Line { setup })
@@ -25,6 +31,13 @@ export mutation add(_: Staff, edit db: State, edit tx: Tx, setup: Setup) -> Text
 
 // A survey that has been started keeps the tolerance that it began with.
 export mutation change(staff: Staff, edit db: State, id: Text, edited: Edit<Setup>) -> Setup {
+  claim if succeeds {
+    (old db).lines.row(id) is some(was)
+      and result == edited.over(was.setup)
+      and db.lines.row(id) == Line { ..was, setup: result }
+      and spares_the_rest(old db, db, id)
+  }
+
   saved = access.line_to_change(db, staff, id)
   setup = edited.over(saved.setup)
   check_name_is_free(db, id, setup)
@@ -40,10 +53,22 @@ export mutation change(staff: Staff, edit db: State, id: Text, edited: Edit<Setu
 }
 
 export mutation set_retired(staff: Staff, edit db: State, id: Text, is_retired: Bool) {
+  claim succeeds == (old db).lines.has(id)
+  claim if succeeds and (old db).lines.row(id) is some(was) {
+    db.lines.row(id) == Line { ..was, is_retired } and spares_the_rest(old db, db, id)
+  }
+
   db.lines.put(id, Line { ..access.line_to_change(db, staff, id), is_retired })
 }
 
 export mutation delete(staff: Staff, edit db: State, seen: Seen<ListedLine>) {
+  claim if succeeds {
+    shown = seen.value
+    (old db).lines.row(shown.id) == Line { setup: shown.setup, is_retired: shown.is_retired }
+      and db.lines.row(shown.id) is none
+      and spares_the_rest(old db, db, shown.id)
+  }
+
   id = seen.value.id
   seen.check_unchanged(listed(id, access.line_to_change(db, staff, id)))
   if has_surveys(db, id) {
@@ -59,4 +84,9 @@ fn check_name_is_free(db: State, id: Str, setup: Setup) {
   if db.lines.find(it => it.name, setup.name_key()) is some((other_id, _)) and other_id != id {
     fail calls.invalid("That beach already has a line with this name.", field: "name")
   }
+}
+
+// Whether every survey and every other line is as it was.
+spec fn spares_the_rest(before: State, after: State, id: Str) -> Bool {
+  after.lines.differs_only_at(before.lines, id) and identical(after.surveys, before.surveys)
 }

@@ -4,7 +4,7 @@ import ./account { joined, signed_in }
 import ./corrections
 import ./history
 import ./main { play }
-import ./shore { enter, new_line, seen_by, shown_to, walked_out }
+import ./shore { enter, new_line, seen_by, set_tolerance, shown_to, walked_out }
 
 with scenarios
 
@@ -111,6 +111,18 @@ test "a line can only be deleted while it has no surveys" with test_tabs {
     office.click("Delete it")
     expect office.address() == "/" and office.has_text(css(".empty"), "No lines yet")
     expect walked_out(ann, north, []) fails e and e.message.starts_with("There's no such line.")
+  })
+}
+
+test "a retired line stays so when it's changed, and isn't then deleted from an old screen" {
+  play(() => {
+    (admin, north) = (signed_in("admin"), new_line())
+    admin.send(Server.lines.set_retired(north, true))
+    seen = Seen.of(admin.send(Server.lines.one(north)))
+    set_tolerance(north, 35)
+    expect admin.send(Server.lines.delete(seen)) fails e and e.message.contains("changed")
+    now = admin.send(Server.lines.one(north))
+    expect now.is_retired and now.setup.tolerance == 35
   })
 }
 
