@@ -16,27 +16,44 @@ For every mutation:
 
 For the arithmetic, whatever the readings:
 - Each height is the exact sum of the outward readings before it, with repeats in their place. The walk back changes no height.
-- The list of what's still to measure has a repeat at just those steps that have none yet, and whose readings disagree by more than the tolerance.
-- A comparison is the same as if both surveys had stopped where the shorter one did. Its net change is exactly the area between the two profiles, counting a loss as negative.
+- A comparison is the same as if both surveys had stopped where the shorter one did. Its net change is exactly the area between the two profiles, counting a loss as negative. The sand gained is the area where the later profile is on top, and the sand lost is the rest, each rounded down to a square millimeter at each step.
 
-No query can look inside a saved survey except by one function, which gives an unaccepted one only to its volunteer or a scientist.
+For recording and reviewing a survey:
+- A survey starts with its line's tolerance. Once the volunteer has turned back, they're asked for a repeat at just those steps that have none yet, and whose readings disagree by more than that tolerance. Its status goes by the same rule, and so do handing it in and staying handed in after a correction.
+- A reading is taken only for a slot that's being asked for. It goes in that slot, and no other reading changes.
+- Each way to start, record, correct, hand in, discard, accept or send back a survey succeeds just when the person may do it and the request is valid. It then saves what was asked, and changes no other survey.
+- Those changes are refused if the survey isn't as the person's screen showed it, so a scientist accepts only what they saw. A change of the date or notes is refused only if those two have changed.
+- A change to a line that succeeds saves what was asked, and touches no other line and no survey. A line is deleted only as it was seen.
+
+For what the server sends:
+- A person is given just the surveys that they may see, as they were saved. Each list has all that belong in it, in order.
+- A comparison runs from the earlier survey to the later, by their saved readings and their line's step length. Its change at each pole is the difference between the heights that are sent with it.
+- "Since the last accepted" is against the accepted survey of that line which comes just before, even on the same day. That holds on a survey's screen, in a line's table and on its card. A trend uses all of the line's accepted surveys, over the ground that all of them covered. Both go by the line's own step length.
+- No reply that's made from a saved survey depends on one that the person may not see, whether by a figure, a count, an order or a refusal. Nor can a change copy one to where they'd see it. That's proved in src/privacy.stet for each export that can look inside a survey, and no other export can.
+
+### Where the proofs stop
+- They begin at an export's arguments and end at its reply. They take Stet's word for who is signed in, for the store, and that a later survey gets a higher id. They say nothing of a call that panics.
+- The rules "for every mutation" cover mutations that are added later, but not rows that another release saved. The other claims cover only the exports that have them.
+- The proof of privacy says nothing of timing, or of what a new survey's id tells. An export that counted the saved surveys without looking inside one would be outside it too.
 
 ## What's checked on every save
-A survey that's handed in or accepted has every step walked back, and every repeat taken. That's part of its type.
+- A survey that's handed in or accepted has every step walked back, and every repeat taken. That's part of its type, so it also holds for a mutation that has no claim.
+- No two lines on a beach have the same name.
+- Only a scientist can set someone else's name.
 
 ## What's only tested
-- Everything on the page: each figure, table, chart and download, and that a reading goes to the step that was asked for.
-- How a net change divides into sand gained and sand lost, and into stretches. The division is tested against a slow model.
-- Which surveys and which step length are passed to a comparison, a trend or a "since the last accepted".
-- That a change from a screen that's out of date is refused, so that a scientist accepts only what they saw.
-- That no list or count gives away someone else's unaccepted survey.
-- That people can do what they're allowed to, even with lost replies, races and restarts.
+- Everything on the page: each figure, table, chart and download, and that it sends the reading that was typed, the slot that it asked for and the version that it showed.
+- How the sand divides into stretches, the closing error, and the mark on a repeat that matches neither reading.
+- The names that are shown beside a survey, the review that's shown with it, and that every line has a card.
+- That a valid change to a line is accepted, and everything about accounts and roles.
+- That the exports which don't look inside a survey give none away.
+- That people can do what they're allowed to over a real connection, with lost replies, races and restarts.
 
 To run it all: `stet prove --thorough`, and then `stet test --thorough --scripts`.
 
 ## Finding your way
 - share/ has the arithmetic, which the server and the page both use. Start with profile.stet and sand.stet.
-- src/ is the server. state.stet has the tables and their rules, access.stet says who may do what, and survey.stet is a survey's life. The .tests files include the scenes, which drive the page.
+- src/ is the server. state.stet has the tables and their rules, access.stet says who may do what, and survey.stet is a survey's life. privacy.stet is only a proof. The .tests files include the scenes, which drive the page.
 - site/src/ is the page, which starts in app.stet.
 
 The page uses Stet's look, data tables, dialogs, toasts, icons and avatars. The charts are drawn by hand, since there's no part for them. These parts were left:
