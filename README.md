@@ -29,12 +29,12 @@ For what the server sends:
 - A person is given just the surveys that they may see, as they were saved. Each list has all that belong in it, in order.
 - A comparison runs from the earlier survey to the later, by their saved readings and their line's step length. Its change at each pole is the difference between the heights that are sent with it.
 - "Since the last accepted" is against the accepted survey of that line which comes just before, even on the same day. That holds on a survey's screen, in a line's table and on its card. A trend uses all of the line's accepted surveys, over the ground that all of them covered. Both go by the line's own step length.
-- No reply that's made from a saved survey depends on one that the person may not see, whether by a figure, a count, an order or a refusal. Nor can a change copy one to where they'd see it. That's proved in src/privacy.stet for each export that can look inside a survey, and no other export can.
+- No reply that's made from a saved survey depends on one that the person may not see, whether by a figure, a count, an order or a refusal. Nor can a change of theirs copy one to where they'd see it. That's proved in src/privacy.stet for each export that can look inside a survey, and no other export can.
 
 ### Where the proofs stop
 - They begin at an export's arguments and end at its reply. They take Stet's word for who is signed in, for the store, and that a later survey gets a higher id. They say nothing of a call that panics.
 - The rules "for every mutation" cover mutations that are added later, but not rows that another release saved. The other claims cover only the exports that have them.
-- The proof of privacy says nothing of timing, or of what a new survey's id tells. An export that counted the saved surveys without looking inside one would be outside it too.
+- The proof of privacy says nothing of timing, or of what a new survey's id tells. An export that counted the saved surveys, or read their ids or indexes, without looking inside one would be outside it too.
 
 ## What's checked on every save
 - A survey that's handed in or accepted has every step walked back, and every repeat taken. That's part of its type, so it also holds for a mutation that has no claim.

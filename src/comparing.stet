@@ -35,8 +35,7 @@ export query pair(user: User, db: State, first: Text, second: Text) -> Pair {
   }
 
   claim if succeeds {
-    result.choices.map(it => it.id)
-      == access.surveys_of(db, user, result.line_id).reversed().map(it => it.id)
+    log.are_of(result.choices, db, access.surveys_of(db, user, result.line_id).reversed())
   }
 
   // The sand figures never disagree with the heights beside them.
@@ -73,20 +72,18 @@ spec fn is_as_saved(db: State, shown: Pair) -> Bool {
   not access.comes_before(later, earlier)
     and shown.line_id == earlier.survey.line_id
     and shown.setup == on.setup
-    and shown.earlier.is_of(earlier)
-    and shown.later.is_of(later)
+    and shown.earlier.is_of(db, earlier)
+    and shown.later.is_of(db, later)
     and shown.comparison == sand.compare(earlier.survey.steps, later.survey.steps, on.setup.spacing)
 }
 
-pub spec fn Side.is_of(self, opened: Opened) -> Bool {
-  @entry.id == opened.id
-    and @entry.day == opened.survey.details.day
-    and @heights == profile.heights(opened.survey.steps)
+pub spec fn Side.is_of(self, db: State, opened: Opened) -> Bool {
+  @entry.is_of(db, opened) and @heights == profile.heights(opened.survey.steps)
 }
 
 pub fn side(db: State, user: User, opened: Opened) -> Side {
   claim succeeds == db.lines.has(opened.survey.line_id)
-  claim if succeeds { result.is_of(opened) }
+  claim if succeeds { result.is_of(db, opened) }
 
   Side { entry: log.entry(db, user, opened), heights: profile.heights(opened.survey.steps) }
 }

@@ -68,16 +68,18 @@ const recent_count = 5
 export query of_line(user: User, db: State, line_id: Text) -> History {
   claim succeeds == db.lines.has(line_id)
   claim if succeeds {
-    result.visits.map(it => it.entry.id)
-        == access.surveys_of(db, user, line_id).reversed().map(it => it.id)
-      and every visit in result.visits { is_change_of(db, visit.entry.id, visit.change) }
+    log.are_of(
+      result.visits.map(it => it.entry),
+      db,
+      access.surveys_of(db, user, line_id).reversed(),
+    ) and every visit in result.visits { is_change_of(db, visit.entry.id, visit.change) }
   }
 
   claim if succeeds and db.lines.row(line_id) is some(on) {
     past = accepted_on(db, user, line_id)
     is_trend_of(result.trend, past, on.setup.spacing)
       and result.recent.size == min(past.size, 5)
-      and every age, side in result.recent { side.is_of(past[past.size - 1 - age]) }
+      and every age, side in result.recent { side.is_of(db, past[past.size - 1 - age]) }
   }
 
   spacing = access.line(db, user, line_id).setup.spacing
@@ -97,7 +99,7 @@ fn recent_profiles(db: State, user: User, accepted: [Opened]) -> List<Side> {
   proved require every it in accepted { db.lines.has(it.survey.line_id) }
   claim succeeds
     and result.size == min(accepted.size, recent_count)
-    and every age, side in result { side.is_of(accepted[accepted.size - 1 - age]) }
+    and every age, side in result { side.is_of(db, accepted[accepted.size - 1 - age]) }
 
   accepted[max(accepted.size - recent_count, 0)..].reversed()
     .map(it => comparing.side(db, user, it))
@@ -202,6 +204,6 @@ spec fn Overview.is_of(self, db: State, user: User) -> Bool {
   last = accepted.last() else return @survey_count == 0 and @latest is none and @change is none
   @survey_count == accepted.size
     and @latest is some(side)
-    and side.is_of(last)
+    and side.is_of(db, last)
     and is_change_of(db, last.id, @change)
 }

@@ -21,14 +21,8 @@ pub data Entry {
 pub Entry is fields.Fields
 
 pub fn entry(db: State, user: User, opened: Opened) -> Entry {
-  spec saved_line = db.lines.row(opened.survey.line_id)
-  claim succeeds == (saved_line is not none)
-  claim if succeeds and saved_line is some(on) {
-    result.id == opened.id
-      and result.day == opened.survey.details.day
-      and result.length == on.setup.spacing.units * 10 * opened.survey.steps.size
-      and result.progress == opened.survey.progress()
-  }
+  claim succeeds == db.lines.has(opened.survey.line_id)
+  claim if succeeds { result.is_of(db, opened) }
 
   setup = access.line(db, user, opened.survey.line_id).setup
   Entry {
@@ -44,9 +38,9 @@ pub fn entry(db: State, user: User, opened: Opened) -> Entry {
 
 // Every survey that the user may see, with the newest first.
 export query all(user: User, db: State) -> List<Entry> {
-  claim if succeeds {
-    result.map(it => it.id) == access.surveys(db, user).reversed().map(it => it.id)
-  }
+  spec visible = access.surveys(db, user)
+  claim if every it in visible { db.lines.has(it.survey.line_id) } { succeeds }
+  claim if succeeds { are_of(result, db, visible.reversed()) }
 
   access.surveys(db, user).reversed().map(opened => entry(db, user, opened))
 }
@@ -55,12 +49,16 @@ export query all(user: User, db: State) -> List<Entry> {
 pub data ToDo { to_finish: List<Entry>, to_review: List<Entry> }
 
 export query to_do(user: User, db: State) -> ToDo {
+  claim if every it: Opened {
+    access.saved(db, it.id) != it or db.lines.has(it.survey.line_id)
+  } {
+    succeeds
+  }
+
   claim if succeeds {
-    result.to_finish.map(it => it.id)
-        == access.own_surveys(db, user)
-          .filter(it => it.survey.stage is not :handed_in | :accepted)
-          .map(it => it.id)
-      and result.to_review.map(it => it.id) == access.surveys_to_review(db, user).map(it => it.id)
+    own = access.own_surveys(db, user).filter(it => it.survey.stage is not :handed_in | :accepted)
+    are_of(result.to_finish, db, own)
+      and are_of(result.to_review, db, access.surveys_to_review(db, user))
   }
 
   unfinished =
@@ -69,4 +67,18 @@ export query to_do(user: User, db: State) -> ToDo {
     to_finish: unfinished.map(opened => entry(db, user, opened)),
     to_review: access.surveys_to_review(db, user).map(opened => entry(db, user, opened)),
   }
+}
+
+// ## What the claims go by
+
+pub spec fn Entry.is_of(self, db: State, opened: Opened) -> Bool {
+  on = db.lines.row(opened.survey.line_id) else return false
+  @id == opened.id
+    and @day == opened.survey.details.day
+    and @length == on.setup.spacing.units * 10 * opened.survey.steps.size
+    and @progress == opened.survey.progress()
+}
+
+pub spec fn are_of(entries: [Entry], db: State, surveys: [Opened]) -> Bool {
+  entries.size == surveys.size and every i, shown in entries { shown.is_of(db, surveys[i]) }
 }
