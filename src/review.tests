@@ -7,7 +7,7 @@ import ./corrections { every_correction, redating }
 import ./fieldwork
 import ./main { play }
 import ./people { invited }
-import ./shore { handed_in, new_line, seen_by, set_tolerance, shown_to, walked_out }
+import ./shore { correct, enter, handed_in, new_line, seen_by, set_tolerance, shown_to, walked_out }
 
 with scenarios
 
@@ -122,6 +122,24 @@ test "a survey that's corrected under the scientist's eyes isn't accepted unread
     office.click("Accept it")
     expect office.has_text(css("body"), "has changed since")
     expect shown_to(ann, id).progress is :handed_in
+  })
+}
+
+test "a survey that's reworked and handed in again isn't accepted unread" with test_tabs {
+  play(() => {
+    ann = joined("ann")
+    id = handed_in(ann, new_line(), [100])
+    office = signed_in("admin").open_tab("/surveys/{id}")
+    correct(ann, id, 0, Step { out: 900, back: -100 })
+    expect becomes_true(2s, () => not office.is_visible("Accept"))
+    enter(ann, id, [880])
+    ann.send(Server.fieldwork.hand_in(seen_by(ann, id)))
+
+    wait(2s)
+    office.click("Accept")
+    office.click("Accept it")
+    expect shown_to(ann, id).progress is :handed_in
+    expect office.has_text(css("body"), "has changed since")
   })
 }
 
