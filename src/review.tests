@@ -1,6 +1,6 @@
 import tasks
 import test_tabs { css }
-import server/scenarios { becomes_true, kill, start, wait }
+import server/scenarios { TestClient, becomes_true, kill, start, wait }
 import ../share/profile { Step }
 import ./account { joined, signed_in }
 import ./corrections { every_correction, redating }
@@ -140,6 +140,58 @@ test "a survey that's reworked and handed in again isn't accepted unread" with t
     office.click("Accept it")
     expect shown_to(ann, id).progress is :handed_in
     expect office.has_text(css("body"), "has changed since")
+  })
+}
+
+type Rework = correct | upset | insert | extend | redate | answer_a_query
+
+// Changes a survey that's handed in, and hands it in again. Each wait lets a page draw that stage.
+fn rework(ann: TestClient, id: Str, how: Rework) {
+  seen = seen_by(ann, id)
+  match how {
+    :correct => correct(ann, id, 0, Step { out: 900, back: -900 })
+    :upset => correct(ann, id, 0, Step { out: 900, back: -100 })
+    :insert => ann.send(Server.corrections.change_step(seen, 0, :insert_before(Step { out: 7 })))
+    :extend => ann.send(Server.fieldwork.walk_on(seen))
+    :redate => _ = ann.send(redating(ann, id))
+    :answer_a_query => signed_in("admin").send(Server.review.send_back(seen, "Is this right?"))
+  }
+
+  wait(2s)
+  if how is :extend {
+    enter(ann, id, [0])
+    ann.send(Server.fieldwork.turn_back(seen_by(ann, id)))
+  }
+
+  while not shown_to(ann, id).wanted.is_empty() { enter(ann, id, [0]) }
+  ann.send(Server.fieldwork.hand_in(seen_by(ann, id)))
+  wait(2s)
+}
+
+test "however a survey changes on a scientist's screen, they're told once before they decide"
+    with test_tabs {
+  set_time_limit(3m)
+  play(() => {
+    (ann, (sue, _)) = (joined("ann"), invited("sue", :scientist))
+    id = handed_in(ann, new_line(), [100])
+    office = sue.open_tab("/surveys/{id}")
+    rework(ann, id, Rework.all[each(0..Rework.all.size)])
+
+    is_accepting = each(true, false)
+    if not is_accepting {
+      office.click("Send back")
+      office.type("What needs another look?", "It's steep.")
+    }
+
+    for is_warned in [false, true] {
+      expect shown_to(ann, id).progress is :handed_in
+      expect office.has_text(css("body"), "has changed since") == is_warned
+      if is_accepting { office.click("Accept") }
+      office.click(if is_accepting { "Accept it" } else { "Send it back" })
+      wait(1s)
+    }
+
+    expect shown_to(ann, id).progress == if is_accepting { :accepted } else { :sent_back }
   })
 }
 
