@@ -51,3 +51,4 @@ Anyone can join, as a volunteer. A visitor who isn't signed in sees none of the 
 - On the way back, a repeat is asked for at once, while the poles are in place. The volunteer can put it off until they reach the marker.
 - A repeat can also be entered as a correction, where none was asked for. It then counts like any other.
 - People can change their own name, and their earlier surveys then show the new one.
+- If a survey changes while a scientist has it open for review, their next Accept or Send back is stopped once, to tell them so.

@@ -7,15 +7,13 @@ import widgets/toasts
 import ../../src/review
 import ../../src/surveys { FullSurvey, Version }
 
-pub view ReviewPanel(survey: FullSurvey) {
-  // The volunteer may still correct a reading while the scientist is looking.
-  live decision = calls.deciding_on(survey.version)
+pub view ReviewPanel(survey: FullSurvey, seen: Seen<Version>) {
   var is_sending_back = false
 
   fn accept() {
     detail = "Everyone will be able to see it, and nobody will be able to change it."
     if await dialog.confirm("Accept this survey?", detail, accept: "Accept it") {
-      await Server.review.accept(@decision.seen)
+      await Server.review.accept(seen)
       toasts.show("The survey has been accepted.", kind: :success)
     }
   }
@@ -32,7 +30,7 @@ pub view ReviewPanel(survey: FullSurvey) {
   if @is_sending_back {
     <SendBackDialog
       volunteer={survey.volunteer}
-      seen={@decision.seen}
+      seen={seen}
       on.close={@is_sending_back = false}
     />
   }

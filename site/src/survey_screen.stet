@@ -22,6 +22,10 @@ view SurveyScreen(id: Text) at "/surveys/{id}" in Shell {
   live day = locale.date(@survey.details.day)
   live is_recording = @survey.may_correct and @survey.progress is not :handed_in
 
+  // The volunteer may change the survey while a scientist is looking. That can take the review
+  // panel away for a while, so it's the screen that remembers what they saw.
+  live reviewed = calls.deciding_on(@survey.version)
+
   // A repeat that's put off is asked for once there's nothing else to measure.
   var put_off = List<Slot>()
   live next = @survey.wanted.first_where(slot => not @put_off.has(slot)) else @survey.wanted.first()
@@ -41,7 +45,7 @@ view SurveyScreen(id: Text) at "/surveys/{id}" in Shell {
   </header>
   <ReviewNotice survey={@survey}/>
   <div class="workspace" class.has-panel={@is_recording or @survey.may_review}>
-    if @survey.may_review { <ReviewPanel survey={@survey}/> }
+    if @survey.may_review { <ReviewPanel survey={@survey} seen={@reviewed.seen}/> }
     if @is_recording {
       <Recorder survey={@survey} next={@next} on.put_off={@put_off.push(value)}/>
     }
