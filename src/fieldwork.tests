@@ -2,8 +2,10 @@ import tasks
 import server/scenarios { anonymous, kill, wait }
 import ../share/profile { Step }
 import ./account { joined, signed_in }
+import ./corrections
 import ./main { play }
-import ./shore { enter, new_line, seen_by, shown_to, walked_out }
+import ./review
+import ./shore { enter, handed_in, new_line, seen_by, shown_to, walked_out }
 import ./survey { day }
 
 with scenarios
@@ -34,6 +36,26 @@ test "a survey can be dated today anywhere on Earth, but no later" {
     expect ann.send(starting) fails e and e.message == "That day hasn't come yet."
     wait(1h)  // It's now past midnight in Kiribati.
     expect (ann.send(starting) fails _) == (on == "9999-12-31")
+  })
+}
+
+test "one volunteer can't pile up surveys that nobody else can remove" {
+  set_time_limit(2m)
+  play(() => {
+    (ann, bo, sue, north) = (joined("ann"), joined("bo"), signed_in("admin"), new_line())
+    waiting = handed_in(ann, north, [-10])
+    unfinished = List.filled_by(199, _ => walked_out(ann, north, []))
+    starting = Server.fieldwork.start(north, Details { day: day("2027-03-01") })
+    expect ann.send(starting) fails e and e.message.starts_with("You have 200 surveys")
+
+    // That holds up nobody else, nor her own work. Each that's accepted or discarded makes room.
+    _ = bo.send(starting)
+    enter(ann, unfinished[0], [-10])
+    sue.send(Server.review.accept(seen_by(sue, waiting)))
+    _ = ann.send(starting)
+    ann.send(Server.corrections.discard(seen_by(ann, unfinished[0])))
+    _ = ann.send(starting)
+    expect ann.send(starting) fails e and e.kind is :invalid
   })
 }
 
