@@ -90,6 +90,12 @@ pub State is saved_state.Stored {
       surveys_start_on_open_lines(before, after),
     )
     proved require kept_open_line
+
+    kept_limit = tx.keeps_rule(
+      "a new survey leaves its volunteer within the limit on those that aren't accepted",
+      volunteers_stay_within_limit(before, after),
+    )
+    proved require kept_limit
   }
 }
 
@@ -127,6 +133,14 @@ fn surveys_start_on_open_lines(before: State, after: State) -> Bool {
     before.surveys,
     row => inside(row).line_id,
     id => after.lines.get(id)?.is_retired == false,
+  )
+}
+
+fn volunteers_stay_within_limit(before: State, after: State) -> Bool {
+  after.surveys.all_new_values(
+    before.surveys,
+    row => row.owner,
+    owner => after.surveys.count_by(it => it.unaccepted, owner) <= survey.most_unaccepted,
   )
 }
 

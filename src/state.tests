@@ -101,3 +101,11 @@ test "a survey starts on a line that's in use" {
   started = Private("ann", Survey { ..survey_at(:walking_out), line_id })
   expect is_allowed("ann", db => db.surveys.put("new", started)) == (line_id == "east")
 }
+
+test "a new survey leaves its volunteer within the limit on those that aren't accepted" {
+  count = each(197, 198)  // Ann already has three, and one that's accepted.
+  started = Private("ann", survey_at(each(Stage.walking_out, Stage.handed_in)))
+  expect is_allowed("ann", db => {
+    for number in 0..count { db.surveys.put("new {number}", started) }
+  }) == (count == 197)
+}

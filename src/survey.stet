@@ -36,8 +36,17 @@ pub data Survey {
   revision: Int = 1,  // This goes up at each change, so that a screen that's behind can be refused.
 } where stage is :walking_out | :walking_back or profile.is_complete(steps, tolerance)
 
+// How many surveys one volunteer may have that aren't accepted. Anyone can join, nobody else can
+// discard those, and a scientist's screens have to load them all.
+pub const most_unaccepted = 200
+
 // A saved survey's owner is its volunteer.
-pub data Indexes { line: store.Index<Text>, volunteer: store.Index<Text>, stage: store.Index<Text> }
+pub data Indexes {
+  line: store.Index<Text>,
+  volunteer: store.Index<Text>,
+  stage: store.Index<Text>,
+  unaccepted: store.Index<Text>,  // by volunteer
+}
 
 pub Indexes is store.Indexes<Text, Private<Survey>> {
   fn add_keys(edit self, _id: Text, stored: Private<Survey>) {
@@ -46,6 +55,7 @@ pub Indexes is store.Indexes<Text, Private<Survey>> {
     stage = stored.read_for_index(@stage).stage
     @stage.add(stage.name)
     @volunteer.add(stored.owner)
+    if stage != :accepted { @unaccepted.add(stored.owner) }
   }
 }
 
