@@ -38,6 +38,7 @@ Anyone can join, as a volunteer. A visitor who isn't signed in sees none of the 
 - A disagreement of exactly the tolerance needs no repeat.
 - A survey keeps the tolerance that its line had when the survey was started.
 - A reading is a whole number of millimeters, up to 5,000 either way. A survey has up to 500 steps. A step is 0.25 to 20 m long, and a tolerance is 1 to 500 mm.
+- A volunteer who has 200 surveys that aren't accepted can't start another, until one is accepted or discarded.
 - A survey's date can't be before 1900, or later than it is anywhere on Earth.
 - A survey that has been handed in can still be corrected. It stays handed in, unless the correction leaves a reading missing or a repeat to take.
 - A scientist who sends a survey back has to say why. That message is erased when the survey is accepted, since everyone can see the survey from then on.

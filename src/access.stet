@@ -7,7 +7,7 @@ import server/private_rows { Private }
 import ./line { Line }
 import ./roles { Role }
 import ./state { State }
-import ./survey { Stage, Survey }
+import ./survey { most_unaccepted, Stage, Survey }
 
 pub fn is_scientist(user: User) -> Bool { user.role >= Role.scientist.rank() }
 
@@ -107,6 +107,15 @@ pub fn survey(db: State, user: User, id: Str, action: Action) -> Opened {
 
 fn no_such_survey() -> calls.CallError {
   calls.not_found("That survey has been discarded, or isn't yours to see.")
+}
+
+pub fn check_room_for_survey(db: State, user: User) {
+  count = db.surveys.count_by(it => it.unaccepted, user.id)
+  if count >= most_unaccepted {
+    fail calls.invalid(
+      "You have {count} surveys that aren't accepted. Discard some, or wait for a scientist to accept them."
+    )
+  }
 }
 
 // Each list has all of its surveys that the user may see and no others, with the earliest first.

@@ -18,7 +18,10 @@ export mutation start(
   details: Details,
 ) -> Text {
   spec saved_line = (old db).lines.row(line_id)
-  claim succeeds == (saved_line?.is_retired == false and details.has_come(old tx.now))
+  claim succeeds
+    == (saved_line?.is_retired == false
+      and details.has_come(old tx.now)
+      and (old db).surveys.count_by(it => it.unaccepted, user.id) < 200)
   claim if succeeds and saved_line is some(on) {
     started = Survey { line_id, tolerance: on.setup.tolerance, details }
     access.saved(db, result) == Opened { id: result, volunteer_id: user.id, survey: started }
@@ -32,6 +35,7 @@ export mutation start(
   }
 
   details.check_day(tx.now)
+  access.check_room_for_survey(db, user)
 
   id = tx.new_id()
   db.surveys.insert(id, Private(user.id, Survey {
