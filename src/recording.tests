@@ -153,6 +153,19 @@ test "a reading doesn't slip to the next step when another device has saved this
   })
 }
 
+test "a reading that's typed for the way back doesn't become a new step at the sea end" {
+  play(() => {
+    ann = joined("ann")
+    id = walked_out(ann, new_line(), [-10])
+    tab = ann.open_tab("/surveys/{id}")
+    tab.click("Turn back at 2 m")
+    tab.type(field, "12")
+    tab.click("Add steps at the sea end")
+    tab.click("Save the reading")
+    expect shown_to(ann, id).steps == [Step { out: -10 }]
+  })
+}
+
 test "a survey goes on from where it was, after a restart and on a later day" {
   play(() => {
     ann = joined("ann")
