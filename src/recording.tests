@@ -166,6 +166,74 @@ test "a reading that's typed for the way back doesn't become a new step at the s
   })
 }
 
+// What can happen between typing a reading and saving it.
+type Interruption =
+  | add_steps
+  | correct_slightly
+  | correct_greatly
+  | insert_step
+  | remove_step
+  | change_notes
+  | other_device_records
+  | save_goes_unanswered
+
+test "whatever interrupts it, a reading is saved for the step that it was typed for, or not at all" {
+  set_time_limit(3m)
+  play(() => {
+    ann = joined("ann")
+    id = walked_out(ann, new_line(), [-10, -20, -30, -40])
+    tab = ann.open_tab("/surveys/{id}")
+    tab.click("Turn back at 8 m")
+    save(tab, "40")
+    tab.type(field, "31")
+
+    interruption = Interruption.all[each(0..Interruption.all.size)]
+    match interruption {
+      :add_steps => tab.click("Add steps at the sea end")
+      :correct_slightly | :correct_greatly => {
+        tab.click("Correct it")
+        tab.type("Back in millimeters", if interruption is :correct_slightly { "41" } else { "90" })
+        tab.click("Save")
+      }
+      :insert_step => {
+        tab.click("Correct step 1")
+        tab.click("Insert a step before it")
+        tab.type("Out in millimeters", "7")
+        tab.click("Save")
+      }
+      :remove_step => {
+        tab.click("Correct step 1")
+        tab.click("Remove this step")
+        tab.click("Remove it")
+      }
+      :change_notes => {
+        tab.click("Date and notes")
+        tab.type("Notes", "Fog")
+        tab.click("Save")
+      }
+      :other_device_records => enter(ann, id, [29])
+      :save_goes_unanswered => {
+        tab.set_network(:lost_reply(1_000))
+        tab.click("Save the reading")
+        wait(2m)
+        tab.set_network(:ok)
+      }
+    }
+
+    wait(1m)
+    var expected = shown_to(ann, id).steps
+    is_still_asked = prompt(tab)[0] == "Walking back · step 3"
+    expect is_still_asked == (interruption is :correct_slightly | :change_notes)
+    if is_still_asked { expected[2].back = 31 }
+    for _ in 0..3 {
+      tab.click("Save the reading")
+      wait(1s)
+    }
+
+    expect shown_to(ann, id).steps == expected
+  })
+}
+
 test "a survey goes on from where it was, after a restart and on a later day" {
   play(() => {
     ann = joined("ann")
