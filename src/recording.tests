@@ -163,6 +163,10 @@ test "a reading that's typed for the way back doesn't become a new step at the s
     tab.click("Add steps at the sea end")
     tab.click("Save the reading")
     expect shown_to(ann, id).steps == [Step { out: -10 }]
+
+    expect tab.has_text(css(".field-error"), "type its reading afresh") and tab.value(field) == "12"
+    save(tab, "25")
+    expect shown_to(ann, id).steps == [Step { out: -10 }, Step { out: -25 }]
   })
 }
 

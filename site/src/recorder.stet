@@ -75,7 +75,11 @@ view ReadingForm(survey: FullSurvey, slot: Slot, seen: Seen<Version>, on.save: S
   // A beach mostly keeps its slope, so a choice lasts for as long as the leg does.
   var chosen = Map<Leg, Direction>()
   live direction = @chosen.get(slot.leg) else usual_direction(slot.leg)
-  var has_typed = false
+
+  // One field serves every slot, to keep a phone's keypad open. So what's typed in it can outlast
+  // the slot that it's for, as when a correction calls for a repeat.
+  var typed_for: Slot? = none
+  live has_typed = @typed_for is not none
 
   fn choose(new_direction: Direction) {
     @chosen[slot.leg] = new_direction
@@ -83,8 +87,15 @@ view ReadingForm(survey: FullSurvey, slot: Slot, seen: Seen<Version>, on.save: S
   }
 
   fn save(size: Millimeters) {
+    if @typed_for is some(intended) and intended != slot {
+      fail calls.invalid(
+        "What's asked for has changed since you typed this. Check the step, and type its reading afresh.",
+        field: "size",
+      )
+    }
+
     await Server.fieldwork.record(seen, slot, slope.reading(@direction, size))
-    @has_typed = false
+    @typed_for = none
     on.save(slot)
   }
 
@@ -106,7 +117,7 @@ view ReadingForm(survey: FullSurvey, slot: Slot, seen: Seen<Version>, on.save: S
           inputmode="numeric"
           autocomplete="off"
           required
-          on.input={@has_typed = not value.is_empty()}
+          on.input={@typed_for = if value.is_empty() { none } else { slot }}
           on.keydown={
             if event.key is "+" | "-" {
               event.prevent_default()
@@ -120,7 +131,7 @@ view ReadingForm(survey: FullSurvey, slot: Slot, seen: Seen<Version>, on.save: S
     <button class="primary">"Save the reading"</button>
   </form>
 
-  // These wait while there's a reading to save, which would otherwise go to a different slot.
+  // These wait while there's a reading to save, since they move on to another slot.
   if slot.leg is :out and slot.index > 0 {
     <button disabled={@has_typed} on.click={await Server.fieldwork.turn_back(seen)}>
       <Icon name={icons.undo_2}/>"Turn back at {words.distance(survey.setup.spacing, slot.index)}"
