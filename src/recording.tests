@@ -120,6 +120,21 @@ test "zooming out doesn't turn a rise into a fall" {
   })
 }
 
+test "only a sign that's typed by itself changes a reading's direction" {
+  play(() => {
+    ann = joined("ann")
+    id = walked_out(ann, new_line(), [])
+    tab = ann.open_tab("/surveys/{id}")
+    (chosen, sign, held) =
+      (each("Rise", "Fall"), each("+", "-"), each("", "ctrl+", "meta+", "alt+"))
+    tab.click(chosen)
+    tab.press_in(field, "{held}{sign}")
+    save(tab, "40")
+    is_rise = if held.is_empty() { sign == "+" } else { chosen == "Rise" }
+    expect shown_to(ann, id).steps == [Step { out: if is_rise { 40 } else { -40 } }]
+  })
+}
+
 test "a reading is saved once, whatever the network does" {
   play(() => {
     ann = joined("ann")
