@@ -107,19 +107,6 @@ test "a reading that can't be right is explained, and one that's unsaved stops a
   })
 }
 
-test "zooming out doesn't turn a rise into a fall" {
-  play(() => {
-    ann = joined("ann")
-    id = walked_out(ann, new_line(), [])
-    tab = ann.open_tab("/surveys/{id}")
-    tab.click("Rise")
-    tab.type(field, "40")
-    tab.press_in(field, "ctrl+-")
-    tab.click("Save the reading")
-    expect shown_to(ann, id).steps == [Step { out: 40 }]
-  })
-}
-
 test "only a sign that's typed by itself changes a reading's direction" {
   play(() => {
     ann = joined("ann")

@@ -119,7 +119,7 @@ view ReadingForm(survey: FullSurvey, slot: Slot, seen: Seen<Version>, on.save: S
           required
           on.input={@typed_for = if value.is_empty() { none } else { slot }}
           on.keydown={
-            if event.key is "+" | "-" {
+            if event.key is "+" | "-" and not (event.ctrl or event.meta or event.alt) {
               event.prevent_default()
               choose(if event.key == "+" { :rise } else { :fall })
             }
