@@ -71,6 +71,19 @@ test "the reading that was just saved can be corrected on the spot" with test_ta
   })
 }
 
+test "putting in a missed step doesn't make another look like the one just saved" with test_tabs {
+  play(() => {
+    ann = joined("ann")
+    tab = ann.open_tab("/surveys/{walked_out(ann, new_line(), [-10])}")
+    save(tab, "55")
+    tab.click("Correct step 1")
+    tab.click("Insert a step before it")
+    tab.type("Out in millimeters", "7")
+    tab.click("Save")
+    expect not tab.is_visible("Saved a fall of 10 mm for step 2.")
+  })
+}
+
 test "a volunteer puts in a step that they missed, and removes another" with test_tabs {
   play(() => {
     ann = joined("ann")
