@@ -4,7 +4,7 @@ import server/scenarios { TestClient, becomes_true, wait }
 import ./account { joined, signed_in }
 import ./main { play }
 import ./recording { save }
-import ./shore { correct, handed_in, new_line, seen_by, shown_to, walked_out }
+import ./shore { correct, enter, handed_in, new_line, seen_by, shown_to, walked_out }
 import ./survey { day }
 import ./surveys { table_rows }
 
@@ -81,6 +81,40 @@ test "putting in a missed step doesn't make another look like the one just saved
     tab.type("Out in millimeters", "7")
     tab.click("Save")
     expect not tab.is_visible("Saved a fall of 10 mm for step 2.")
+  })
+}
+
+test "however the steps are renumbered, the panel shows the reading just saved or none"
+    with test_tabs {
+  set_time_limit(3m)
+  play(() => {
+    ann = joined("ann")
+    id = walked_out(ann, new_line(), [-10, -20, -30])
+    tab = ann.open_tab("/surveys/{id}")
+    if each(false, true) { tab.click("Turn back at 6 m") }
+    save(tab, "35")
+
+    for _ in 0..2 {
+      change: StepChange = each(:insert_before(Step { out: 7, back: -7 }), :remove)
+      ann.send(Server.corrections.change_step(seen_by(ann, id), each(0, 1), change))
+      wait(2s)
+      expect tab.texts(css(".last-saved")).all(text => text.contains(" of 35 mm "))
+    }
+  })
+}
+
+test "a dialog that closed when its step was removed doesn't open on a later one" with test_tabs {
+  play(() => {
+    ann = joined("ann")
+    id = walked_out(ann, new_line(), [-10])
+    tab = ann.open_tab("/surveys/{id}")
+    save(tab, "55")
+    tab.click(each("Correct it", "Correct step 2"))
+    ann.send(Server.corrections.change_step(seen_by(ann, id), 1, :remove))
+    expect becomes_true(2s, () => tab.count(css("dialog")) == 0)
+    enter(ann, id, [-60])
+    wait(2s)
+    expect tab.texts(css(".readings b")) == ["−10", "−70"] and tab.count(css("dialog")) == 0
   })
 }
 
