@@ -81,6 +81,8 @@ test "putting in a missed step doesn't make another look like the one just saved
     tab.type("Out in millimeters", "7")
     tab.click("Save")
     expect not tab.is_visible("Saved a fall of 10 mm for step 2.")
+    save(tab, "60")
+    expect tab.is_visible("Saved a fall of 60 mm for step 4.")
   })
 }
 

@@ -102,6 +102,13 @@ pub view ReadingsTable(survey: FullSurvey) {
     on.query: @query = value,
   )
 
+  // Otherwise the dialog would come back, on whichever step next has that number.
+  task forget_removed_step {
+    restart on survey.steps.size
+
+    if @correcting is some(index) and index >= survey.steps.size { @correcting = none }
+  }
+
   <data_table.Table
     table={@table}
     label="Readings"

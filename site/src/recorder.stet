@@ -9,10 +9,24 @@ import ./slope { Direction, Millimeters }
 import ./step_dialog { StepDialog }
 import ./words
 
+// Where a reading went, and how many steps the survey then had.
+data Saved { slot: Slot, step_count: Int }
+
 pub view Recorder(survey: FullSurvey, next: Slot?, on.put_off: Slot) {
   // If another device moves the survey on, what was typed here may be for a different step.
   live decision = calls.deciding_on(survey.version)
-  var last_saved: Slot? = none
+  var last_saved: Saved? = none
+
+  fn remember(slot: Slot) {
+    @last_saved = Saved { slot, step_count: max(survey.steps.size, slot.index + 1) }
+  }
+
+  // Once a step has been put in or removed, that slot may hold a different reading.
+  task forget_moved_reading {
+    restart on survey.steps.size
+
+    if @last_saved?.step_count != survey.steps.size { @last_saved = none }
+  }
 
   <div class="card stack panel recorder" tabindex="-1">
     if next is some(slot) {
@@ -21,7 +35,7 @@ pub view Recorder(survey: FullSurvey, next: Slot?, on.put_off: Slot) {
         survey={survey}
         slot={slot}
         seen={@decision.seen}
-        on.save={@last_saved = value}
+        on.save={remember(value)}
         on.put_off={on.put_off(slot)}
       />
     } else if survey.progress is :walking_out {
@@ -32,7 +46,9 @@ pub view Recorder(survey: FullSurvey, next: Slot?, on.put_off: Slot) {
     } else {
       <HandIn seen={@decision.seen}/>
     }
-    if @last_saved is some(slot) { <LastSaved survey={survey} slot={slot}/> }
+    if @last_saved is some(saved) and saved.step_count == survey.steps.size {
+      <LastSaved survey={survey} slot={saved.slot}/>
+    }
     if survey.progress is not :walking_out {
       <button class="link small" on.click={await Server.fieldwork.walk_on(@decision.seen)}>
         "Add steps at the sea end"
