@@ -109,6 +109,18 @@ test "on a phone the table fits, and each column keeps its own heading" {
   })
 }
 
+test "on a phone, a repeat that matches neither reading is still marked" {
+  play(() => {
+    ann = joined("ann")
+    id = half_checked(ann)
+    enter(ann, id, [-350])
+    tab = ann.open_tab("/surveys/{id}")
+    tab.resize(360, 800)
+    expect not tab.overflows_horizontally(css(".readings"))
+    expect tab.is_visible("Repeat matches neither")
+  })
+}
+
 // The rows of the last file that was downloaded, without the ids in them.
 pub fn downloaded_rows(tab: BrowserTab) -> List<Text> {
   text = (tab.downloads().last() else panic("nothing was downloaded")).text()
