@@ -5,7 +5,7 @@ import server/scenarios { TestClient }
 import ./account { joined }
 import ./fieldwork
 import ./main { play }
-import ./shore { enter, new_line, seen_by, walked_out }
+import ./shore { correct, enter, new_line, seen_by, walked_out }
 
 with scenarios, test_tabs
 
@@ -106,6 +106,21 @@ test "on a phone the table fits, and each column keeps its own heading" {
     expect tab.texts(css(".readings th")) == ["Step", "Out", "Back", "Repeat", "Height", "Correct"]
     expect table_rows(tab, ".readings")[2] == "3 | −999 | +210 | −200 | −400 | "
     expect not tab.overflows_horizontally(css(each("html", ".readings")))
+  })
+}
+
+test "at any width, just the steps that need another look say so, and only once" {
+  set_time_limit(2m)
+  play(() => {
+    ann = joined("ann")
+    id = half_checked(ann)
+    correct(ann, id, 0, Step { out: 100, back: 300, repeat: -100 })
+    tab = ann.open_tab("/surveys/{id}")
+    tab.resize(each(360, 640, 641, 1280), 800)
+    warnings = table_rows(tab, ".readings")
+      .map(row => (row.count("Repeat matches neither"), row.count("Needs a repeat")))
+    expect warnings == [(1, 0), (0, 1), (0, 0), (0, 0)]
+    expect not tab.overflows_horizontally(css("html"))
   })
 }
 
