@@ -57,8 +57,10 @@ a.eyebrow:hover { text-decoration: underline }
 .change-link { color: var(--muted-foreground) }
 .change-link > span { white-space: nowrap }
 .replaced { color: var(--muted-foreground); text-decoration: line-through }
+.cramped-only { display: none; max-width: 4rem; margin-left: auto; line-height: 1.2; white-space: normal }
 
-@media (max-width: 40rem) {
+@media (max-width: 52rem) {
   .roomy-only, th:has(.roomy-only) { display: none }
+  .cramped-only { display: block }
   .readings :is(th, td) { padding-inline: 0.3rem }
 }

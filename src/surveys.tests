@@ -116,23 +116,12 @@ test "at any width, just the steps that need another look say so, and only once"
     id = half_checked(ann)
     correct(ann, id, 0, Step { out: 100, back: 300, repeat: -100 })
     tab = ann.open_tab("/surveys/{id}")
-    tab.resize(each(360, 640, 641, 1280), 800)
+    tab.resize(each(360, 641, 832, 833, 1024, 1280), 800)
     warnings = table_rows(tab, ".readings")
       .map(row => (row.count("Repeat matches neither"), row.count("Needs a repeat")))
     expect warnings == [(1, 0), (0, 1), (0, 0), (0, 0)]
     expect not tab.overflows_horizontally(css("html"))
-  })
-}
-
-test "on a phone, a repeat that matches neither reading is still marked" {
-  play(() => {
-    ann = joined("ann")
-    id = half_checked(ann)
-    enter(ann, id, [-350])
-    tab = ann.open_tab("/surveys/{id}")
-    tab.resize(360, 800)
     expect not tab.overflows_horizontally(css(".readings"))
-    expect tab.is_visible("Repeat matches neither")
   })
 }
 

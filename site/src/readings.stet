@@ -133,7 +133,7 @@ pub view ReadingsTable(survey: FullSurvey) {
         </span>
         "back" => "{reading(row.back)}"
         "apart" => "{row.apart?.with_commas() else ""}"
-        "repeat" => "{reading(row.repeat)}"
+        "repeat" => <RepeatCell row={row}/>
         "height" => <b>{reading(row.height)}</b>
         "check" => <CheckStatus row={row}/>
         else => <button
@@ -154,6 +154,18 @@ pub view ReadingsTable(survey: FullSurvey) {
 
 fn reading(millimeters: Int?) -> Text { units.signed_millimeters(millimeters else return "") }
 
+// A phone has no room for the Check column, so its warnings go here.
+view RepeatCell(row: Row) {
+  {reading(row.repeat)}
+  if row.is_doubtful or row.check is :needs_repeat {
+    <small class="cramped-only" class.danger={row.is_doubtful}>{check_words(row)}</small>
+  }
+}
+
+fn check_words(row: Row) -> Str {
+  if row.is_doubtful { "Repeat matches neither" } else { words.check_label(row.check) }
+}
+
 table check_tone(check: Check) -> Literal {
   :unchecked    => "muted"
   :agrees       => "success"
@@ -162,9 +174,7 @@ table check_tone(check: Check) -> Literal {
 }
 
 view CheckStatus(row: Row) {
-  if row.is_doubtful {
-    <span class="status danger">"Repeat matches neither"</span>
-  } else {
-    <span class="status {check_tone(row.check)}">{words.check_label(row.check)}</span>
-  }
+  <span class="status {if row.is_doubtful { "danger" } else { check_tone(row.check) }}">
+    {check_words(row)}
+  </span>
 }
