@@ -128,6 +128,15 @@ test "pointing at a line's charts reads out the heights at a pole, and the sand 
   })
 }
 
+test "the sand on a day can be read with only a keyboard" {
+  play(() => {
+    tab = signed_in("admin").open_tab("/lines/{surveyed_line(joined("ann"))}")
+    tab.focus(css(".trend .plot"))
+    for _ in 0..2 { tab.press("right") }
+    expect tab.texts(css(".trend .readout > *")) == ["Jan 11, 2027", "+0.30 m³/m"]
+  })
+}
+
 test "every figure goes by the line's own step length, and by a survey earlier on the same day" {
   play(() => {
     (ann, pier) = (joined("ann"), new_line("Pier", spacing: 5))
