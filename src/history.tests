@@ -1,4 +1,4 @@
-import test_tabs { css }
+import test_tabs { BrowserTab, css }
 import server/scenarios { TestClient }
 import ./account { joined, signed_in }
 import ./main { play }
@@ -135,6 +135,46 @@ test "the sand on a day can be read with only a keyboard" {
     for _ in 0..2 { tab.press("right") }
     expect tab.texts(css(".trend .readout > *")) == ["Jan 11, 2027", "+0.30 m³/m"]
   })
+}
+
+test "on every chart, the arrow keys read out all that the pointer does, in the same order" {
+  set_time_limit(3m)
+  play(() => {
+    (admin, ann, north) = (signed_in("admin"), joined("ann"), new_line(spacing: 1.5))
+    first = accepted(ann, north, [-100, -100], on: "2027-01-01")
+    second = accepted(ann, north, [0, -100, -300], on: "2027-01-11")
+    for rise in [50, 70] { _ = accepted(ann, north, [rise], on: "2027-01-31") }
+    (address, chart) = each(
+      ("/lines/{north}", ".recent"),
+      ("/lines/{north}", ".trend"),
+      ("/surveys/{second}", ".chart"),
+      ("/compare?first={first}&second={second}", ".chart >"),
+      ("/compare?first={first}&second={second}", ".low-plot"),
+    )
+
+    tab = admin.open_tab(address)
+    tab.focus(css("{chart} .plot"))
+    rightward = readouts(tab, _ => tab.press("right"))
+    leftward = readouts(tab, _ => tab.press("left"))
+    tab.press("tab")
+    expect tab.count(css(".readout")) == 0
+
+    pointed = readouts(tab, i => point_across(tab, "{chart} .plot", 0.05 + F64(i) * 0.18))
+    expect pointed.size >= 3 and rightward == pointed
+    expect leftward == pointed.reversed()[1..]
+  })
+}
+
+// What's read out after each of six moves, leaving out a move that changes nothing.
+fn readouts(tab: BrowserTab, make_move: fn(Int)) -> List<Text> {
+  var shown = List<Text>()
+  for i in 0..6 {
+    make_move(i)
+    text = tab.texts(css(".readout")).join("")
+    if shown.last() != text { shown.push(text) }
+  }
+
+  shown
 }
 
 test "every figure goes by the line's own step length, and by a survey earlier on the same day" {
