@@ -54,3 +54,4 @@ Anyone can join, as a volunteer. A visitor who isn't signed in sees none of the 
 - People can change their own name, and their earlier surveys then show the new one.
 - If a survey changes while a scientist has it open for review, their next Accept or Send back is stopped once, to tell them so.
 - If what's asked for changes while a reading is typed and unsaved, that reading has to be typed again.
+- A chart reads out its figures under the pointer, or by the left and right arrow keys while it has the focus.

@@ -132,7 +132,7 @@ test "the sand on a day can be read with only a keyboard" {
   play(() => {
     tab = signed_in("admin").open_tab("/lines/{surveyed_line(joined("ann"))}")
     tab.focus(css(".trend .plot"))
-    for _ in 0..2 { tab.press("right") }
+    for key in ["right", "right", "ctrl+right"] { tab.press(key) }
     expect tab.texts(css(".trend .readout > *")) == ["Jan 11, 2027", "+0.30 m³/m"]
   })
 }

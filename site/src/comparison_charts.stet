@@ -27,7 +27,7 @@ pub view ComparisonCharts(pair: Pair) {
       <span><i class="swatch block gain"></i>"Sand gained"</span>
       <span><i class="swatch block loss"></i>"Sand lost"</span>
     </figcaption>
-    <LinePlot label="The two profiles" scale={@scale} on.point={point_at(value)}>
+    <LinePlot label="The two profiles" scale={@scale} spacing={@spacing} on.point={point_at(value)}>
       view shapes() {
         <polygon
           class="sand"
@@ -50,6 +50,7 @@ pub view ComparisonCharts(pair: Pair) {
         label="The change in height"
         y_title="Change in height (m)"
         scale={@change_scale}
+        spacing={@spacing}
         on.point={point_at(value)}
       >
         view shapes() {

@@ -20,6 +20,7 @@ pub view RecentProfiles(recent: [Side], spacing: Spacing) {
     <LinePlot
       label="The latest profiles"
       scale={@scale}
+      spacing={spacing}
       on.point={@pointed = value.map(x => ground.nearest_pole(x, spacing))}
     >
       view shapes() {
@@ -67,6 +68,7 @@ pub view TrendChart(trend: Trend) {
     <Plot
       label="The sand at each survey, against the first"
       scale={@scale}
+      stops={@points.map(point => point.x)}
       x_title="Date of the survey"
       y_title="Since {locale.date(@first_day)} (m³/m)"
       x_ticks={date_ticks(trend)}

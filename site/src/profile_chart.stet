@@ -21,6 +21,7 @@ pub view ProfileChart(survey: FullSurvey, next: Slot?) {
     <LinePlot
       label="The beach's profile"
       scale={@scale}
+      spacing={@spacing}
       on.point={@pointed = value.map(x => ground.nearest_pole(x, @spacing))}
     >
       view shapes() {
