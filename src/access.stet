@@ -17,8 +17,11 @@ pub fn is_scientist(user: User) -> Bool { user.role >= Role.scientist.rank() }
 // They come in order of their beach and their name.
 pub fn lines(db: State, _user: User) -> List<(Text, Line)> {
   claim every (id, listed) in result { db.lines.row(id) == listed }
+  claim every id: Text {
+    if db.lines.has(id) { result.any(it => it.0 == id) }
+  }
 
-  db.lines.all_by(it => it.name).map(row => (row.key(), row.value()))
+  db.lines.all_by(it => it.name).to_list()
 }
 
 pub fn line(db: State, _user: User, id: Str) -> Line {

@@ -110,6 +110,10 @@ pub data Overview { line: ListedLine, survey_count: Int, latest: Side?, change: 
 
 export query overview(user: User, db: State) -> List<Overview> {
   claim succeeds and every card in result { card.is_of(db, user) }
+  claim succeeds and every card in result { card.line.is_as_saved(db) }
+  claim succeeds and every id: Text {
+    if db.lines.has(id) { result.any(card => card.line.id == id) }
+  }
 
   access.lines(db, user).map(((id, saved)) => at_a_glance(db, user, id, saved))
 }

@@ -12,6 +12,9 @@ pub fn listed(id: Str, saved: Line) -> ListedLine {
 }
 
 export query one(user: User, db: State, id: Text) -> ListedLine {
+  claim succeeds == db.lines.has(id)
+  claim if succeeds { result.id == id and result.is_as_saved(db) }
+
   listed(id, access.line(db, user, id))
 }
 
@@ -84,6 +87,10 @@ fn check_name_is_free(db: State, id: Str, setup: Setup) {
   if db.lines.find(it => it.name, setup.name_key()) is some((other_id, _)) and other_id != id {
     fail calls.invalid("That beach already has a line with this name.", field: "name")
   }
+}
+
+pub spec fn ListedLine.is_as_saved(self, db: State) -> Bool {
+  db.lines.row(@id) == Line { setup: @setup, is_retired: @is_retired }
 }
 
 // Whether every survey and every other line is as it was.

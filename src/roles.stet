@@ -11,6 +11,9 @@ pub table Role.rank(self) -> Int {
   :admin     => 5
 }
 
+// Every claim about who may do what goes by these ranks. Whoever joins is given rank 0.
+claim Role.volunteer.rank() == 0 < Role.scientist.rank() < Role.admin.rank()
+
 pub fn with_rank(rank: Int) -> Role {
   Role.all.filter(role => role.rank() <= rank).max_by(role => role.rank()) else :volunteer
 }

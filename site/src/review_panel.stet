@@ -28,11 +28,7 @@ pub view ReviewPanel(survey: FullSurvey, seen: Seen<Version>) {
     <button on.click={@is_sending_back = true}><Icon name={icons.undo_2}/>"Send back"</button>
   </div>
   if @is_sending_back {
-    <SendBackDialog
-      volunteer={survey.volunteer}
-      seen={seen}
-      on.close={@is_sending_back = false}
-    />
+    <SendBackDialog volunteer={survey.volunteer} seen={seen} on.close={@is_sending_back = false}/>
   }
 }
 
