@@ -60,6 +60,7 @@ test "other volunteers can't tell what's in a survey that hasn't been accepted" 
 
     _ = bo.post_call(Server.corrections.change_step(seen, 1, :remove))
     _ = anonymous().post_call(Server.reset.set_password("a-guess", "a-password"))
+    _ = invited("cy")  // This sets a password with a real code.
   })
 }
 
@@ -76,6 +77,7 @@ test "other volunteers can't tell that there's a survey waiting for review" with
 
     _ = bo.post_call(Server.corrections.change_step(seen_by(bo, own), 1, :remove))
     _ = anonymous().post_call(Server.reset.set_password("a-guess", "a-password"))
+    _ = invited("cy")  // This sets a password with a real code.
   })
 }
 
