@@ -125,24 +125,6 @@ test "a survey that's corrected under the scientist's eyes isn't accepted unread
   })
 }
 
-test "a survey that's reworked and handed in again isn't accepted unread" with test_tabs {
-  play(() => {
-    ann = joined("ann")
-    id = handed_in(ann, new_line(), [100])
-    office = signed_in("admin").open_tab("/surveys/{id}")
-    correct(ann, id, 0, Step { out: 900, back: -100 })
-    expect becomes_true(2s, () => not office.is_visible("Accept"))
-    enter(ann, id, [880])
-    ann.send(Server.fieldwork.hand_in(seen_by(ann, id)))
-
-    wait(2s)
-    office.click("Accept")
-    office.click("Accept it")
-    expect shown_to(ann, id).progress is :handed_in
-    expect office.has_text(css("body"), "has changed since")
-  })
-}
-
 type Rework = correct | upset | insert | extend | redate | answer_a_query
 
 // Changes a survey that's handed in, and hands it in again. Each wait lets a page draw that stage.
