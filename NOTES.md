@@ -1,6 +1,12 @@
 # Notes
 
 ## Open questions about the spec
+- **Who can clear away a stranger's surveys?** Nobody can, by rule 5, even once the account is disabled. One empty survey stops its line being deleted or given another step length. Each account can leave 200, and about 100 such accounts would make the scientists' log too large to load. The alternatives are to let a scientist discard a disabled account's surveys that aren't accepted, or to have people join only by invitation (share/joining.stet).
+- **May two people have the same name?** They may, so a volunteer can take another's name, and a scientist who reviews their survey can't tell. The alternatives are to refuse a name that's taken, or to show scientists the volunteer's email address.
+- **When does a line's step length become fixed?** At its first survey. Until then a scientist can change it under a volunteer who has printed a sheet or is about to begin, and those readings are then taken to be at the new length. The alternative is to fix it when the line is set up.
+- **May a line that has accepted surveys be renamed?** It may, even to another beach, and its directions can be rewritten. Its old surveys then show the new names. The alternative is to allow only retiring it.
+- **Should the walk back be blind?** The prompt doesn't show the outward reading, but the table under it does. A volunteer can also correct a reading until it agrees, or enter a repeat before walking back, and the scientist sees only the result. The alternatives are to hide the outward readings on the way back, and to show which were corrected.
+- **Should one short survey shorten a line's whole trend?** It does, and for good, since an acceptance is final. The alternative is to let a scientist leave a survey out of the trend.
 - **Does "any two" include surveys of different lines?** We take it that it doesn't, since they share no ground. Any two surveys of one line can be compared, even before they're accepted, and the comparison then says that it's provisional.
 - **What if a repeat disagrees too?** The spec says to use it, so we do, and don't ask for another. The step is marked, and the scientist can send the survey back.
 - **Can an acceptance be taken back?** The spec doesn't say, so it's final, and the scientist is asked to confirm it.
@@ -22,10 +28,10 @@ Anyone can join, as a volunteer. A visitor who isn't signed in sees none of the 
 
 ## Rules that must always hold
 1. A height is the exact sum, in millimeters, of the outward readings from the marker to that point. Where a repeat was taken, it counts in place of the outward reading. A reading from the walk back never changes a height.
-2. I'm asked for a repeat at every step where my two readings disagree by more than the tolerance, and nowhere else.
+2. I'm asked for a repeat at every step where my two readings disagree by more than the tolerance, unless it has one already, and nowhere else.
 3. A survey can't be handed in or accepted until every step has been measured both ways, and every repeat that was asked for has been taken.
 4. Two surveys are compared only over the ground that both covered.
-5. Nobody but me can change or discard my survey's readings, date or notes, or put a survey in my name.
+5. Nobody but me can change or discard my survey's readings, date or notes, or put a survey under my account.
 6. Once a survey is accepted, nobody can change or remove it.
 7. Only a scientist can accept a survey, and only as it was handed in and as they saw it.
 8. Until my survey is accepted, only I and the scientists can see it.

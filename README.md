@@ -10,9 +10,10 @@ Each reading needs a connection to be saved. For a beach with no signal, each li
 
 ## What's proved
 For every mutation:
-- Only its volunteer can start a survey in their name, change its readings, date or notes, or discard it.
-- Only a scientist can accept a survey, and only with the readings that it has while it's handed in. After that, nobody can change or remove it.
+- A survey belongs to the account that started it. No other can change its readings, date or notes, or discard it. Two accounts can have the same name, though.
+- Only a scientist can accept a survey, and only with the readings that it has while it's handed in. After that, nobody can change or remove it, though its volunteer and its line can still be renamed.
 - Only a scientist can set up, change or delete a line. A line that has surveys can't be deleted or given another step length. A survey starts on a line that's in use, and keeps its line and its tolerance.
+- A new survey never leaves its volunteer with more than 200 that aren't accepted.
 
 For the arithmetic, whatever the readings:
 - Each height is the exact sum of the outward readings before it, with repeats in their place. The walk back changes no height.
@@ -22,11 +23,12 @@ For recording and reviewing a survey:
 - A survey starts with its line's tolerance. Once the volunteer has turned back, they're asked for a repeat at just those steps that have none yet, and whose readings disagree by more than that tolerance. Its status goes by the same rule, and so do handing it in and staying handed in after a correction.
 - A reading is taken only for a slot that's being asked for. It goes in that slot, and no other reading changes.
 - Each way to start, record, correct, hand in, discard, accept or send back a survey succeeds just when the person may do it and the request is valid. It then saves what was asked, and changes no other survey.
-- Those changes are refused if the survey isn't as the person's screen showed it, so a scientist accepts only what they saw. A change of the date or notes is refused only if those two have changed.
+- Those changes are refused if the survey has changed since the version that the page sent. That this is the version which the person saw is only tested. A change of the date or notes checks only that those two haven't changed.
 - A change to a line that succeeds saves what was asked, and touches no other line and no survey. A line is deleted only as it was seen.
 
 For what the server sends:
 - A person is given just the surveys that they may see, as they were saved. Each list has all that belong in it, in order.
+- The first screen is sent every line, and each line is sent as it was saved.
 - A comparison runs from the earlier survey to the later, by their saved readings and their line's step length. Its change at each pole is the difference between the heights that are sent with it.
 - "Since the last accepted" is against the accepted survey of that line which comes just before, even on the same day. That holds on a survey's screen, in a line's table and on its card. A trend uses all of the line's accepted surveys, over the ground that all of them covered. Both go by the line's own step length.
 - No reply that's made from a saved survey depends on one that the person may not see, whether by a figure, a count, an order or a refusal. Nor can a change of theirs copy one to where they'd see it. That's proved in src/privacy.stet for each export that can look inside a survey, and no other export can.
@@ -34,7 +36,7 @@ For what the server sends:
 ### Where the proofs stop
 - They begin at an export's arguments and end at its reply. They take Stet's word for who is signed in, for the store, and that a later survey gets a higher id. They say nothing of a call that panics.
 - The rules "for every mutation" cover mutations that are added later, but not rows that another release saved. The other claims cover only the exports that have them.
-- The proof of privacy says nothing of timing, or of what a new survey's id tells. An export that counted the saved surveys, or read their ids or indexes, without looking inside one would be outside it too.
+- The proof of privacy says nothing of timing, or of what a new survey's id tells. An export that counts the saved surveys, or reads their ids or indexes, without looking inside one is outside it too. Starting a survey counts the person's own, and changing or deleting a line counts that line's.
 
 ## What's checked on every save
 - A survey that's handed in or accepted has every step walked back, and every repeat taken. That's part of its type, so it also holds for a mutation that has no claim.
@@ -42,9 +44,10 @@ For what the server sends:
 - Only a scientist can set someone else's name.
 
 ## What's only tested
-- Everything on the page: each figure, table, chart and download, and that it sends the reading that was typed, the slot that it asked for and the version that it showed.
+- Everything on the page: each figure, table, chart and download, and that it sends the reading that was typed, for the slot that it was typed for. So is stopping a scientist's decision when the survey has changed on their screen.
 - How the sand divides into stretches, the closing error, and the mark on a repeat that matches neither reading.
-- The names that are shown beside a survey, the review that's shown with it, and that every line has a card.
+- The names that are shown beside a survey, and the review that's shown with it.
+- That the count which is held to 200 is of just that volunteer's surveys that aren't accepted.
 - That a valid change to a line is accepted, and everything about accounts and roles.
 - That the exports which don't look inside a survey give none away.
 - That people can do what they're allowed to over a real connection, with lost replies, races and restarts.

@@ -63,7 +63,7 @@ table leg_title(leg: Leg) -> Str {
   :repeat => "Please repeat"
 }
 
-// The outward reading isn't shown on the way back, so that it can't sway the check.
+// This leaves out the outward reading on the way back, where it would sway the check.
 view Prompt(survey: FullSurvey, slot: Slot) {
   live near = words.distance(survey.setup.spacing, slot.index)
   live far = words.distance(survey.setup.spacing, slot.index + 1)
