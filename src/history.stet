@@ -85,14 +85,30 @@ export query of_line(user: User, db: State, line_id: Text) -> History {
   spacing = access.line(db, user, line_id).setup.spacing
   visible = access.surveys_of(db, user, line_id)
   accepted = visible.filter(it => it.survey.stage is :accepted)
-  prove every it in visible { has_past_of(db, it, accepted, spacing) }
   History {
-    visits: visible.reversed().map(it => {
-      Visit { entry: log.entry(db, user, it), change: since_previous(it, accepted, spacing) }
-    }),
+    visits: newest_visits(db, user, visible, accepted, spacing),
     recent: recent_profiles(db, user, accepted),
     trend: trend(accepted, spacing),
   }
+}
+
+fn newest_visits(
+  db: State,
+  user: User,
+  visible: [Opened],
+  accepted: [Opened],
+  spacing: Spacing,
+) -> List<Visit> {
+  proved require every it in visible {
+    db.lines.has(it.survey.line_id) and has_past_of(db, it, accepted, spacing)
+  }
+
+  claim succeeds and log.are_of(result.map(it => it.entry), db, visible.reversed())
+  claim succeeds and every visit in result { is_change_of(db, visit.entry.id, visit.change) }
+
+  visible.reversed().map(it => {
+    Visit { entry: log.entry(db, user, it), change: since_previous(it, accepted, spacing) }
+  })
 }
 
 fn recent_profiles(db: State, user: User, accepted: [Opened]) -> List<Side> {
