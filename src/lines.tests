@@ -3,6 +3,7 @@ import server/scenarios { anonymous, wait }
 import ./account { joined, signed_in }
 import ./corrections
 import ./history
+import ./log
 import ./main { play }
 import ./shore { enter, new_line, seen_by, set_tolerance, shown_to, walked_out }
 
@@ -56,6 +57,22 @@ test "only a scientist can set up or change a line, and a visitor can't see one"
 
     tab = ann.open_tab(each("/new-line", "/lines/{north}/edit"))
     expect tab.is_visible("Only a scientist can set up or change a line.")
+  })
+}
+
+test "readings that are typed in later get the step length that their sheet was printed with" {
+  play(() => {
+    (admin, ann, north) = (signed_in("admin"), joined("ann"), new_line(spacing: 2))
+    printed = ann.send(Server.lines.one(north)).setup
+    longer = Setup { ..printed, spacing: 5, name: each("North", "Far north") }
+    expect admin.send(Server.lines.change(north, Edit.of(printed, longer))) fails e
+      and e.message.contains("For another length, set up a new line.")
+    expect ann.send(Server.lines.one(north)).setup == printed
+
+    set_tolerance(north, 30)
+    id = walked_out(ann, north, [-10, -20, -30, -40, -50])
+    expect shown_to(ann, id).tolerance == 30
+    expect ann.send(Server.log.all()).map(entry => entry.length) == [10_000]
   })
 }
 
