@@ -79,10 +79,13 @@ pub State is saved_state.Stored {
     )
     proved require kept_terms
 
-    kept_surveyed_lines = tx.keeps_rule(
-      "a line that has surveys stays, and keeps its step length",
-      surveyed_lines_stay(before, after),
-    )
+    // People measure by a line's printed sheet before any survey of it is saved.
+    kept_spacing =
+      tx.keeps_rule("a line's step length never changes", lines_keep_their_spacing(before, after))
+    proved require kept_spacing
+
+    kept_surveyed_lines =
+      tx.keeps_rule("a line that has surveys stays", surveyed_lines_stay(before, after))
     proved require kept_surveyed_lines
 
     kept_open_line = tx.keeps_rule(
@@ -121,10 +124,16 @@ fn surveys_keep_their_terms(before: State, after: State) -> Bool {
   })
 }
 
+fn lines_keep_their_spacing(before: State, after: State) -> Bool {
+  after.lines.all_changes(before.lines, (_, old_line, new_line) => {
+    (some(was), some(now)) = (old_line, new_line) else return true
+    now.setup.spacing == was.setup.spacing
+  })
+}
+
 fn surveyed_lines_stay(before: State, after: State) -> Bool {
-  after.lines.all_changes(before.lines, (id, old_line, new_line) => {
-    was = old_line else return true
-    was.setup.spacing == new_line?.setup.spacing or after.surveys.count_by(it => it.line, id) == 0
+  after.lines.all_changes(before.lines, (id, _, new_line) => {
+    new_line is not none or after.surveys.count_by(it => it.line, id) == 0
   })
 }
 

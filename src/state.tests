@@ -88,11 +88,15 @@ test "a survey keeps its line and its tolerance, and each change is a new revisi
   })
 }
 
-test "a line that has surveys stays, and keeps its step length" {
+test "a line's step length never changes" {
+  name = each("north", "east", "retired", "new")
+  var changed = line_named(name)
+  changed.setup.spacing = each(1.99, 5)
+  expect is_allowed("sue", db => db.lines.put(name, changed)) == (name == "new")
+}
+
+test "a line that has surveys stays" {
   name = each("north", "east")
-  var longer = line_named(name)
-  longer.setup.spacing = 5
-  expect is_allowed("sue", db => db.lines.put(name, longer)) == (name == "east")
   expect is_allowed("sue", db => db.lines.remove(name)) == (name == "east")
 }
 
