@@ -1,7 +1,6 @@
 # Notes
 
 ## Open questions about the spec
-- **When does a line's step length become fixed?** At its first survey. Until then a scientist can change it under a volunteer who has printed a sheet or is about to begin, and those readings are then taken to be at the new length. The alternative is to fix it when the line is set up.
 - **Should one short survey shorten a line's whole trend?** It does, and for good, since an acceptance is final. The alternative is to let a scientist leave a survey out of the trend.
 
 ## Who may see and do what
@@ -29,7 +28,7 @@ Anyone can join, as a volunteer. A visitor who isn't signed in sees none of the 
 7. Only a scientist can accept a survey, and only as it was handed in and as they saw it.
 8. Until my survey is accepted, only I and the scientists can see it.
 9. Only a scientist can set up, change or delete a line.
-10. A line is fixed once it has a survey: its step length can't change, it can't be deleted, and a survey never moves to another line.
+10. A line's step length never changes. A line that has surveys can't be deleted, and a survey never moves to another line.
 11. A volunteer is never given another person's email address.
 
 ## Other rules that a user would notice
@@ -49,6 +48,7 @@ Anyone can join, as a volunteer. A visitor who isn't signed in sees none of the 
 - A comparison always runs from the earlier survey to the later one. Of two on the same day, the one that was started first is the earlier.
 - Sand is measured in cubic meters for each meter of shoreline (m³/m), taking the ground to run straight between two poles.
 - A line's trend uses only its accepted surveys, and only the ground that all of them covered.
+- Another step length needs a new line. A line's edit screen says so, and a request that changes the length is refused whole.
 - A retired line takes no new surveys, but those that were started can be finished and accepted.
 - No two lines on a beach have the same name.
 - A line that has accepted surveys may be renamed, even to another beach, and those surveys then show the new names.

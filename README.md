@@ -12,7 +12,7 @@ Each reading needs a connection to be saved. For a beach with no signal, each li
 For every mutation:
 - A survey belongs to the account that started it. No other can change its readings, date or notes, or discard it. Two accounts can have the same name, though.
 - Only a scientist can accept a survey, and only with the readings that it has while it's handed in. After that, nobody can change or remove it, though its volunteer and its line can still be renamed.
-- Only a scientist can set up, change or delete a line. A line that has surveys can't be deleted or given another step length. A survey starts on a line that's in use, and keeps its line and its tolerance.
+- Only a scientist can set up, change or delete a line. A line's step length never changes, and a line that has surveys can't be deleted. A survey starts on a line that's in use, and keeps its line and its tolerance.
 - A new survey never leaves its volunteer with more than 200 that aren't accepted.
 
 For the arithmetic, whatever the readings:

@@ -43,14 +43,11 @@ export mutation change(staff: Staff, edit db: State, id: Text, edited: Edit<Setu
 
   saved = access.line_to_change(db, staff, id)
   setup = edited.over(saved.setup)
-  check_name_is_free(db, id, setup)
-  if setup.spacing != saved.setup.spacing and has_surveys(db, id) {
-    fail calls.invalid(
-      "This line has surveys, so its step length is fixed. For another length, set up a new line.",
-      field: "spacing",
-    )
+  if setup.spacing != saved.setup.spacing {
+    fail calls.invalid("A line's step length is fixed. For another length, set up a new line.")
   }
 
+  check_name_is_free(db, id, setup)
   db.lines.put(id, Line { ..saved, setup })
   setup
 }
@@ -74,14 +71,12 @@ export mutation delete(staff: Staff, edit db: State, seen: Seen<ListedLine>) {
 
   id = seen.value.id
   seen.check_unchanged(listed(id, access.line_to_change(db, staff, id)))
-  if has_surveys(db, id) {
+  if db.surveys.count_by(it => it.line, id) > 0 {
     fail calls.invalid("This line has surveys, so it can't be deleted. You can retire it instead.")
   }
 
   db.lines.remove(id)
 }
-
-fn has_surveys(db: State, id: Str) -> Bool { db.surveys.count_by(it => it.line, id) > 0 }
 
 fn check_name_is_free(db: State, id: Str, setup: Setup) {
   if db.lines.find(it => it.name, setup.name_key()) is some((other_id, _)) and other_id != id {

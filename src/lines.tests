@@ -76,21 +76,20 @@ test "readings that are typed in later get the step length that their sheet was 
   })
 }
 
-test "once a line has a survey its step length is fixed, and that survey keeps its tolerance"
+test "a line's edit screen only shows its step length, and a survey keeps its tolerance"
     with test_tabs {
   play(() => {
-    (ann, north) = (joined("ann"), new_line())
+    (ann, north) = (joined("ann"), new_line(spacing: 1.5))
     office = signed_in("admin").open_tab("/lines/{north}")
     office.click("Edit")
-    office.type("Step length (m)", "3")
+    expect office.texts(css(".fixed > *"))
+      == ["Step length", "1.5 m", "This is fixed. For another length, set up a new line."]
+    expect not office.is_visible("Step length (m)")
+
     office.type("Tolerance (mm)", "10")
     started = walked_out(ann, north, [])
     office.click("Save")
-    expect office.has_text(css(".field-error"), "its step length is fixed")
-
-    office.type("Step length (m)", "2")
-    office.click("Save")
-    expect office.is_visible("Steps of 2 m, checked to within 10 mm")
+    expect office.is_visible("Steps of 1.5 m, checked to within 10 mm")
     expect shown_to(ann, started).tolerance == 20
     expect shown_to(ann, walked_out(ann, north, [])).tolerance == 10
   })
@@ -128,6 +127,9 @@ test "a line can only be deleted while it has no surveys" with test_tabs {
     office.click("Delete it")
     expect office.address() == "/" and office.has_text(css(".empty"), "No lines yet")
     expect walked_out(ann, north, []) fails e and e.message.starts_with("There's no such line.")
+
+    set_up_by_form(office, "Tern Bay", "North", spacing: "5")
+    expect office.is_visible("Steps of 5 m, checked to within 20 mm")
   })
 }
 

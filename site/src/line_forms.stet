@@ -7,6 +7,7 @@ import ../../src/account
 import ../../src/line { Setup }
 import ../../src/lines { ListedLine }
 import ./layout { Field, Shell }
+import ./words
 
 view NewLineScreen() at "/new-line" in Shell {
   live is_scientist = await Server.account.is_scientist()
@@ -28,7 +29,15 @@ view NewLineScreen() at "/new-line" in Shell {
       router.push("/lines/{id}")
     }
   >
-    <SetupFields setup={edit @draft}/>
+    <SetupFields setup={edit @draft}>
+      <Field
+        label="Step length (m)"
+        hint="The distance between the poles. It can't be changed once the line is set up."
+        inputmode="decimal"
+        value={edit @draft.spacing}
+        required
+      />
+    </SetupFields>
     <footer>
       <button type="button" on.click={router.push("/")}>"Cancel"</button>
       <button class="primary">"Set up the line"</button>
@@ -56,7 +65,15 @@ view EditLineScreen(id: Text) at "/lines/{id}/edit" in Shell {
       router.push("/lines/{id}")
     }
   >
-    <SetupFields setup={edit @draft}/>
+    <SetupFields setup={edit @draft}>
+      <dl class="field fixed">
+        <dt>"Step length"</dt>
+        <dd>{words.distance(@line.setup.spacing, 1)}</dd>
+        <dd>
+          <small class="muted">"This is fixed. For another length, set up a new line."</small>
+        </dd>
+      </dl>
+    </SetupFields>
     <footer>
       <button type="button" on.click={router.push("/lines/{id}")}>"Cancel"</button>
       <button class="primary">"Save"</button>
@@ -99,7 +116,8 @@ view Retirement(line: ListedLine) {
   </div>
 }
 
-view SetupFields(edit setup: Draft<Setup>) {
+// `children` has the step length, which can only be chosen for a new line.
+view SetupFields(edit setup: Draft<Setup>, children: view()) {
   <div class="field-pair">
     <Field label="Beach" value={edit @setup.beach} required/>
     <Field label="Name of the line" value={edit @setup.name} required/>
@@ -113,13 +131,7 @@ view SetupFields(edit setup: Draft<Setup>) {
     ></textarea>
   </label>
   <div class="field-pair">
-    <Field
-      label="Step length (m)"
-      hint="The distance between the poles. It's fixed once the line has a survey."
-      inputmode="decimal"
-      value={edit @setup.spacing}
-      required
-    />
+    children()
     <Field
       label="Tolerance (mm)"
       hint="A step is repeated if its two readings disagree by more than this."
