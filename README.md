@@ -10,7 +10,7 @@ Each reading needs a connection to be saved. For a beach with no signal, each li
 
 ## What's proved
 For every mutation:
-- A survey belongs to the account that started it. No other can change its readings, date or notes, or discard it. Two accounts can have the same name, though.
+- A survey belongs to the account that started it. No other can change its readings, date or notes. No other can discard it either, unless that account is disabled, and then only an admin, or a scientist if it's a volunteer's.
 - Only a scientist can accept a survey, and only with the readings that it has while it's handed in. After that, nobody can change or remove it, though its volunteer and its line can still be renamed.
 - Only a scientist can set up, change or delete a line. A line's step length never changes, and a line that has surveys can't be deleted. A survey starts on a line that's in use, and keeps its line and its tolerance.
 - A new survey never leaves its volunteer with more than 200 that aren't accepted.
@@ -24,6 +24,7 @@ For recording and reviewing a survey:
 - A reading is taken only for a slot that's being asked for. It goes in that slot, and no other reading changes.
 - Each way to start, record, correct, hand in, discard, accept or send back a survey succeeds just when the person may do it and the request is valid. It then saves what was asked, and changes no other survey.
 - Those changes are refused if the survey has changed since the version that the page sent. That this is the version which the person saw is only tested. A change of the date or notes checks only that those two haven't changed.
+- When a disabled account's surveys are discarded, all of its surveys that aren't accepted go, and every other survey stays as it was. Disabling or enabling an account changes no survey.
 - A change to a line that succeeds saves what was asked, and touches no other line and no survey. A line is deleted only as it was seen.
 
 For what the server sends:
@@ -36,18 +37,19 @@ For what the server sends:
 ### Where the proofs stop
 - They begin at an export's arguments and end at its reply. They take Stet's word for who is signed in, for the store, and that a later survey gets a higher id. They say nothing of a call that panics.
 - The rules "for every mutation" cover mutations that are added later, but not rows that another release saved. The other claims cover only the exports that have them.
-- The proof of privacy says nothing of timing, or of what a new survey's id tells. An export that counts the saved surveys, or reads their ids or indexes, without looking inside one is outside it too. Starting a survey counts the person's own, and changing or deleting a line counts that line's.
+- The proof of privacy says nothing of timing, or of what a new survey's id tells. An export that counts the saved surveys, or reads their ids or indexes, without looking inside one is outside it too. Starting a survey counts the person's own, and deleting a line counts that line's. Scientists also count and discard a disabled account's.
 
 ## What's checked on every save
 - A survey that's handed in or accepted has every step walked back, and every repeat taken. That's part of its type, so it also holds for a mutation that has no claim.
 - No two lines on a beach have the same name.
-- Only a scientist can set someone else's name.
+- Only a scientist can set someone else's name, or the count of how often an account has been enabled.
 
 ## What's only tested
 - Everything on the page: each figure, table, chart and download, and that it sends the reading that was typed, for the slot that it was typed for. So is stopping a scientist's decision when the survey has changed on their screen.
 - How the sand divides into stretches, the closing error, and the mark on a repeat that matches neither reading.
 - The names that are shown beside a survey, and the review that's shown with it.
 - That the count which is held to 200 is of just that volunteer's surveys that aren't accepted.
+- That a valid request to discard a disabled account's surveys succeeds, and that it's refused if the account was enabled and disabled again meanwhile.
 - That a valid change to a line is accepted, and everything about accounts and roles.
 - That the exports which don't look inside a survey give none away.
 - That people can do what they're allowed to over a real connection, with lost replies, races and restarts.

@@ -2,7 +2,8 @@
 // test the user themselves.
 import calls
 import time
-import server/backend { Staff, User }
+import server/backend { Staff, Tx, User }
+import server/members { Member }
 import server/private_rows { Private }
 import ./line { Line }
 import ./roles { Role }
@@ -10,6 +11,28 @@ import ./state { State }
 import ./survey { most_unaccepted, Stage, Survey }
 
 pub fn is_scientist(user: User) -> Bool { user.role >= Role.scientist.rank() }
+
+// ## Accounts
+
+// Whether a scientist or an admin, who has this id and rank, may disable or enable an account.
+pub fn may_change_account(staff_id: Str, rank: Int, member: Member) -> Bool {
+  member.role < rank
+    or (member.role == rank and rank >= Role.admin.rank() and member.id != staff_id)
+}
+
+// The ids of a disabled account's surveys that aren't accepted.
+pub fn surveys_to_discard(db: State, _staff: Staff, tx: Tx, volunteer_id: Str) -> List<Text> {
+  member = tx.members.get(volunteer_id) else fail calls.not_found("There's no such account.")
+  if not may_change_account(tx.user_id, tx.role, member) {
+    fail calls.forbidden("Only someone who may enable this account can discard its surveys.")
+  }
+
+  if not member.disabled {
+    fail calls.invalid("This account is enabled, so its surveys can't be discarded.")
+  }
+
+  db.surveys.all_with_key(it => it.unaccepted, volunteer_id).keys()
+}
 
 // ## Lines
 // Everyone who is signed in may see every line. Only a scientist's call has a `Staff`.

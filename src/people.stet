@@ -4,10 +4,12 @@
 //
 // Nothing here sets a password or an address, since whoever can do that can sign in as anyone, and
 // read what's private to them. People choose their own passwords, by a link that's mailed to them.
+import calls { Seen }
 import fields
 import server/backend { After, Staff, Tx }
 import server/members
 import server/password_reset
+import ./access
 import ./account
 import ./account { UserName }
 import ./account_mail
@@ -35,22 +37,35 @@ pub data Person {
   is_invited: Bool,
   is_disabled: Bool,
   may_change: Bool,
+  times_enabled: Int,
+  discardable_count: Int,  // how many of their surveys the caller may discard
 }
 
 pub Person is fields.Fields
 
 export query list(staff: Staff) -> List<Person> {
-  database.members().list().items.map(member => Person {
-    id: member.id,
-    name: account.name_of(database.state(), member.id),
-    email: member.name,
-    role: roles.with_rank(member.role),
-    is_invited: member.invited,
-    is_disabled: member.disabled,
-    may_change: member.role < staff.role
-      or (member.role == staff.role and staff.role >= Role.admin.rank() and member.id != staff.id),
+  db = database.state()
+  database.members().list().items.map(member => {
+    may_change = access.may_change_account(staff.id, staff.role, member)
+    Person {
+      id: member.id,
+      name: account.name_of(db, member.id),
+      email: member.name,
+      role: roles.with_rank(member.role),
+      is_invited: member.invited,
+      is_disabled: member.disabled,
+      may_change,
+      times_enabled: times_enabled(db, member.id),
+      discardable_count: if may_change and member.disabled {
+        db.surveys.count_by(it => it.unaccepted, member.id)
+      } else {
+        0
+      },
+    }
   })
 }
+
+fn times_enabled(db: State, id: Str) -> Int { db.times_enabled.get(id) else 0 }
 
 // Adds a member, and mails them a link. Until they've used it, inviting them again sends a new one.
 // Checking the mail settings needs a port, which a transaction can't use. So this returns `After`,
@@ -75,6 +90,7 @@ Invitation is backend.Change {
 export mutation withdraw(staff: Staff, edit db: State, edit tx: Tx, id: Text) {
   members.withdraw_invitation(edit tx, id, members.as_staff(staff), database)
   db.names.remove(id)
+  db.times_enabled.remove(id)
 }
 
 export mutation set_role(staff: Staff, edit _db: State, edit tx: Tx, id: Text, role: Role) {
@@ -85,14 +101,59 @@ export mutation set_role(staff: Staff, edit _db: State, edit tx: Tx, id: Text, r
 // For someone who has left. They're signed out and can't sign in, and their rows stay.
 export mutation set_disabled(
   staff: Staff,
-  edit _db: State,
+  edit db: State,
   edit tx: Tx,
   id: Text,
   is_disabled: Bool,
 ) {
+  claim identical(db.surveys, (old db).surveys)
+
   if is_disabled {
     members.disable(edit tx, id, members.as_staff(staff), database)
   } else {
     members.enable(edit tx, id, members.as_staff(staff), database)
+    db.times_enabled.put(id, times_enabled(db, id) + 1)
+  }
+}
+
+// An account as someone saw it. This leaves out the number of its surveys, since one that's
+// accepted meanwhile just stays.
+pub data DisabledAccount { key id: Text, times_enabled: Int }
+
+// Discards all of a disabled account's surveys that aren't accepted.
+export mutation discard_surveys(
+  staff: Staff,
+  edit db: State,
+  edit tx: Tx,
+  seen: Seen<DisabledAccount>,
+) {
+  claim if succeeds {
+    (old tx).members.get(seen.value.id)?.disabled == true
+      and seen.value.times_enabled == ((old db).times_enabled.row(seen.value.id) else 0)
+  }
+
+  claim if succeeds {
+    every survey_id: Text {
+      was = access.saved(old db, survey_id)
+      is_discarded = was?.volunteer_id == seen.value.id and was?.survey.stage != :accepted
+      access.saved(db, survey_id) == if is_discarded { none } else { was }
+    }
+  }
+
+  claim identical(db.lines, (old db).lines) and identical(db.names, (old db).names)
+
+  id = seen.value.id
+  survey_ids = access.surveys_to_discard(db, staff, tx, id)
+  seen.check_unchanged(
+    DisabledAccount { id, times_enabled: times_enabled(db, id) },
+    message: "This account has been enabled since you were asked, so nothing was discarded.",
+  )
+  for done, survey_id in survey_ids {
+    invariant every other: Text {
+      db.surveys.row(other)
+        == if survey_ids[..done].has(other) { none } else { (old db).surveys.row(other) }
+    }
+
+    db.surveys.remove(survey_id)
   }
 }

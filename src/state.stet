@@ -15,6 +15,11 @@ pub type UserName = Text
 pub type State {
   // By user id. Show these to others, and not email addresses.
   pub names: store.Table<Text, UserName> = store.Table(),
+
+  // By user id, for those who have been enabled. A decision about a disabled account goes by this,
+  // since the account may have been enabled and then disabled again.
+  pub times_enabled: store.Table<Text, Int> = store.Table(),
+
   pub lines: store.Table<Text, Line, store.InMemory, line.Indexes> = store.Table(),  // by id
 
   // By id. They're private, since one that isn't accepted is only for its volunteer and scientists.
@@ -43,11 +48,16 @@ pub State is saved_state.Stored {
   // nothing is saved. A rule that's in a `proved require` is also proved for every mutation.
   fn rules(before: State, after: State, edit tx: saved_state.Tx) {
     // A new table won't compile until it's listed here, as a reminder to give it a rule.
-    State { names, lines, surveys } = after
+    State { names, times_enabled, lines, surveys } = after
     is_scientist = tx.role >= Role.scientist.rank()
 
     only_own_name = names.all_changes(before.names, (member_id, _, _) => member_id == tx.user_id)
     tx.guard_rule("only a scientist can set someone else's name", only_own_name or is_scientist)
+
+    tx.guard_rule(
+      "only a scientist can count an account as enabled",
+      times_enabled.all_changes(before.times_enabled, (_, _, _) => is_scientist),
+    )
 
     kept_lines = tx.keeps_rule(
       "only a scientist can set up, change or delete a line",
@@ -56,10 +66,19 @@ pub State is saved_state.Stored {
     proved require kept_lines
 
     kept_own_work = tx.keeps_rule(
-      "only its volunteer can start, correct or discard a survey",
+      "only its volunteer can start or correct a survey",
       only_own_work(before, after, tx.user_id, is_scientist),
     )
     proved require kept_own_work
+
+    kept_discarding = tx.keeps_rule(
+      "only its volunteer can discard a survey, or whoever may enable their disabled account",
+      surveys.all_changes(before.surveys, (_, old_row, new_row) => {
+        (some(row), none) = (old_row, new_row) else return true
+        row.owner == tx.user_id or may_enable(tx, row.owner)
+      }),
+    )
+    proved require kept_discarding
 
     kept_final = tx.keeps_rule(
       "an accepted survey never changes",
@@ -104,9 +123,18 @@ pub State is saved_state.Stored {
 
 fn only_own_work(before: State, after: State, user_id: Str, is_scientist: Bool) -> Bool {
   after.surveys.all_changes(before.surveys, (_, old_row, new_row) => {
-    (is_own(old_row, user_id) and is_own(new_row, user_id))
+    new_row is none  // Discarding has a rule of its own.
+      or (is_own(old_row, user_id) and is_own(new_row, user_id))
       or (is_scientist and is_only_reviewed(old_row, new_row))
   })
+}
+
+// Whether an account is disabled, and the change is made by someone who may enable it.
+fn may_enable(tx: saved_state.Tx, user_id: Str) -> Bool {
+  member = tx.members.get(user_id) else return false
+  member.disabled
+    and tx.role >= Role.scientist.rank()
+    and (member.role < tx.role or tx.role >= Role.admin.rank())
 }
 
 fn only_scientists_accept(before: State, after: State, is_scientist: Bool) -> Bool {

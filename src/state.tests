@@ -40,6 +40,11 @@ test "only a scientist can set someone else's name" {
   expect not is_allowed("bo", db => db.names.put("ann", "Ann"))
 }
 
+test "only a scientist can count an account as enabled" {
+  user = each("ann", "sue")
+  expect is_allowed(user, db => db.times_enabled.put("ann", 1)) == (user == "sue")
+}
+
 test "only a scientist can set up, change or delete a line" {
   user = each("sue", "ann")
   south = line_named("south")
@@ -54,6 +59,41 @@ test "only its volunteer can start, correct or discard a survey" {
   expect is_allowed(user, db => revise(edit db, stage, it => it.steps[0].out = -6)) == is_ann
   expect is_allowed(user, db => revise(edit db, stage, it => it.details.notes = "Fog")) == is_ann
   expect is_allowed(user, db => db.surveys.remove(stage.name)) == is_ann
+}
+
+// Adds an account to a test's change, and returns its id.
+fn add_account(edit tx: saved_state.Tx, name: Str, role: Role, is_disabled: Bool) -> Text {
+  id = members.add_account(edit tx, name, members.no_password(), database).id
+  members.set_role(edit tx, id, role.rank(), members.allowed_by_app(), database)
+  if is_disabled {
+    members.disable(edit tx, id, members.allowed_by_app(), database)
+  }
+
+  id
+}
+
+test "someone else can only discard a survey, and only if they may enable its disabled account" {
+  (role, owners_role) = (Role.all[each(0..Role.all.size)], Role.all[each(0..Role.all.size)])
+  (stage, is_disabled) = (Stage.all[each(0..Stage.all.size)], each(true, false))
+  var tx = saved_state.fake_tx("sue", Moment.epoch(), role.rank())
+  owner = add_account(edit tx, "ann", owners_role, is_disabled)
+  _ = add_account(edit tx, "bo", :volunteer, is_disabled: true)
+  var before = State {}
+  before.surveys.insert("hers", Private(owner, survey_at(stage)))
+
+  var after = copy before
+  is_discarding = each(true, false)
+  emptied = Survey { ..survey_at(:walking_out), steps: [], revision: 2 }
+  if is_discarding {
+    after.surveys.remove("hers")
+  } else {
+    after.surveys.put("hers", Private(owner, emptied))
+  }
+
+  saved_state.run_rules(before, after, edit tx)
+  may_enable_owner = role is :admin or (role is :scientist and owners_role is :volunteer)
+  expect (tx.broken_rule is none)
+    == (is_discarding and is_disabled and may_enable_owner and stage is not :accepted)
 }
 
 test "nobody can take over a survey, or give theirs away" {

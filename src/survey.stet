@@ -36,8 +36,8 @@ pub data Survey {
   revision: Int = 1,  // This goes up at each change, so that a screen that's behind can be refused.
 } where stage is :walking_out | :walking_back or profile.is_complete(steps, tolerance)
 
-// How many surveys one volunteer may have that aren't accepted. Anyone can join, nobody else can
-// discard those, and a scientist's screens have to load them all.
+// How many surveys one volunteer may have that aren't accepted. Anyone can join, and a scientist's
+// screens have to load them all.
 pub const most_unaccepted = 200
 
 // A saved survey's owner is its volunteer.
