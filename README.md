@@ -66,6 +66,7 @@ The page uses Stet's look, data tables, dialogs, toasts, icons and avatars. The 
 - Its grid for corrections, since that edits a signed number, and a phone's keypad has no minus sign.
 - extra/zoomable for the charts, since it would scale their labels too, and take the drags that read out heights.
 - widgets/tooltips for those readouts, which follow the pointer along a line and don't belong to one element.
+- dialog.confirm for the question on People, since it drops a question whose button has gone. That one is drawn as a dialog.AlertDialog.
 - widgets/combobox for choosing two surveys, since one line's are few enough for a plain select.
 
 ## Putting it online

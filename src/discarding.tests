@@ -1,7 +1,8 @@
 // A scientist clears away a disabled account's surveys.
 import calls { Seen }
 import tasks
-import server/scenarios { TestClient, anonymous, kill, start }
+import test_tabs { css }
+import server/scenarios { TestClient, anonymous, kill, start, wait }
 import ./account { joined, signed_in }
 import ./lines
 import ./log
@@ -138,5 +139,69 @@ test "when discarding races with accepting or enabling, all is as if one of them
       (false, 400, 200) => all
       else => panic("neither order gives those replies")
     }
+  })
+}
+
+const offer = "Discard surveys by bo@example.com"
+
+test "People offers it while a disabled account has such surveys, and asks first" with test_tabs {
+  play(() => {
+    Beach { sue, bos_accepted, anns, .. } = beach()
+    office = sue.open_tab("/people")
+    expect not office.is_visible("Discard surveys")
+    office.click("Disable bo@example.com")
+    office.click(offer)
+    expect office.has_text(css("dialog"), "Discard 3 surveys by bo?")
+    expect office.is_visible(
+      "This deletes every survey by bo@example.com that isn't accepted. It can't be undone."
+    )
+
+    office.click("Cancel")
+    expect logged(sue).size == 5
+    office.click(offer)
+    office.click("Discard 3 surveys")
+    expect logged(sue) == [anns, bos_accepted]
+    expect office.is_visible("Enable bo@example.com") and not office.is_visible("Discard surveys")
+  })
+}
+
+test "a survey that's accepted while the question is open stays, and the rest go" with test_tabs {
+  play(() => {
+    (Beach { sue, bos_id, bos_waiting, bos_accepted, anns, .. }, (tom, _)) =
+      (beach(), invited("tom", :scientist))
+    sue.send(Server.people.set_disabled(bos_id, true))
+    office = sue.open_tab("/people")
+    office.click(offer)
+    tom.send(Server.review.accept(seen_by(tom, bos_waiting)))
+    wait(each(0s, 5s))
+    office.click("Discard 3 surveys")
+    expect logged(sue) == [anns, bos_accepted, bos_waiting]
+  })
+}
+
+test "agreeing is refused if the account was enabled meanwhile, even if it's disabled again"
+    with test_tabs {
+  play(() => {
+    Beach { sue, bos_id, .. } = beach()
+    admin = signed_in("admin")
+    admin.send(Server.people.set_disabled(bos_id, true))
+    office = sue.open_tab("/people")
+    office.click(offer)
+
+    (pause, is_disabled_again) = (each(0s, 5s), each(false, true))
+    admin.send(Server.people.set_disabled(bos_id, false))
+    wait(pause)
+    if is_disabled_again { admin.send(Server.people.set_disabled(bos_id, true)) }
+    wait(pause)
+    office.click("Discard 3 surveys")
+    reason = if is_disabled_again { "has been enabled since you were asked" } else { "is enabled" }
+    expect office.has_text(css("dialog"), "This account {reason}") and logged(sue).size == 5
+
+    office.click("Cancel")
+    if not is_disabled_again { admin.send(Server.people.set_disabled(bos_id, true)) }
+    wait(5s)
+    office.click(offer)
+    office.click("Discard 3 surveys")
+    expect logged(sue).size == 2
   })
 }

@@ -1,8 +1,11 @@
 // The scientists' list of accounts. For anyone else the query is refused, and they get the error
 // page.
+import calls { Seen }
 import extra/data_table
+import widgets/dialog
+import widgets/toasts
 import ../../src/account
-import ../../src/people { Person }
+import ../../src/people { DisabledAccount, Person }
 import ../../src/roles { Role }
 import ./layout { Field, Shell }
 
@@ -54,6 +57,9 @@ view PeopleTable(everyone: List<Person>, is_admin: Bool) {
   ]
   live table = data_table.table(everyone, person => person.id, @columns, default_sort: "name")
 
+  // This is a copy, so that the answer is about the account as it was when the question was asked.
+  var discarding: Person? = none
+
   <data_table.DataTable table={@table} label="People">
     view cell(person, field) {
       match field {
@@ -62,14 +68,17 @@ view PeopleTable(everyone: List<Person>, is_admin: Bool) {
           if person.is_invited { <span class="badge">"Invited"</span> }
           if person.is_disabled { <span class="badge warning">"Disabled"</span> }
         }
-        "buttons" => <PersonButtons person={person} is_admin={is_admin}/>
+        "buttons" => <PersonButtons person={person} is_admin={is_admin} on.discard={@discarding = person}/>
         else => "{@table.cell_text(person, field)}"
       }
     }
   </data_table.DataTable>
+  if @discarding is some(person) {
+    <DiscardDialog person={person} on.close={@discarding = none}/>
+  }
 }
 
-view PersonButtons(person: Person, is_admin: Bool) {
+view PersonButtons(person: Person, is_admin: Bool, on.discard) {
   <div class="row">
     if person.may_change {
       for role in Role.all.filter(it => is_admin and it != person.role) key role {
@@ -89,6 +98,15 @@ view PersonButtons(person: Person, is_admin: Bool) {
       >
         {verb}
       </button>
+      if person.discardable_count > 0 {
+        <button
+          class="small"
+          aria-label="Discard surveys by {person.email}"
+          on.click={on.discard()}
+        >
+          "Discard surveys"
+        </button>
+      }
       if person.is_invited {
         <button
           class="small"
@@ -100,4 +118,28 @@ view PersonButtons(person: Person, is_admin: Bool) {
       }
     }
   </div>
+}
+
+// dialog.confirm would drop the question if its button went, as it does once the account is enabled.
+view DiscardDialog(person: Person, on.close) {
+  live surveys = person.discardable_count.with_noun("survey", "surveys")
+  live question = "Discard {@surveys} by {person.name}?"
+
+  fn discard() {
+    shown = DisabledAccount { id: person.id, times_enabled: person.times_enabled }
+    await Server.people.discard_surveys(Seen.of(shown))
+    toasts.show("The surveys that weren't accepted have been discarded.", kind: :success)
+    await on.close()
+  }
+
+  <dialog.AlertDialog aria-label={@question} on.close={on.close()}>
+    <form on.submit={await discard()}>
+      <h2>{@question}</h2>
+      <p>"This deletes every survey by {person.email} that isn't accepted. It can't be undone."</p>
+      <footer>
+        <button type="button" on.click={on.close()}>"Cancel"</button>
+        <button class="danger">"Discard {@surveys}"</button>
+      </footer>
+    </form>
+  </dialog.AlertDialog>
 }
