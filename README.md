@@ -48,6 +48,7 @@ For what the server sends:
 - Everything on the page: each figure, table, chart and download, and that it sends the reading that was typed, for the slot that it was typed for. So is stopping a scientist's decision when the survey has changed on their screen.
 - How the sand divides into stretches, the closing error, and the mark on a repeat that matches neither reading.
 - The names that are shown beside a survey, and the review that's shown with it.
+- That scientists see a survey's volunteer's email address, and that no volunteer is sent anyone else's. Only exports that take `Staff` send addresses.
 - That the count which is held to 200 is of just that volunteer's surveys that aren't accepted.
 - That a valid request to discard a disabled account's surveys succeeds, and that it's refused if the account was enabled and disabled again meanwhile.
 - That a valid change to a line is accepted, and everything about accounts and roles.

@@ -23,6 +23,7 @@ h2, h3 { font-family: var(--font-heading) }
 .form-card { max-width: 42rem }
 .field { display: grid; gap: 0.25rem; align-content: start }
 .field.fixed, .field.fixed > dd { margin: 0 }
+.names-someone { overflow-wrap: anywhere }
 .field-pair { display: grid; gap: 1rem; grid-template-columns: repeat(auto-fit, minmax(13rem, 1fr)) }
 
 /* Signing in */

@@ -2,7 +2,7 @@ import server/access_test { Customer }
 import server/scenarios { TestClient, anonymous }
 import server/two_worlds
 import ../share/profile { Slot, Step }
-import ./account { joined, signed_in }
+import ./account { joined, rename_to, signed_in }
 import ./main { play }
 import ./people { invited }
 import ./reset
@@ -40,6 +40,22 @@ test "only staff can tell what a member's email address is" with scenarios {
       outsiders: [bo, anonymous()],
       () => admin.post_call(Server.people.invite("Ann", "ann@example.com", :volunteer)),
       () => admin.post_call(Server.people.invite("Ann", "amy@example.com", :volunteer)),
+    )
+  })
+}
+
+test "other volunteers can't tell which of two people with one name walked a survey"
+    with scenarios {
+  set_time_limit(5m)
+  two_worlds.run(play, worlds => {
+    (admin, (bo, _), north) = (signed_in("admin"), invited("bo"), new_line())
+    (ann, amy) = (joined("ann"), joined("amy"))
+    rename_to(amy, "ann")
+    _ = worlds.secretly_either(
+      owner: admin,
+      outsiders: [bo, anonymous()],
+      () => admin.post_call(Server.people.volunteer_address(accepted(ann, north, [-30]))),
+      () => admin.post_call(Server.people.volunteer_address(accepted(amy, north, [-30]))),
     )
   })
 }
@@ -84,7 +100,7 @@ test "other volunteers can't tell that there's a survey waiting for review" with
 // List what a lower role may use after `except`, so that a route that's added later is refused too.
 const only_for_admins = """
   /_calls/people/* except /_calls/people/list /_calls/people/invite /_calls/people/withdraw
-  /_calls/people/set_disabled /_calls/people/discard_surveys
+  /_calls/people/set_disabled /_calls/people/discard_surveys /_calls/people/volunteer_address
   """
 
 // This is called for each of two users, on one server. If the test can't make an export work, it

@@ -65,6 +65,13 @@ export query list(staff: Staff) -> List<Person> {
   })
 }
 
+// The address of a survey's volunteer, or none if the survey has gone. It isn't part of a
+// FullSurvey, since volunteers are sent those, and downloads are made of them.
+export query volunteer_address(_: Staff, survey_id: Text) -> Text? {
+  stored = try database.state().surveys.get(survey_id)
+  database.members().get(stored.owner)?.name
+}
+
 fn times_enabled(db: State, id: Str) -> Int { db.times_enabled.get(id) else 0 }
 
 // Adds a member, and mails them a link. Until they've used it, inviting them again sends a new one.

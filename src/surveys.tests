@@ -1,11 +1,13 @@
 // What a survey's screen shows.
 import csv
 import test_tabs { BrowserTab, css }
-import server/scenarios { TestClient }
-import ./account { joined }
+import server/scenarios { TestClient, wait }
+import ./account { joined, rename_to, signed_in }
 import ./fieldwork
 import ./main { play }
-import ./shore { correct, enter, new_line, seen_by, walked_out }
+import ./people { invited }
+import ./review
+import ./shore { accepted, correct, enter, handed_in, new_line, seen_by, walked_out }
 
 with scenarios, test_tabs
 
@@ -154,5 +156,75 @@ test "a long survey's readings go on to a second page" {
     tab = ann.open_tab("/surveys/{walked_out(ann, new_line(), List.filled(51, -10))}")
     tab.click("Next page")
     expect table_rows(tab, ".readings") == ["51 | 102 | −10 |  |  |  | −510 | Not walked back | "]
+  })
+}
+
+fn walker(tab: BrowserTab) -> List<Text> { tab.texts(css(".volunteer")) }
+
+test "scientists and admins see the volunteer's address at every stage, even once they're disabled" {
+  play(() => {
+    ((bo, bos_id), (sue, _), north) = (invited("bo"), invited("sue", :scientist), new_line())
+    anns = walked_out(joined("ann"), north, [])
+    rename_to(bo, "ann")
+    (started, finished) = (walked_out(bo, north, []), handed_in(bo, north, [-10]))
+    office = each(sue, signed_in("admin")).open_tab("/surveys/{anns}")
+    expect walker(office) == ["Walked by ann ann@example.com"]
+    for id in [started, finished] {
+      office.visit("/surveys/{id}")
+      expect walker(office) == ["Walked by ann bo@example.com"]
+    }
+
+    office.click("Accept")
+    office.click("Accept it")
+    sue.send(Server.people.set_disabled(bos_id, true))
+    office.reload()
+    expect office.is_visible("Accepted") and walker(office) == ["Walked by ann bo@example.com"]
+  })
+}
+
+test "a volunteer isn't sent that address, and it's in nobody's download" {
+  play(() => {
+    (ann, bo, admin, north) = (joined("ann"), joined("bo"), signed_in("admin"), new_line())
+    rename_to(bo, "Ann")
+    id = handed_in(bo, north, [-10])
+    admin.send(Server.review.accept(seen_by(admin, id)))
+    for volunteer in [ann, bo] {
+      expect volunteer.send(Server.people.volunteer_address(id)) fails e and e.kind is :forbidden
+      expect not volunteer.post_call(Server.surveys.one(id)).contains("@")
+    }
+
+    expect walker(ann.open_tab("/surveys/{id}", browser: "ann")) == ["Walked by Ann"]
+    tab = each(ann, admin).open_tab("/surveys/{id}")
+    tab.click("Download CSV")
+    tab.visit("/lines/{north}")
+    tab.click("Download accepted")
+    expect tab.downloads().map(file => (file.text().contains(",Ann,"), file.text().contains("@")))
+      == [(true, false), (true, false)]
+  })
+}
+
+test "a scientist who is made a volunteer stops seeing the address, and keeps the survey" {
+  play(() => {
+    (sue, sues_id) = invited("sue", :scientist)
+    office = sue.open_tab("/surveys/{accepted(joined("bo"), new_line(), [-10])}")
+    expect walker(office) == ["Walked by bo bo@example.com"]
+    signed_in("admin").send(Server.people.set_role(sues_id, :volunteer))
+    wait(1m)
+    expect walker(office) == ["Walked by bo"] and office.count(css("[role=alert]:not(:empty)")) == 0
+  })
+}
+
+test "a long name and a long address fit on a phone" {
+  play(() => {
+    (bo, bos_id) = invited("b".repeat(60))
+    id = walked_out(bo, new_line(), [])
+    office = signed_in("admin").open_tab("/surveys/{id}")
+    office.resize(360, 800)
+    expect not office.overflows_horizontally(css("html"))
+
+    signed_in("admin").send(Server.people.set_disabled(bos_id, true))
+    office.visit("/people")
+    office.click("Discard surveys by {"b".repeat(60)}@example.com")
+    expect not office.overflows_horizontally(css("dialog"))
   })
 }

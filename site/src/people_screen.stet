@@ -133,7 +133,7 @@ view DiscardDialog(person: Person, on.close) {
   }
 
   <dialog.AlertDialog aria-label={@question} on.close={on.close()}>
-    <form on.submit={await discard()}>
+    <form class="names-someone" on.submit={await discard()}>
       <h2>{@question}</h2>
       <p>"This deletes every survey by {person.email} that isn't accepted. It can't be undone."</p>
       <footer>

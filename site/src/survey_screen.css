@@ -5,3 +5,4 @@
 }
 
 .since { padding-block: 0.75rem }
+.volunteer { overflow-wrap: anywhere }

@@ -5,8 +5,10 @@ import locale
 import router
 import widgets/dialog
 import ../../share/profile { Slot }
+import ../../src/account
 import ../../src/corrections
 import ../../src/history { Change }
+import ../../src/people
 import ../../src/surveys { FullSurvey }
 import ./downloads
 import ./layout { Shell }
@@ -19,6 +21,7 @@ import ./words { ProgressBadge, SandChange }
 
 view SurveyScreen(id: Text) at "/surveys/{id}" in Shell {
   live survey = await Server.surveys.one(id)
+  live is_scientist = await Server.account.is_scientist()
   live day = locale.date(@survey.details.day)
   live is_recording = @survey.may_correct and @survey.progress is not :handed_in
 
@@ -38,7 +41,11 @@ view SurveyScreen(id: Text) at "/surveys/{id}" in Shell {
       </a>
       <h1>"Survey of {@day}"</h1>
       <p class="row">
-        "Walked by {@survey.volunteer}" <ProgressBadge progress={@survey.progress}/>
+        <span class="volunteer">
+          "Walked by " <bdi>{@survey.volunteer}</bdi>
+          if @is_scientist { <VolunteerAddress survey_id={id}/> }
+        </span>
+        <ProgressBadge progress={@survey.progress}/>
       </p>
     </hgroup>
     if @survey.may_correct { <OwnerButtons survey={@survey}/> }
@@ -61,6 +68,13 @@ view SurveyScreen(id: Text) at "/surveys/{id}" in Shell {
     <p class="note"><Icon name={icons.notebook_pen}/><span>{@survey.details.notes}</span></p>
   }
   <ReadingsSection survey={@survey}/>
+}
+
+// Two people can have the same name.
+view VolunteerAddress(survey_id: Str) {
+  live address = Server.people.volunteer_address(survey_id)
+
+  if @address is some(some(text)) { " " <b>{text}</b> }
 }
 
 view ReadingsSection(survey: FullSurvey) {
