@@ -8,6 +8,8 @@ Open http://127.0.0.1:8081 and sign in with those, to set up a line. Anyone else
 
 Each reading needs a connection to be saved. For a beach with no signal, each line has a sheet to print and type in later.
 
+On the way back, a volunteer's own screen hides each step's outward reading and height until they've measured it again. That guards against a glance, and not against cheating. Correcting a step and the download still show everything, and so does the screen after "Add steps at the sea end". A comparison gives the heights too.
+
 ## What's proved
 For every mutation:
 - A survey belongs to the account that started it. No other can change its readings, date or notes. No other can discard it either, unless that account is disabled, and then only an admin, or a scientist if it's a volunteer's.
@@ -45,7 +47,7 @@ For what the server sends:
 - Only a scientist can set someone else's name, or the count of how often an account has been enabled.
 
 ## What's only tested
-- Everything on the page: each figure, table, chart and download, and that it sends the reading that was typed, for the slot that it was typed for. So is stopping a scientist's decision when the survey has changed on their screen.
+- Everything on the page: each figure, table, chart and download, what's hidden on the walk back, and that it sends the reading that was typed, for the slot that it was typed for. So is stopping a scientist's decision when the survey has changed on their screen.
 - How the sand divides into stretches, the closing error, and the mark on a repeat that matches neither reading.
 - The names that are shown beside a survey, and the review that's shown with it.
 - That scientists see a survey's volunteer's email address, and that no volunteer is sent anyone else's. Only exports that take `Staff` send addresses.

@@ -133,9 +133,12 @@ test "a volunteer puts in a step that they missed, and removes another" with tes
     tab.click("Remove this step")
     tab.click("Remove it")
     expect table_rows(tab, ".readings") == [
-      "1 | 2 | −7 |  |  |  | −7 | Not walked back | ",
+      "1 | 2 | Hidden |  |  |  | Hidden | Not walked back | ",
       "2 | 4 | −300 | +300 | 0 |  | −307 | Agrees | ",
     ]
+
+    save(tab, "7")
+    expect table_rows(tab, ".readings")[0] == "1 | 2 | −7 | +7 | 0 |  | −7 | Agrees | "
   })
 }
 

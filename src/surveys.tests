@@ -68,7 +68,7 @@ test "the table has each reading, how far apart they are, and the height that th
     ann = joined("ann")
     tab = ann.open_tab("/surveys/{half_checked(ann)}")
     expect table_rows(tab, ".readings") == [
-      "1 | 2.5 | +100 |  |  |  | +100 | Not walked back | ",
+      "1 | 2.5 | Hidden |  |  |  | Hidden | Not walked back | ",
       "2 | 5 | −300 | +279 | 21 |  | −200 | Needs a repeat | ",
       "3 | 7.5 | −999 | +210 | 789 | −200 | −400 | Repeated | ",
       "4 | 10 | −100 | +105 | 5 |  | −500 | Agrees | ",

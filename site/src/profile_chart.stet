@@ -2,6 +2,7 @@
 import ../../share/profile { Slot, Step }
 import ../../share/units
 import ../../src/surveys { FullSurvey }
+import ./blind { Hidden }
 import ./ground
 import ./plot { LinePlot, Mark, Readout }
 import ./words
@@ -45,7 +46,11 @@ pub view ProfileChart(survey: FullSurvey, next: Slot?) {
           <Mark class="dot" scale={@scale} at={point}/>
           <Readout scale={@scale} x={point.x}>
             <b>"{words.distance(@spacing, pole)} out"</b>
-            <span>{words.millimeters(point.y)}</span>
+            if blind.hides_step(survey, pole - 1) {
+              <Hidden/>
+            } else {
+              <span>{words.millimeters(point.y)}</span>
+            }
           </Readout>
         }
       }

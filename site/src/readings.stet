@@ -5,6 +5,7 @@ import extra/data_table
 import ../../share/profile { Check }
 import ../../share/units
 import ../../src/surveys { FullSurvey }
+import ./blind { Hidden }
 import ./step_dialog { StepDialog }
 import ./words
 
@@ -19,6 +20,7 @@ pub data Row {
   height: Int,
   check: Check,
   is_doubtful: Bool,
+  is_hidden: Bool,
 }
 
 pub Row is fields.Fields
@@ -37,6 +39,7 @@ pub fn rows(survey: FullSurvey) -> List<Row> {
       height: heights[index + 1],
       check: step.check(survey.tolerance),
       is_doubtful: step.is_doubtful(survey.tolerance),
+      is_hidden: blind.hides_step(survey, index),
     }
   })
 }
@@ -55,7 +58,13 @@ pub view Figures(survey: FullSurvey) {
     </div>
     <div>
       <dt>"Height at the end"</dt>
-      <dd>{words.millimeters(profile.heights(@steps).last() else 0)}</dd>
+      <dd>
+        if blind.hides_step(survey, @steps.size - 1) {
+          <Hidden/>
+        } else {
+          {words.millimeters(profile.heights(@steps).last() else 0)}
+        }
+      </dd>
       <dd>"from the marker"</dd>
     </div>
     <div>
@@ -128,6 +137,8 @@ pub view ReadingsTable(survey: FullSurvey) {
       match field {
         "number" => "{row.number}"
         "distance" => "{units.in_meters(row.distance)}"
+        "out" | "height" if row.is_hidden => <Hidden/>
+        "repeat" if row.is_hidden and row.repeat is not none => <Hidden/>
         "out" => <span class={row.check.name} class.replaced={row.repeat is not none}>
           {reading(row.out)}
         </span>

@@ -5,6 +5,7 @@ import widgets/toasts
 import ../../share/profile { Leg, Slot }
 import ../../src/fieldwork
 import ../../src/surveys { FullSurvey, Version }
+import ./blind
 import ./slope { Direction, Millimeters }
 import ./step_dialog { StepDialog }
 import ./words
@@ -185,8 +186,9 @@ view LastSaved(survey: FullSurvey, slot: Slot) {
   }
 
   if reading is some(saved) {
+    what = if blind.hides_step(survey, slot.index) { "a reading" } else { slope.in_words(saved) }
     <p class="muted last-saved">
-      <span>"Saved {slope.in_words(saved)} for step {slot.index + 1}."</span>
+      <span>"Saved {what} for step {slot.index + 1}."</span>
       <button class="link" on.click={@is_correcting = true}>"Correct it"</button>
     </p>
   }

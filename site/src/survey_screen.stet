@@ -10,6 +10,7 @@ import ../../src/corrections
 import ../../src/history { Change }
 import ../../src/people
 import ../../src/surveys { FullSurvey }
+import ./blind
 import ./downloads
 import ./layout { Shell }
 import ./profile_chart { ProfileChart }
@@ -59,6 +60,7 @@ view SurveyScreen(id: Text) at "/surveys/{id}" in Shell {
     <div class="stack">
       <ProfileChart survey={@survey} next={if @is_recording { @next } else { none }}/>
       <readings.Figures survey={@survey}/>
+      <blind.Note survey={@survey}/>
       if not @is_recording and @survey.change is some(change) {
         <SincePrevious id={id} change={change}/>
       }
