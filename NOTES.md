@@ -2,6 +2,7 @@
 
 ## Open questions about the spec
 - **Should one short survey shorten a line's whole trend?** It does, and for good, since an acceptance is final. The alternative is to let a scientist leave a survey out of the trend.
+- **What about a sheet that was printed for a line that's then replaced?** A line with no surveys can be deleted, and set up again under the same name with another step length. Readings from the old sheet can then be typed into the new line, and only the distances in each prompt show the mistake. The alternative is to have the volunteer confirm the step length when they start.
 
 ## Who may see and do what
 | | Volunteer | Scientist | Admin |

@@ -12,7 +12,7 @@ On the way back, a volunteer's own screen hides each step's outward reading and 
 
 ## What's proved
 For every mutation:
-- A survey belongs to the account that started it. No other can change its readings, date or notes. No other can discard it either, unless that account is disabled, and then only an admin, or a scientist if it's a volunteer's.
+- A survey belongs to the account that started it. No other can change its readings, date or notes. No other can discard it either, unless that account is disabled. Even then it takes an admin, or a scientist if the account is a volunteer's.
 - Only a scientist can accept a survey, and only with the readings that it has while it's handed in. After that, nobody can change or remove it, though its volunteer and its line can still be renamed.
 - Only a scientist can set up, change or delete a line. A line's step length never changes, and a line that has surveys can't be deleted. A survey starts on a line that's in use, and keeps its line and its tolerance.
 - A new survey never leaves its volunteer with more than 200 that aren't accepted.
@@ -37,7 +37,7 @@ For what the server sends:
 - No reply that's made from a saved survey depends on one that the person may not see, whether by a figure, a count, an order or a refusal. Nor can a change of theirs copy one to where they'd see it. That's proved in src/privacy.stet for each export that can look inside a survey, and no other export can.
 
 ### Where the proofs stop
-- They begin at an export's arguments and end at its reply. They take Stet's word for who is signed in, for the store, and that a later survey gets a higher id. They say nothing of a call that panics.
+- They begin at an export's arguments and end at its reply. They take Stet's word for who is signed in, for which accounts are disabled, for the store, and that a later survey gets a higher id. They say nothing of a call that panics.
 - The rules "for every mutation" cover mutations that are added later, but not rows that another release saved. The other claims cover only the exports that have them.
 - The proof of privacy says nothing of timing, or of what a new survey's id tells. An export that counts the saved surveys, or reads their ids or indexes, without looking inside one is outside it too. Starting a survey counts the person's own, and deleting a line counts that line's. Scientists also count and discard a disabled account's.
 
