@@ -39,7 +39,7 @@ For what the server sends:
 ### Where the proofs stop
 - They begin at an export's arguments and end at its reply. They take Stet's word for who is signed in, for which accounts are disabled, for the store, and that a later survey gets a higher id. They say nothing of a call that panics.
 - The rules "for every mutation" cover mutations that are added later, but not rows that another release saved. The other claims cover only the exports that have them.
-- The proof of privacy says nothing of timing, or of what a new survey's id tells. An export that counts the saved surveys, or reads their ids or indexes, without looking inside one is outside it too. Starting a survey counts the person's own, and deleting a line counts that line's. Scientists also count and discard a disabled account's.
+- The proof of privacy says nothing of timing, or of what a new survey's id tells. An export that counts the saved surveys, or reads their ids or indexes, without looking inside one is outside it too. Starting a survey counts the person's own, and deleting a line counts that line's. Scientists also look up whose a survey is, and count and discard a disabled account's.
 
 ## What's checked on every save
 - A survey that's handed in or accepted has every step walked back, and every repeat taken. That's part of its type, so it also holds for a mutation that has no claim.

@@ -17,7 +17,9 @@ pub view Note(survey: FullSurvey) {
   if is_on(survey) {
     <p class="note muted">
       <Icon name={icons.eye_off}/>
-      <span>"Each step's figures are hidden until you've walked it back, so they can't sway your check."</span>
+      <span>
+        "Each step's figures are hidden until you've walked it back, so they can't sway your check."
+      </span>
     </p>
   }
 }

@@ -68,7 +68,11 @@ view PeopleTable(everyone: List<Person>, is_admin: Bool) {
           if person.is_invited { <span class="badge">"Invited"</span> }
           if person.is_disabled { <span class="badge warning">"Disabled"</span> }
         }
-        "buttons" => <PersonButtons person={person} is_admin={is_admin} on.discard={@discarding = person}/>
+        "buttons" => <PersonButtons
+          person={person}
+          is_admin={is_admin}
+          on.discard={@discarding = person}
+        />
         else => "{@table.cell_text(person, field)}"
       }
     }
@@ -120,13 +124,16 @@ view PersonButtons(person: Person, is_admin: Bool, on.discard) {
   </div>
 }
 
-// dialog.confirm would drop the question if its button went, as it does once the account is enabled.
+// dialog.confirm would drop the question if its button went, as it does once the account is
+// enabled.
 view DiscardDialog(person: Person, on.close) {
   live surveys = person.discardable_count.with_noun("survey", "surveys")
   live question = "Discard {@surveys} by {person.name}?"
 
   fn discard() {
     shown = DisabledAccount { id: person.id, times_enabled: person.times_enabled }
+
+    // allow(unchecked-edit): `person` is the copy that the question shows, which no refresh changes.
     await Server.people.discard_surveys(Seen.of(shown))
     toasts.show("The surveys that weren't accepted have been discarded.", kind: :success)
     await on.close()
