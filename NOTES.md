@@ -1,18 +1,19 @@
 # Notes
 
 ## Open questions about the spec
-- **Should one short survey shorten a line's whole trend?** It does, and for good, since an acceptance is final. The alternative is to let a scientist leave a survey out of the trend.
-- **What about a sheet that was printed for a line that's then replaced?** A line with no surveys can be deleted, and set up again under the same name with another step length. Readings from the old sheet can then be typed into the new line, and only the distances in each prompt show the mistake. The alternative is to have the volunteer confirm the step length when they start.
+There are none.
 
 ## Who may see and do what
 | | Volunteer | Scientist | Admin |
 |-|-|-|-|
-| See the lines and the accepted surveys | yes | yes | yes |
+| See the lines, their zones and the accepted surveys, even those set aside | yes | yes | yes |
 | See a survey that isn't accepted | their own | all | all |
 | Compare and download the surveys that they can see | yes | yes | yes |
 | Start a survey, and correct, hand in or discard their own | yes | yes | yes |
 | Set up, change, retire or delete a line | | yes | yes |
+| Add, change or remove a line's zones | | yes | yes |
 | Accept a survey, or send it back | | yes | yes |
+| Set an accepted survey aside, or bring one back | | yes | yes |
 | See email addresses, and invite or disable volunteers | | yes | yes |
 | Discard a disabled account's surveys that aren't accepted | | a volunteer's | anyone's |
 | Give roles | | | yes |
@@ -25,12 +26,17 @@ Anyone can join, as a volunteer. A visitor who isn't signed in sees none of the 
 3. A survey can't be handed in or accepted until every step has been measured both ways, and every repeat that was asked for has been taken.
 4. Two surveys are compared only over the ground that both covered.
 5. Nobody but me can change my survey's readings, date or notes, or put a survey under my account. Nobody else can discard it while my account is enabled.
-6. Once a survey is accepted, nobody can change or remove it.
+6. Once a survey is accepted, nobody can change or remove it. It can only be set aside, and brought back.
 7. Only a scientist can accept a survey, and only as it was handed in and as they saw it.
 8. Until my survey is accepted, only I and the scientists can see it.
 9. Only a scientist can set up, change or delete a line.
 10. A line's step length never changes. A line that has surveys can't be deleted, and a survey never moves to another line.
 11. A volunteer is never given another person's email address.
+12. Every figure for a zone is for all of that zone and no other ground, between surveys that both covered it.
+13. While a survey is set aside, trends, cards and other surveys' changes are as if it had never been made.
+14. Only a scientist can change zones, set a survey aside or bring it back, and none of these alters a survey's readings, date, notes or acceptance.
+
+A survey **counts** if it's accepted and not set aside. It **covers** a zone if it reaches the zone's end.
 
 ## Other rules that a user would notice
 - The marker is at distance 0 and height 0.
@@ -48,13 +54,14 @@ Anyone can join, as a volunteer. A visitor who isn't signed in sees none of the 
 - Only surveys of one line are compared. If either isn't accepted, the comparison says that it's provisional.
 - A comparison always runs from the earlier survey to the later one. Of two on the same day, the one that was started first is the earlier.
 - Sand is measured in cubic meters for each meter of shoreline (m³/m), taking the ground to run straight between two poles.
-- A line's trend uses only its accepted surveys, and only the ground that all of them covered.
+- A line's trend over shared ground uses only the surveys that count, and only the ground that all of them covered. So it's as short as the shortest of them.
 - Another step length needs a new line. A line's edit screen says so, and a request that changes the length is refused whole.
+- A line with no surveys can be deleted, and set up again under the same name with another step length. Starting a survey states the step length, and asks for no confirmation of it.
 - A retired line takes no new surveys, but those that were started can be finished and accepted.
 - No two lines on a beach have the same name.
 - A line that has accepted surveys may be renamed, even to another beach, and those surveys then show the new names.
-- A survey's change "since the last accepted" is against the accepted survey of its line that comes just before it by date.
-- A line's chart has its latest five accepted profiles, and its download has all of them, with a row for each pole.
+- A survey's change "since the last accepted" is against the counting survey of its line that comes just before it by date. Its screen, the line's table and the line's card each give that survey's date, and the length that the change covers.
+- A line's chart has the profiles of its latest five surveys that count, each in its own color and pattern. "Download accepted" has every accepted survey, even one that's set aside, with a row for each pole.
 - On the way back, a repeat is asked for at once, while the poles are in place. The volunteer can put it off until they reach the marker.
 - A repeat that disagrees too is used, and its step is marked. No other is asked for.
 - A repeat can also be entered as a correction, where none was asked for, even before the walk back. It then counts like any other. Corrections aren't marked.
@@ -64,3 +71,21 @@ Anyone can join, as a volunteer. A visitor who isn't signed in sees none of the 
 - If a survey changes while a scientist has it open for review, their next Accept or Send back is stopped once, to tell them so.
 - If what's asked for changes while a reading is typed and unsaved, that reading has to be typed again.
 - A chart reads out its figures under the pointer, or by the left and right arrow keys while it has the focus.
+
+### Zones
+- A line has up to six zones, which can be changed at any time, even while it's retired. They go when it's deleted.
+- A zone's name has up to 30 characters. No two on a line differ only in case, or in the spaces around them.
+- A zone has a start and a farther end, in meters. Both are at poles, from the marker to step 500.
+- Zones may overlap or leave gaps. They're listed by start, then end, then name, whatever its case.
+- Saving or removing a zone is stopped if someone else has changed it meanwhile. So is deleting a line whose zones have changed.
+- A zone's sand is the area between two profiles within it, with heights still summed from the marker.
+- A zone's trend has every counting survey that covers it, against the earliest of those. It says how many counting surveys were too short, and says so if fewer than two cover it.
+- The table of zones gives the date of the latest such survey, and its change since the first and since the one before, with their dates.
+- A comparison marks the zones as far as its chart goes, and gives each one's gain, loss and net. It says "Not covered" unless both surveys cover it.
+- "Download zones" has a row for each zone and counting survey, by zone and then earliest first. Its last column is the trend's figure, exact to six decimals, or empty if the survey is too short.
+
+### Setting aside
+- Only an accepted survey can be set aside, and not twice. That takes a reason of up to 500 characters, which everyone can read, with who gave it and when. Any scientist can bring the survey back, which erases those.
+- Either is stopped if someone else has set the survey aside or brought it back meanwhile.
+- Its status is "Set aside" in lists and downloads. It still shows its own change, and it can be compared by choice, with a warning.
+- "Compare surveys" opens the last two surveys that count, or else the last two that aren't set aside. If the line has no such pair, it asks which two to compare.
