@@ -87,7 +87,7 @@ pub fn open(user: User, id: Str, stored: Private<Survey>) -> Opened? {
   Opened { id, volunteer_id: stored.owner, survey: inside }
 }
 
-pub type Action = read | correct | review
+pub type Action = read | correct | review | set_aside | bring_back
 
 // Returns why the user may not do this to a survey that they can see, or none if they may. The
 // screens ask too, so they offer only what the server would allow.
@@ -100,10 +100,15 @@ pub fn refusal(user: User, opened: Opened, action: Action) -> Str? {
     (result is none) == (user.role >= Role.scientist.rank() and opened.survey.stage is :handed_in)
   }
 
+  claim if action is :set_aside | :bring_back { (result is none) == may(user, opened, action) }
+
   match action {
     :read => none
     :correct => correcting_refusal(opened.volunteer_id == user.id, opened.survey.stage)
     :review => reviewing_refusal(is_scientist(user), opened.survey.stage)
+    :set_aside =>
+      setting_aside_refusal(is_scientist(user), opened.survey.stage, opened.survey.aside is not none)
+    :bring_back => bringing_back_refusal(is_scientist(user), opened.survey.aside is not none)
   }
 }
 
@@ -118,6 +123,19 @@ table reviewing_refusal(is_reviewer: Bool, stage: Stage) -> Str? {
   true  | :handed_in => none
   true  | :accepted  => "This survey has already been accepted."
   true  | _          => "This survey is with its volunteer, who has yet to hand it in."
+}
+
+table setting_aside_refusal(is_reviewer: Bool, stage: Stage, is_aside: Bool) -> Str? {
+  false | _         | _     => "Only a scientist can set a survey aside."
+  true  | :accepted | false => none
+  true  | :accepted | true  => "This survey has already been set aside."
+  true  | _         | _     => "Only an accepted survey can be set aside."
+}
+
+table bringing_back_refusal(is_reviewer: Bool, is_aside: Bool) -> Str? {
+  false | _     => "Only a scientist can bring a survey back."
+  true  | true  => none
+  true  | false => "This survey isn't set aside."
 }
 
 // A survey that the user can't see gets the same answer as one that doesn't exist.
@@ -220,6 +238,8 @@ pub spec fn may(user: User, opened: Opened, action: Action) -> Bool {
     :read => is_own or is_staff or opened.survey.stage is :accepted
     :correct => is_own and opened.survey.stage is not :accepted
     :review => is_staff and opened.survey.stage is :handed_in
+    :set_aside => is_staff and opened.survey.stage is :accepted and opened.survey.aside is none
+    :bring_back => is_staff and opened.survey.aside is not none
   }
 }
 

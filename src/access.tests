@@ -7,7 +7,7 @@ import ./main { play }
 import ./people { invited }
 import ./reset
 import ./review
-import ./shore { accepted, enter, handed_in, new_line, seen_by, walked_out }
+import ./shore { accepted, bring_back, enter, handed_in, new_line, seen_by, set_aside, walked_out }
 import ./comparing
 import ./corrections { redating }
 import ./fieldwork
@@ -114,7 +114,9 @@ fn set_up_users(name: Str) -> Customer {
   // Everyone sees every line, so its name has to be one that gives neither user away.
   line_id = new_line("Line {admin.send(Server.history.overview()).size + 1}")
   walk_on_line(user, clerk, line_id)
-  admin.send(Server.review.accept(seen_by(admin, handed_in(admin, line_id, [-10]))))
+  admins = accepted(admin, line_id, [-10])
+  set_aside(clerk, admins)
+  bring_back(clerk, admins)
   _ = walked_out(leaver, line_id, [-10])
   Customer {
     people: [user],

@@ -46,6 +46,8 @@ claim never uses access.open except [
   corrections.discard,
   review.accept,
   review.send_back,
+  review.set_aside,
+  review.bring_back,
 ]
 
 fn main() {

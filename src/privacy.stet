@@ -14,7 +14,7 @@ import ./log
 import ./review { Reason }
 import ./roles { Role }
 import ./state { State }
-import ./survey { Details }
+import ./survey { AsideReason, Details }
 import ./surveys { Version }
 
 // This doesn't use `access.may`, or a mistake there would change the rule along with the code.
@@ -166,6 +166,8 @@ pub type Write =
   | discard(Seen<Version>)
   | accept(Seen<Version>)
   | send_back(Seen<Version>, Reason)
+  | set_aside(Seen<Version>, AsideReason)
+  | bring_back(Seen<Version>)
 
 fn outcome_of(user: User, edit db: State, edit tx: Tx, write: Write) -> Outcome<Details?> {
   :replied(send(user, edit db, edit tx, write) catch failure {
@@ -188,6 +190,8 @@ fn send(user: User, edit db: State, edit tx: Tx, write: Write) -> Details? {
     :discard(seen) => corrections.discard(user, edit db, seen)
     :accept(seen) => review.accept(user, edit db, edit tx, seen)
     :send_back(seen, reason) => review.send_back(user, edit db, edit tx, seen, reason)
+    :set_aside(seen, reason) => review.set_aside(user, edit db, edit tx, seen, reason)
+    :bring_back(seen) => review.bring_back(user, edit db, seen)
   }
 
   none

@@ -10,7 +10,7 @@ import ./fieldwork
 import ./line { Setup }
 import ./lines
 import ./review
-import ./survey { day, Details }
+import ./survey { AsideReason, day, Details }
 import ./surveys { FullSurvey, Version }
 
 // Sets up a line at Tern Bay, and returns its id.
@@ -79,4 +79,12 @@ pub fn accepted(
   id = handed_in(volunteer, line_id, out, on)
   signed_in("admin").send(Server.review.accept(seen_by(volunteer, id)))
   id
+}
+
+pub fn set_aside(scientist: TestClient, id: Str, reason: AsideReason = "The poles were bent") {
+  scientist.send(Server.review.set_aside(seen_by(scientist, id), reason))
+}
+
+pub fn bring_back(scientist: TestClient, id: Str) {
+  scientist.send(Server.review.bring_back(seen_by(scientist, id)))
 }

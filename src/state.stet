@@ -81,8 +81,8 @@ pub State is saved_state.Stored {
     proved require kept_discarding
 
     kept_final = tx.keeps_rule(
-      "an accepted survey never changes",
-      surveys.all_old_rows(before.surveys, row => inside(row).stage != :accepted),
+      "an accepted survey never changes, but for a scientist's setting it aside or bringing it back",
+      accepted_surveys_stay(before, after, is_scientist),
     )
     proved require kept_final
 
@@ -126,6 +126,7 @@ fn only_own_work(before: State, after: State, user_id: Str, is_scientist: Bool) 
     new_row is none  // Discarding has a rule of its own.
       or (is_own(old_row, user_id) and is_own(new_row, user_id))
       or (is_scientist and is_only_reviewed(old_row, new_row))
+      or (is_scientist and differs_only_in_aside(old_row, new_row))
   })
 }
 
@@ -137,10 +138,20 @@ fn may_enable(tx: saved_state.Tx, user_id: Str) -> Bool {
     and (member.role < tx.role or tx.role >= Role.admin.rank())
 }
 
+fn accepted_surveys_stay(before: State, after: State, is_scientist: Bool) -> Bool {
+  after.surveys.all_changes(before.surveys, (_, old_row, new_row) => {
+    previous = old_row else return true
+    inside(previous).stage != :accepted
+      or (is_scientist and differs_only_in_aside(old_row, new_row))
+  })
+}
+
 fn only_scientists_accept(before: State, after: State, is_scientist: Bool) -> Bool {
   after.surveys.all_changes(before.surveys, (_, old_row, new_row) => {
     row = new_row else return true
-    inside(row).stage != :accepted or (is_scientist and is_only_reviewed(old_row, new_row))
+    inside(row).stage != :accepted
+      or (is_scientist and is_only_reviewed(old_row, new_row))
+      or differs_only_in_aside(old_row, new_row)
   })
 }
 
@@ -198,4 +209,14 @@ fn is_only_reviewed(old_row: Private<Survey>?, new_row: Private<Survey>?) -> Boo
     and row.owner == previous.owner
     and now.steps == was.steps
     and now.details == was.details
+}
+
+// Whether an accepted survey has been set aside or brought back, and is otherwise as it was.
+fn differs_only_in_aside(old_row: Private<Survey>?, new_row: Private<Survey>?) -> Bool {
+  (some(previous), some(row)) = (old_row, new_row) else return false
+  (was, now) = (inside(previous), inside(row))
+  was.stage is :accepted
+    and row.owner == previous.owner
+    and (was.aside is none) != (now.aside is none)
+    and now == Survey { ..was, aside: now.aside, revision: now.revision }
 }

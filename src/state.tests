@@ -2,13 +2,20 @@
 // rule were weakened or removed.
 import ../share/profile { Step }
 import ./line { Setup }
-import ./survey { day, Details, Stage }
+import ./survey { Aside, day, Details, Review, Stage }
 
 fn line_named(name: Str) -> Line { Line { setup: Setup { beach: "Tern Bay", name } } }
 
 fn survey_at(stage: Stage) -> Survey {
   details = Details { day: day("2027-03-01") }
   Survey { line_id: "north", tolerance: 20, details, steps: [Step { out: -5, back: 5 }], stage }
+}
+
+fn set_aside_for(reason: survey.AsideReason) -> Survey {
+  Survey {
+    ..survey_at(:accepted),
+    aside: Aside { scientist_id: "sue", at: Moment.epoch(), reason },
+  }
 }
 
 // Edits the survey that's saved under a stage's name, as its next revision.
@@ -19,7 +26,7 @@ fn revise(edit db: State, stage: Stage, make_edit: fn(edit Survey)) {
 }
 
 // Returns whether the rules let someone make this edit. Sue is the scientist. Ann has a survey of
-// the north line at each stage, and the east line has none.
+// the north line at each stage, and one that's set aside. The east line has none.
 fn is_allowed(user_id: Str, make_edit: fn(edit State)) -> Bool {
   var before = State {}
   for name in ["north", "east"] { before.lines.insert(name, line_named(name)) }
@@ -28,6 +35,7 @@ fn is_allowed(user_id: Str, make_edit: fn(edit State)) -> Bool {
     before.surveys.insert(stage.name, Private("ann", survey_at(stage)))
   }
 
+  before.surveys.insert("aside", Private("ann", set_aside_for("Bent poles")))
   role: Role = if user_id == "sue" { :scientist } else { :volunteer }
   var after = copy before, tx = saved_state.fake_tx(user_id, Moment.epoch(), role.rank())
   make_edit(edit after)
@@ -112,6 +120,30 @@ test "an accepted survey never changes" {
   expect not is_allowed(user, db => db.surveys.remove("accepted"))
 }
 
+test "only a scientist can set a survey aside or bring it back, and not set it aside twice" {
+  user = each("ann", "bo", "sue")
+  aside = Private("ann", Survey { ..set_aside_for("Fog"), revision: 2 })
+  back = Private("ann", Survey { ..survey_at(:accepted), revision: 2 })
+  expect is_allowed(user, db => db.surveys.put("accepted", aside)) == (user == "sue")
+  expect is_allowed(user, db => db.surveys.put("aside", back)) == (user == "sue")
+  expect not is_allowed(user, db => db.surveys.put("aside", aside))
+  expect not is_allowed(user, db => db.surveys.remove("aside"))
+}
+
+test "setting a survey aside or bringing it back changes nothing else in it" {
+  (id, moved) = each(("accepted", set_aside_for("Fog")), ("aside", survey_at(:accepted)))
+  var changed = Survey { ..moved, revision: 2 }, owner = "ann"
+  match each(0..5) {
+    0 => changed.steps[0].out = -6
+    1 => changed.details.day = day("2027-02-01")
+    2 => changed.details.notes = "Fog"
+    3 => changed.review = Review { scientist_id: "sue", at: Moment.epoch() }
+    else => owner = "sue"
+  }
+
+  expect not is_allowed("sue", db => db.surveys.put(id, Private(owner, changed)))
+}
+
 test "only a scientist can accept a survey, and only as it was handed in" {
   user = each("ann", "bo", "sue")
   is_sue = user == "sue"
@@ -147,7 +179,7 @@ test "a survey starts on a line that's in use" {
 }
 
 test "a new survey leaves its volunteer within the limit on those that aren't accepted" {
-  count = each(197, 198)  // Ann already has three, and one that's accepted.
+  count = each(197, 198)  // Ann already has three, and two that are accepted.
   started = Private("ann", survey_at(each(Stage.walking_out, Stage.handed_in)))
   expect is_allowed("ann", db => {
     for number in 0..count { db.surveys.put("new {number}", started) }

@@ -26,6 +26,12 @@ pub type Stage = walking_out | walking_back | handed_in | accepted
 // A scientist's latest decision. It has a message if that was to send the survey back.
 pub data Review { scientist_id: Text, at: Moment, message: Notes = "" }
 
+pub type AsideReason = Text
+  where not it.is_blank() and it.char_count() <= 500, "Say why, in up to 500 characters."
+
+// A scientist's decision that an accepted survey shouldn't count.
+pub data Aside { scientist_id: Text, at: Moment, reason: AsideReason }
+
 pub data Survey {
   line_id: Text,
   tolerance: Tolerance,  // the line's, when the survey was started
@@ -34,7 +40,9 @@ pub data Survey {
   stage: Stage = :walking_out,
   review: Review? = none,
   revision: Int = 1,  // This goes up at each change, so that a screen that's behind can be refused.
-} where stage is :walking_out | :walking_back or profile.is_complete(steps, tolerance)
+  aside: Aside? = none,
+} where (stage is :walking_out | :walking_back or profile.is_complete(steps, tolerance))
+  and (aside is none or stage is :accepted)
 
 // How many surveys one volunteer may have that aren't accepted. Anyone can join, and a scientist's
 // screens have to load them all.
@@ -96,6 +104,7 @@ pub type Progress =
   | sent_back
   | handed_in
   | accepted
+  | set_aside
 
 pub fn Survey.progress(self) -> Progress {
   spec is_walked_back = every step in @steps { step.back is not none }
@@ -106,7 +115,8 @@ pub fn Survey.progress(self) -> Progress {
     :ready => @stage is :walking_back and @is_fully_measured() and @review is none
     :sent_back => @stage is :walking_back and @is_fully_measured() and @review is not none
     :handed_in => @stage is :handed_in and @is_fully_measured()
-    :accepted => @stage is :accepted and @is_fully_measured()
+    :accepted => @stage is :accepted and @is_fully_measured() and @aside is none
+    :set_aside => @stage is :accepted and @is_fully_measured() and @aside is not none
   }
 
   match @stage {
@@ -115,7 +125,7 @@ pub fn Survey.progress(self) -> Progress {
     :walking_back if not profile.is_complete(@steps, @tolerance) => :needs_repeats
     :walking_back => if @review is none { :ready } else { :sent_back }
     :handed_in => :handed_in
-    :accepted => :accepted
+    :accepted => if @aside is none { :accepted } else { :set_aside }
   }
 }
 

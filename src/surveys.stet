@@ -7,7 +7,7 @@ import ./account
 import ./history { Change }
 import ./line { Setup }
 import ./state { State }
-import ./survey { Details, Progress, Review, Survey }
+import ./survey { Aside, Details, Progress, Review, Survey }
 
 // A survey as someone saw it. Their screen may be out of date, so the page passes this back in
 // place of an id.
@@ -27,8 +27,11 @@ pub data FullSurvey {
   wanted: List<Slot>,
   change: Change?,
   review: ShownReview?,
+  aside: ShownReview?,
   may_correct: Bool,
   may_review: Bool,
+  may_set_aside: Bool,
+  may_bring_back: Bool,
 }
 
 export query one(user: User, db: State, id: Text) -> FullSurvey {
@@ -44,7 +47,7 @@ export query one(user: User, db: State, id: Text) -> FullSurvey {
   in_full(db, user, opened, setup, access.surveys_of(db, user, line_id))
 }
 
-// A line's accepted surveys, with the earliest first.
+// A line's accepted surveys, even those that are set aside, with the earliest first.
 export query accepted_on(user: User, db: State, line_id: Text) -> List<FullSurvey> {
   claim succeeds == (db.lines.has(line_id) or history.accepted_on(db, user, line_id).is_empty())
   claim if succeeds {
@@ -80,14 +83,22 @@ fn in_full(db: State, user: User, opened: Opened, setup: Setup, others: [Opened]
     wanted: saved.wanted(),
     change: history.since_previous(opened, others, setup.spacing),
     review: shown_review(db, saved),
+    aside: shown_aside(db, saved),
     may_review: access.refusal(user, opened, :review) is none,
     may_correct: access.refusal(user, opened, :correct) is none,
+    may_set_aside: access.refusal(user, opened, :set_aside) is none,
+    may_bring_back: access.refusal(user, opened, :bring_back) is none,
   }
 }
 
 fn shown_review(db: State, saved: Survey) -> ShownReview? {
   Review { scientist_id, at, message } = try saved.review
   ShownReview { scientist: account.name_of(db, scientist_id), at, message }
+}
+
+fn shown_aside(db: State, saved: Survey) -> ShownReview? {
+  Aside { scientist_id, at, reason } = try saved.aside
+  ShownReview { scientist: account.name_of(db, scientist_id), at, message: reason }
 }
 
 // Whether a survey is shown just as it's saved, with its own tolerance and its line's step length.
@@ -104,4 +115,6 @@ spec fn FullSurvey.is_as_saved(self, db: State, user: User) -> Bool {
     and history.is_change_of(db, opened.id, @change)
     and @may_correct == access.may(user, opened, :correct)
     and @may_review == access.may(user, opened, :review)
+    and @may_set_aside == access.may(user, opened, :set_aside)
+    and @may_bring_back == access.may(user, opened, :bring_back)
 }

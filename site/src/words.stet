@@ -32,11 +32,12 @@ pub table progress_label(progress: Progress) -> Str {
   :sent_back     => "Sent back"
   :handed_in     => "Awaiting review"
   :accepted      => "Accepted"
+  :set_aside => "Set aside"
 }
 
 table progress_tone(progress: Progress) -> Literal {
   :walking_out or :walking_back or :ready => ""
-  :needs_repeats or :sent_back            => "warning"
+  :needs_repeats or :sent_back or :set_aside            => "warning"
   :handed_in                              => "primary"
   :accepted                               => "success"
 }
