@@ -12,7 +12,7 @@ import ./lines { ListedLine }
 import ./log { Entry }
 import ./state { State }
 
-// The net change since the accepted survey before, over the `length` that both covered.
+// The net change since the counting survey before, over the `length` that both covered.
 pub data Change { previous_id: Text, previous_day: time.Date, amount: Int, length: Int }
 
 pub Change is fields.Fields
@@ -24,8 +24,7 @@ pub fn since_previous(opened: Opened, others: [Opened], spacing: Spacing) -> Cha
   }
 
   if opened.survey.steps.is_empty() { return none }
-  previous =
-    try others.last_where(it => it.survey.stage is :accepted and it.order() < opened.order())
+  previous = try others.last_where(it => it.survey.counts() and it.order() < opened.order())
   comparison = sand.compare(previous.survey.steps, opened.survey.steps, spacing)
   Change {
     previous_id: previous.id,
@@ -41,17 +40,17 @@ pub Visit is fields.Fields
 
 pub data TrendPoint { day: time.Date, amount: Int }
 
-// How much more sand each accepted survey found than the first did. Every point is for the same
+// How much more sand each counting survey found than the first did. Every point is for the same
 // `length` of ground, or else a longer walk would look like a change.
 pub data Trend { length: Int, points: List<TrendPoint> }
 
-fn trend(accepted: [Opened], spacing: Spacing) -> Trend? {
-  claim is_trend_of(result, accepted, spacing)
+fn trend(counting: [Opened], spacing: Spacing) -> Trend? {
+  claim is_trend_of(result, counting, spacing)
 
-  if accepted.size < 2 { return none }
-  step_count = try accepted.map(it => it.survey.steps.size).min()
-  baseline = accepted[0].survey.steps[..step_count]
-  points = accepted.map(it => TrendPoint {
+  if counting.size < 2 { return none }
+  step_count = try counting.map(it => it.survey.steps.size).min()
+  baseline = counting[0].survey.steps[..step_count]
+  points = counting.map(it => TrendPoint {
     day: it.survey.details.day,
     amount: sand.compare(baseline, it.survey.steps[..step_count], spacing).balance.net(),
   })
@@ -59,7 +58,7 @@ fn trend(accepted: [Opened], spacing: Spacing) -> Trend? {
   Trend { length: units.distance(spacing, step_count), points }
 }
 
-// `visits` has every survey that the user may see, and `recent` the last few that were accepted.
+// `visits` has every survey that the user may see, and `recent` the last few that count.
 // Both have the newest first.
 pub data History { visits: List<Visit>, recent: List<Side>, trend: Trend? }
 
@@ -76,7 +75,7 @@ export query of_line(user: User, db: State, line_id: Text) -> History {
   }
 
   claim if succeeds and db.lines.row(line_id) is some(on) {
-    past = accepted_on(db, user, line_id)
+    past = counting_on(db, user, line_id)
     is_trend_of(result.trend, past, on.setup.spacing)
       and result.recent.size == min(past.size, 5)
       and every age, side in result.recent { side.is_of(db, past[past.size - 1 - age]) }
@@ -84,11 +83,11 @@ export query of_line(user: User, db: State, line_id: Text) -> History {
 
   spacing = access.line(db, user, line_id).setup.spacing
   visible = access.surveys_of(db, user, line_id)
-  accepted = visible.filter(it => it.survey.stage is :accepted)
+  counting = visible.filter(it => it.survey.counts())
   History {
-    visits: newest_visits(db, user, visible, accepted, spacing),
-    recent: recent_profiles(db, user, accepted),
-    trend: trend(accepted, spacing),
+    visits: newest_visits(db, user, visible, counting, spacing),
+    recent: recent_profiles(db, user, counting),
+    trend: trend(counting, spacing),
   }
 }
 
@@ -96,32 +95,32 @@ fn newest_visits(
   db: State,
   user: User,
   visible: [Opened],
-  accepted: [Opened],
+  counting: [Opened],
   spacing: Spacing,
 ) -> List<Visit> {
   proved require every it in visible {
-    db.lines.has(it.survey.line_id) and has_past_of(db, it, accepted, spacing)
+    db.lines.has(it.survey.line_id) and has_past_of(db, it, counting, spacing)
   }
 
   claim succeeds and log.are_of(result.map(it => it.entry), db, visible.reversed())
   claim succeeds and every visit in result { is_change_of(db, visit.entry.id, visit.change) }
 
   visible.reversed().map(it => {
-    Visit { entry: log.entry(db, user, it), change: since_previous(it, accepted, spacing) }
+    Visit { entry: log.entry(db, user, it), change: since_previous(it, counting, spacing) }
   })
 }
 
-fn recent_profiles(db: State, user: User, accepted: [Opened]) -> List<Side> {
-  proved require every it in accepted { db.lines.has(it.survey.line_id) }
+fn recent_profiles(db: State, user: User, counting: [Opened]) -> List<Side> {
+  proved require every it in counting { db.lines.has(it.survey.line_id) }
   claim succeeds
-    and result.size == min(accepted.size, recent_count)
-    and every age, side in result { side.is_of(db, accepted[accepted.size - 1 - age]) }
+    and result.size == min(counting.size, recent_count)
+    and every age, side in result { side.is_of(db, counting[counting.size - 1 - age]) }
 
-  accepted[max(accepted.size - recent_count, 0)..].reversed()
+  counting[max(counting.size - recent_count, 0)..].reversed()
     .map(it => comparing.side(db, user, it))
 }
 
-// A line at a glance. This goes by its accepted surveys alone.
+// A line at a glance. This goes only by the surveys that count.
 pub data Overview { line: ListedLine, survey_count: Int, latest: Side?, change: Change? }
 
 export query overview(user: User, db: State) -> List<Overview> {
@@ -138,14 +137,14 @@ fn at_a_glance(db: State, user: User, id: Str, saved: Line) -> Overview {
   proved require db.lines.row(id) == saved
   claim succeeds and result.line == lines.listed(id, saved) and result.is_of(db, user)
 
-  accepted = access.surveys_of(db, user, id).filter(it => it.survey.stage is :accepted)
-  prove every it in accepted { has_past_of(db, it, accepted, saved.setup.spacing) }
+  counting = access.surveys_of(db, user, id).filter(it => it.survey.counts())
+  prove every it in counting { has_past_of(db, it, counting, saved.setup.spacing) }
   Overview {
     line: lines.listed(id, saved),
-    survey_count: accepted.size,
-    latest: accepted.last().map(it => comparing.side(db, user, it)),
-    change: if accepted.last() is some(latest) {
-      since_previous(latest, accepted, saved.setup.spacing)
+    survey_count: counting.size,
+    latest: counting.last().map(it => comparing.side(db, user, it)),
+    change: if counting.last() is some(latest) {
+      since_previous(latest, counting, saved.setup.spacing)
     } else {
       none
     },
@@ -155,15 +154,16 @@ fn at_a_glance(db: State, user: User, id: Str, saved: Line) -> Overview {
 // ## What the claims go by
 // These are written from the rules, and go by what's saved and not by what a query passes along.
 
-// Whether `one` is an accepted survey of the same line as `other`, and came before it.
+// Whether `one` is a counting survey of the same line as `other`, and came before it.
 spec fn is_past_of(db: State, one: Opened, other: Opened) -> Bool {
   access.saved(db, one.id) == one
     and one.survey.stage is :accepted
+    and one.survey.aside is none
     and one.survey.line_id == other.survey.line_id
     and access.comes_before(one, other)
 }
 
-// Whether `shown` is the change in a saved survey since the accepted one just before it.
+// Whether `shown` is the change in a saved survey since the counting one just before it.
 pub spec fn is_change_of(db: State, id: Str, shown: Change?) -> Bool {
   opaque
 
@@ -206,23 +206,28 @@ pub spec fn accepted_on(db: State, user: User, line_id: Str) -> [Opened] {
   access.surveys_of(db, user, line_id).filter(it => it.survey.stage is :accepted)
 }
 
-spec fn is_trend_of(shown: Trend?, accepted: [Opened], spacing: Spacing) -> Bool {
-  found = shown else return accepted.size < 2
-  shared = accepted.map(it => it.survey.steps.size).min() else return false
-  accepted.size >= 2
+pub spec fn counting_on(db: State, user: User, line_id: Str) -> [Opened] {
+  access.surveys_of(db, user, line_id)
+    .filter(it => it.survey.stage is :accepted and it.survey.aside is none)
+}
+
+spec fn is_trend_of(shown: Trend?, counting: [Opened], spacing: Spacing) -> Bool {
+  found = shown else return counting.size < 2
+  shared = counting.map(it => it.survey.steps.size).min() else return false
+  counting.size >= 2
     and found.length == spacing.units * 10 * shared
-    and found.points.size == accepted.size
+    and found.points.size == counting.size
     and every i, point in found.points {
-      (first, this) = (accepted[0].survey, accepted[i].survey)
+      (first, this) = (counting[0].survey, counting[i].survey)
       point.day == this.details.day
         and point.amount == net_change(first.steps[..shared], this.steps[..shared], spacing)
     }
 }
 
 spec fn Overview.is_of(self, db: State, user: User) -> Bool {
-  accepted = accepted_on(db, user, @line.id)
-  last = accepted.last() else return @survey_count == 0 and @latest is none and @change is none
-  @survey_count == accepted.size
+  counting = counting_on(db, user, @line.id)
+  last = counting.last() else return @survey_count == 0 and @latest is none and @change is none
+  @survey_count == counting.size
     and @latest is some(side)
     and side.is_of(db, last)
     and is_change_of(db, last.id, @change)

@@ -1,14 +1,17 @@
 // A scientist sets a bad survey aside, and brings it back.
 import calls { Seen }
 import tasks
-import server/scenarios { kill, start }
+import server/scenarios { TestClient, kill, start }
 import ./account { joined, signed_in }
 import ./corrections { every_correction, redating }
+import ./history { Change, History, Overview }
 import ./log
 import ./main { play }
+import ./north { five_surveys, North }
 import ./people { DisabledAccount, invited }
 import ./review
 import ./shore { accepted, bring_back, handed_in, new_line, seen_by, set_aside, shown_to }
+import ./survey { day }
 import ./surveys { FullSurvey }
 
 with scenarios
@@ -128,5 +131,65 @@ test "a survey that's set aside can't be corrected, sent back or discarded by an
 
     expect sue.send(Server.log.all()).map(entry => entry.id) == [id]
     expect shown_to(sue, id) == before
+  })
+}
+
+fn past_and_card(person: TestClient, line_id: Str) -> (History, Overview) {
+  (person.send(Server.history.of_line(line_id)), person.send(Server.history.overview())[0])
+}
+
+test "a survey that's set aside is nobody's last accepted, but has a change of its own" {
+  play(() => {
+    North { ann, id, aug, sep, oct, .. } = five_surveys()
+    expect shown_to(ann, oct).change?.amount == 1_850_000
+    set_aside(signed_in("admin"), sep)
+
+    since_august = Change {
+      previous_id: aug,
+      previous_day: day("2026-08-10"),
+      amount: -50_000,
+      length: 12_000,
+    }
+
+    (past, card) = past_and_card(ann, id)
+    expect shown_to(ann, oct).change == since_august and past.visits[0].change == since_august
+    expect ann.send(Server.surveys.accepted_on(id))[4].change == since_august
+    expect card.change == since_august and card.survey_count == 4
+    expect past.recent.map(side => side.entry.day.month) == [10, 8, 7, 6]
+
+    own = Change { ..since_august, amount: -1_900_000 }
+    expect shown_to(ann, sep).change == own and past.visits[1].change == own
+  })
+}
+
+test "setting the short survey aside lengthens the trend, and bringing all back restores it" {
+  play(() => {
+    North { ann, id, jun, jul, aug, sep, oct } = five_surveys()
+    (admin, (sue, _)) = (signed_in("admin"), invited("sue", :scientist))
+    before = past_and_card(ann, id)
+    for bad in [sep, jul] { set_aside(admin, bad) }
+    trend = ann.send(Server.history.of_line(id)).trend
+    expect trend?.length == 12_000 and trend?.points.map(it => it.amount) == [0, 100_000, 50_000]
+
+    for bad in [jun, aug] { set_aside(admin, bad) }
+    expect ann.send(Server.history.of_line(id)).trend is none
+    expect shown_to(ann, oct).change is none
+
+    for good in [jun, jul, aug, sep] { bring_back(sue, good) }
+    expect past_and_card(ann, id) == before
+  })
+}
+
+test "wherever it falls, a survey that's set aside leaves the line as it was before it was made" {
+  set_time_limit(2m)
+  on = each("2026-01-01", "2026-08-10", "2026-12-01")
+  play(() => {
+    North { ann, id, .. } = five_surveys()
+    before = past_and_card(ann, id)
+    bad = accepted(ann, id, [900], on)
+    set_aside(signed_in("admin"), bad)
+    (past, card) = past_and_card(ann, id)
+    expect (History { ..past, visits: past.visits.filter(it => it.entry.id != bad) }, card)
+      == before
   })
 }

@@ -69,6 +69,11 @@ pub fn correct(volunteer: TestClient, id: Str, index: Int, step: Step) {
   volunteer.send(Server.corrections.change_step(seen_by(volunteer, id), index, :replace(step)))
 }
 
+pub fn accept(id: Str) {
+  admin = signed_in("admin")
+  admin.send(Server.review.accept(seen_by(admin, id)))
+}
+
 // Hands a survey in, and then the admin accepts it.
 pub fn accepted(
   volunteer: TestClient,
@@ -77,7 +82,7 @@ pub fn accepted(
   on: Str = "2027-03-01",
 ) -> Text {
   id = handed_in(volunteer, line_id, out, on)
-  signed_in("admin").send(Server.review.accept(seen_by(volunteer, id)))
+  accept(id)
   id
 }
 

@@ -44,6 +44,9 @@ pub data Survey {
 } where (stage is :walking_out | :walking_back or profile.is_complete(steps, tolerance))
   and (aside is none or stage is :accepted)
 
+// Whether trends, cards and other surveys' changes go by this one.
+pub fn Survey.counts(self) -> Bool { @stage is :accepted and @aside is none }
+
 // How many surveys one volunteer may have that aren't accepted. Anyone can join, and a scientist's
 // screens have to load them all.
 pub const most_unaccepted = 200

@@ -99,7 +99,7 @@ pub view TrendChart(trend: Trend) {
       }
     </Plot>
     <figcaption class="legend">
-      "Over the first {words.meters(trend.length)}, which every accepted survey covered."
+      "Over the first {words.meters(trend.length)}, which every survey in this trend covered."
     </figcaption>
   </figure>
 }
