@@ -1,7 +1,8 @@
 // A scientist sets a bad survey aside, and brings it back.
 import calls { Seen }
 import tasks
-import server/scenarios { TestClient, kill, start }
+import test_tabs { css }
+import server/scenarios { TestClient, becomes_true, kill, start, wait }
 import ./account { joined, signed_in }
 import ./corrections { every_correction, redating }
 import ./history { Change, History, Overview }
@@ -12,7 +13,7 @@ import ./people { DisabledAccount, invited }
 import ./review
 import ./shore { accepted, bring_back, handed_in, new_line, seen_by, set_aside, shown_to }
 import ./survey { day }
-import ./surveys { FullSurvey }
+import ./surveys { downloaded_rows, figures, FullSurvey, table_rows }
 
 with scenarios
 
@@ -191,5 +192,136 @@ test "wherever it falls, a survey that's set aside leaves the line as it was bef
     (past, card) = past_and_card(ann, id)
     expect (History { ..past, visits: past.visits.filter(it => it.entry.id != bad) }, card)
       == before
+  })
+}
+
+test "a scientist sets a survey aside from its screen, and every screen follows" with test_tabs {
+  play(() => {
+    North { ann, id, sep, .. } = five_surveys()
+    office = invited("sue", :scientist).0.open_tab("/surveys/{sep}", browser: "sue")
+    office.click("Set aside")
+    office.type("Reason", "The poles were different lengths")
+    office.click("Set it aside")
+    expect office.count(css("dialog")) == 0 and office.is_visible("Bring back")
+    if each(false, true) {
+      kill()
+      start([])
+    }
+
+    tab = ann.open_tab("/surveys/{sep}")
+    expect tab.texts(css("main header .badge, .decision, .aside, .since p")) == [
+      "Set aside",
+      "Accepted by Admin on Mar 1, 2027.",
+      "sue set this aside on Mar 1, 2027: “The poles were different lengths”",
+      "−1.90 m³/m since Aug 10, 2026, over the 12 m that both covered",
+    ]
+    expect not tab.is_visible("Bring back")
+    tab.click("Download CSV")
+    expect downloaded_rows(tab)[1] == "Tern Bay,North,2026-09-10,ann,Set aside,0,,,,0"
+
+    tab.visit("/surveys")
+    expect table_rows(tab, ".log")[1] == "Sep 10, 2026 | Tern Bay | North | ann | 12 m | Set aside"
+    tab.visit("/")
+    expect tab.texts(css(".line-card p"))
+      == ["4 surveys, last on Oct 10, 2026", "−0.05 m³/m since Aug 10, 2026"]
+
+    tab.visit("/lines/{id}")
+    expect table_rows(tab, ".visits")[..2] == [
+      "Oct 10, 2026 | ann | 12 m | Accepted | −0.05 m³/m over 12 m",
+      "Sep 10, 2026 | ann | 12 m | Set aside | −1.90 m³/m over 12 m",
+    ]
+    expect not tab.has_text(css(".recent"), "Sep 10")
+    tab.click("Download accepted")
+    expect downloaded_rows(tab).count(row => row.contains("2026-09-10,ann,Set aside,")) == 7
+    tab.click("Oct 10, 2026")
+    expect tab.texts(css(".since p"))
+      == ["−0.05 m³/m since Aug 10, 2026, over the 12 m that both covered"]
+    expect not tab.is_visible("Set aside")
+  })
+}
+
+test "a survey that's set aside is compared only by choice, and with a warning" with test_tabs {
+  play(() => {
+    North { ann, id, sep, .. } = five_surveys()
+    set_aside(signed_in("admin"), sep)
+    tab = ann.open_tab("/lines/{id}")
+    tab.click("Compare surveys")
+    expect tab.is_visible("From Aug 10, 2026 to Oct 10, 2026") and tab.count(css(".alert")) == 0
+    expect tab.texts(css("option[value='{sep}']"))[0] == "Sep 10, 2026, by ann (set aside)"
+
+    tab.type("Compare", sep)
+    expect figures(tab)[0] == "+1.85 m³/m"
+    expect tab.texts(css(".alert"))
+      == ["The survey of Sep 10, 2026 has been set aside, so these figures may mislead. See why."]
+  })
+}
+
+test "with none that count, a line's surveys can still be downloaded and compared" with test_tabs {
+  play(() => {
+    (admin, ann, id) = (signed_in("admin"), joined("ann"), new_line())
+    first = accepted(ann, id, [-100], on: "2026-01-01")
+    for bad in [first, accepted(ann, id, [-300], on: "2026-04-01")] { set_aside(admin, bad) }
+    tab = ann.open_tab("/lines/{id}")
+    expect tab.count(css(".chart")) == 0
+    tab.click("Download accepted")
+    expect downloaded_rows(tab).size == 1 + 2 + 2
+
+    tab.click("Compare surveys")
+    expect tab.is_visible("That's the same survey twice. Choose two different ones.")
+    tab.type("Compare", first)
+    expect figures(tab)[0] == "−0.20 m³/m" and tab.count(css(".alert")) == 2
+
+    for month in 2..=3 { _ = handed_in(ann, id, [-100], on: "2026-0{month}-01") }
+    tab.visit("/lines/{id}")
+    tab.click("Compare surveys")
+    expect tab.is_visible("From Feb 1, 2026 to Mar 1, 2026")
+  })
+}
+
+test "a reason has to be given, in up to 500 characters" with test_tabs {
+  play(() => {
+    admin = signed_in("admin")
+    id = accepted(joined("ann"), new_line(), [-100])
+    office = admin.open_tab("/surveys/{id}")
+    office.click("Set aside")
+    for reason in [" ", "é".repeat(501)] {
+      office.type("Reason", reason)
+      office.click("Set it aside")
+      expect office.is_visible("Say why, in up to 500 characters.")
+
+      // The page doesn't send those, but another caller could.
+      body = `{"seen": {"id": "ID", "revision": 6}, "reason": "WHY"}`.replace("ID", id)
+      reply = admin.post("/_calls/review/set_aside", body.replace("WHY", reason))
+      expect reply.status() == 400 and reply.body.contains("Say why")
+      expect shown_to(admin, id).progress is :accepted
+    }
+
+    office.type("Reason", "é".repeat(500))
+    office.click("Set it aside")
+    expect shown_to(admin, id).aside?.message == "é".repeat(500)
+  })
+}
+
+test "a second scientist is told that it's already set aside, and can bring it back"
+    with test_tabs {
+  play(() => {
+    (sue, _) = invited("sue", :scientist)
+    id = accepted(joined("ann"), new_line(), [-100])
+    office = signed_in("admin").open_tab("/surveys/{id}")
+    office.click("Set aside")
+    office.type("Reason", "Fog")
+    set_aside(sue, id, "Bent poles")
+    wait(2s)
+    office.click("Set it aside")
+    expect office.has_text(css("dialog"), "changed")
+    office.click("Set it aside")
+    expect office.has_text(css("dialog"), "This survey has already been set aside.")
+    office.click("Cancel")
+    expect office.has_text(css(".aside"), "“Bent poles”")
+
+    office.click("Bring back")
+    office.click("Bring it back")
+    expect becomes_true(2s, () => office.texts(css("main header .badge")) == ["Accepted"])
+    expect office.count(css(".aside")) == 0
   })
 }

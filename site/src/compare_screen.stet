@@ -32,9 +32,15 @@ view CompareScreen(edit first: Text = "", edit second: Text = "") at "/compare" 
   } else if @pair.comparison.step_count() == 0 {
     <p class="empty">"One of these has no readings yet, so there's no ground to compare."</p>
   } else {
-    if @sides.any(entry => entry.progress is not :accepted) {
+    if @sides.any(entry => entry.progress is not :accepted | :set_aside) {
       <p class="alert warning">
         "This is provisional, since a survey that isn't accepted may still change."
+      </p>
+    }
+    for entry in @sides if entry.progress is :set_aside {
+      <p class="alert warning">
+        "The survey of {locale.date(entry.day)} has been set aside, so these figures may mislead. "
+        <a href="/surveys/{entry.id}">"See why."</a>
       </p>
     }
     <Totals pair={@pair}/>
@@ -52,7 +58,11 @@ view SurveyPicker(label: Str, choices: [Entry], edit chosen: Text) {
       {label}
       <select value={edit @chosen}>
         for entry in choices {
-          status = if entry.progress is :accepted { "" } else { " (not accepted)" }
+          status = match entry.progress {
+            :accepted => ""
+            :set_aside => " (set aside)"
+            else => " (not accepted)"
+          }
           <option value={entry.id}>"{locale.date(entry.day)}, by {entry.volunteer}{status}"</option>
         }
       </select>

@@ -59,7 +59,7 @@ view LineScreen(id: Text) at "/lines/{id}" in Shell {
   <section>
     <header>
       <h2>"Surveys"</h2>
-      if not @past.recent.is_empty() {
+      if @past.visits.any(visit => visit.entry.progress is :accepted | :set_aside) {
         <button class="ghost" on.click={await download_accepted()}>
           <Icon name={icons.download}/>"Download accepted"
         </button>
@@ -77,9 +77,14 @@ view LineScreen(id: Text) at "/lines/{id}" in Shell {
   }
 }
 
-// The ids of the last two accepted surveys, or else of the last two of any kind.
+// The ids of the last two surveys that count, or else of the last two that aren't set aside.
 fn pair_to_offer(past: History) -> (Text, Text)? {
   if past.recent is [later, earlier, ..] { return (earlier.entry.id, later.entry.id) }
-  if past.visits is [later, earlier, ..] { return (earlier.entry.id, later.entry.id) }
-  none
+  if past.visits.size < 2 { return none }
+  in_use = past.visits.filter(visit => visit.entry.progress is not :set_aside)
+  if in_use is [later, earlier, ..] { return (earlier.entry.id, later.entry.id) }
+
+  // Any pair would have one that's set aside. Given one survey twice, the screen asks for a choice.
+  id = (in_use.first() else past.visits[0]).entry.id
+  (id, id)
 }

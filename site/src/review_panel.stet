@@ -71,7 +71,7 @@ view SendBackDialog(volunteer: Str, seen: Seen<Version>, on.close) {
 pub view ReviewNotice(survey: FullSurvey) {
   if survey.review is some(review) {
     when = locale.moment_date(review.at)
-    if survey.progress is :accepted {
+    if survey.progress is :accepted | :set_aside {
       <p class="note decision">
         <Icon name={icons.badge_check}/><span>"Accepted by {review.scientist} on {when}."</span>
       </p>

@@ -10,6 +10,7 @@ import ../../src/corrections
 import ../../src/history { Change }
 import ../../src/people
 import ../../src/surveys { FullSurvey }
+import ./aside_panel { AsideButtons, AsideNotice }
 import ./blind
 import ./downloads
 import ./layout { Shell }
@@ -50,8 +51,10 @@ view SurveyScreen(id: Text) at "/surveys/{id}" in Shell {
       </p>
     </hgroup>
     if @survey.may_correct { <OwnerButtons survey={@survey}/> }
+    <AsideButtons survey={@survey} seen={@reviewed.seen}/>
   </header>
   <ReviewNotice survey={@survey}/>
+  <AsideNotice survey={@survey}/>
   <div class="workspace" class.has-panel={@is_recording or @survey.may_review}>
     if @survey.may_review { <ReviewPanel survey={@survey} seen={@reviewed.seen}/> }
     if @is_recording {
