@@ -106,8 +106,11 @@ pub fn refusal(user: User, opened: Opened, action: Action) -> Str? {
     :read => none
     :correct => correcting_refusal(opened.volunteer_id == user.id, opened.survey.stage)
     :review => reviewing_refusal(is_scientist(user), opened.survey.stage)
-    :set_aside =>
-      setting_aside_refusal(is_scientist(user), opened.survey.stage, opened.survey.aside is not none)
+    :set_aside => setting_aside_refusal(
+      is_scientist(user),
+      opened.survey.stage,
+      opened.survey.aside is not none,
+    )
     :bring_back => bringing_back_refusal(is_scientist(user), opened.survey.aside is not none)
   }
 }

@@ -1,3 +1,4 @@
+import calls { Seen }
 import server/access_test { Customer }
 import server/scenarios { TestClient, anonymous }
 import server/two_worlds
@@ -7,11 +8,15 @@ import ./main { play }
 import ./people { invited }
 import ./reset
 import ./review
-import ./shore { accepted, bring_back, enter, handed_in, new_line, seen_by, set_aside, walked_out }
+import ./shore {
+  accepted, bring_back, enter, handed_in, new_line, new_zone, seen_by, set_aside, walked_out,
+}
 import ./comparing
 import ./corrections { redating }
 import ./fieldwork
 import ./history
+import ./lines
+import ./zones
 
 // This fails if a user can see or change what's another's, or use what's only for staff. It finds
 // each export by itself. What the app is meant to share is listed here.
@@ -113,6 +118,8 @@ fn set_up_users(name: Str) -> Customer {
 
   // Everyone sees every line, so its name has to be one that gives neither user away.
   line_id = new_line("Line {admin.send(Server.history.overview()).size + 1}")
+  for zone_name in ["Dune", "Berm"] { _ = new_zone(line_id, zone_name, 0, 2) }
+  clerk.send(Server.zones.remove(line_id, Seen.of(clerk.send(Server.lines.one(line_id)).zones[0])))
   walk_on_line(user, clerk, line_id)
   admins = accepted(admin, line_id, [-10])
   set_aside(clerk, admins)
@@ -123,6 +130,7 @@ fn set_up_users(name: Str) -> Customer {
     staff: [copy admin, copy clerk],  // They may see every user's data.
     staff_only: [
       "/_calls/review/*",
+      "/_calls/zones/*",
       "/_calls/people/*",
       "/_calls/lines/* except /_calls/lines/one",
     ],

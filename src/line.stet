@@ -2,6 +2,7 @@
 import unicode
 import server/store
 import ../share/units { Spacing, Tolerance }
+import ../share/zone { most_zones, Zone }
 
 pub type Name = Text
   where not it.is_blank() and it.char_count() <= 60, "Enter a name of up to 60 characters."
@@ -18,7 +19,10 @@ pub data Setup {
   tolerance: Tolerance = 20,
 }
 
-pub data Line { setup: Setup, is_retired: Bool = false }
+// They're kept in the order that they're listed in.
+pub type Zones = List<Zone> where it.size <= most_zones
+
+pub data Line { setup: Setup, is_retired: Bool = false, zones: Zones = [] }
 
 // Two lines have the same key if their names differ only in case, or in the spaces around them.
 pub fn Setup.name_key(self) -> (Text, Text) { (unicode.name_key(@beach), unicode.name_key(@name)) }

@@ -2,13 +2,13 @@
 import calls { Edit, Seen }
 import server/backend { Staff, Tx, User }
 import ./access
-import ./line { Line, Setup }
+import ./line { Line, Setup, Zones }
 import ./state { State }
 
-pub data ListedLine { key id: Text, setup: Setup, is_retired: Bool }
+pub data ListedLine { key id: Text, setup: Setup, is_retired: Bool, zones: Zones }
 
 pub fn listed(id: Str, saved: Line) -> ListedLine {
-  ListedLine { id, setup: saved.setup, is_retired: saved.is_retired }
+  ListedLine { id, setup: saved.setup, is_retired: saved.is_retired, zones: saved.zones }
 }
 
 export query one(user: User, db: State, id: Text) -> ListedLine {
@@ -21,7 +21,7 @@ export query one(user: User, db: State, id: Text) -> ListedLine {
 // Returns the new line's id.
 export mutation add(_: Staff, edit db: State, edit tx: Tx, setup: Setup) -> Text {
   claim if succeeds {
-    db.lines.row(result) == Line { setup, is_retired: false }
+    db.lines.row(result) == Line { setup, is_retired: false, zones: [] }
       and (old db).lines.row(result) is none
       and spares_the_rest(old db, db, result)
   }
@@ -64,7 +64,7 @@ export mutation set_retired(staff: Staff, edit db: State, id: Text, is_retired: 
 export mutation delete(staff: Staff, edit db: State, seen: Seen<ListedLine>) {
   claim if succeeds {
     shown = seen.value
-    (old db).lines.row(shown.id) == Line { setup: shown.setup, is_retired: shown.is_retired }
+    shown.is_as_saved(old db)
       and db.lines.row(shown.id) is none
       and spares_the_rest(old db, db, shown.id)
   }
@@ -85,10 +85,10 @@ fn check_name_is_free(db: State, id: Str, setup: Setup) {
 }
 
 pub spec fn ListedLine.is_as_saved(self, db: State) -> Bool {
-  db.lines.row(@id) == Line { setup: @setup, is_retired: @is_retired }
+  db.lines.row(@id) == Line { setup: @setup, is_retired: @is_retired, zones: @zones }
 }
 
 // Whether every survey and every other line is as it was.
-spec fn spares_the_rest(before: State, after: State, id: Str) -> Bool {
+pub spec fn spares_the_rest(before: State, after: State, id: Str) -> Bool {
   after.lines.differs_only_at(before.lines, id) and identical(after.surveys, before.surveys)
 }

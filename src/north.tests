@@ -1,15 +1,22 @@
-// A line with five surveys from 2026, of which July's is short and September's is bad.
+// A line with two zones and five surveys from 2026, of which July's is short and September's is bad.
 import server/scenarios { TestClient }
 import ../share/profile { Step }
 import ./account { joined }
-import ./shore { accept, accepted, correct, handed_in, new_line }
+import ./shore { accept, accepted, correct, handed_in, new_line, new_zone }
 
 // Ann walked them all. The rest are ids.
 pub data North { ann: TestClient, id: Text, jun: Text, jul: Text, aug: Text, sep: Text, oct: Text }
 
+pub fn zoned_line() -> Text {
+  id = new_line()
+  _ = new_zone(id, "Berm", 4, 12)
+  _ = new_zone(id, "Dune", 0, 4)
+  id
+}
+
 // They're all accepted.
 pub fn five_surveys() -> North {
-  (ann, id) = (joined("ann"), new_line())
+  (ann, id) = (joined("ann"), zoned_line())
   (jun, jul, aug, sep) = up_to_september(ann, id)
   accept(sep)
   oct = accepted(ann, id, [-100, -100, -100, -100, -100, -50], on: "2026-10-10")

@@ -14,6 +14,7 @@ import ./reset
 import ./review
 import ./state { database }
 import ./surveys
+import ./zones
 
 // To keep one user from filling the server, add `calls_per_tenant` (`stet doc OVERLOAD`).
 pub fn config() -> http.Config {
@@ -26,6 +27,7 @@ pub fn config() -> http.Config {
 pub fn add(edit router: backend.Router) {
   account.add_routes(edit router)
   lines.add_routes(edit router)
+  zones.add_routes(edit router)
   surveys.add_routes(edit router)
   log.add_routes(edit router)
   comparing.add_routes(edit router)

@@ -3,7 +3,8 @@
 import calls { Edit, Seen }
 import server/scenarios { TestClient }
 import ../share/profile { Reading, Step }
-import ../share/units { Spacing, Tolerance }
+import ../share/units { Meters, Spacing, Tolerance }
+import ../share/zone { Outline, ZoneName }
 import ./account { signed_in }
 import ./corrections
 import ./fieldwork
@@ -12,6 +13,7 @@ import ./lines
 import ./review
 import ./survey { AsideReason, day, Details }
 import ./surveys { FullSurvey, Version }
+import ./zones
 
 // Sets up a line at Tern Bay, and returns its id.
 pub fn new_line(name: Str = "North", spacing: Spacing = 2, tolerance: Tolerance = 20) -> Text {
@@ -22,6 +24,11 @@ pub fn set_tolerance(line_id: Str, tolerance: Tolerance) {
   admin = signed_in("admin")
   setup = admin.send(Server.lines.one(line_id)).setup
   _ = admin.send(Server.lines.change(line_id, Edit.of(setup, Setup { ..setup, tolerance })))
+}
+
+// The admin adds a zone, and its id is returned.
+pub fn new_zone(line_id: Str, name: ZoneName, from: Meters, to: Meters) -> Text {
+  signed_in("admin").send(Server.zones.add(line_id, Outline { name, from, to }))
 }
 
 pub fn shown_to(person: TestClient, id: Str) -> FullSurvey { person.send(Server.surveys.one(id)) }

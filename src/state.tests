@@ -1,6 +1,7 @@
 // These tests break each rule on purpose. The mutations never do, so nothing else would notice if a
 // rule were weakened or removed.
 import ../share/profile { Step }
+import ../share/zone { Zone }
 import ./line { Setup }
 import ./survey { Aside, day, Details, Review, Stage }
 
@@ -58,6 +59,16 @@ test "only a scientist can set up, change or delete a line" {
   south = line_named("south")
   expect is_allowed(user, db => db.lines.put(each("north", "south"), south)) == (user == "sue")
   expect is_allowed(user, db => db.lines.remove("east")) == (user == "sue")
+}
+
+test "only a scientist can change a line's zones" {
+  user = each("sue", "ann")
+  zoned = Line {
+    ..line_named("north"),
+    zones: [Zone { id: "z", name: "Dune", from_pole: 0, to_pole: 2 }],
+  }
+
+  expect is_allowed(user, db => db.lines.put("north", zoned)) == (user == "sue")
 }
 
 test "only its volunteer can start, correct or discard a survey" {
