@@ -2,6 +2,7 @@
 // square millimeters, which is also its volume for each millimeter of shoreline.
 import ./profile { Step }
 import ./units { Spacing }
+import ./zone { Zone }
 
 pub data Balance { gained: Int = 0, lost: Int = 0 }
 
@@ -30,6 +31,23 @@ pub fn compare(earlier: [Step], later: [Step], spacing: Spacing) -> Comparison {
 pub proof fn only_shared_ground_counts(earlier: [Step], later: [Step], spacing: Spacing) {
   spec shared = min(earlier.size, later.size)
   claim compare(earlier, later, spacing) == compare(earlier[..shared], later[..shared], spacing)
+}
+
+// The sand between two profiles in a zone, or none unless both surveys cover all of it.
+pub fn in_zone(earlier: [Step], later: [Step], zone: Zone, spacing: Spacing) -> Balance? {
+  claim (result is none) == (earlier.size < zone.to_pole or later.size < zone.to_pole)
+  claim if result is some(found) {
+    found
+      == balance(compare(earlier, later, spacing).changes[zone.from_pole..=zone.to_pole], spacing)
+  }
+
+  if not (zone.is_covered_by(earlier) and zone.is_covered_by(later)) { return none }
+  (before, after) = (profile.heights(earlier), profile.heights(later))
+  changes = List.filled_by(
+    zone.step_count() + 1,
+    i => after[zone.from_pole + i] - before[zone.from_pole + i],
+  )
+  balance(changes, spacing)
 }
 
 // Adds up the area between the two profiles, taking the ground to run straight between poles.

@@ -104,3 +104,30 @@ test "each pole that changed is in a stretch that went the same way" (
     }
   }
 }
+
+fn between(from_pole: Int, to_pole: Int) -> Zone {
+  Zone { id: "z", name: "Berm", from_pole, to_pole }
+}
+
+test "a zone's heights are still summed from the marker, and both surveys have to cover it" {
+  // The second step fell 100 mm farther, and the fourth made up for that twice over.
+  (june, august) = (walked(List.filled(6, -100)), walked([-100, -200, -100, 100, -100, -100]))
+  expect in_zone(june, august, between(0, 2), 2) == Balance { lost: 100_000 }
+  expect in_zone(june, august, between(2, 6), 2) == Balance { gained: 450_000, lost: 250_000 }
+  expect in_zone(june[..5], august, between(2, 6), 2) is none
+  expect in_zone(june, august[..5], between(2, 6), 2) is none
+}
+
+test "two zones that meet add up to the ground that they cover, wherever they meet" (
+  a: List<Reading>,
+  b: List<Reading>,
+  spacing: Spacing,
+) {
+  (earlier, later, shared) = (walked(a), walked(b), min(min(a.size, b.size), most_steps))
+  whole = compare(earlier[..shared], later[..shared], spacing).balance
+  for pole in 1..shared {
+    near = in_zone(earlier, later, between(0, pole), spacing) else panic("both cover it")
+    far = in_zone(earlier, later, between(pole, shared), spacing) else panic("both cover it")
+    expect Balance { gained: near.gained + far.gained, lost: near.lost + far.lost } == whole
+  }
+}

@@ -1,5 +1,5 @@
 // A named part of a line, such as its dune, whose sand is followed by itself.
-import ./profile { most_steps }
+import ./profile { most_steps, Step }
 import ./units { Meters, Spacing }
 
 pub const most_zones = 6
@@ -10,6 +10,10 @@ pub type ZoneName = Text
 // Its ends are poles, which are counted from 0 at the marker.
 pub data Zone { key id: Text, name: ZoneName, from_pole: Int, to_pole: Int }
   where 0 <= from_pole < to_pole <= most_steps
+
+pub fn Zone.step_count(self) -> Int { @to_pole - @from_pole }
+
+pub fn Zone.is_covered_by(self, steps: [Step]) -> Bool { steps.size >= @to_pole }
 
 // A zone as a scientist gives it, in meters from the marker.
 pub data Outline { name: ZoneName, from: Meters, to: Meters }

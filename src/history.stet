@@ -11,6 +11,7 @@ import ./line { Line }
 import ./lines { ListedLine }
 import ./log { Entry }
 import ./state { State }
+import ./zone_history { ZoneHistory }
 
 // The net change since the counting survey before, over the `length` that both covered.
 pub data Change { previous_id: Text, previous_day: time.Date, amount: Int, length: Int }
@@ -60,7 +61,7 @@ fn trend(counting: [Opened], spacing: Spacing) -> Trend? {
 
 // `visits` has every survey that the user may see, and `recent` the last few that count.
 // Both have the newest first.
-pub data History { visits: List<Visit>, recent: List<Side>, trend: Trend? }
+pub data History { visits: List<Visit>, recent: List<Side>, trend: Trend?, zones: List<ZoneHistory> }
 
 const recent_count = 5
 
@@ -81,13 +82,21 @@ export query of_line(user: User, db: State, line_id: Text) -> History {
       and every age, side in result.recent { side.is_of(db, past[past.size - 1 - age]) }
   }
 
-  spacing = access.line(db, user, line_id).setup.spacing
+  claim if succeeds and db.lines.row(line_id) is some(on) {
+    result.zones.size == on.zones.size and every i, shown in result.zones {
+      shown.is_of(on.zones[i], counting_on(db, user, line_id), on.setup.spacing)
+    }
+  }
+
+  saved = access.line(db, user, line_id)
+  spacing = saved.setup.spacing
   visible = access.surveys_of(db, user, line_id)
   counting = visible.filter(it => it.survey.counts())
   History {
     visits: newest_visits(db, user, visible, counting, spacing),
     recent: recent_profiles(db, user, counting),
     trend: trend(counting, spacing),
+    zones: saved.zones.map(zone => zone_history.of_zone(zone, counting, spacing)),
   }
 }
 
