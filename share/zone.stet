@@ -1,4 +1,5 @@
 // A named part of a line, such as its dune, whose sand is followed by itself.
+import fields
 import ./profile { most_steps, Step }
 import ./units { Meters, Spacing }
 
@@ -10,6 +11,8 @@ pub type ZoneName = Text
 // Its ends are poles, which are counted from 0 at the marker.
 pub data Zone { key id: Text, name: ZoneName, from_pole: Int, to_pole: Int }
   where 0 <= from_pole < to_pole <= most_steps
+
+pub Zone is fields.Fields
 
 pub fn Zone.step_count(self) -> Int { @to_pole - @from_pole }
 

@@ -61,7 +61,12 @@ fn trend(counting: [Opened], spacing: Spacing) -> Trend? {
 
 // `visits` has every survey that the user may see, and `recent` the last few that count.
 // Both have the newest first.
-pub data History { visits: List<Visit>, recent: List<Side>, trend: Trend?, zones: List<ZoneHistory> }
+pub data History {
+  visits: List<Visit>,
+  recent: List<Side>,
+  trend: Trend?,
+  zones: List<ZoneHistory>,
+}
 
 const recent_count = 5
 

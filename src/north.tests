@@ -1,4 +1,5 @@
-// A line with two zones and five surveys from 2026, of which July's is short and September's is bad.
+// A line with two zones and five surveys from 2026, of which July's is short and September's is
+// bad.
 import server/scenarios { TestClient }
 import ../share/profile { Step }
 import ./account { joined }

@@ -41,8 +41,9 @@ pub data Survey {
   review: Review? = none,
   revision: Int = 1,  // This goes up at each change, so that a screen that's behind can be refused.
   aside: Aside? = none,
-} where (stage is :walking_out | :walking_back or profile.is_complete(steps, tolerance))
-  and (aside is none or stage is :accepted)
+}
+  where (stage is :walking_out | :walking_back or profile.is_complete(steps, tolerance))
+    and (aside is none or stage is :accepted)
 
 // Whether trends, cards and other surveys' changes go by this one.
 pub fn Survey.counts(self) -> Bool { @stage is :accepted and @aside is none }

@@ -1,10 +1,12 @@
+import test_tabs
 import server/scenarios
 import ../share/profile { Step }
 import ./account { joined, signed_in }
 import ./main { play }
-import ./north { five_surveys, North }
+import ./north { five_surveys, North, up_to_september, zoned_line }
 import ./shore { accepted, new_line, new_zone, set_aside }
 import ./survey { day, Details, Survey }
+import ./surveys { table_rows }
 
 // Each zone's figures, in thousandths of a m³/m.
 fn trends(line_id: Str) -> List<List<Int?>> {
@@ -37,6 +39,34 @@ test "a zone's trend goes by the surveys that count, from the first that covers 
     expect trends(id) == [[0, -50, 50], [none, 0, -150]]
     set_aside(admin, jul)
     expect trends(id) == [[0, 100], [0, -150]]
+  })
+}
+
+test "the table of zones is the same for a scientist and a volunteer" with scenarios, test_tabs {
+  play(() => {
+    (ann, id) = (joined("ann"), zoned_line())
+    _ = up_to_september(ann, id)
+    (person, buttons) = each((signed_in("admin"), " | "), (joined("bo"), ""), (ann, ""))
+    expect table_rows(person.open_tab("/lines/{id}"), ".zones") == [
+      "Dune | 0 to 4 m | Aug 10, 2026 | −0.10 m³/m since Jun 10, 2026 | −0.05 m³/m since Jul 10, 2026{buttons}",
+      "Berm | 4 to 12 m | Aug 10, 2026 | +0.20 m³/m since Jun 10, 2026 | +0.20 m³/m since Jun 10, 2026{buttons}",
+    ]
+  })
+}
+
+test "a zone's row passes over surveys that are set aside or too short" with scenarios, test_tabs {
+  play(() => {
+    North { ann, id, jun, aug, sep, .. } = five_surveys()
+    _ = accepted(ann, id, List.filled(5, -100), on: "2026-11-10")
+    set_aside(signed_in("admin"), sep)
+    tab = ann.open_tab("/lines/{id}")
+    expect table_rows(tab, ".zones")[1]
+      == "Berm | 4 to 12 m | Oct 10, 2026 | +0.05 m³/m since Jun 10, 2026 | −0.15 m³/m since Aug 10, 2026"
+
+    for bad in [jun, aug] { set_aside(signed_in("admin"), bad) }
+    tab.reload()
+    expect table_rows(tab, ".zones")[1]
+      == "Berm | 4 to 12 m | Oct 10, 2026 | Too few surveys | Too few surveys"
   })
 }
 

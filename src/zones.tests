@@ -1,5 +1,6 @@
 import tasks
-import server/scenarios { kill, start }
+import test_tabs { BrowserTab, css }
+import server/scenarios { kill, start, wait }
 import ./account { joined, signed_in }
 import ./main { play }
 import ./north { zoned_line }
@@ -137,5 +138,68 @@ test "of two scientists who add the same zone or the sixth at once, just one is 
     expect replies.map(reply => reply.status()).sorted() == [200, 400]
     expect listed(north)[count..]
       == ["{if replies[0].status() == 200 { "Bar" } else { rivals_name }} 2-6"]
+  })
+}
+
+fn fill_in(tab: BrowserTab, name: Str, from: Str, to: Str) {
+  tab.type("Name", name)
+  tab.type("Start (m)", from)
+  tab.type("End (m)", to)
+}
+
+test "a scientist adds, changes and removes a zone on the line's screen" with test_tabs {
+  play(() => {
+    pier = new_line("Pier", spacing: 1.53)
+    office = signed_in("admin").open_tab("/lines/{pier}")
+    anns = joined("ann").open_tab("/lines/{pier}", browser: "ann")
+    expect not anns.is_visible("Zones")
+    office.click("Add a zone")
+    for (name, from, reason) in [
+      ("Bar", "3", "That isn't at a pole. The nearest are at 1.53 and 3.06 m."),
+      (" ", "3.06", "Enter a name of up to 30 characters."),
+      ("é".repeat(31), "3.06", "Enter a name of up to 30 characters."),
+    ] {
+      fill_in(office, name, from, "7.65")
+      office.click("Add the zone")
+      expect office.texts(css(".field .field-error")) == [reason] and listed(pier).is_empty()
+    }
+
+    fill_in(office, "é".repeat(30), "3.06", "7.65")
+    office.click("Add the zone")
+    office.click("Edit {"é".repeat(30)}")
+    expect (office.value("Start (m)"), office.value("End (m)")) == ("3.06", "7.65")
+    fill_in(office, "Bar", "0", "15.3")
+    office.click("Save")
+    anns.reload()
+    expect anns.texts(css(".zones td"))
+      == ["Bar", "0 to 15.3 m", "Not covered", "Too few surveys", "Too few surveys"]
+    expect not anns.is_visible(each("Add a zone", "Edit Bar", "Remove Bar"))
+
+    office.click("Add a zone")
+    expect office.value("Name") == ""
+    office.click("Cancel")
+    office.click("Remove Bar")
+    office.click("Remove it")
+    expect listed(pier).is_empty() and office.count(css(".zones")) == 0
+  })
+}
+
+test "of two scientists who have a zone open, the second is stopped and told" with test_tabs {
+  play(() => {
+    north = zoned_line()
+    office = signed_in("admin").open_tab("/lines/{north}")
+    sues = invited("sue", :scientist).0.open_tab("/lines/{north}", browser: "sue")
+    for tab in [office, sues] { tab.click("Edit Berm") }
+    sues.type("End (m)", "8")
+    office.type("End (m)", "10")
+    office.click("Save")
+    wait(each(0s, 2s))
+    sues.click("Save")
+    expect sues.has_text(css("dialog"), "changed") and listed(north) == ["Dune 0-2", "Berm 2-5"]
+
+    office.click("Remove Berm")
+    office.click("Remove it")
+    wait(2s)
+    expect sues.is_visible("Someone else has removed this zone.")
   })
 }

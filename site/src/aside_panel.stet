@@ -55,7 +55,10 @@ view SetAsideDialog(seen: Seen<Version>, on.close) {
 
 pub view AsideNotice(survey: FullSurvey) {
   aside = survey.aside else return
+
   <p class="alert warning note aside">
-    <span>"{aside.scientist} set this aside on {locale.moment_date(aside.at)}: “{aside.message}”"</span>
+    <span>
+      "{aside.scientist} set this aside on {locale.moment_date(aside.at)}: “{aside.message}”"
+    </span>
   </p>
 }

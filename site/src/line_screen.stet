@@ -10,6 +10,7 @@ import ./layout { Shell }
 import ./survey_forms { StartDialog }
 import ./visits_table { VisitsTable }
 import ./words
+import ./zones_section { ZonesSection }
 
 view LineScreen(id: Text) at "/lines/{id}" in Shell {
   live line = await Server.lines.one(id)
@@ -56,6 +57,7 @@ view LineScreen(id: Text) at "/lines/{id}" in Shell {
       if @past.trend is some(trend) { <TrendChart trend={trend}/> }
     </div>
   }
+  <ZonesSection line={@line} zones={@past.zones} is_scientist={@is_scientist}/>
   <section>
     <header>
       <h2>"Surveys"</h2>

@@ -1,6 +1,7 @@
 // How surveys and their steps are put into words.
 import ../../share/profile { Check }
 import ../../share/units { Spacing }
+import ../../share/zone { Zone }
 import ../../src/survey { Progress }
 
 pub fn meters(length: Int) -> Text { "{units.in_meters(length)} m" }
@@ -8,6 +9,11 @@ pub fn meters(length: Int) -> Text { "{units.in_meters(length)} m" }
 // The distance from the marker after a number of steps, as in "12.5 m".
 pub fn distance(spacing: Spacing, step_count: Int) -> Text {
   meters(units.distance(spacing, step_count))
+}
+
+// Where a zone is, as in "4 to 12 m".
+pub fn extent(zone: Zone, spacing: Spacing) -> Text {
+  "{units.in_meters(units.distance(spacing, zone.from_pole))} to {distance(spacing, zone.to_pole)}"
 }
 
 pub fn millimeters(height: Int) -> Text { "{units.signed_millimeters(height)} mm" }
@@ -32,14 +38,14 @@ pub table progress_label(progress: Progress) -> Str {
   :sent_back     => "Sent back"
   :handed_in     => "Awaiting review"
   :accepted      => "Accepted"
-  :set_aside => "Set aside"
+  :set_aside     => "Set aside"
 }
 
 table progress_tone(progress: Progress) -> Literal {
-  :walking_out or :walking_back or :ready => ""
-  :needs_repeats or :sent_back or :set_aside            => "warning"
-  :handed_in                              => "primary"
-  :accepted                               => "success"
+  :walking_out or :walking_back or :ready    => ""
+  :needs_repeats or :sent_back or :set_aside => "warning"
+  :handed_in                                 => "primary"
+  :accepted                                  => "success"
 }
 
 pub view ProgressBadge(progress: Progress) {
