@@ -11,6 +11,7 @@
 
 .chart { display: grid; gap: 0.5rem; align-content: start; margin: 0; min-width: 0 }
 .chart h2 { margin: 0; font-size: 1.15rem }
+.chart > select { min-width: 0 }
 .plot { display: grid; font-size: 0.8rem; color: var(--muted-foreground) }
 .plot p { margin: 0; max-width: none }
 .x-title { text-align: center }

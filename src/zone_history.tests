@@ -1,12 +1,14 @@
-import test_tabs
-import server/scenarios
+import calls { Seen }
+import test_tabs { BrowserTab, css }
+import server/scenarios { wait }
 import ../share/profile { Step }
 import ./account { joined, signed_in }
 import ./main { play }
 import ./north { five_surveys, North, up_to_september, zoned_line }
 import ./shore { accepted, new_line, new_zone, set_aside }
 import ./survey { day, Details, Survey }
-import ./surveys { table_rows }
+import ./surveys { drawn, table_rows }
+import ./zones
 
 // Each zone's figures, in thousandths of a m³/m.
 fn trends(line_id: Str) -> List<List<Int?>> {
@@ -67,6 +69,83 @@ test "a zone's row passes over surveys that are set aside or too short" with sce
     tab.reload()
     expect table_rows(tab, ".zones")[1]
       == "Berm | 4 to 12 m | Oct 10, 2026 | Too few surveys | Too few surveys"
+  })
+}
+
+// Picks the trend chart's choice at a position, and returns what's read out at each of its points,
+// and then what it says.
+fn trend_shown(tab: BrowserTab, position: Int) -> List<Text> {
+  option = css(".trend option:nth-child({position + 1})")
+  tab.type("Ground to follow", tab.attribute(option, "value") else panic("it has a value"))
+  var shown = List<Text>()
+  for i in 0..tab.count(css(".trend .dot")) {
+    if i == 0 { tab.focus(css(".trend .plot")) }
+    tab.press("right")
+    shown.push(tab.texts(css(".trend .readout > *")).join(": "))
+  }
+
+  shown + tab.texts(css(".trend .empty, .trend figcaption"))
+}
+
+test "the trend chart offers each zone, beside the shared ground" with scenarios, test_tabs {
+  play(() => {
+    id = zoned_line()
+    _ = up_to_september(joined("ann"), id)
+    tab = each(signed_in("admin"), joined("bo")).open_tab("/lines/{id}")
+    expect tab.texts(css(".trend option")) == ["Shared ground", "Dune, 0 to 4 m", "Berm, 4 to 12 m"]
+    dune: List<Text> = [
+      "Jun 10, 2026: 0.00 m³/m",
+      "Jul 10, 2026: −0.05 m³/m",
+      "Aug 10, 2026: −0.10 m³/m",
+    ]
+    expect trend_shown(tab, 0)
+      == dune + ["Over the first 4 m, which every survey in this trend covered."]
+    expect trend_shown(tab, 1) == dune + ["From 0 to 4 m. No survey was too short to cover it."]
+    expect trend_shown(tab, 2) == [
+      "Jun 10, 2026: 0.00 m³/m",
+      "Aug 10, 2026: +0.20 m³/m",
+      "From 4 to 12 m. 1 survey was too short to cover it.",
+    ]
+    expect drawn(tab, ".trend polyline") == "0.00,100.00 100.00,80.00"
+  })
+}
+
+test "a zone says when it has too few surveys for a trend" with scenarios, test_tabs {
+  play(() => {
+    North { ann, id, jun, jul, aug, sep, oct } = five_surveys()
+    admin = signed_in("admin")
+    _ = new_zone(id, "All", 0, 1000)
+    too_few = "Too few surveys for a trend, since fewer than two cover this zone."
+    tab = ann.open_tab("/lines/{id}")
+    expect trend_shown(tab, 2)
+      == [too_few, "From 0 to 1000 m. 5 surveys were too short to cover it."]
+
+    for bad in [sep, jul, jun] { set_aside(admin, bad) }
+    wait(2s)
+    expect trend_shown(tab, 3) == [
+      "Aug 10, 2026: 0.00 m³/m",
+      "Oct 10, 2026: −0.15 m³/m",
+      "From 4 to 12 m. No survey was too short to cover it.",
+    ]
+
+    for bad in [aug, oct] {
+      set_aside(admin, bad)
+      wait(2s)
+      expect trend_shown(tab, 0) == ["Too few surveys for a trend."]
+      for position in 1..=3 { expect trend_shown(tab, position)[0] == too_few }
+    }
+  })
+}
+
+test "the chart goes back to the shared ground if its zone is removed" with scenarios, test_tabs {
+  play(() => {
+    North { ann, id, .. } = five_surveys()
+    (admin, tab) = (signed_in("admin"), ann.open_tab("/lines/{id}"))
+    berm = admin.send(Server.history.of_line(id)).zones[1].zone
+    tab.type("Ground to follow", berm.id)
+    admin.send(Server.zones.remove(id, Seen.of(berm)))
+    wait(2s)
+    expect tab.value("Ground to follow") == "" and tab.has_text(css(".trend"), "Over the first 4 m")
   })
 }
 

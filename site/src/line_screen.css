@@ -1,5 +1,5 @@
 .history { display: grid; gap: 1.25rem }
 
 @media (min-width: 56rem) {
-  .history.has-trend { grid-template-columns: minmax(0, 3fr) minmax(0, 2fr) }
+  .history.has-both { grid-template-columns: minmax(0, 3fr) minmax(0, 2fr) }
 }

@@ -17,6 +17,8 @@ view LineScreen(id: Text) at "/lines/{id}" in Shell {
   live past = await Server.history.of_line(id)
   live is_scientist = await Server.account.is_scientist()
   live setup = @line.setup
+  live has_profiles = not @past.recent.is_empty()
+  live has_trend = @past.trend is not none or not @past.zones.is_empty()
   var is_starting = false
 
   fn download_accepted() {
@@ -51,10 +53,14 @@ view LineScreen(id: Text) at "/lines/{id}" in Shell {
   if not @setup.directions.is_blank() {
     <p class="note"><Icon name={icons.map_pin}/><span>{@setup.directions}</span></p>
   }
-  if not @past.recent.is_empty() {
-    <div class="history" class.has-trend={@past.trend is not none}>
-      <RecentProfiles recent={@past.recent} spacing={@setup.spacing}/>
-      if @past.trend is some(trend) { <TrendChart trend={trend}/> }
+  if @has_profiles or @has_trend {
+    <div class="history" class.has-both={@has_profiles and @has_trend}>
+      if @has_profiles {
+        <RecentProfiles recent={@past.recent} spacing={@setup.spacing}/>
+      }
+      if @has_trend {
+        <TrendChart trend={@past.trend} zones={@past.zones} spacing={@setup.spacing}/>
+      }
     </div>
   }
   <ZonesSection line={@line} zones={@past.zones} is_scientist={@is_scientist}/>
