@@ -74,6 +74,15 @@ polygon.gain, polygon.loss { fill: var(--ink); fill-opacity: 0.6 }
   .unshared > span { writing-mode: vertical-rl; padding-top: 0.25rem }
 }
 
+/* The bands have the plot's own margins, so they line up with it. A name starts with its band, unless it would overflow. */
+.bands { display: grid; gap: 0.2rem; margin: 0 0.75rem 0 2.75rem; padding: 0; list-style: none; font-size: 0.8rem }
+.bands > li { margin: 0; min-width: 0 }
+.band-name { display: flex; line-height: 1.3 }
+.band-name > b { flex: none; max-width: 100%; overflow-wrap: anywhere; font-weight: 600 }
+.band { display: block; height: 0.4rem; border: 2px solid var(--ground); border-bottom: 0 }
+.band.cut { border-right: 0 }
+.zone-edge { stroke: var(--ground); stroke-dasharray: 2 3 }
+
 .marker { width: 7px; height: 20px; translate: -50% -100%; border-radius: 2px 2px 0 0; background: var(--foreground) }
 .pole {
   width: 4px;

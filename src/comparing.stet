@@ -2,13 +2,17 @@
 import calls
 import server/backend { User }
 import ../share/profile
-import ../share/sand { Comparison }
+import ../share/sand { Balance, Comparison }
+import ../share/zone { Zone }
 import ./access { Opened }
-import ./line { Setup }
+import ./line { Line, Setup }
 import ./log { Entry }
 import ./state { State }
 
 pub data Side { entry: Entry, heights: List<Int> }
+
+// `balance` is none unless both surveys cover the zone.
+pub data ZoneBalance { zone: Zone, balance: Balance? }
 
 // `choices` has the line's surveys that could be compared instead, with the newest first.
 pub data Pair {
@@ -17,6 +21,7 @@ pub data Pair {
   earlier: Side,
   later: Side,
   comparison: Comparison,
+  zones: List<ZoneBalance>,
   choices: List<Entry>,
 }
 
@@ -52,13 +57,17 @@ export query pair(user: User, db: State, first: Text, second: Text) -> Pair {
   }
 
   (earlier, later) = if one.order() <= other.order() { (one, other) } else { (other, one) }
-  setup = access.line(db, user, line_id).setup
+  Line { setup, zones, .. } = access.line(db, user, line_id)
   Pair {
     line_id,
     setup,
     earlier: side(db, user, earlier),
     later: side(db, user, later),
     comparison: sand.compare(earlier.survey.steps, later.survey.steps, setup.spacing),
+    zones: zones.map(zone => ZoneBalance {
+      zone,
+      balance: sand.in_zone(earlier.survey.steps, later.survey.steps, zone, setup.spacing),
+    }),
     choices: access.surveys_of(db, user, line_id).reversed().map(it => log.entry(db, user, it)),
   }
 }
@@ -75,6 +84,12 @@ spec fn is_as_saved(db: State, shown: Pair) -> Bool {
     and shown.earlier.is_of(db, earlier)
     and shown.later.is_of(db, later)
     and shown.comparison == sand.compare(earlier.survey.steps, later.survey.steps, on.setup.spacing)
+    and shown.zones.size == on.zones.size
+    and every i, part in shown.zones {
+      part.zone == on.zones[i]
+        and part.balance
+          == sand.in_zone(earlier.survey.steps, later.survey.steps, part.zone, on.setup.spacing)
+    }
 }
 
 pub spec fn Side.is_of(self, db: State, opened: Opened) -> Bool {

@@ -3,7 +3,8 @@ import server/scenarios { TestClient }
 import ../share/profile { Step }
 import ./account { joined, signed_in }
 import ./main { play }
-import ./shore { accepted, correct, handed_in, new_line, walked_out }
+import ./north { five_surveys, North }
+import ./shore { accepted, correct, handed_in, new_line, new_zone, walked_out }
 import ./surveys { drawn, figures, point_across, table_rows }
 
 with scenarios, test_tabs
@@ -123,5 +124,47 @@ test "it's said when the earlier survey is the longer one, or the one that isn't
     expect figures(tab)[0] == "−0.20 m³/m"
       and figures(tab)[4..] == ["4 m", "8 m more isn't compared"]
     expect tab.has_text(css(".alert"), "This is provisional")
+  })
+}
+
+test "a comparison gives each zone's sand, if both surveys cover the zone" {
+  play(() => {
+    North { ann, id, jun, jul, aug, .. } = five_surveys()
+    tab = comparing(ann, aug, jun)
+    expect figures(tab)[..4]
+      == ["+0.10 m³/m", "cubic meters per meter of shore", "0.45 m³/m", "0.35 m³/m"]
+    expect table_rows(tab, ".zones") == [
+      "Dune | 0 to 4 m | 0.00 m³/m | 0.10 m³/m | −0.10 m³/m",
+      "Berm | 4 to 12 m | 0.45 m³/m | 0.25 m³/m | +0.20 m³/m",
+    ]
+
+    not_covered = "Berm | 4 to 12 m |  |  | Not covered"
+    expect table_rows(comparing(ann, jul, aug), ".zones")
+      == ["Dune | 0 to 4 m | 0.00 m³/m | 0.05 m³/m | −0.05 m³/m", not_covered]
+    five_steps = accepted(ann, id, List.filled(5, -150), on: "2026-11-10")
+    expect table_rows(comparing(ann, jun, five_steps), ".zones")[1] == not_covered
+  })
+}
+
+test "the zones are marked over their own ground, as far as the chart goes" {
+  play(() => {
+    (ann, pier) = (joined("ann"), new_line(spacing: 4))
+    (january, february) = two_surveys(ann, pier)
+    _ = new_zone(pier, "Berm", 4, 12)
+    _ = new_zone(pier, "W".repeat(30), 12, 40)
+    _ = new_zone(pier, "Bar", 16, 40)
+    tab = comparing(ann, january, february)
+    expect table_rows(tab, ".zones").map(row => row.ends_with("Not covered")) == [false, true, true]
+    tab.resize(each(360, 1280), 800)
+    expect tab.texts(css(".bands b")) == ["Berm", "W".repeat(30)]
+
+    // The chart runs out to 16 m.
+    area = tab.bounding_box(css(".chart > .plot .plot-area"))
+    percents = tab.bounding_boxes(css(".band"))
+      .flat_map(band => [band.x, band.x + band.width])
+      .map(x => (100.0 * (x - area.x) / area.width).round())
+    expect percents == [25.0, 75.0, 75.0, 100.0]
+    expect tab.count(css(".chart > .plot .zone-edge")) == 3
+    expect not tab.overflows_horizontally(css("html"))
   })
 }

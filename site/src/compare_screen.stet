@@ -4,6 +4,7 @@ import locale
 import extra/data_table
 import ../../share/sand
 import ../../share/units
+import ../../share/zone { Zone }
 import ../../src/comparing { Pair }
 import ../../src/log { Entry }
 import ./comparison_charts { ComparisonCharts }
@@ -45,6 +46,9 @@ view CompareScreen(edit first: Text = "", edit second: Text = "") at "/compare" 
     }
     <Totals pair={@pair}/>
     <ComparisonCharts pair={@pair}/>
+    if not @pair.zones.is_empty() {
+      <section><h2>"Zone by zone"</h2><ZoneTable pair={@pair}/></section>
+    }
     <section>
       <h2>"Where the sand came and went"</h2>
       <StretchTable pair={@pair}/>
@@ -90,6 +94,45 @@ view Totals(pair: Pair) {
       if @left_out > 0 { <dd>"{words.meters(@left_out)} more isn't compared"</dd> }
     </div>
   </dl>
+}
+
+// The amounts are none unless both surveys cover the zone.
+data ZoneRow { zone: Zone, gained: Int?, lost: Int?, net: Int? }
+
+ZoneRow is fields.Fields
+
+view ZoneTable(pair: Pair) {
+  live rows = pair.zones.map(it => ZoneRow {
+    zone: it.zone,
+    gained: it.balance?.gained,
+    lost: it.balance?.lost,
+    net: it.balance?.net(),
+  })
+
+  live columns = [
+    data_table.column("zone.name", "Zone", sortable: false),
+    data_table.column("extent", "Ground", has_data: false),
+    data_table.column("gained", "Sand gained", sortable: false),
+    data_table.column("lost", "Sand lost", sortable: false),
+    data_table.column("net", "Net change", sortable: false),
+  ]
+  live table = data_table.table(@rows, row => row.zone.id, @columns)
+
+  <data_table.Table table={@table} label="Zones" class="zones">
+    view cell(row, field) {
+      match field {
+        "zone.name" => "{row.zone.name}"
+        "extent" => "{words.extent(row.zone, pair.setup.spacing)}"
+        "gained" => if row.gained is some(amount) { "{words.sand(amount)}" }
+        "lost" => if row.lost is some(amount) { "{words.sand(amount)}" }
+        else => if row.net is some(amount) {
+          <SandChange amount={amount}/>
+        } else {
+          <span class="muted">"Not covered"</span>
+        }
+      }
+    }
+  </data_table.Table>
 }
 
 data StretchRow { from: Int, to: Int, amount: Int }

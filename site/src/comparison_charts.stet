@@ -16,6 +16,7 @@ pub view ComparisonCharts(pair: Pair) {
   live later = ground.points(pair.later.heights, @spacing)
   live differences = ground.points(@changes, @spacing)
   live shared_length = units.distance(@spacing, pair.comparison.step_count())
+  live bands = bands_for(pair, @scale)
   var pointed: Int? = none
 
   fn point_at(x: Int?) { @pointed = x.map(it => ground.nearest_pole(it, @spacing)) }
@@ -27,6 +28,7 @@ pub view ComparisonCharts(pair: Pair) {
       <span><i class="swatch block gain"></i>"Sand gained"</span>
       <span><i class="swatch block loss"></i>"Sand lost"</span>
     </figcaption>
+    if not @bands.is_empty() { <ZoneBands bands={@bands}/> }
     <LinePlot label="The two profiles" scale={@scale} spacing={@spacing} on.point={point_at(value)}>
       view shapes() {
         <polygon
@@ -34,6 +36,7 @@ pub view ComparisonCharts(pair: Pair) {
           points={@scale.area(ground.lower_of(@earlier, @later), @scale.y.low)}
         />
         <Between scale={@scale} before={@earlier} after={@later}/>
+        <ZoneEdges bands={@bands}/>
         <polyline class="earlier" points={@scale.path(@earlier)}/>
         <polyline class="later" points={@scale.path(@later)}/>
       }
@@ -59,6 +62,7 @@ pub view ComparisonCharts(pair: Pair) {
             before={@differences.map(it => Point { ..it, y: 0 })}
             after={@differences}
           />
+          <ZoneEdges bands={@bands}/>
           <polyline class="difference" points={@change_scale.path(@differences)}/>
         }
         view marks() {
@@ -70,6 +74,51 @@ pub view ComparisonCharts(pair: Pair) {
       </LinePlot>
     </div>
   </figure>
+}
+
+// Where a zone is on the charts, in percent. `is_cut` says that it goes on past their edge.
+data Band { key id: Text, name: Text, left: F64, right: F64, is_cut: Bool }
+
+// A zone that starts where the longer survey ends, or farther out, has none.
+fn bands_for(pair: Pair, scale: Scale) -> List<Band> {
+  pair.zones.filter_map(it => {
+    from = units.distance(pair.setup.spacing, it.zone.from_pole)
+    to = units.distance(pair.setup.spacing, it.zone.to_pole)
+    if from >= scale.x.high { return none }
+    Band {
+      id: it.zone.id,
+      name: it.zone.name,
+      left: scale.left(from),
+      right: scale.left(min(to, scale.x.high)),
+      is_cut: to > scale.x.high,
+    }
+  })
+}
+
+// Zones may overlap, so each has a row of its own.
+view ZoneBands(bands: [Band]) {
+  <ul class="bands" aria-label="Zones on the chart">
+    for band in bands {
+      <li>
+        <span class="band-name"><span style.width="{band.left}%"></span><b>{band.name}</b></span>
+        <i
+          class="band"
+          class.cut={band.is_cut}
+          style.margin-left="{band.left}%"
+          style.width="{band.right - band.left}%"
+        ></i>
+      </li>
+    }
+  </ul>
+}
+
+view ZoneEdges(bands: [Band]) {
+  for band in bands {
+    <line class="zone-edge" x1={band.left} x2={band.left} y1="0" y2="100"/>
+    if not band.is_cut {
+      <line class="zone-edge" x1={band.right} x2={band.right} y1="0" y2="100"/>
+    }
+  }
 }
 
 // Colors the space between two lines, as far as both go.
