@@ -3,6 +3,7 @@
 
 pub type Meters = Decimal(2)
 type ExactMeters = Decimal(3)
+type ExactSquareMeters = Decimal(6)
 
 // The distance between the two poles.
 pub type Spacing = Meters where 0.25 <= it <= 20, "Enter a step length from 0.25 to 20 meters."
@@ -27,6 +28,11 @@ expect [0, 250, 12_500, 100_000, -1_001].map(in_meters) == ["0", "0.25", "12.5",
 pub fn in_square_meters(area: Int) -> Text { "{Meters.units((area.abs() + 5_000) / 10_000)}" }
 
 expect [4_999, 5_000, -1_234_567].map(in_square_meters) == ["0.00", "0.01", "1.23"]
+
+// The same with nothing rounded, and with a minus that a spreadsheet can read.
+pub fn in_exact_square_meters(area: Int) -> Text { "{ExactSquareMeters.units(area)}" }
+
+expect [0, 3_825, -14_580_000].map(in_exact_square_meters) == ["0.000000", "0.003825", "-14.580000"]
 
 // Puts a plus or a minus before the size of anything but 0.
 pub fn signed(number: Int, size: Str) -> Text {

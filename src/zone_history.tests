@@ -1,4 +1,5 @@
 import calls { Seen }
+import csv
 import test_tabs { BrowserTab, css }
 import server/scenarios { wait }
 import ../share/profile { Step }
@@ -146,6 +147,47 @@ test "the chart goes back to the shared ground if its zone is removed" with scen
     admin.send(Server.zones.remove(id, Seen.of(berm)))
     wait(2s)
     expect tab.value("Ground to follow") == "" and tab.has_text(css(".trend"), "Over the first 4 m")
+  })
+}
+
+fn downloaded_zones(tab: BrowserTab) -> List<Text> {
+  tab.click("Download zones")
+  text = (tab.downloads().last() else panic("nothing was downloaded")).text()
+  csv.rows(text, ',').map(cells => cells.join(","))
+}
+
+test "the download has a row for each zone and each survey that counts" with scenarios, test_tabs {
+  play(() => {
+    id = zoned_line()
+    (jun, jul, aug, _) = up_to_september(joined("ann"), id)
+    tab = each(signed_in("admin"), joined("bo")).open_tab("/lines/{id}")
+    rows = downloaded_zones(tab)
+    expect tab.downloads()[0].name == "Tern Bay North zones.csv"
+    expect rows[0].ends_with("beach,line,zone,from_m,to_m,date,survey_id,change_m3_per_m")
+    expect rows[1..] == [
+      "Tern Bay,North,Dune,0,4,2026-06-10,{jun},0.000000",
+      "Tern Bay,North,Dune,0,4,2026-07-10,{jul},-0.050000",
+      "Tern Bay,North,Dune,0,4,2026-08-10,{aug},-0.100000",
+      "Tern Bay,North,Berm,4,12,2026-06-10,{jun},0.000000",
+      "Tern Bay,North,Berm,4,12,2026-07-10,{jul},",
+      "Tern Bay,North,Berm,4,12,2026-08-10,{aug},0.200000",
+    ]
+
+    set_aside(signed_in("admin"), jul)
+    wait(2s)
+    expect downloaded_zones(tab) == rows.filter(row => not row.contains(jul))
+  })
+}
+
+test "the download's figures are exact, and a name can't run as a formula"
+    with scenarios, test_tabs {
+  play(() => {
+    (ann, pier) = (joined("ann"), new_line("Pier", spacing: 1.53))
+    _ = new_zone(pier, "=Bar", 3.06, 7.65)
+    _ = accepted(ann, pier, [0, 0, 0, 0, 0], on: "2026-01-01")
+    later = accepted(ann, pier, [0, 0, 1, 0, 0], on: "2026-02-01")
+    expect downloaded_zones(ann.open_tab("/lines/{pier}"))[2]
+      == "Tern Bay,Pier,'=Bar,3.06,7.65,2026-02-01,{later},0.003825"
   })
 }
 

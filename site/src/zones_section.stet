@@ -8,6 +8,7 @@ import ../../share/zone { Zone }
 import ../../src/history { Change }
 import ../../src/lines { ListedLine }
 import ../../src/zone_history { ZoneHistory }
+import ./downloads
 import ./words { SandChange }
 import ./zone_forms { AddZoneDialog, EditZoneDialog, ZoneButtons }
 
@@ -20,6 +21,11 @@ pub view ZonesSection(line: ListedLine, zones: [ZoneHistory], is_scientist: Bool
   <section>
     <header>
       <h2>"Zones"</h2>
+      if not zones.is_empty() {
+        <button class="ghost" on.click={downloads.download_zones(line.setup, zones)}>
+          <Icon name={icons.download}/>"Download zones"
+        </button>
+      }
       if is_scientist {
         <button on.click={@is_adding = true}><Icon name={icons.plus}/>"Add a zone"</button>
       }
