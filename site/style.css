@@ -45,6 +45,7 @@ fieldset[name=code] { display: contents }
 }
 .eyebrow:not(.warning) { color: var(--primary-text) }
 a.eyebrow:hover { text-decoration: underline }
+.unbroken { white-space: nowrap }
 .note { display: flex; gap: 0.6rem; max-width: 46rem; white-space: pre-line; overflow-wrap: anywhere }
 .note > svg { flex: none; margin-top: 0.2em; color: var(--muted-foreground) }
 
@@ -57,7 +58,6 @@ a.eyebrow:hover { text-decoration: underline }
 /* Tables */
 .readings tr:has(.needs_repeat) { --row-background: color-mix(in srgb, var(--loss) 11%, var(--card)) }
 .change-link { color: var(--muted-foreground) }
-.change-link > span { white-space: nowrap }
 .replaced { color: var(--muted-foreground); text-decoration: line-through }
 .cramped-only { display: none; max-width: 4rem; margin-left: auto; line-height: 1.2; white-space: normal }
 

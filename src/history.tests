@@ -22,9 +22,9 @@ test "each survey is set against the accepted one before it, over the ground tha
   play(() => {
     tab = signed_in("admin").open_tab("/lines/{surveyed_line(joined("ann"))}")
     expect table_rows(tab, ".visits") == [
-      "Feb 10, 2027 | ann | 6 m | Accepted | −2.00 m³/m over 6 m",
-      "Jan 21, 2027 | ann | 2 m | Awaiting review | +0.90 m³/m over 2 m",
-      "Jan 11, 2027 | ann | 8 m | Accepted | +0.30 m³/m over 4 m",
+      "Feb 10, 2027 | ann | 6 m | Accepted | −2.00 m³/m since Jan 11, 2027, over 6 m",
+      "Jan 21, 2027 | ann | 2 m | Awaiting review | +0.90 m³/m since Jan 11, 2027, over 2 m",
+      "Jan 11, 2027 | ann | 8 m | Accepted | +0.30 m³/m since Jan 1, 2027, over 4 m",
       "Jan 1, 2027 | ann | 4 m | Accepted | ",
     ]
     tab.click("Compare surveys")
@@ -66,8 +66,18 @@ test "a line's card goes by its accepted surveys" {
     _ = handed_in(ann, surveyed_line(ann), [500])
     tab = ann.open_tab("/")
     expect tab.texts(css(".line-card p"))
-      == ["3 surveys, last on Feb 10, 2027", "−2.00 m³/m since Jan 11, 2027"]
+      == ["3 surveys, last on Feb 10, 2027", "−2.00 m³/m since Jan 11, 2027, over 6 m"]
     expect drawn(tab, ".sparkline polyline") == "0.00,0.00 33.33,66.67 66.67,83.33 100.00,100.00"
+  })
+}
+
+test "a line's card gives the length that its change covers, and not its latest survey's" {
+  play(() => {
+    (ann, pier) = (joined("ann"), new_line("Pier", spacing: 1.5))
+    _ = accepted(ann, pier, [-100], on: "2027-01-01")
+    _ = accepted(ann, pier, [-300, -100, -100], on: "2027-02-01")
+    expect ann.open_tab("/").texts(css(".line-card p"))[1]
+      == "−0.15 m³/m since Jan 1, 2027, over 1.5 m"
   })
 }
 

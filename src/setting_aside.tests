@@ -223,12 +223,12 @@ test "a scientist sets a survey aside from its screen, and every screen follows"
     expect table_rows(tab, ".log")[1] == "Sep 10, 2026 | Tern Bay | North | ann | 12 m | Set aside"
     tab.visit("/")
     expect tab.texts(css(".line-card p"))
-      == ["4 surveys, last on Oct 10, 2026", "−0.05 m³/m since Aug 10, 2026"]
+      == ["4 surveys, last on Oct 10, 2026", "−0.05 m³/m since Aug 10, 2026, over 12 m"]
 
     tab.visit("/lines/{id}")
     expect table_rows(tab, ".visits")[..2] == [
-      "Oct 10, 2026 | ann | 12 m | Accepted | −0.05 m³/m over 12 m",
-      "Sep 10, 2026 | ann | 12 m | Set aside | −1.90 m³/m over 12 m",
+      "Oct 10, 2026 | ann | 12 m | Accepted | −0.05 m³/m since Aug 10, 2026, over 12 m",
+      "Sep 10, 2026 | ann | 12 m | Set aside | −1.90 m³/m since Aug 10, 2026, over 12 m",
     ]
     expect not tab.has_text(css(".recent"), "Sep 10")
     tab.click("Download accepted")

@@ -8,7 +8,7 @@ import ../../src/history { Overview }
 import ../../src/log { Entry }
 import ./ground
 import ./layout { Shell }
-import ./words { ProgressBadge, SandChange }
+import ./words { ChangeInShort, ProgressBadge }
 
 view HomeScreen() at "/" in Shell {
   live all_lines = await Server.history.overview()
@@ -92,7 +92,7 @@ view LineCard(overview: Overview) {
         <p class="muted">"Steps of {words.distance(@line.setup.spacing, 1)}"</p>
       }
       if overview.change is some(change) {
-        <p><SandChange amount={change.amount}/>" since {locale.date(change.previous_day)}"</p>
+        <p><ChangeInShort change={change}/></p>
       }
     </div>
   </li>

@@ -2,7 +2,7 @@
 import locale
 import extra/data_table
 import ../../src/history { Visit }
-import ./words { ProgressBadge, SandChange }
+import ./words { ChangeInShort, ProgressBadge }
 
 pub view VisitsTable(visits: List<Visit>) {
   live columns = [
@@ -29,7 +29,7 @@ pub view VisitsTable(visits: List<Visit>) {
         "entry.progress" => <ProgressBadge progress={entry.progress}/>
         else => if visit.change is some(change) {
           <a class="change-link" href="/compare?first={change.previous_id}&second={entry.id}">
-            <SandChange amount={change.amount}/>" "<span>"over {words.meters(change.length)}"</span>
+            <ChangeInShort change={change}/>
           </a>
         }
       }

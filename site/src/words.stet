@@ -1,7 +1,9 @@
 // How surveys and their steps are put into words.
+import locale
 import ../../share/profile { Check }
 import ../../share/units { Spacing }
 import ../../share/zone { Zone }
+import ../../src/history { Change }
 import ../../src/survey { Progress }
 
 pub fn meters(length: Int) -> Text { "{units.in_meters(length)} m" }
@@ -28,6 +30,13 @@ pub view SandChange(amount: Int) {
   <span class="sand-change" class.gain={amount > 0} class.loss={amount < 0}>
     {units.signed(amount, sand(amount))}
   </span>
+}
+
+// Its parts stay whole when it wraps.
+pub view ChangeInShort(change: Change) {
+  <SandChange amount={change.amount}/>
+  " " <span class="unbroken">"since {locale.date(change.previous_day)},"</span>
+  " " <span class="unbroken">"over {meters(change.length)}"</span>
 }
 
 pub table progress_label(progress: Progress) -> Str {

@@ -88,7 +88,7 @@ pub view ZoneButtons(line_id: Str, zone: Zone, on.edit) {
     }
   }
 
-  <div class="row zone-buttons">
+  <div class="row">
     <button class="ghost icon small" aria-label="Edit {zone.name}" on.click={on.edit()}>
       <Icon name={icons.pencil}/>
     </button>

@@ -96,8 +96,9 @@ fn columns(is_scientist: Bool) -> List<data_table.Column> {
 
 view Since(change: Change?) {
   if change is some(found) {
-    <span class="change-link">
-      <SandChange amount={found.amount}/>" "<span>"since {locale.date(found.previous_day)}"</span>
+    <span>
+      <SandChange amount={found.amount}/>
+      " " <span class="muted unbroken">"since {locale.date(found.previous_day)}"</span>
     </span>
   } else {
     <span class="muted">"Too few surveys"</span>
