@@ -45,12 +45,14 @@ polygon.sand { fill: var(--sand); fill-opacity: 0.85 }
 .repeated { --ink: var(--gain) }
 .plot :is(polyline.needs_repeat, polyline.repeated) { stroke-width: 5; stroke-linecap: round }
 
+/* The profiles differ in their dashes too, for those who can't tell the hues apart, and on paper. */
 .age-0 { --ink: var(--ground) }
-.age-1 { --ink: light-dark(#11607d, #8fd3ee) }
-.age-2 { --ink: light-dark(#3f97b8, #56a5c4) }
-.age-3 { --ink: light-dark(#8b7fc0, #9388c9) }
-.age-4 { --ink: light-dark(#a3a3a3, #777) }
-.recent polyline:not(.age-0) { stroke-width: 1.5 }
+.age-1 { --ink: light-dark(#0a62c9, #6cb4ff); stroke-dasharray: 14 4 }
+.age-2 { --ink: light-dark(#cc2277, #ff85bd); stroke-dasharray: 5 4 }
+.age-3 { --ink: light-dark(#0b8043, #58d68d); stroke-dasharray: 10 3 2 3 }
+.age-4 { --ink: var(--foreground); stroke-dasharray: 2 4 }
+.recent polyline:not(.age-0) { stroke-width: 2 }
+.sample { flex: none; width: 2rem; height: 4px; stroke: var(--ink); stroke-width: 3 }
 .earlier { --ink: var(--muted-foreground) }
 .later, .difference { --ink: var(--foreground) }
 .gain { --ink: var(--gain) }

@@ -45,7 +45,10 @@ pub view RecentProfiles(recent: [Side], spacing: Spacing) {
     </LinePlot>
     <figcaption class="legend">
       for age, side in recent key side.entry.id {
-        <span><i class="swatch age-{age}"></i>{locale.date(side.entry.day)}</span>
+        <span>
+          <svg class="sample age-{age}" aria-hidden="true"><line x2="100%" y1="2" y2="2"/></svg>
+          {locale.date(side.entry.day)}
+        </span>
       }
     </figcaption>
   </figure>
