@@ -1,4 +1,4 @@
-import test_tabs { open_tab }
+import test_tabs { css, open_tab }
 import server/scenarios { TestClient, anonymous, checkpoint }
 import ./account { mailed_code, signed_in }
 import ./main { play }
@@ -56,5 +56,16 @@ test "an admin can disable another, even the first, but not themselves" with sce
     ann.send(Server.people.set_disabled(id_of(ann, "admin"), true))
     expect first.send(Server.people.list()) fails e and e.kind is :signed_out
     expect ann.send(Server.people.set_disabled(ann_id, true)) fails e and e.kind is :forbidden
+  })
+}
+
+test "a badge on People stands clear of the name" with scenarios, test_tabs {
+  play(() => {
+    admin = signed_in("admin")
+    admin.send(Server.people.set_disabled(invited("bartholomew").1, true))
+    office = admin.open_tab("/people")
+    office.resize(each(360, 1280), 800)
+    name = office.bounding_box(css(".person", text: "bartholomew"))
+    expect not office.bounding_box(css(".badge", text: "Disabled")).overlaps(name)
   })
 }

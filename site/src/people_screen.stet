@@ -64,7 +64,9 @@ view PeopleTable(everyone: List<Person>, is_admin: Bool) {
     view cell(person, field) {
       match field {
         "name" => {
-          "{person.name} "
+          // A badge that's the first element in its cell is pulled to the left, over any bare text.
+          <span class="person">{person.name}</span>
+          " "
           if person.is_invited { <span class="badge">"Invited"</span> }
           if person.is_disabled { <span class="badge warning">"Disabled"</span> }
         }
