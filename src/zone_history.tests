@@ -234,3 +234,13 @@ test "a zone's figures agree with a plain model" (
     expect changes == (none, none)
   }
 }
+
+test "a line's tables fit a phone, even with the longest name" with scenarios, test_tabs {
+  play(() => {
+    North { id, .. } = five_surveys()
+    _ = new_zone(id, "W".repeat(30), 0, 12)
+    tab = signed_in("admin").open_tab("/lines/{id}")
+    tab.resize(360, 800)
+    for part in ["html", ".zones", ".visits"] { expect not tab.overflows_horizontally(css(part)) }
+  })
+}

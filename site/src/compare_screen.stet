@@ -40,8 +40,10 @@ view CompareScreen(edit first: Text = "", edit second: Text = "") at "/compare" 
     }
     for entry in @sides if entry.progress is :set_aside {
       <p class="alert warning">
-        "The survey of {locale.date(entry.day)} has been set aside, so these figures may mislead. "
-        <a href="/surveys/{entry.id}">"See why."</a>
+        <span>
+          "The survey of {locale.date(entry.day)} has been set aside, so these figures may mislead. "
+          <a href="/surveys/{entry.id}">"See why."</a>
+        </span>
       </p>
     }
     <Totals pair={@pair}/>
