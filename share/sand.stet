@@ -50,6 +50,22 @@ pub fn in_zone(earlier: [Step], later: [Step], zone: Zone, spacing: Spacing) -> 
   balance(changes, spacing)
 }
 
+// Sand that comes or goes anywhere else can't hide what happens in a zone.
+pub proof fn only_its_own_ground_counts(
+  earlier: [Step],
+  later: [Step],
+  other: [Step],
+  zone: Zone,
+  spacing: Spacing,
+) {
+  require later.size >= zone.to_pole and other.size >= zone.to_pole
+  require every pole in zone.from_pole..=zone.to_pole {
+    profile.heights(later)[pole] == profile.heights(other)[pole]
+  }
+
+  claim in_zone(earlier, later, zone, spacing) == in_zone(earlier, other, zone, spacing)
+}
+
 // Adds up the area between the two profiles, taking the ground to run straight between poles.
 pub fn balance(changes: [Int], spacing: Spacing) -> Balance {
   require changes.size > 0

@@ -1,8 +1,9 @@
 // Comparing two surveys of one line.
 import calls
 import server/backend { User }
-import ../share/profile
+import ../share/profile { Step }
 import ../share/sand { Balance, Comparison }
+import ../share/units { Spacing }
 import ../share/zone { Zone }
 import ./access { Opened }
 import ./line { Line, Setup }
@@ -64,12 +65,13 @@ export query pair(user: User, db: State, first: Text, second: Text) -> Pair {
     earlier: side(db, user, earlier),
     later: side(db, user, later),
     comparison: sand.compare(earlier.survey.steps, later.survey.steps, setup.spacing),
-    zones: zones.map(zone => ZoneBalance {
-      zone,
-      balance: sand.in_zone(earlier.survey.steps, later.survey.steps, zone, setup.spacing),
-    }),
+    zones: by_zone(earlier.survey.steps, later.survey.steps, zones, setup.spacing),
     choices: access.surveys_of(db, user, line_id).reversed().map(it => log.entry(db, user, it)),
   }
+}
+
+fn by_zone(earlier: [Step], later: [Step], zones: [Zone], spacing: Spacing) -> List<ZoneBalance> {
+  zones.map(zone => ZoneBalance { zone, balance: sand.in_zone(earlier, later, zone, spacing) })
 }
 
 // Whether a pair runs forward in time, and has its surveys' own readings and their line's step

@@ -18,6 +18,7 @@ import ./corrections
 import ./fieldwork
 import ./history
 import ./log
+import ./never_made
 import ./people
 import ./privacy
 import ./review

@@ -44,7 +44,7 @@ fn outcome<T>(call: fn() -> T fails CallError | error.Error) -> Outcome<T> {
   })
 }
 
-proof fn same_lists(one: [Opened], other: [Opened]) {
+pub proof fn same_lists(one: [Opened], other: [Opened]) {
   require access.is_in_order(one) and access.is_in_order(other)
   require every it: Opened { one.has(it) == other.has(it) }
   claim identical(one, other)
