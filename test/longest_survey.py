@@ -68,6 +68,31 @@ def compare_the_extremes():
     length, depth = STEPS * SPACING * 1_000, 2 * STEPS * READING
     assert pair["later"]["heights"][-1] == -STEPS * READING
     assert pair["comparison"]["balance"] == {"gained": 0, "lost": length * depth // 2}
+    return line_id, first, second
+
+
+def follow_the_most_zones(line_id, first, second):
+    starts = [0, 1, 100, 250, 400, STEPS - 1]
+    for pole in starts:
+        outline = {"name": f"{pole:é>30}", "from": pole * SPACING, "to": STEPS * SPACING}
+        call("zones/add", line_id=line_id, outline=outline)
+
+    # Each zone has the whole triangle, less the smaller one between it and the marker.
+    losses = [(STEPS**2 - pole**2) * SPACING * 1_000 * READING for pole in starts]
+    pair = call("comparing/pair", first=first, second=second)
+    assert [zone["balance"] for zone in pair["zones"]] == [{"gained": 0, "lost": lost} for lost in losses]
+
+    def trends():
+        zones = call("history/of_line", line_id=line_id)["zones"]
+        return [[figure["amount"] for figure in zone["figures"]] for zone in zones]
+
+    def seen():
+        return call("surveys/one", id=first)["version"]
+
+    call("review/set_aside", seen=seen(), reason="é" * 500)
+    assert trends() == [[0] for _ in starts]
+    call("review/bring_back", seen=seen())
+    assert trends() == [[0, -lost] for lost in losses]
 
 
 with tempfile.TemporaryDirectory() as folder:
@@ -80,7 +105,7 @@ with tempfile.TemporaryDirectory() as folder:
     server = subprocess.Popen([sys.argv[1]], env=os.environ | settings, stderr=subprocess.DEVNULL)
     try:
         wait_for_server()
-        compare_the_extremes()
+        follow_the_most_zones(*compare_the_extremes())
     finally:
         server.terminate()
         server.wait()

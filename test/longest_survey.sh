@@ -1,3 +1,4 @@
 #!/bin/sh
-# Walks the longest and steepest surveys that there can be through the built server, and compares them.
+# Walks the longest and steepest surveys that there can be through the built server, and compares them,
+# as a whole and in the most zones that a line can have.
 exec python3 "$(dirname "$0")/longest_survey.py" "$PROGRAM"
