@@ -1,12 +1,12 @@
 # Beach Profile Field Guide
 
-A shoreline survey log. A scientist sets up fixed lines from a marker toward the sea. Volunteers walk a line with two poles and enter each step's rise or fall, out and then back, and are asked for a repeat wherever the two disagree. The scientist accepts finished surveys, and anyone can then compare two to see where sand has come or gone. SPEC.md is the brief, and NOTES.md has the rules and the open questions.
+A shoreline survey log. A scientist sets up fixed lines from a marker toward the sea. Volunteers walk a line with two poles and enter each step's rise or fall, out and then back, and are asked for a repeat wherever the two disagree. The scientist accepts finished surveys, and anyone can then compare two to see where sand has come or gone. A line can have zones, such as its dune and its berm, each with a trend of its own, and a scientist can set a bad survey aside. SPEC.md is the brief, and NOTES.md has the rules and the open questions.
 
     ADMIN_EMAIL=you@example.com ADMIN_PASSWORD=a-long-password stet run --watch
 
 Open http://127.0.0.1:8081 and sign in with those, to set up a line. Anyone else can join as a volunteer, with a code that's mailed to them, which `stet run` prints. The admin is a scientist too, and makes others scientists on the People screen. Admins can demote or disable each other. Running and testing it needs Node 22.15 or later, and one test script needs Python 3.
 
-Each reading needs a connection to be saved. For a beach with no signal, each line has a sheet to print and type in later.
+Each reading needs a connection to be saved. For a beach with no signal, each line has a sheet to print and type in later. If a line is deleted and set up again with another step length, don't use its old sheets: nothing can tell that their readings were taken at the old length. Starting a survey states the step length, so check it against the sheet.
 
 On the way back, a volunteer's own screen hides each step's outward reading and height until they've measured it again. That guards against a glance, and not against cheating. Correcting a step and the download still show everything, and so does the screen after "Add steps at the sea end". A comparison gives the heights too.
 
@@ -14,26 +14,31 @@ On the way back, a volunteer's own screen hides each step's outward reading and 
 For every mutation:
 - A survey belongs to the account that started it. No other can change its readings, date or notes. No other can discard it either, unless that account is disabled. Even then it takes an admin, or a scientist if the account is a volunteer's.
 - Only a scientist can accept a survey, and only with the readings that it has while it's handed in. After that, nobody can change or remove it, though its volunteer and its line can still be renamed.
-- Only a scientist can set up, change or delete a line. A line's step length never changes, and a line that has surveys can't be deleted. A survey starts on a line that's in use, and keeps its line and its tolerance.
+- Only a scientist can set an accepted survey aside or bring it back, and that leaves its readings, date, notes and acceptance as they were.
+- Only a scientist can set up, change or delete a line, or change its zones. A line's step length never changes, and a line that has surveys can't be deleted. A survey starts on a line that's in use, and keeps its line and its tolerance.
 - A new survey never leaves its volunteer with more than 200 that aren't accepted.
 
 For the arithmetic, whatever the readings:
 - Each height is the exact sum of the outward readings before it, with repeats in their place. The walk back changes no height.
 - A comparison is the same as if both surveys had stopped where the shorter one did. Its net change is exactly the area between the two profiles, counting a loss as negative. The sand gained is the area where the later profile is on top, and the sand lost is the rest, each rounded down to a square millimeter at each step.
+- A zone's sand is that same area between its two ends, with heights still summed from the marker. There's a figure just when both surveys reach its end.
 
 For recording and reviewing a survey:
 - A survey starts with its line's tolerance. Once the volunteer has turned back, they're asked for a repeat at just those steps that have none yet, and whose readings disagree by more than that tolerance. Its status goes by the same rule, and so do handing it in and staying handed in after a correction.
 - A reading is taken only for a slot that's being asked for. It goes in that slot, and no other reading changes.
-- Each way to start, record, correct, hand in, discard, accept or send back a survey succeeds just when the person may do it and the request is valid. It then saves what was asked, and changes no other survey.
+- Each way to start, record, correct, hand in, discard, accept, send back, set aside or bring back a survey succeeds just when the person may do it and the request is valid. It then saves what was asked, and changes no other survey.
 - Those changes are refused if the survey has changed since the version that the page sent. That this is the version which the person saw is only tested. A change of the date or notes checks only that those two haven't changed.
 - When a disabled account's surveys are discarded, all of its surveys that aren't accepted go, and every other survey stays as it was. Disabling or enabling an account changes no survey.
-- A change to a line that succeeds saves what was asked, and touches no other line and no survey. A line is deleted only as it was seen.
+- A change to a line that succeeds saves what was asked, and touches no other line and no survey. A line is deleted only as it was seen, with its zones.
+- Adding or changing a zone succeeds just when the line has room, the name is free, and both ends are at poles from the marker to step 500, with the end the farther. It saves what was asked, and leaves the zones in order. A zone is changed or removed only as it was seen, and none of this touches another zone, the rest of the line or a survey.
 
 For what the server sends:
 - A person is given just the surveys that they may see, as they were saved. Each list has all that belong in it, in order.
 - The first screen is sent every line, and each line is sent as it was saved.
-- A comparison runs from the earlier survey to the later, by their saved readings and their line's step length. Its change at each pole is the difference between the heights that are sent with it.
-- "Since the last accepted" is against the accepted survey of that line which comes just before, even on the same day. That holds on a survey's screen, in a line's table and on its card. A trend uses all of the line's accepted surveys, over the ground that all of them covered. Both go by the line's own step length.
+- A comparison runs from the earlier survey to the later, by their saved readings and their line's step length. Its change at each pole is the difference between the heights that are sent with it. It has each of the line's zones, by those same readings.
+- "Since the last accepted" is against the survey of that line which comes just before, even on the same day, among those that count. A survey counts if it's accepted and not set aside. That holds on a survey's screen, in a line's table and on its card. The trend over shared ground uses all of the line's surveys that count, over the ground that all of them covered. Both go by the line's own step length.
+- A zone has a figure for each counting survey that covers it, against the earliest of those, and none for one that's too short. Its two latest changes are from the first and from the last but one of those surveys to the last.
+- While a survey is set aside, the trends, the zones' figures, the latest profiles, the cards and the change on each other survey's screen are the same as if it weren't saved at all. That's proved in src/never_made.stet.
 - No reply that's made from a saved survey depends on one that the person may not see, whether by a figure, a count, an order or a refusal. Nor can a change of theirs copy one to where they'd see it. That's proved in src/privacy.stet for each export that can look inside a survey, and no other export can.
 
 ### Where the proofs stop
@@ -43,17 +48,19 @@ For what the server sends:
 
 ## What's checked on every save
 - A survey that's handed in or accepted has every step walked back, and every repeat taken. That's part of its type, so it also holds for a mutation that has no claim.
+- Only an accepted survey is set aside. A line has up to six zones, and each runs from one pole to a farther one. Those are part of their types too.
 - No two lines on a beach have the same name.
 - Only a scientist can set someone else's name, or the count of how often an account has been enabled.
 
 ## What's only tested
 - Everything on the page: each figure, table, chart and download, what's hidden on the walk back, and that it sends the reading that was typed, for the slot that it was typed for. So is stopping a scientist's decision when the survey has changed on their screen.
+- The page also picks the pair that "Compare surveys" offers, finds each zone's latest date and counts the surveys that were too short for it, so those are only tested.
 - How the sand divides into stretches, the closing error, and the mark on a repeat that matches neither reading.
-- The names that are shown beside a survey, and the review that's shown with it.
+- The names that are shown beside a survey, and the review and the reason for setting it aside that are shown with it.
 - That scientists see a survey's volunteer's email address, and that no volunteer is sent anyone else's. Only exports that take `Staff` send addresses.
 - That the count which is held to 200 is of just that volunteer's surveys that aren't accepted.
 - That a valid request to discard a disabled account's surveys succeeds, and that it's refused if the account was enabled and disabled again meanwhile.
-- That a valid change to a line is accepted, and everything about accounts and roles.
+- That a valid change to a line's setup is accepted, and everything about accounts and roles.
 - That the exports which don't look inside a survey give none away.
 - That people can do what they're allowed to over a real connection, with lost replies, races and restarts.
 
@@ -61,7 +68,7 @@ To run it all: `stet prove --thorough`, and then `stet test --thorough --scripts
 
 ## Finding your way
 - share/ has the arithmetic, which the server and the page both use. Start with profile.stet and sand.stet.
-- src/ is the server. state.stet has the tables and their rules, access.stet says who may do what, and survey.stet is a survey's life. privacy.stet is only a proof. The .tests files include the scenes, which drive the page.
+- src/ is the server. state.stet has the tables and their rules, access.stet says who may do what, and survey.stet is a survey's life. privacy.stet and never_made.stet are only proofs. The .tests files include the scenes, which drive the page.
 - site/src/ is the page, which starts in app.stet.
 
 The page uses Stet's look, data tables, dialogs, toasts, icons and avatars. The charts are drawn by hand, since there's no part for them. These parts were left:
@@ -71,9 +78,12 @@ The page uses Stet's look, data tables, dialogs, toasts, icons and avatars. The 
 - widgets/tooltips for those readouts, which follow the pointer along a line and don't belong to one element.
 - dialog.confirm for the question on People, since it drops a question whose button has gone. That one is drawn as a dialog.AlertDialog.
 - widgets/combobox for choosing two surveys, since one line's are few enough for a plain select.
+- widgets/tabs for choosing a zone's trend, since seven names don't fit beside each other in that card. It's a plain select too.
 
 ## Putting it online
 Stet's pages are experimental, and `stet doc KNOWN.pages` lists their known bugs.
+
+Data from before zones opens with no zones and nothing set aside. Back it up before you upgrade, since a release from before zones won't start on data that has either, unless it's told to drop them.
 
 For a hosting service, run `stet release --verify --target x86_64-linux-gnu` and then `stet deploy docker`, which adds a Dockerfile and out/backup. Ship everything in out/, and give it these settings. `stet doc DEPLOY BACKUPS` has the rest.
 - HOST=0.0.0.0 serves other machines, and PORT is 8080 by default. HOSTS lists the names that people call it by, separated by commas, such as notes.example.com or a router's nas.lan or nas.fritz.box. The server refuses any other, apart from an address or a local name such as localhost.
