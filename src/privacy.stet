@@ -209,6 +209,12 @@ pub fn write_tells_nothing(
   proved require look_alike(db, twin, user) and tx.now == twin_tx.now
   claim result
 
+  prove every id: Text {
+    if not is_hidden_or_missing(db, user, id) {
+      identical(access.saved(db, id), access.saved(twin, id))
+    }
+  }
+
   one = outcome_of(user, edit db, edit tx, write)
   other = outcome_of(user, edit twin, edit twin_tx, write)
   prove identical(one, other) by { cases write }
