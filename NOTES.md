@@ -1,7 +1,7 @@
 # Notes
 
 ## Open questions about the spec
-There are none.
+- **Should a volunteer be told that someone else has a survey for that date which isn't accepted yet?** The ticket on repeated dates asks for each other survey, but rule 8 keeps those from other volunteers, and the ticket doesn't lift it. So they aren't named or counted. Two volunteers who walk a line on the same day therefore aren't told of each other until one survey is accepted, though a scientist is told of both. Saying only that one exists would save the low tide, but would need an exception to rule 8.
 
 ## Who may see and do what
 | | Volunteer | Scientist | Admin |
@@ -35,6 +35,8 @@ Anyone can join, as a volunteer. A visitor who isn't signed in sees none of the 
 12. Every figure for a zone is for all of that zone and no other ground, between surveys that both covered it.
 13. While a survey is set aside, trends, cards and other surveys' changes are as if it had never been made.
 14. Only a scientist can change zones, set a survey aside or bring it back, and none of these alters a survey's readings, date, notes or acceptance.
+15. A notice of other surveys names or counts only other surveys of that same line and date, and never one that's set aside.
+16. No notice or warning stops anyone from starting, dating, handing in or accepting a survey, and none changes a figure.
 
 A survey **counts** if it's accepted and not set aside. It **covers** a zone if it reaches the zone's end.
 
@@ -69,6 +71,7 @@ A survey **counts** if it's accepted and not set aside. It **covers** a zone if 
 - People can change their own name, and their earlier surveys then show the new one.
 - Two people may have the same name. So on a survey's screen, scientists and admins see its volunteer's email address, at every stage and even if the account is disabled. It's in no download.
 - If a survey changes while a scientist has it open for review, their next Accept or Send back is stopped once, to tell them so.
+- "For your review" gives the closing error. It's a warning that the heights may have drifted if its size is more than the survey's own tolerance times the square root of its number of steps.
 - If what's asked for changes while a reading is typed and unsaved, that reading has to be typed again.
 - A chart reads out its figures under the pointer, or by the left and right arrow keys while it has the focus.
 
@@ -89,3 +92,9 @@ A survey **counts** if it's accepted and not set aside. It **covers** a zone if 
 - Either is stopped if someone else has set the survey aside or brought it back meanwhile.
 - Its status is "Set aside" in lists and downloads. It still shows its own change, and it can be compared by choice, with a warning.
 - "Compare surveys" opens the last two surveys that count, or else the last two that aren't set aside. If the line has no such pair, it asks which two to compare.
+
+### Other surveys for the same date
+- "Start a survey" and "Date and notes" have a notice of the line's other surveys for the date in the form. It follows that date, and is absent while it's blank or invalid. A survey's screen has one for its saved date, unless that survey is set aside.
+- It has only the surveys that the person may see, and isn't shown if there are none. It asks for no confirmation.
+- It gives each one's volunteer, status and length, with a link, in the order that they were started. It names the first five, and says how many more there are.
+- On a survey's screen it comes before the review, but after the panel for readings, so that it doesn't move that panel.
