@@ -77,10 +77,32 @@ pub fn is_complete(steps: [Step], tolerance: Tolerance) -> Bool {
 // Adding up the walk back should bring the volunteer to the marker's own height. This is how far
 // above it they end, once every step has been walked back.
 pub fn closing_error(steps: [Step]) -> Int? {
+  claim (result is none) == (steps.is_empty() or any step in steps { step.back is none })
+  claim if result is some(error) {
+    error == steps.sum(step => (step.repeat else step.out) + (step.back else 0))
+  }
+
   if steps.is_empty() { return none }
   var height = 0
   for step in steps { height += step.rise() + try step.back }
   height
+}
+
+// Chance errors add up as the square root of the number of steps, so a closing error beyond that
+// many tolerances suggests a steady one. Comparing the squares keeps this exact.
+pub fn suggests_drift(error: Int, tolerance: Tolerance, step_count: Size) -> Bool {
+  claim every root: Size {
+    if root * root == step_count { result == (error.abs() > tolerance * root) }
+  }
+
+  // Erring the same way by the whole tolerance at each step asks for no repeat, but is noticed
+  // here.
+  claim if step_count > 1 and error.abs() >= tolerance * step_count { result }
+
+  // An error that one step alone would be allowed raises no alarm.
+  claim if step_count > 0 and error.abs() <= tolerance { not result }
+
+  error * error > tolerance * tolerance * step_count
 }
 
 pub type Leg = out | back | repeat

@@ -46,6 +46,16 @@ test "the closing error counts repeats, and waits for the whole walk back" {
   expect closing_error([]) is none
 }
 
+test "a closing error suggests drift just past the tolerance times the root of the steps" {
+  // The roots of 30 and 500 aren't whole, so those limits are 109.5 and 11,180.3 mm.
+  (tolerance, step_count, limit) = each((20, 1, 20), (20, 4, 40), (20, 30, 109), (500, 500, 11_180))
+  sign = each(1, -1)
+  expect not suggests_drift(sign * limit, tolerance, step_count)
+  expect suggests_drift(sign * (limit + 1), tolerance, step_count)
+}
+
+expect suggests_drift(2 * most_steps * largest_reading, 500, most_steps)
+
 test "what's still to measure runs from the sea to the marker" {
   steps = [Step { out: 1 }, Step { out: 1, back: 50 }, Step { out: 1, back: -1 }]
   expect still_to_measure(steps, 20)

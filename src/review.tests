@@ -1,7 +1,7 @@
 import tasks
 import test_tabs { css }
 import server/scenarios { TestClient, becomes_true, kill, start, wait }
-import ../share/profile { Step }
+import ../share/profile { Reading, Step }
 import ./account { joined, signed_in }
 import ./corrections { every_correction, redating }
 import ./fieldwork
@@ -20,8 +20,11 @@ test "a scientist accepts a survey, which everyone can then see" with test_tabs 
     expect anns.is_visible("Correct step 1") and not anns.is_visible("Accept")
 
     office = sue.open_tab(address)
-    expect office.texts(css(".findings li"))
-      == ["Every step was walked both ways.", "They all agree to within 20 mm."]
+    expect office.texts(css(".findings li")) == [
+      "Every step was walked both ways.",
+      "They all agree to within 20 mm.",
+      "The closing error is 0 mm.",
+    ]
     office.click("Accept")
     office.click("Accept it")
     expect becomes_true(2s, () => anns.is_visible("Accepted by sue on Mar 1, 2027."))
@@ -42,6 +45,49 @@ test "a scientist is told the survey's own tolerance, and not its line's" with t
   })
 }
 
+// `back` is in the order that it's walked.
+fn handed_in_with(ann: TestClient, line_id: Str, out: [Reading], back: [Reading]) -> Text {
+  id = walked_out(ann, line_id, out)
+  ann.send(Server.fieldwork.turn_back(seen_by(ann, id)))
+  enter(ann, id, back)
+  ann.send(Server.fieldwork.hand_in(seen_by(ann, id)))
+  id
+}
+
+test "a survey whose steps all agree is warned of if it closes far off, and can still be accepted"
+    with test_tabs {
+  play(() => {
+    ann = joined("ann")
+    id = handed_in_with(ann, new_line(), List.filled(30, -89), List.filled(30, 71))
+    office = signed_in("admin").open_tab("/surveys/{id}")
+    expect office.texts(css(".findings .success"))
+      == ["Every step was walked both ways.", "They all agree to within 20 mm."]
+    expect office.texts(css(".findings .warning"))
+      == ["The closing error is −540 mm, so the heights may have drifted."]
+
+    office.click("Accept")
+    office.click("Accept it")
+    expect shown_to(ann, id).progress is :accepted
+    expect office.texts(css(".readings b")).last() == "−2,670"
+  })
+}
+
+test "the closing error is a warning just past its limit, by the survey's own tolerance"
+    with test_tabs {
+  play(() => {
+    (ann, north) = (joined("ann"), new_line())
+    (back, tone, finding) = each(
+      ([90, 90, 90, 90], "success", "−40 mm."),
+      ([90, 89, 90, 90], "warning", "−41 mm, so the heights may have drifted."),
+      ([110, 110, 110, 111], "warning", "+41 mm, so the heights may have drifted."),
+    )
+    id = handed_in_with(ann, north, [-100, -100, -100, -100], back.map(it => Reading(it)))
+    set_tolerance(north, each(5, 50))
+    office = signed_in("admin").open_tab("/surveys/{id}")
+    expect office.texts(css(".findings .{tone}:last-child")) == ["The closing error is {finding}"]
+  })
+}
+
 test "a survey is sent back with a reason, which is gone once it's accepted" with test_tabs {
   play(() => {
     (ann, (sue, _)) = (joined("ann"), invited("sue", :scientist))
@@ -59,8 +105,11 @@ test "a survey is sent back with a reason, which is gone once it's accepted" wit
     tab.click("Save")
     tab.click("Hand it in")
     office.reload()
-    expect office.texts(css(".findings li"))[1..]
-      == ["1 step was repeated.", "1 repeat matches neither reading."]
+    expect office.texts(css(".findings li"))[1..] == [
+      "1 step was repeated.",
+      "1 repeat matches neither reading.",
+      "The closing error is +170 mm, so the heights may have drifted.",
+    ]
 
     sue.send(Server.review.accept(seen_by(sue, id)))
     expect shown_to(joined("bo"), id).review?.message == ""

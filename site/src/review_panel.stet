@@ -4,8 +4,10 @@ import icons { Icon }
 import locale
 import widgets/dialog
 import widgets/toasts
+import ../../share/profile
 import ../../src/review
 import ../../src/surveys { FullSurvey, Version }
+import ./words
 
 pub view ReviewPanel(survey: FullSurvey, seen: Seen<Version>) {
   var is_sending_back = false
@@ -47,6 +49,14 @@ view Findings(survey: FullSurvey) {
       <li class="status danger">
         "{@doubtful.with_noun("repeat matches", "repeats match")} neither reading."
       </li>
+    }
+    if profile.closing_error(survey.steps) is some(error) {
+      closing = "The closing error is {words.millimeters(error)}"
+      if profile.suggests_drift(error, survey.tolerance, survey.steps.size) {
+        <li class="status warning">"{closing}, so the heights may have drifted."</li>
+      } else {
+        <li class="status success">"{closing}."</li>
+      }
     }
   </ul>
 }
