@@ -16,6 +16,8 @@ import ./corrections { redating }
 import ./fieldwork
 import ./history
 import ./lines
+import ./same_day
+import ./survey { day }
 import ./zones
 
 // This fails if a user can see or change what's another's, or use what's only for staff. It finds
@@ -96,6 +98,7 @@ test "other volunteers can't tell that there's a survey waiting for review" with
       ann.post_call(Server.fieldwork.hand_in(seen_by(ann, id)))
     })
 
+    _ = bo.post_call(Server.same_day.for_date(north, day("2027-02-01"), none))
     _ = bo.post_call(Server.corrections.change_step(seen_by(bo, own), 1, :remove))
     _ = anonymous().post_call(Server.reset.set_password("a-guess", "a-password"))
     _ = invited("cy")  // This sets a password with a real code.

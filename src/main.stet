@@ -23,6 +23,7 @@ import ./people
 import ./privacy
 import ./review
 import ./routes
+import ./same_day
 import ./state { database }
 import ./surveys
 
@@ -35,6 +36,8 @@ claim never uses access.open except [
   surveys.accepted_on,
   log.all,
   log.to_do,
+  same_day.for_date,
+  same_day.for_survey,
   comparing.pair,
   history.of_line,
   history.overview,

@@ -13,8 +13,9 @@ import ./history
 import ./log
 import ./review { Reason }
 import ./roles { Role }
+import ./same_day
 import ./state { State }
-import ./survey { AsideReason, Details }
+import ./survey { AsideReason, Day, Details }
 import ./surveys { Version }
 
 // This doesn't use `access.may`, or a mistake there would change the rule along with the code.
@@ -109,6 +110,38 @@ pub fn download_tells_nothing(db: State, twin: State, user: User, line_id: Text)
   (one, other) = (
     outcome(() => surveys.accepted_on(user, db, line_id)),
     outcome(() => surveys.accepted_on(user, twin, line_id)),
+  )
+  proof_only(identical(one, other))
+}
+
+pub fn form_notice_tells_nothing(
+  db: State,
+  twin: State,
+  user: User,
+  line_id: Text,
+  day: Day,
+  own_id: Text?,
+) -> ProofOnly<Bool> fails nothing {
+  proved require look_alike(db, twin, user)
+  claim result
+
+  proof same_on_each_line(db, twin, user)
+  (one, other) = (
+    outcome(() => same_day.for_date(user, db, line_id, day, own_id)),
+    outcome(() => same_day.for_date(user, twin, line_id, day, own_id)),
+  )
+  proof_only(identical(one, other))
+}
+
+pub fn survey_notice_tells_nothing(db: State, twin: State, user: User, id: Text) -> ProofOnly<Bool>
+    fails nothing {
+  proved require look_alike(db, twin, user)
+  claim result
+
+  proof same_on_each_line(db, twin, user)
+  (one, other) = (
+    outcome(() => same_day.for_survey(user, db, id)),
+    outcome(() => same_day.for_survey(user, twin, id)),
   )
   proof_only(identical(one, other))
 }

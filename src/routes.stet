@@ -12,6 +12,7 @@ import ./log
 import ./people
 import ./reset
 import ./review
+import ./same_day
 import ./state { database }
 import ./surveys
 import ./zones
@@ -30,6 +31,7 @@ pub fn add(edit router: backend.Router) {
   zones.add_routes(edit router)
   surveys.add_routes(edit router)
   log.add_routes(edit router)
+  same_day.add_routes(edit router)
   comparing.add_routes(edit router)
   history.add_routes(edit router)
   fieldwork.add_routes(edit router)
