@@ -76,7 +76,8 @@ test "every screen goes by the tolerance that a survey began with, whatever its 
     expect tab.texts(css(".readings .status")) == ["Repeated", "Agrees"]
     tab.click("Hand it in")
     office = signed_in("admin").open_tab("/surveys/{id}", browser: "office")
-    expect office.texts(css(".findings li"))[1..] == ["1 step was repeated."]
+    expect office.texts(css(".findings li"))[1..]
+      == ["1 step was repeated.", "The closing error is +151 mm, so the heights may have drifted."]
   })
 }
 
