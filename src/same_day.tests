@@ -1,8 +1,9 @@
 // The notice that a line already has surveys for a date.
-import server/scenarios { TestClient }
-import ./account { joined, signed_in }
+import test_tabs { BrowserTab, css }
+import server/scenarios { TestClient, becomes_true, wait }
+import ./account { joined, rename_to, signed_in }
 import ./main { play }
-import ./shore { accept, accepted, handed_in, new_line, set_aside, walked_out }
+import ./shore { accept, accepted, bring_back, handed_in, new_line, set_aside, walked_out }
 import ./survey { day }
 
 with scenarios
@@ -48,5 +49,102 @@ test "a survey that's set aside, or of another line or date, takes no place and 
     expect told_to(ann, north) == (ids[1..6], 0)
     expect ann.send(Server.same_day.for_date(north, day(july), ids[1])).ids() == (ids[2..6], 0)
     expect told_to(ann, "a line that has been deleted") == ([], 0)
+  })
+}
+
+// Ann's two accepted surveys of North, which each scene below begins with. The rest are ids.
+data Beach { ann: TestClient, bo: TestClient, north: Text, jun: Text, jul: Text }
+
+fn two_surveys() -> Beach {
+  (ann, bo, north) = (joined("ann"), joined("bo"), new_line())
+  jun = accepted(ann, north, List.filled(30, -80), on: "2026-06-10")
+  jul = accepted(ann, north, List.filled(30, -90), on: july)
+  Beach { ann, bo, north, jun, jul }
+}
+
+const one_other = "This line has 1 other survey for this date."
+const anns = "ann’s survey Accepted 60 m"
+
+fn notice(tab: BrowserTab, within: Str = "main") -> List<Text> {
+  tab.texts(css("{within} .same-day :is(p, li)"))
+}
+
+fn links_to(tab: BrowserTab, ids: [Text]) -> Bool {
+  links = List.filled_by(tab.count(css(".same-day a")), i => {
+    tab.attribute(css(".same-day li:nth-child({i + 1}) a"), "href")
+  })
+
+  links == ids.map(id => some("/surveys/{id}"))
+}
+
+fn card_change(person: TestClient) -> Text {
+  person.open_tab("/", browser: "cards").texts(css(".line-card p"))[1]
+}
+
+test "a second copy and the first each name the other, except while the copy is set aside"
+    with test_tabs {
+  set_time_limit(2m)
+  play(() => {
+    Beach { ann, bo, north, jul, .. } = two_surveys()
+    (admin, second) = (signed_in("admin"), handed_in(ann, north, List.filled(30, -90), on: july))
+    (on_first, on_second) = (admin.open_tab("/surveys/{jul}"), admin.open_tab("/surveys/{second}"))
+    expect notice(on_second) == [one_other, anns] and links_to(on_second, [jul])
+    expect notice(on_first) == [one_other, "ann’s survey Awaiting review 60 m"]
+    bos = bo.open_tab("/surveys/{jul}", browser: "bo")
+    expect bos.count(css(".same-day")) == 0
+
+    on_second.click("Accept")
+    on_second.click("Accept it")
+    expect becomes_true(2s, () => notice(on_first) == [one_other, anns])
+    expect card_change(bo) == "0.00 m³/m since Jul 10, 2026, over 60 m"
+
+    set_aside(admin, second)
+    wait(2s)
+    for tab in [on_first, on_second, bos] { expect tab.count(css(".same-day")) == 0 }
+    expect card_change(bo) == "−9.00 m³/m since Jun 10, 2026, over 60 m"
+
+    bring_back(admin, second)
+    wait(2s)
+    expect links_to(on_first, [second]) and links_to(on_second, [jul])
+    expect notice(bos) == [one_other, anns] and links_to(bos, [second])
+    bos.click("ann’s survey")
+    expect bos.address() == "/surveys/{second}"
+    expect notice(bos) == [one_other, anns] and links_to(bos, [jul])
+  })
+}
+
+test "of seven surveys for one date, five are named and the rest are counted" with test_tabs {
+  play(() => {
+    Beach { ann, bo, .. } = two_surveys()
+    south = new_line("South")
+    ids = List.filled_by(7, i => handed_in(ann, south, List.filled(7 - i, -90), on: "2026-08-10"))
+    for id in reverse ids { accept(id) }
+    named = [14, 12, 10, 8, 6, 4].map(length => "ann’s survey Accepted {length} m")
+
+    tab = bo.open_tab("/surveys/{ids[0]}")
+    expect notice(tab)
+      == ["This line has 6 other surveys for this date."] + named[1..] + ["There is 1 more."]
+    expect links_to(tab, ids[1..6])
+  })
+}
+
+test "on a phone the notice fits, leaves the reading's field where it was, and comes before Accept"
+    with test_tabs {
+  set_time_limit(2m)
+  play(() => {
+    (ann, bo, north) = (joined("ann"), joined("bo"), new_line())
+    tab = bo.open_tab("/surveys/{walked_out(bo, north, [-90], on: july)}", browser: "bo")
+    tab.resize(360, 800)
+    field = tab.bounding_box("Reading in millimeters")
+
+    rename_to(ann, "W".repeat(100))
+    for _ in 0..6 { _ = accepted(ann, north, [-90], on: july) }
+    expect becomes_true(2s, () => tab.is_visible("There is 1 more."))
+    expect tab.bounding_box("Reading in millimeters") == field
+    expect not tab.overflows_horizontally(css("html"))
+
+    office = signed_in("admin").open_tab("/surveys/{handed_in(bo, north, [-90], on: july)}")
+    office.resize(360, 800)
+    expect office.bounding_box(css(".same-day")).y < office.bounding_box("Accept").y
   })
 }

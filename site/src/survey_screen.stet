@@ -9,6 +9,7 @@ import ../../src/account
 import ../../src/corrections
 import ../../src/history { Change }
 import ../../src/people
+import ../../src/same_day
 import ../../src/surveys { FullSurvey }
 import ./aside_panel { AsideButtons, AsideNotice }
 import ./blind
@@ -18,11 +19,13 @@ import ./profile_chart { ProfileChart }
 import ./readings
 import ./recorder { Recorder }
 import ./review_panel { ReviewNotice, ReviewPanel }
+import ./same_day_notice { SameDayNotice }
 import ./survey_forms { DetailsDialog }
 import ./words { ProgressBadge, SandChange }
 
 view SurveyScreen(id: Text) at "/surveys/{id}" in Shell {
   live survey = await Server.surveys.one(id)
+  live others = await Server.same_day.for_survey(id)
   live is_scientist = await Server.account.is_scientist()
   live day = locale.date(@survey.details.day)
   live is_recording = @survey.may_correct and @survey.progress is not :handed_in
@@ -55,12 +58,15 @@ view SurveyScreen(id: Text) at "/surveys/{id}" in Shell {
   </header>
   <ReviewNotice survey={@survey}/>
   <AsideNotice survey={@survey}/>
+  if not @is_recording { <SameDayNotice others={@others}/> }
   <div class="workspace" class.has-panel={@is_recording or @survey.may_review}>
     if @survey.may_review { <ReviewPanel survey={@survey} seen={@reviewed.seen}/> }
     if @is_recording {
       <Recorder survey={@survey} next={@next} on.put_off={@put_off.push(value)}/>
     }
     <div class="stack">
+      // Here it can't push the next reading's field down a phone's screen.
+      if @is_recording { <SameDayNotice others={@others}/> }
       <ProfileChart survey={@survey} next={if @is_recording { @next } else { none }}/>
       <readings.Figures survey={@survey}/>
       <blind.Note survey={@survey}/>

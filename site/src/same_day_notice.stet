@@ -1,0 +1,25 @@
+// Says that a line already has surveys for a date.
+import ../../src/same_day { Others }
+import ./words { ProgressBadge }
+
+pub view SameDayNotice(others: Others) {
+  live count = others.named.size + others.more
+
+  if @count > 0 {
+    <div class="alert warning same-day" role="status">
+      <p>"This line has {@count.with_noun("other survey", "other surveys")} for this date."</p>
+      <ul>
+        for entry in others.named {
+          <li>
+            <a href="/surveys/{entry.id}"><bdi>{entry.volunteer}</bdi>"’s survey"</a>
+            " " <ProgressBadge progress={entry.progress}/>
+            " " <span class="unbroken">{words.meters(entry.length)}</span>
+          </li>
+        }
+      </ul>
+      if others.more > 0 {
+        <p>"There {if others.more == 1 { "is" } else { "are" }} {others.more} more."</p>
+      }
+    </div>
+  }
+}
