@@ -3,7 +3,9 @@ import test_tabs { BrowserTab, css }
 import server/scenarios { TestClient, becomes_true, wait }
 import ./account { joined, rename_to, signed_in }
 import ./main { play }
-import ./shore { accept, accepted, bring_back, handed_in, new_line, set_aside, walked_out }
+import ./shore {
+  accept, accepted, bring_back, enter, handed_in, new_line, set_aside, shown_to, walked_out,
+}
 import ./survey { day }
 
 with scenarios
@@ -81,6 +83,103 @@ fn card_change(person: TestClient) -> Text {
   person.open_tab("/", browser: "cards").texts(css(".line-card p"))[1]
 }
 
+fn open_start(tab: BrowserTab, line_id: Str, on: Str) {
+  tab.visit("/lines/{line_id}")
+  tab.click("Start a survey")
+  tab.type("Date", on)
+}
+
+test "the notice in Start a survey follows the date, and its link opens the survey" with test_tabs {
+  play(() => {
+    Beach { bo, north, jul, .. } = two_surveys()
+    (south, tab) = (new_line("South"), bo.open_tab("/"))
+    open_start(tab, south, on: july)
+    expect tab.count(css(".same-day")) == 0
+
+    open_start(tab, north, on: july)
+    for other_day in ["2026-07-11", "", "2025-07-10", "1899-07-10", "2099-07-10"] {
+      expect notice(tab, "dialog") == [one_other, anns]
+      tab.type("Date", other_day)
+      expect tab.count(css(".same-day")) == 0
+      tab.type("Date", july)
+    }
+
+    tab.click("ann’s survey")
+    expect tab.address() == "/surveys/{jul}" and tab.is_visible("Survey of Jul 10, 2026")
+    expect bo.send(Server.log.all()).size == 2
+  })
+}
+
+test "Start a survey has the notice for today before anything is typed" with test_tabs {
+  play(() => {
+    (ann, north) = (joined("ann"), new_line(spacing: 1.5))
+    _ = walked_out(ann, north, [-90], on: "2027-03-01")
+    tab = ann.open_tab("/lines/{north}")
+    tab.click("Start a survey")
+    expect notice(tab, "dialog") == [one_other, "ann’s survey Walking out 1.5 m"]
+  })
+}
+
+test "a volunteer starts anyway, and is then told of their own survey until they discard it"
+    with test_tabs {
+  play(() => {
+    Beach { bo, north, jul, .. } = two_surveys()
+    tab = bo.open_tab("/")
+    open_start(tab, north, on: july)
+    tab.click("Begin at the marker")
+    own = tab.address().replace("/surveys/", "")
+    enter(bo, own, [-90, -90, -90])
+    expect becomes_true(2s, () => tab.is_visible("From 6 m to 8 m"))
+    expect notice(tab) == [one_other, anns]
+
+    open_start(tab, north, on: july)
+    expect notice(tab, "dialog")
+      == ["This line has 2 other surveys for this date.", anns, "bo’s survey Walking out 6 m"]
+    expect links_to(tab, [jul, own])
+
+    tab.click("bo’s survey")
+    tab.click("Discard")
+    tab.click("Discard it")
+    open_start(tab, north, on: july)
+    expect notice(tab, "dialog") == [one_other, anns]
+  })
+}
+
+test "on a slow connection a start isn't held up by the notice, or named in it" with test_tabs {
+  play(() => {
+    (bo, north) = (joined("bo"), new_line())
+    tab = bo.open_tab("/lines/{north}")
+    tab.click("Start a survey")
+    tab.set_network(:late_reply(20s), only: "same_day/for_date")
+    tab.type("Date", july)
+    tab.set_network(:late_reply(3s), only: "surveys/one")
+    tab.click("Begin at the marker")
+    expect bo.send(Server.log.all()).map(entry => entry.day) == [day(july)]
+    expect tab.count(css("dialog")) == 1 and tab.count(css(".same-day")) == 0
+    expect becomes_true(5s, () => tab.is_visible("From 0 m to 2 m"))
+  })
+}
+
+test "Date and notes has the notice for what's typed, and the screen for what's saved"
+    with test_tabs {
+  play(() => {
+    Beach { bo, north, jun, .. } = two_surveys()
+    own = walked_out(bo, north, [], on: "2026-07-12")
+    tab = bo.open_tab("/surveys/{own}")
+    tab.click("Date and notes")
+    expect tab.count(css(".same-day")) == 0
+    tab.type("Date", "2026-06-10")
+    expect notice(tab, "dialog") == [one_other, anns] and links_to(tab, [jun])
+    tab.type("Date", each("", "1899-06-10"))
+    expect tab.count(css(".same-day")) == 0
+
+    tab.type("Date", "2026-06-10")
+    tab.click("Save")
+    expect shown_to(bo, own).details.day == day("2026-06-10") and tab.count(css("dialog")) == 0
+    expect notice(tab) == [one_other, anns] and links_to(tab, [jun])
+  })
+}
+
 test "a second copy and the first each name the other, except while the copy is set aside"
     with test_tabs {
   set_time_limit(2m)
@@ -102,6 +201,9 @@ test "a second copy and the first each name the other, except while the copy is 
     wait(2s)
     for tab in [on_first, on_second, bos] { expect tab.count(css(".same-day")) == 0 }
     expect card_change(bo) == "−9.00 m³/m since Jun 10, 2026, over 60 m"
+    starting = ann.open_tab("/", browser: "ann")
+    open_start(starting, north, on: july)
+    expect notice(starting, "dialog") == [one_other, anns] and links_to(starting, [jul])
 
     bring_back(admin, second)
     wait(2s)
@@ -125,6 +227,11 @@ test "of seven surveys for one date, five are named and the rest are counted" wi
     expect notice(tab)
       == ["This line has 6 other surveys for this date."] + named[1..] + ["There is 1 more."]
     expect links_to(tab, ids[1..6])
+
+    open_start(tab, south, on: "2026-08-10")
+    expect notice(tab, "dialog")
+      == ["This line has 7 other surveys for this date."] + named[..5] + ["There are 2 more."]
+    expect links_to(tab, ids[..5])
   })
 }
 

@@ -1,5 +1,6 @@
 // Says that a line already has surveys for a date.
 import ../../src/same_day { Others }
+import ../../src/survey { Day }
 import ./words { ProgressBadge }
 
 pub view SameDayNotice(others: Others) {
@@ -22,4 +23,11 @@ pub view SameDayNotice(others: Others) {
       }
     </div>
   }
+}
+
+// For the date in a form, which doesn't wait for it.
+pub view FormNotice(line_id: Str, day: Day, own_id: Text?) {
+  live others = Server.same_day.for_date(line_id, day, own_id)
+
+  if @others is some(others) { <SameDayNotice others={others}/> }
 }
