@@ -10,7 +10,7 @@ import time
 import urllib.request
 import uuid
 
-STEPS, READING, SPACING = 500, 5_000, 20
+STEPS, READING, SPACING, UNACCEPTED = 500, 5_000, 20, 200
 
 with socket.socket() as probe:
     probe.bind(("127.0.0.1", 0))
@@ -95,6 +95,19 @@ def follow_the_most_zones(line_id, first, second):
     assert trends() == [[0, -lost] for lost in losses]
 
 
+def crowd_one_date(line_id, first):
+    details = {"day": "2020-01-01", "notes": "é" * 2_000}
+    started = [call("fieldwork/start", line_id=line_id, details=details) for _ in range(UNACCEPTED)]
+
+    def told(name, **arguments):
+        others = call(f"same_day/{name}", **arguments)
+        return [(entry["id"], entry["length"]) for entry in others["named"]], others["more"]
+
+    listed = [(first, STEPS * SPACING * 1_000)] + [(survey_id, 0) for survey_id in started]
+    assert told("for_date", line_id=line_id, day=details["day"], own_id=None) == (listed[:5], UNACCEPTED - 4)
+    assert told("for_survey", id=first) == (listed[1:6], UNACCEPTED - 5)
+
+
 with tempfile.TemporaryDirectory() as folder:
     settings = {
         "PORT": str(port),
@@ -105,7 +118,9 @@ with tempfile.TemporaryDirectory() as folder:
     server = subprocess.Popen([sys.argv[1]], env=os.environ | settings, stderr=subprocess.DEVNULL)
     try:
         wait_for_server()
-        follow_the_most_zones(*compare_the_extremes())
+        line_id, first, second = compare_the_extremes()
+        follow_the_most_zones(line_id, first, second)
+        crowd_one_date(line_id, first)
     finally:
         server.terminate()
         server.wait()
