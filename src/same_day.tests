@@ -1,12 +1,14 @@
 // The notice that a line already has surveys for a date.
+import tasks
 import test_tabs { BrowserTab, css }
 import server/scenarios { TestClient, becomes_true, wait }
 import ./account { joined, rename_to, signed_in }
+import ./fieldwork
 import ./main { play }
 import ./shore {
   accept, accepted, bring_back, enter, handed_in, new_line, set_aside, shown_to, walked_out,
 }
-import ./survey { day }
+import ./survey { day, Details }
 
 with scenarios
 
@@ -51,6 +53,16 @@ test "a survey that's set aside, or of another line or date, takes no place and 
     expect told_to(ann, north) == (ids[1..6], 0)
     expect ann.send(Server.same_day.for_date(north, day(july), ids[1])).ids() == (ids[2..6], 0)
     expect told_to(ann, "a line that has been deleted") == ([], 0)
+  })
+}
+
+test "two volunteers who start for one date at once both succeed, and a scientist is told of both" {
+  play(() => {
+    (admin, volunteers, north) = (signed_in("admin"), [joined("ann"), joined("bo")], new_line())
+    starting = Server.fieldwork.start(north, Details { day: day(july) })
+    ids = simulate(only: [], () => tasks.map_index(2, i => volunteers[i].send(starting)))
+    expect told_to(admin, north) == (ids.sorted(), 0)
+    for i, volunteer in volunteers { expect told_to(volunteer, north) == ([ids[i]], 0) }
   })
 }
 
