@@ -1,12 +1,14 @@
 # Beach Profile Field Guide
 
-A shoreline survey log. A scientist sets up fixed lines from a marker toward the sea. Volunteers walk a line with two poles and enter each step's rise or fall, out and then back, and are asked for a repeat wherever the two disagree. The scientist accepts finished surveys, and anyone can then compare two to see where sand has come or gone. A line can have zones, such as its dune and its berm, each with a trend of its own, and a scientist can set a bad survey aside. SPEC.md is the brief, and NOTES.md has the rules and the open questions.
+A shoreline survey log. A scientist sets up fixed lines from a marker toward the sea. Volunteers walk a line with two poles and enter each step's rise or fall, out and then back, and are asked for a repeat wherever the two disagree. The scientist accepts finished surveys, and anyone can then compare two to see where sand has come or gone. A line can have zones, such as its dune and its berm, each with a trend of its own, and a scientist can set a bad survey aside. A notice says when a line already has a survey for a date, and a review warns of a large closing error. SPEC.md is the brief, and NOTES.md has the rules and the open questions.
 
     ADMIN_EMAIL=you@example.com ADMIN_PASSWORD=a-long-password stet run --watch
 
 Open http://127.0.0.1:8081 and sign in with those, to set up a line. Anyone else can join as a volunteer, with a code that's mailed to them, which `stet run` prints. The admin is a scientist too, and makes others scientists on the People screen. Admins can demote or disable each other. Running and testing it needs Node 22.15 or later, and one test script needs Python 3.
 
 Each reading needs a connection to be saved. For a beach with no signal, each line has a sheet to print and type in later. If a line is deleted and set up again with another step length, don't use its old sheets: nothing can tell that their readings were taken at the old length. Starting a survey states the step length, so check it against the sheet.
+
+A volunteer's notice has only the accepted surveys and their own, since the rest are private. So two volunteers who walk a line on the same day aren't told of each other until one survey is accepted. A scientist is told of both.
 
 On the way back, a volunteer's own screen hides each step's outward reading and height until they've measured it again. That guards against a glance, and not against cheating. Correcting a step and the download still show everything, and so does the screen after "Add steps at the sea end". A comparison gives the heights too.
 
@@ -22,6 +24,7 @@ For the arithmetic, whatever the readings:
 - Each height is the exact sum of the outward readings before it, with repeats in their place. The walk back changes no height.
 - A comparison is the same as if both surveys had stopped where the shorter one did. Its net change is exactly the area between the two profiles, counting a loss as negative. The sand gained is the area where the later profile is on top, and the sand lost is the rest, each rounded down to a square millimeter at each step.
 - A zone's sand is that same area between its two ends, with heights still summed from the marker. There's a figure just when both surveys reach its end.
+- The closing error is the exact sum of the readings out and back, with repeats in their place. It suggests drift if a survey of two or more steps is off by a whole tolerance for each, and never if it's within one tolerance. Its exact limit is proved where the number of steps is a square, and only tested elsewhere.
 
 For recording and reviewing a survey:
 - A survey starts with its line's tolerance. Once the volunteer has turned back, they're asked for a repeat at just those steps that have none yet, and whose readings disagree by more than that tolerance. Its status goes by the same rule, and so do handing it in and staying handed in after a correction.
@@ -38,6 +41,7 @@ For what the server sends:
 - A comparison runs from the earlier survey to the later, by their saved readings and their line's step length. Its change at each pole is the difference between the heights that are sent with it. It has each of the line's zones, by those same readings.
 - "Since the last accepted" is against the survey of that line which comes just before, even on the same day, among those that count. A survey counts if it's accepted and not set aside. That holds on a survey's screen, in a line's table and on its card. The trend over shared ground uses all of the line's surveys that count, over the ground that all of them covered. Both go by the line's own step length.
 - A zone has a figure for each counting survey that covers it, against the earliest of those, and none for one that's too short. Its two latest changes are from the first and from the last but one of those surveys to the last.
+- A notice is of just the other surveys of that line and date that the person may see and that aren't set aside. It names the first five that were started, each with its status and length, and counts the rest. A survey that's set aside gets none.
 - While a survey is set aside, the trends, the zones' figures, the latest profiles, the cards and the change on each other survey's screen are the same as if it weren't saved at all. That's proved in src/never_made.stet.
 - No reply that's made from a saved survey depends on one that the person may not see, whether by a figure, a count, an order or a refusal. Nor can a change of theirs copy one to where they'd see it. That's proved in src/privacy.stet for each export that can look inside a survey, and no other export can.
 
@@ -55,7 +59,8 @@ For what the server sends:
 ## What's only tested
 - Everything on the page: each figure, table, chart and download, what's hidden on the walk back, and that it sends the reading that was typed, for the slot that it was typed for. So is stopping a scientist's decision when the survey has changed on their screen.
 - The page also picks the pair that "Compare surveys" offers, finds each zone's latest date and counts the surveys that were too short for it, so those are only tested.
-- How the sand divides into stretches, the closing error, and the mark on a repeat that matches neither reading.
+- That a form asks for the notice of the date that's typed, and leaves out its own survey. That the review judges the closing error by the survey's own tolerance. That neither stops anyone on the page.
+- How the sand divides into stretches, and the mark on a repeat that matches neither reading.
 - The names that are shown beside a survey, and the review and the reason for setting it aside that are shown with it.
 - That scientists see a survey's volunteer's email address, and that no volunteer is sent anyone else's. Only exports that take `Staff` send addresses.
 - That the count which is held to 200 is of just that volunteer's surveys that aren't accepted.
