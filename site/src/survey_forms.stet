@@ -19,6 +19,7 @@ pub view StartDialog(line: ListedLine, on.close) {
   var started_id: Text? = none
 
   <dialog.Dialog aria-label="Start a survey" on.close={on.close()}>
+    // allow(unchecked-edit): it only suggests today's date.
     <form
       on.submit={
         id = await Server.fieldwork.start(line.id, form)
