@@ -13,7 +13,9 @@ A volunteer's notice has only the accepted surveys and their own, since the rest
 On the way back, a volunteer's own screen hides each step's outward reading and height until they've measured it again. That guards against a glance, and not against cheating. Correcting a step and the download still show everything, and so does the screen after "Add steps at the sea end". A comparison gives the heights too.
 
 ## What's proved
-For every mutation:
+The proofs are about the server and the arithmetic. The page is only tested, so they don't show that what you type is what's sent, or that what's sent back is shown rightly. "Scientist" includes admins here.
+
+For every change to the saved data:
 - A survey belongs to the account that started it. No other can change its readings, date or notes. No other can discard it either, unless that account is disabled. Even then it takes an admin, or a scientist if the account is a volunteer's.
 - Only a scientist can accept a survey, and only with the readings that it has while it's handed in. After that, nobody can change or remove it, though its volunteer and its line can still be renamed.
 - Only a scientist can set an accepted survey aside or bring it back, and that leaves its readings, date, notes and acceptance as they were.
@@ -24,40 +26,43 @@ For the arithmetic, whatever the readings:
 - Each height is the exact sum of the outward readings before it, with repeats in their place. The walk back changes no height.
 - A comparison is the same as if both surveys had stopped where the shorter one did. Its net change is exactly the area between the two profiles, counting a loss as negative. The sand gained is the area where the later profile is on top, and the sand lost is the rest, each rounded down to a square millimeter at each step.
 - A zone's sand is that same area between its two ends, with heights still summed from the marker. There's a figure just when both surveys reach its end.
-- The closing error is the exact sum of the readings out and back, with repeats in their place. It suggests drift if a survey of two or more steps is off by a whole tolerance for each, and never if it's within one tolerance. Its exact limit is proved where the number of steps is a square, and only tested elsewhere.
+- The closing error is the exact sum of the readings out and back. A repeat replaces only the outward reading, so a slip on the walk back stays in that sum.
+- A closing error suggests drift if its size is more than the tolerance times the square root of the number of steps. That's proved for 1, 4, 9, 16 steps and so on. For other lengths the limit is tested, and only proved to lie between one tolerance and a tolerance for each step.
 
 For recording and reviewing a survey:
-- A survey starts with its line's tolerance. Once the volunteer has turned back, they're asked for a repeat at just those steps that have none yet, and whose readings disagree by more than that tolerance. Its status goes by the same rule, and so do handing it in and staying handed in after a correction.
-- A reading is taken only for a slot that's being asked for. It goes in that slot, and no other reading changes.
+- A survey starts with its line's tolerance. Once the volunteer has turned back, they're asked for a repeat at just those steps that have none yet, and whose readings disagree by more than that tolerance. Its status goes by the same rule, and so do handing it in and staying handed in after a correction. All of this goes by the readings as they now stand, so a step that's corrected until it agrees needs no repeat.
+- Apart from a correction, the server takes only a reading that it's asking for. It saves that for the step which the page named, as out, back or a repeat, and changes no other reading.
 - Each way to start, record, correct, hand in, discard, accept, send back, set aside or bring back a survey succeeds just when the person may do it and the request is valid. It then saves what was asked, and changes no other survey.
-- Those changes are refused if the survey has changed since the version that the page sent. That this is the version which the person saw is only tested. A change of the date or notes checks only that those two haven't changed.
+- Those changes are refused if the survey has changed since the version that the page sent. A change of the date or notes checks only that those two haven't changed.
 - When a disabled account's surveys are discarded, all of its surveys that aren't accepted go, and every other survey stays as it was. Disabling or enabling an account changes no survey.
 - A change to a line that succeeds saves what was asked, and touches no other line and no survey. A line is deleted only as it was seen, with its zones.
 - Adding or changing a zone succeeds just when the line has room, the name is free, and both ends are at poles from the marker to step 500, with the end the farther. It saves what was asked, and leaves the zones in order. A zone is changed or removed only as it was seen, and none of this touches another zone, the rest of the line or a survey.
 
 For what the server sends:
-- A person is given just the surveys that they may see, as they were saved. Each list has all that belong in it, in order.
+- A person is given just the surveys that they may see, as they were saved. A volunteer may see their own and the accepted ones, and a scientist all. Each list has all that belong in it, in order.
 - The first screen is sent every line, and each line is sent as it was saved.
 - A comparison runs from the earlier survey to the later, by their saved readings and their line's step length. Its change at each pole is the difference between the heights that are sent with it. It has each of the line's zones, by those same readings.
-- "Since the last accepted" is against the survey of that line which comes just before, even on the same day, among those that count. A survey counts if it's accepted and not set aside. That holds on a survey's screen, in a line's table and on its card. The trend over shared ground uses all of the line's surveys that count, over the ground that all of them covered. Both go by the line's own step length.
-- A zone has a figure for each counting survey that covers it, against the earliest of those, and none for one that's too short. Its two latest changes are from the first and from the last but one of those surveys to the last.
-- A notice is of just the other surveys of that line and date that the person may see and that aren't set aside. It names the first five that were started, each with its status and length, and counts the rest. A survey that's set aside gets none.
+- A survey counts if it's accepted and not set aside. "Since the last accepted" is against the line's counting survey that comes just before, even on the same day. That holds on a survey's screen, in a line's table and on its card.
+- The trend over shared ground uses all of the line's counting surveys, over the ground that all of them covered. It and "Since the last accepted" go by the line's own step length.
+- A zone has a figure for each counting survey that covers it, against the earliest of those, and none for one that's too short. The latest of those surveys is also set against the first, and against the one before it.
+- A notice is of just the other surveys of that line and date that the person may see and that aren't set aside. It lists the first five that were started, each with its status and length, and counts the rest. A survey that's set aside gets none.
 - While a survey is set aside, the trends, the zones' figures, the latest profiles, the cards and the change on each other survey's screen are the same as if it weren't saved at all. That's proved in src/never_made.stet.
-- No reply that's made from a saved survey depends on one that the person may not see, whether by a figure, a count, an order or a refusal. Nor can a change of theirs copy one to where they'd see it. That's proved in src/privacy.stet for each export that can look inside a survey, and no other export can.
+- No reply that's made from a saved survey depends on one that the person may not see, whether by a figure, a count, an order or a refusal. Nor can a change of theirs copy one to where they'd see it. That's proved in src/privacy.stet for every call that can look inside a survey.
 
 ### Where the proofs stop
-- They begin at an export's arguments and end at its reply. They take Stet's word for who is signed in, for which accounts are disabled, for the store, and that a later survey gets a higher id. They say nothing of a call that panics.
-- The rules "for every mutation" cover mutations that are added later, but not rows that another release saved. The other claims cover only the exports that have them.
+- They begin at the arguments of an export, which is a call that the page can make, and end at its reply. They take Stet's word for who is signed in, for which accounts are disabled, for the store, and that a later survey gets a higher id. They say nothing of a call that panics.
+- The rules "for every change" cover exports that are added later, but not rows that another release saved. The other claims cover only the exports that have them.
 - The proof of privacy says nothing of timing, or of what a new survey's id tells. An export that counts the saved surveys, or reads their ids or indexes, without looking inside one is outside it too. Starting a survey counts the person's own, and deleting a line counts that line's. Scientists also look up whose a survey is, and count and discard a disabled account's.
 
 ## What's checked on every save
-- A survey that's handed in or accepted has every step walked back, and every repeat taken. That's part of its type, so it also holds for a mutation that has no claim.
+- A survey that's handed in or accepted has every step walked back, and every repeat that it needs. That's part of its type, so it holds for any change.
 - Only an accepted survey is set aside. A line has up to six zones, and each runs from one pole to a farther one. Those are part of their types too.
 - No two lines on a beach have the same name.
 - Only a scientist can set someone else's name, or the count of how often an account has been enabled.
 
 ## What's only tested
-- Everything on the page: each figure, table, chart and download, what's hidden on the walk back, and that it sends the reading that was typed, for the slot that it was typed for. So is stopping a scientist's decision when the survey has changed on their screen.
+- Everything on the page: each figure, table, chart and download, and what's hidden on the walk back. So is sending the version of a survey that the person saw, and stopping a scientist's decision when the survey has changed on their screen.
+- That the page sends a reading as it was typed, and for the step that it was typed for. REVIEWS.md has two cases in which it doesn't.
 - The page also picks the pair that "Compare surveys" offers, finds each zone's latest date and counts the surveys that were too short for it, so those are only tested.
 - That a form asks for the notice of the date that's typed, and leaves out its own survey. That the review judges the closing error by the survey's own tolerance. That neither stops anyone on the page.
 - How the sand divides into stretches, and the mark on a repeat that matches neither reading.
