@@ -1,7 +1,7 @@
 # Notes
 
 ## Open questions about the spec
-- **Should a volunteer be told that someone else has a survey for that date which isn't accepted yet?** The ticket on repeated dates asks for each other survey, but rule 8 keeps those from other volunteers, and the ticket doesn't lift it. So they aren't named or counted. Two volunteers who walk a line on the same day therefore aren't told of each other until one survey is accepted, though a scientist is told of both. Saying only that one exists would save the low tide, but would need an exception to rule 8.
+There are none.
 
 ## Who may see and do what
 | | Volunteer | Scientist | Admin |
@@ -95,6 +95,6 @@ A survey **counts** if it's accepted and not set aside. It **covers** a zone if 
 
 ### Other surveys for the same date
 - "Start a survey" and "Date and notes" have a notice of the line's other surveys for the date in the form. It follows that date, and is absent while it's blank or invalid. A survey's screen has one for its saved date, unless that survey is set aside.
-- It has only the surveys that the person may see, and isn't shown if there are none. It asks for no confirmation.
+- It has only the surveys that the person may see, so a volunteer is never told of someone else's before it's accepted, even as a count. It isn't shown if there are none. It asks for no confirmation.
 - It gives each one's volunteer, status and length, with a link, in the order that they were started. It names the first five, and says how many more there are.
 - On a survey's screen it comes before the review, but after the panel for readings, so that it doesn't move that panel.
