@@ -43,6 +43,7 @@ A survey **counts** if it's accepted and not set aside. It **covers** a zone if 
 ## Other rules that a user would notice
 - The marker is at distance 0 and height 0.
 - Each reading is the rise or fall in the direction that the volunteer is walking, so a fall of 120 mm on the way out agrees with a rise of 120 mm on the way back. A repeat is taken toward the sea.
+- In every field for a reading, a leading `+`, `-` or `−` selects Rise or Fall, whether it's typed or pasted. Choosing a direction afterward removes the sign. The direction that's shown is the one that's saved, and a sign by itself is refused.
 - A disagreement of exactly the tolerance needs no repeat.
 - A survey keeps the tolerance that its line had when the survey was started.
 - A reading is a whole number of millimeters, up to 5,000 either way. A survey has up to 500 steps. A step is 0.25 to 20 m long, and a tolerance is 1 to 500 mm.

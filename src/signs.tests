@@ -132,8 +132,8 @@ test "in every field, the last sign or choice is the direction that's shown and 
     (tab, field) = (ann.open_tab("/"), Field.all[each(0..Field.all.size)])
     is_pasted = each(false, true)
 
-    // A spreadsheet's cell can bring a space or a mark of its own.
-    for sign in ["", "+", "-", "−", " +", "\u{200e}+", "\u{200e}-"] {
+    // What's pasted can bring a space or an unseen mark, and some keyboards have a wide minus.
+    for sign in ["", "+", "-", "−", " +", "\u{200e}+", "\u{200e}－"] {
       for (first_is_rise, changes_mind) in [(true, false), (false, false), (true, true)] {
         at = opened(ann, tab, north, field)
         at.choose(first_is_rise)
@@ -163,6 +163,22 @@ test "in every field, a sign doesn't get anything saved that isn't a reading" {
         at.enter("{sign}{rest}", is_pasted)
         expect at.save() == [Step { out: -100 }] and at.tab.count(css(".field-error")) == 1
       }
+    }
+  })
+}
+
+test "a reload doesn't bring a reading back with another direction" {
+  play(() => {
+    ann = joined("ann")
+    at = opened(ann, ann.open_tab("/"), new_line(), :panel)
+    sign = each("", "+")
+    at.enter("{sign}40", each(false, true))
+    at.tab.reload()
+    if sign.is_empty() {
+      expect at.save() == steps_with(:panel, -40)
+    } else {
+      expect at.tab.value("Reading in millimeters") == ""
+        and at.tab.has_text(css("body"), "You had typed")
     }
   })
 }

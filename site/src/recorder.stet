@@ -6,7 +6,7 @@ import ../../share/profile { Leg, Slot }
 import ../../src/fieldwork
 import ../../src/surveys { FullSurvey, Version }
 import ./blind
-import ./slope { Direction, Millimeters }
+import ./slope { Direction, Millimeters, SizeInput }
 import ./step_dialog { StepDialog }
 import ./words
 
@@ -95,11 +95,13 @@ view ReadingForm(survey: FullSurvey, slot: Slot, seen: Seen<Version>, on.save: S
 
   // One field serves every slot, to keep a phone's keypad open. So what's typed in it can outlast
   // the slot that it's for, as when a correction calls for a repeat.
+  var text = ""
   var typed_for: Slot? = none
   live has_typed = @typed_for is not none
 
   fn choose(new_direction: Direction) {
     @chosen[slot.leg] = new_direction
+    @text = slope.without_sign(@text)
     Window.focus("reading")
   }
 
@@ -121,19 +123,20 @@ view ReadingForm(survey: FullSurvey, slot: Slot, seen: Seen<Version>, on.save: S
     on.submit={
       Window.focus("reading")  // This keeps a phone's keypad open for the next one.
       await save(form)
+      @text = ""
       form.reset()
     }
   >
     <DirectionButtons chosen={@direction} on.choose={choose(value)}/>
     <div>
       <label class="input reading">
-        <input
+        <SizeInput
           id="reading"
           name="size"
           aria-label="Reading in millimeters"
-          inputmode="numeric"
-          autocomplete="off"
           required
+          text={edit @text}
+          on.sign={@chosen[slot.leg] = value}
           on.input={@typed_for = if value.is_empty() { none } else { slot }}
           on.keydown={
             if event.key is "+" | "-" and not (event.ctrl or event.meta or event.alt) {

@@ -4,7 +4,7 @@ import widgets/dialog
 import ../../share/profile { Reading, Step }
 import ../../src/corrections { StepChange }
 import ../../src/surveys { FullSurvey }
-import ./slope { Direction, Millimeters }
+import ./slope { Direction, Millimeters, SizeInput }
 import ./words
 
 // A reading's two fields. It's left out if its size is blank.
@@ -72,7 +72,8 @@ pub view StepDialog(survey: FullSurvey, index: Int, on.close) {
 }
 
 view EntryFields(name: HtmlName, label: Str, toward: Str, saved: Reading?, usual: Direction) {
-  live direction: Direction = match saved {
+  var size = if saved is some(reading) { "{reading.abs()}" } else { "" }
+  var direction: Direction = match saved {
     some(reading) if reading > 0 => :rise
     some(reading) if reading < 0 => :fall
     else => usual
@@ -80,18 +81,22 @@ view EntryFields(name: HtmlName, label: Str, toward: Str, saved: Reading?, usual
 
   <div class="entry">
     <p>{label} <small class="muted">"to the {toward}"</small></p>
-    <select name="{name}.direction" aria-label="{label}: rise or fall" value={@direction}>
+    <select
+      name="{name}.direction"
+      aria-label="{label}: rise or fall"
+      value={edit @direction}
+      on.change={@size = slope.without_sign(@size)}
+    >
       <option value="rise">"Rise"</option>
       <option value="fall">"Fall"</option>
     </select>
     <div>
       <label class="input">
-        <input
+        <SizeInput
           name="{name}.size"
           aria-label="{label} in millimeters"
-          inputmode="numeric"
-          autocomplete="off"
-          value={saved?.abs()}
+          text={edit @size}
+          on.sign={@direction = value}
         />
         <span>"mm"</span>
       </label>
