@@ -15,7 +15,7 @@ pub fn save(tab: BrowserTab, size: Str) {
   tab.click("Save the reading")
 }
 
-fn prompt(tab: BrowserTab) -> List<Text> { tab.texts(css(".prompt .eyebrow, .prompt h2")) }
+pub fn prompt(tab: BrowserTab) -> List<Text> { tab.texts(css(".prompt .eyebrow, .prompt h2")) }
 
 test "a volunteer walks out and back, repeats a step, and hands the survey in" {
   play(() => {
