@@ -37,6 +37,7 @@ Anyone can join, as a volunteer. A visitor who isn't signed in sees none of the 
 14. Only a scientist can change zones, set a survey aside or bring it back, and none of these alters a survey's readings, date, notes or acceptance.
 15. A notice of other surveys names or counts only other surveys of that same line and date, and never one that's set aside.
 16. No notice or warning stops anyone from starting, dating, handing in or accepting a survey, and none changes a figure.
+17. A reading is saved for the step, the walk and the direction that I entered it for, or not at all.
 
 A survey **counts** if it's accepted and not set aside. It **covers** a zone if it reaches the zone's end.
 
@@ -73,7 +74,8 @@ A survey **counts** if it's accepted and not set aside. It **covers** a zone if 
 - Two people may have the same name. So on a survey's screen, scientists and admins see its volunteer's email address, at every stage and even if the account is disabled. It's in no download.
 - If a survey changes while a scientist has it open for review, their next Accept or Send back is stopped once, to tell them so.
 - "For your review" gives the closing error. It's a warning that the heights may have drifted if its size is more than the survey's own tolerance times the square root of its number of steps.
-- If what's asked for changes while a reading is typed and unsaved, that reading has to be typed again.
+- If what's asked for changes while a reading is typed and unsaved, that reading has to be typed again. Adding or removing a digit isn't enough.
+- A reading that's begun while another is being saved counts only for the very next step of the same walk, out or back. It has to be typed again if either is a repeat, or if Save was pressed for it too soon. If the save fails, the first reading stays in the field, with its own direction.
 - A chart reads out its figures under the pointer, or by the left and right arrow keys while it has the focus.
 
 ### Zones

@@ -88,16 +88,40 @@ view Prompt(survey: FullSurvey, slot: Slot) {
   </div>
 }
 
+// What's typed while the reading for `saved` is being saved.
+data Ahead { saved: Slot, key_count: Int = 0 }
+
+fn Ahead.count(edit self, key: Str) {
+  if key.char_count() == 1 { @key_count += 1 }
+  if key == "Backspace" and @key_count > 0 { @key_count -= 1 }
+}
+
+// The only slot that it can be for, which is the next step of the same walk. If Save was pressed
+// again, the form dropped the keys before that, and the `text` that's left is for some later step.
+fn Ahead.slot_for(self, text: Str) -> Slot? {
+  if text.char_count() < @key_count { return none }
+  match @saved.leg {
+    :out => Slot { leg: :out, index: @saved.index + 1 }
+    :back => Slot { leg: :back, index: @saved.index - 1 }
+    :repeat => none
+  }
+}
+
 view ReadingForm(survey: FullSurvey, slot: Slot, seen: Seen<Version>, on.save: Slot, on.put_off) {
   // A beach mostly keeps its slope, so a choice lasts for as long as the leg does.
   var chosen = Map<Leg, Direction>()
   live direction = @chosen.get(slot.leg) else usual_direction(slot.leg)
 
   // One field serves every slot, to keep a phone's keypad open. So what's typed in it can outlast
-  // the slot that it's for, as when a correction calls for a repeat.
+  // the slot that it was begun for, as when a correction calls for a repeat.
   var text = ""
-  var typed_for: Slot? = none
-  live has_typed = @typed_for is not none
+  var typed_for: Slot? = slot
+  live has_typed = not @text.is_empty()
+
+  // The form holds the keys that are pressed during a save, and enters them once the next slot is
+  // showing. So all that's entered is typed ahead, until a key or a paste comes after the save.
+  var is_saving = false
+  var ahead: Ahead? = none
 
   fn choose(new_direction: Direction) {
     @chosen[slot.leg] = new_direction
@@ -105,29 +129,62 @@ view ReadingForm(survey: FullSurvey, slot: Slot, seen: Seen<Version>, on.save: S
     Window.focus("reading")
   }
 
+  fn hear_edit() {
+    if not @is_saving { @ahead = none }
+  }
+
+  fn hear_key(event: KeyEvent) {
+    hear_edit()
+    if event.ctrl or event.meta or event.alt { return }
+    if edit @ahead is some(ahead) { ahead.count(event.key) }
+
+    // A sign that's typed ahead, or over the old text, begins a reading. So it goes in the field.
+    is_beginning = @is_saving or (event.selection is some((0, end)) and end > 0)
+    if event.key is "+" | "-" and not is_beginning {
+      event.prevent_default()
+      choose(if event.key == "+" { :rise } else { :fall })
+    }
+  }
+
+  fn hear_input(added: Str) {
+    if @ahead is some(ahead) {
+      @typed_for = ahead.slot_for(@text)
+    } else if added == @text and @has_typed {
+      @typed_for = slot  // None of the old text is left.
+    }
+  }
+
   fn save(size: Millimeters) {
-    if @typed_for is some(intended) and intended != slot {
+    if @typed_for != slot {
       fail calls.invalid(
         "What's asked for has changed since you typed this. Check the step, and type its reading afresh.",
         field: "size",
       )
     }
 
-    await Server.fieldwork.record(seen, slot, slope.reading(@direction, size))
-    @typed_for = none
+    sent = @direction
+    (@is_saving, @ahead) = (true, Ahead { saved: slot })
+    on_exit(() => @is_saving = false)
+    await Server.fieldwork.record(seen, slot, slope.reading(sent, size)) catch error {
+      if @typed_for == slot { @chosen[slot.leg] = sent }  // It's still there, to be tried again.
+      fail error
+    }
+
+    @text = ""
     on.save(slot)
   }
+
+  // These are outside the form, which would drop a choice that's made for the next reading.
+  <DirectionButtons chosen={@direction} on.choose={choose(value)}/>
 
   // allow(unchecked-edit): the field starts blank, and only fills a slot that has no reading.
   <form
     on.submit={
       Window.focus("reading")  // This keeps a phone's keypad open for the next one.
       await save(form)
-      @text = ""
       form.reset()
     }
   >
-    <DirectionButtons chosen={@direction} on.choose={choose(value)}/>
     <div>
       <label class="input reading">
         <SizeInput
@@ -137,13 +194,10 @@ view ReadingForm(survey: FullSurvey, slot: Slot, seen: Seen<Version>, on.save: S
           required
           text={edit @text}
           on.sign={@chosen[slot.leg] = value}
-          on.input={@typed_for = if value.is_empty() { none } else { slot }}
-          on.keydown={
-            if event.key is "+" | "-" and not (event.ctrl or event.meta or event.alt) {
-              event.prevent_default()
-              choose(if event.key == "+" { :rise } else { :fall })
-            }
-          }
+          on.keydown={hear_key(event)}
+          on.beforeinput={hear_edit()}
+          on.paste={hear_edit()}
+          on.input={hear_input(event.text)}
         />
         <span>"mm"</span>
       </label>
