@@ -158,6 +158,29 @@ test "a correction doesn't land on another step when one was removed elsewhere" 
   })
 }
 
+test "a correction whose step has moved isn't saved by a second press either" with test_tabs {
+  play(() => {
+    ann = joined("ann")
+    id = handed_in(ann, new_line(), [-100, -200, 300])
+    tab = ann.open_tab("/surveys/{id}")
+    tab.click("Correct step 2")
+    tab.type("Out in millimeters", "205")
+    ann.send(Server.corrections.change_step(seen_by(ann, id), 0, :remove))
+    for _ in 0..3 {
+      wait(2s)
+      tab.click("Save")
+      expect shown_to(ann, id).steps.map(step => step.out) == [-200, 300]
+      expect tab.has_text(css("dialog"), "has changed since")
+    }
+
+    tab.click("Cancel")
+    tab.click("Correct step 1")
+    tab.type("Out in millimeters", "205")
+    tab.click("Save")
+    expect tab.texts(css(".readings b")) == ["−205", "+95"]
+  })
+}
+
 test "a volunteer changes the date and the notes, and then discards the survey" with test_tabs {
   play(() => {
     ann = joined("ann")
