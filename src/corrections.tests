@@ -181,6 +181,89 @@ test "a correction whose step has moved isn't saved by a second press either" wi
   })
 }
 
+// What another device does to a survey's readings while a correction is open.
+type Meanwhile =
+  | remove
+  | insert
+  | remove_and_insert
+  | remove_two
+  | correct
+  | correct_and_undo
+  | record
+
+fn happen(ann: TestClient, id: Str, meanwhile: Meanwhile) {
+  (first, other) = (copy shown_to(ann, id).steps[0], Step { out: 7 })
+  changes: List<StepChange> = match meanwhile {
+    :remove => [:remove]
+    :insert => [:insert_before(other)]
+    :remove_and_insert => [:remove, :insert_before(other)]
+    :remove_two => [:remove, :remove]
+    :correct => [:replace(other)]
+    :correct_and_undo => [:replace(other), :replace(first)]
+    :record => return enter(ann, id, [10])
+  }
+
+  for change in changes {
+    ann.send(Server.corrections.change_step(seen_by(ann, id), 0, change))
+    wait(1s)
+  }
+}
+
+test "however the readings change under an open correction, it's never saved, and says why"
+    with test_tabs {
+  set_time_limit(3m)
+  play(() => {
+    ann = joined("ann")
+    id = walked_out(ann, new_line(spacing: 1.5, tolerance: 30), [-10, -20, 30])
+    tab = ann.open_tab("/surveys/{id}")
+    tab.click("Turn back at 4.5 m")
+    save(tab, "-30")
+    save(tab, "+20")
+
+    (opener, action) = each(
+      ("Correct step 2", "Save"),
+      ("Correct it", "Save"),
+      ("Correct step 2", "Insert a step before it"),
+      ("Correct step 2", "Remove this step"),
+    )
+    tab.click(opener)
+    if action == "Insert a step before it" { tab.click(action) }
+    tab.type("Out in millimeters", "25")
+
+    // Readings that are changed and put back unseen are no different from those that were shown.
+    meanwhile = Meanwhile.all[each(0..Meanwhile.all.size)]
+    if meanwhile is not :correct_and_undo and each(false, true) { tab.set_network(:hold_streams) }
+    happen(ann, id, meanwhile)
+    expected = shown_to(ann, id).steps
+    for _ in 0..3 {
+      wait(1s)
+      if tab.count(css("dialog")) == 0 { break }
+      tab.click(if action == "Remove this step" { action } else { "Save" })
+      if action == "Remove this step" { tab.click("Remove it") }
+    }
+
+    expect shown_to(ann, id).steps == expected
+    expect tab.has_text(css("body"), "has changed since")
+      and tab.has_text(css("body"), "type it again")
+  })
+}
+
+test "a change of the date stops an open correction only once" with test_tabs {
+  play(() => {
+    ann = joined("ann")
+    id = handed_in(ann, new_line(), [-100])
+    tab = ann.open_tab("/surveys/{id}")
+    tab.click("Correct step 1")
+    tab.type("Out in millimeters", "105")
+    _ = ann.send(redating(ann, id))
+    for expected in [-100, -105] {
+      wait(2s)
+      tab.click("Save")
+      expect shown_to(ann, id).steps[0].out == expected
+    }
+  })
+}
+
 test "a volunteer changes the date and the notes, and then discards the survey" with test_tabs {
   play(() => {
     ann = joined("ann")
