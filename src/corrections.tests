@@ -1,5 +1,5 @@
 import calls { ExportCall }
-import test_tabs { css }
+import test_tabs { BrowserTab, css }
 import server/scenarios { TestClient, becomes_true, wait }
 import ./account { joined, signed_in }
 import ./main { play }
@@ -209,6 +209,12 @@ fn happen(ann: TestClient, id: Str, meanwhile: Meanwhile) {
   }
 }
 
+fn send(tab: BrowserTab, action: Str) {
+  if action != "Remove this step" { return tab.click("Save") }
+  tab.click(action)
+  tab.click("Remove it")
+}
+
 test "however the readings change under an open correction, it's never saved, and says why"
     with test_tabs {
   set_time_limit(3m)
@@ -232,19 +238,41 @@ test "however the readings change under an open correction, it's never saved, an
 
     // Readings that are changed and put back unseen are no different from those that were shown.
     meanwhile = Meanwhile.all[each(0..Meanwhile.all.size)]
-    if meanwhile is not :correct_and_undo and each(false, true) { tab.set_network(:hold_streams) }
+    if meanwhile is not :correct_and_undo and each(false, true) {
+      tab.set_network(:late_request(5s))
+      send(tab, action)
+    }
+
     happen(ann, id, meanwhile)
     expected = shown_to(ann, id).steps
     for _ in 0..3 {
-      wait(1s)
-      if tab.count(css("dialog")) == 0 { break }
-      tab.click(if action == "Remove this step" { action } else { "Save" })
-      if action == "Remove this step" { tab.click("Remove it") }
+      wait(6s)
+      if tab.count(css("dialog")) > 0 { send(tab, action) }
     }
 
     expect shown_to(ann, id).steps == expected
     expect tab.has_text(css("body"), "has changed since")
       and tab.has_text(css("body"), "type it again")
+  })
+}
+
+test "a volunteer isn't told that a survey has changed when it's their own correction"
+    with test_tabs {
+  play(() => {
+    ann = joined("ann")
+    tab = ann.open_tab("/surveys/{handed_in(ann, new_line(), [-100, -200])}")
+    tab.click("Correct step 2")
+    tab.type("Out in millimeters", "205")
+    tab.set_network(each(:ok, :late_reply(3s), :lost_reply(1)))
+    always(
+      () => not tab.has_text(css("body"), "has changed since"),
+      () => {
+        send(tab, each("Save", "Remove this step"))
+        wait(10s)
+      },
+    )
+
+    expect tab.count(css("dialog")) == 0 and not tab.is_visible("−300")
   })
 }
 

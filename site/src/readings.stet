@@ -6,7 +6,6 @@ import ../../share/profile { Check }
 import ../../share/units
 import ../../src/surveys { FullSurvey }
 import ./blind { Hidden }
-import ./step_dialog { StepDialog }
 import ./words
 
 // `distance` and `height` are those of the step's seaward pole.
@@ -100,8 +99,7 @@ fn columns(may_correct: Bool) -> List<data_table.Column> {
   shown
 }
 
-pub view ReadingsTable(survey: FullSurvey) {
-  var correcting: Int? = none
+pub view ReadingsTable(survey: FullSurvey, on.correct: Int) {
   var query = data_table.Query { page_size }
   live table = data_table.table(
     rows(survey),
@@ -110,13 +108,6 @@ pub view ReadingsTable(survey: FullSurvey) {
     @query,
     on.query: @query = value,
   )
-
-  // Otherwise the dialog would come back, on whichever step next has that number.
-  task forget_removed_step {
-    restart on survey.steps.size
-
-    if @correcting is some(index) and index >= survey.steps.size { @correcting = none }
-  }
 
   <data_table.Table
     table={@table}
@@ -150,7 +141,7 @@ pub view ReadingsTable(survey: FullSurvey) {
         else => <button
           class="icon ghost small"
           aria-label="Correct step {row.number}"
-          on.click={@correcting = row.number - 1}
+          on.click={on.correct(row.number - 1)}
         >
           <Icon name={icons.pencil}/>
         </button>
@@ -158,9 +149,6 @@ pub view ReadingsTable(survey: FullSurvey) {
     }
   </data_table.Table>
   if survey.steps.size > page_size { <data_table.Footer table={@table}/> }
-  if @correcting is some(index) and index < survey.steps.size and survey.may_correct {
-    <StepDialog survey={survey} index={index} on.close={@correcting = none}/>
-  }
 }
 
 fn reading(millimeters: Int?) -> Text { units.signed_millimeters(millimeters else return "") }

@@ -7,13 +7,12 @@ import ../../src/fieldwork
 import ../../src/surveys { FullSurvey, Version }
 import ./blind
 import ./slope { Direction, Millimeters, SizeInput }
-import ./step_dialog { StepDialog }
 import ./words
 
 // Where a reading went, and how many steps the survey then had.
 data Saved { slot: Slot, step_count: Int }
 
-pub view Recorder(survey: FullSurvey, next: Slot?, on.put_off: Slot) {
+pub view Recorder(survey: FullSurvey, next: Slot?, on.put_off: Slot, on.correct: Int) {
   // If another device moves the survey on, what was typed here may be for a different step.
   live decision = calls.deciding_on(survey.version)
   var last_saved: Saved? = none
@@ -48,7 +47,7 @@ pub view Recorder(survey: FullSurvey, next: Slot?, on.put_off: Slot) {
       <HandIn seen={@decision.seen}/>
     }
     if @last_saved is some(saved) and saved.step_count == survey.steps.size {
-      <LastSaved survey={survey} slot={saved.slot}/>
+      <LastSaved survey={survey} slot={saved.slot} on.correct={on.correct(saved.slot.index)}/>
     }
     if survey.progress is not :walking_out {
       <button class="link small" on.click={await Server.fieldwork.walk_on(@decision.seen)}>
@@ -232,9 +231,7 @@ view DirectionButtons(chosen: Direction, on.choose: Direction) {
 }
 
 // A slip is easiest to put right straight away.
-view LastSaved(survey: FullSurvey, slot: Slot) {
-  var is_correcting = false
-
+view LastSaved(survey: FullSurvey, slot: Slot, on.correct) {
   step = survey.steps.get(slot.index) else return
   reading = match slot.leg {
     :out => some(step.out)
@@ -246,11 +243,8 @@ view LastSaved(survey: FullSurvey, slot: Slot) {
     what = if blind.hides_step(survey, slot.index) { "a reading" } else { slope.in_words(saved) }
     <p class="muted last-saved">
       <span>"Saved {what} for step {slot.index + 1}."</span>
-      <button class="link" on.click={@is_correcting = true}>"Correct it"</button>
+      <button class="link" on.click={on.correct()}>"Correct it"</button>
     </p>
-  }
-  if @is_correcting {
-    <StepDialog survey={survey} index={slot.index} on.close={@is_correcting = false}/>
   }
 }
 

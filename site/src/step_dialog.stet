@@ -1,6 +1,7 @@
 // Where a volunteer corrects one step, removes it, or puts in one that they missed.
 import calls
 import widgets/dialog
+import widgets/toasts
 import ../../share/profile { Reading, Step }
 import ../../src/corrections { StepChange }
 import ../../src/surveys { FullSurvey }
@@ -12,6 +13,9 @@ data Entry { direction: Direction, size: Millimeters? }
 
 fn Entry.reading(self) -> Reading? { slope.reading(@direction, try @size) }
 
+const outdated =
+  "This survey has changed since you began your correction, so that can't be saved. Find its step afresh, and type it again."
+
 pub view StepDialog(survey: FullSurvey, index: Int, on.close) {
   live decision = calls.deciding_on(survey.version)
   var is_inserting = false
@@ -22,7 +26,26 @@ pub view StepDialog(survey: FullSurvey, index: Int, on.close) {
     "Correct step {index + 1}"
   }
 
+  // Once the readings have changed, `index` may be another step, so nothing here is ever saved.
+  var opened_on = survey.steps
+  var is_outdated = false
+  var is_sending = false
+
+  task notice_change {
+    run while survey.steps != @opened_on and not @is_sending
+    restart on survey.steps.size
+
+    @is_outdated = true
+    if index >= survey.steps.size {
+      toasts.show(outdated, kind: :warning, duration: 0s)
+      on.close()
+    }
+  }
+
   fn send(change: StepChange) {
+    if @is_outdated { fail calls.invalid("Nothing was saved. Press Cancel, and start again.") }
+    @is_sending = true
+    on_exit(() => @is_sending = false)
     await Server.corrections.change_step(@decision.seen, index, change)
     await on.close()
   }
@@ -50,6 +73,7 @@ pub view StepDialog(survey: FullSurvey, index: Int, on.close) {
           "From {words.distance(survey.setup.spacing, index)} to {words.distance(survey.setup.spacing, index + 1)}"
         </p>
       </hgroup>
+      if @is_outdated { <p class="alert warning" role="alert">{outdated}</p> }
       <EntryFields name="out" label="Out" toward="sea" saved={@shown?.out} usual={:fall}/>
       <EntryFields name="back" label="Back" toward="marker" saved={@shown?.back} usual={:rise}/>
       <EntryFields name="repeat" label="Repeat" toward="sea" saved={@shown?.repeat} usual={:fall}/>

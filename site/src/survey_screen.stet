@@ -20,6 +20,7 @@ import ./readings
 import ./recorder { Recorder }
 import ./review_panel { ReviewNotice, ReviewPanel }
 import ./same_day_notice { SameDayNotice }
+import ./step_dialog { StepDialog }
 import ./survey_forms { DetailsDialog }
 import ./words { ProgressBadge, SandChange }
 
@@ -37,6 +38,9 @@ view SurveyScreen(id: Text) at "/surveys/{id}" in Shell {
   // A repeat that's put off is asked for once there's nothing else to measure.
   var put_off = List<Slot>()
   live next = @survey.wanted.first_where(slot => not @put_off.has(slot)) else @survey.wanted.first()
+
+  // The dialog is drawn here, so that it outlasts the button that opened it.
+  var correcting: Int? = none
 
   <title>"{@survey.setup.name}, {@day}"</title>
   <header>
@@ -62,7 +66,7 @@ view SurveyScreen(id: Text) at "/surveys/{id}" in Shell {
   <div class="workspace" class.has-panel={@is_recording or @survey.may_review}>
     if @survey.may_review { <ReviewPanel survey={@survey} seen={@reviewed.seen}/> }
     if @is_recording {
-      <Recorder survey={@survey} next={@next} on.put_off={@put_off.push(value)}/>
+      <Recorder survey={@survey} next={@next} on.put_off={@put_off.push(value)} on.correct={@correcting = value}/>
     }
     <div class="stack">
       // Here it can't push the next reading's field down a phone's screen.
@@ -78,7 +82,10 @@ view SurveyScreen(id: Text) at "/surveys/{id}" in Shell {
   if not @survey.details.notes.is_blank() {
     <p class="note"><Icon name={icons.notebook_pen}/><span>{@survey.details.notes}</span></p>
   }
-  <ReadingsSection survey={@survey}/>
+  <ReadingsSection survey={@survey} on.correct={@correcting = value}/>
+  if @correcting is some(index) and @survey.may_correct {
+    <StepDialog survey={@survey} index={index} on.close={@correcting = none}/>
+  }
 }
 
 // Two people can have the same name.
@@ -88,7 +95,7 @@ view VolunteerAddress(survey_id: Str) {
   if @address is some(some(text)) { " " <b>{text}</b> }
 }
 
-view ReadingsSection(survey: FullSurvey) {
+view ReadingsSection(survey: FullSurvey, on.correct: Int) {
   live file_name = "{survey.setup.beach} {survey.setup.name} {survey.details.day}"
 
   <section>
@@ -103,7 +110,7 @@ view ReadingsSection(survey: FullSurvey) {
         <Icon name={icons.download}/>"Download CSV"
       </button>
     </header>
-    <readings.ReadingsTable survey={survey}/>
+    <readings.ReadingsTable survey={survey} on.correct={on.correct(value)}/>
   </section>
 }
 
