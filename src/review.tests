@@ -1,5 +1,5 @@
 import tasks
-import test_tabs { css }
+import test_tabs { BrowserTab, css }
 import server/scenarios { TestClient, becomes_true, kill, start, wait }
 import ../share/profile { Reading, Step }
 import ./account { joined, signed_in }
@@ -7,7 +7,9 @@ import ./corrections { every_correction, redating }
 import ./fieldwork
 import ./main { play }
 import ./people { invited }
-import ./shore { correct, enter, handed_in, new_line, seen_by, set_tolerance, shown_to, walked_out }
+import ./shore {
+  accepted, correct, enter, handed_in, new_line, seen_by, set_tolerance, shown_to, walked_out,
+}
 
 with scenarios
 
@@ -223,6 +225,46 @@ test "however a survey changes on a scientist's screen, they're told once before
     }
 
     expect shown_to(ann, id).progress == if is_accepting { :accepted } else { :sent_back }
+  })
+}
+
+// June's survey is accepted, and July's is the same and handed in. Returns July's id.
+fn july(ann: TestClient) -> Text {
+  north = new_line()
+  _ = accepted(ann, north, [-100, -200, -300], on: "2026-06-10")
+  handed_in(ann, north, [-100, -200, -300], on: "2026-07-10")
+}
+
+fn see_its_readings(office: BrowserTab, id: Str) {
+  office.click(css(".field-pair a[href='/surveys/{id}']"))
+}
+
+test "a survey that's corrected while the scientist is on Compare isn't accepted unread"
+    with test_tabs {
+  play(() => {
+    (ann, (sue, _)) = (joined("ann"), invited("sue", :scientist))
+    id = july(ann)
+    office = sue.open_tab("/surveys/{id}")
+    expect office.has_text(css(".since"), "0.00 m³/m")
+    office.click("Compare")
+    is_corrected = each(true, false)
+    if is_corrected { correct(ann, id, 0, Step { out: -500, back: 500 }) }
+    wait(2s)
+    if each(true, false) { office.back() } else { see_its_readings(office, id) }
+    wait(2s)
+    expect office.has_text(css(".since"), if is_corrected { "−2.00 m³/m" } else { "0.00 m³/m" })
+
+    if is_corrected {
+      office.click("Accept")
+      office.click("Accept it")
+      expect shown_to(ann, id).progress is :handed_in
+      expect office.has_text(css("body"), "has changed since")
+      wait(1s)
+    }
+
+    office.click("Accept")
+    office.click("Accept it")
+    expect shown_to(ann, id).progress is :accepted
   })
 }
 
