@@ -7,6 +7,7 @@ import ./corrections { every_correction, redating }
 import ./fieldwork
 import ./main { play }
 import ./people { invited }
+import ./recording { save }
 import ./shore {
   accepted, correct, enter, handed_in, new_line, seen_by, set_tolerance, shown_to, walked_out,
 }
@@ -265,6 +266,128 @@ test "a survey that's corrected while the scientist is on Compare isn't accepted
     office.click("Accept")
     office.click("Accept it")
     expect shown_to(ann, id).progress is :accepted
+  })
+}
+
+// What can happen during a review.
+type Happening =
+  | correction
+  | rework
+  | compare
+  | back
+  | see_readings
+  | look_at_june
+  | accept
+  | send_back
+  | reload
+  | open_from_log
+
+type Happenings = List<Happening> where it.size <= 10
+
+// Presses Accept or Send back, and returns whether that was stopped.
+fn is_stopped(office: BrowserTab, ann: TestClient, id: Str, is_accepting: Bool) -> Bool {
+  office.click(if is_accepting { "Accept" } else { "Send back" })
+  if not is_accepting { office.type("What needs another look?", "It's steep.") }
+  office.click(if is_accepting { "Accept it" } else { "Send it back" })
+  if shown_to(ann, id).progress is not :handed_in { return false }
+  expect office.has_text(css("body"), "has changed since")
+  if not is_accepting { office.click("Cancel") }
+  true
+}
+
+// A decision has to be stopped just when there's a change that the scientist hasn't been told of.
+// Whatever can't be done from the screen that's showing is skipped.
+fn expect_told(happenings: [Happening]) {
+  (ann, (sue, _)) = (joined("ann"), invited("sue", :scientist))
+  id = july(ann)
+  office = sue.open_tab("/surveys/{id}")
+  var is_untold = false, is_comparing = false
+  for index, happening in happenings + [:see_readings, :accept, :accept] {
+    match happening {
+      :correction => correct(ann, id, 0, Step { out: index, back: -index })
+      :rework => rework(ann, id, :insert)
+      :compare if not is_comparing => office.click("Compare")
+      :back if is_comparing => office.back()
+      :see_readings if is_comparing => see_its_readings(office, id)
+      :look_at_june if is_comparing => {
+        office.click(css(".field-pair .field:first-child a"))
+        office.back()
+      }
+      :accept | :send_back if not is_comparing => {
+        expect is_stopped(office, ann, id, happening is :accept) == is_untold
+        if not is_untold { return }
+      }
+      :reload => office.reload()
+      :open_from_log => {
+        office.click("Survey log")
+        office.click(css("a[href='/surveys/{id}']"))
+      }
+      else => continue
+    }
+
+    if happening is :correction | :rework { is_untold = true }
+    if happening is :accept | :send_back | :reload | :open_from_log { is_untold = false }
+    if happening is :compare { is_comparing = true }
+    if happening is :back | :see_readings | :open_from_log { is_comparing = false }
+    wait(2s)
+  }
+}
+
+test "whatever happens during a review, each change stops one decision" (happenings: Happenings)
+    with test_tabs {
+  set_time_limit(3m)
+  play(() => expect_told(happenings))
+}
+
+test "a change before, during or after Compare stops one decision, unless the review starts afresh"
+    with test_tabs {
+  set_time_limit(3m)
+  way_back: Happening = each(:back, :see_readings)
+  happenings: List<Happening> = each(
+    [:correction, :compare, way_back],
+    [:compare, :rework, way_back, :send_back, :send_back],
+    [:compare, :correction, way_back, :correction],
+    [:compare, :correction, way_back, :compare, way_back],
+    [:compare, :correction, way_back, :accept, :compare, way_back],
+    [:compare, :correction, way_back, :accept, :compare, :correction, way_back],
+    [:compare, :correction, :look_at_june, way_back],
+    [:compare, :correction, :reload, way_back],
+    [:compare, :correction, way_back, :reload],
+    [:compare, :correction, :open_from_log],
+  )
+  play(() => expect_told(happenings))
+}
+
+test "a scientist isn't told of their own change to their own survey, but is of another device's"
+    with test_tabs {
+  play(() => {
+    (sue, _) = invited("sue", :scientist)
+    id = july(sue)
+    office = sue.open_tab("/surveys/{id}")
+    is_changed_elsewhere = each(false, true)
+    if is_changed_elsewhere { correct(sue, id, 1, Step { out: -205, back: 200 }) }
+    wait(2s)
+    if each(true, false) {
+      office.click("Correct step 1")
+      office.type("Out in millimeters", each("105", "500"))
+    } else {
+      office.click("Date and notes")
+      office.type("Notes", "Fog")
+    }
+
+    office.click("Save")
+    if office.is_visible("Please repeat · step 1") {
+      save(office, "100")
+      office.click("Hand it in")
+    }
+
+    if each(false, true) {
+      office.click("Compare")
+      office.back()
+    }
+
+    wait(2s)
+    expect is_stopped(office, sue, id, true) == is_changed_elsewhere
   })
 }
 
