@@ -38,6 +38,7 @@ Anyone can join, as a volunteer. A visitor who isn't signed in sees none of the 
 15. A notice of other surveys names or counts only other surveys of that same line and date, and never one that's set aside.
 16. No notice or warning stops anyone from starting, dating, handing in or accepting a survey, and none changes a figure.
 17. A reading is saved for the step, the walk and the direction that I entered it for, or not at all.
+18. If a survey changes during my review, I'm told before I can accept it.
 
 A survey **counts** if it's accepted and not set aside. It **covers** a zone if it reaches the zone's end.
 
@@ -72,7 +73,8 @@ A survey **counts** if it's accepted and not set aside. It **covers** a zone if 
 - While a survey is being walked back, its own volunteer's screen hides the outward reading and the height of each step that has no back reading, and a note says why. That covers the table, the chart's readout, the height at the end, the reading that was just saved, and a repeat that was entered early. The chart keeps its shape. Correcting a step and the download show everything.
 - People can change their own name, and their earlier surveys then show the new one.
 - Two people may have the same name. So on a survey's screen, scientists and admins see its volunteer's email address, at every stage and even if the account is disabled. It's in no download.
-- If a survey changes while a scientist has it open for review, their next Accept or Send back is stopped once, to tell them so.
+- If a survey changes during a scientist's review, their next Accept or Send back is stopped once, to tell them so. A correction that they make on that screen, to their own survey, stops nothing.
+- A review begins when their screen first offers Accept. It goes on while they're on a comparison, or on a survey that they opened from it, however they then return. A reload, or any other move, ends it.
 - "For your review" gives the closing error. It's a warning that the heights may have drifted if its size is more than the survey's own tolerance times the square root of its number of steps.
 - If what's asked for changes while a reading is typed and unsaved, that reading has to be typed again. Adding or removing a digit isn't enough.
 - A reading that's begun while another is being saved counts only for the very next step of the same walk, out or back. It has to be typed again if either is a repeat, or if Save was pressed for it too soon. If the save fails, the first reading stays in the field, with its own direction.

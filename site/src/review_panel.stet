@@ -7,6 +7,7 @@ import widgets/toasts
 import ../../share/profile
 import ../../src/review
 import ../../src/surveys { FullSurvey, Version }
+import ./reviewing
 import ./words
 
 pub view ReviewPanel(survey: FullSurvey, seen: Seen<Version>) {
@@ -15,7 +16,11 @@ pub view ReviewPanel(survey: FullSurvey, seen: Seen<Version>) {
   fn accept() {
     detail = "Everyone will be able to see it, and nobody will be able to change it."
     if await dialog.confirm("Accept this survey?", detail, accept: "Accept it") {
-      await Server.review.accept(seen)
+      await Server.review.accept(seen) catch error {
+        reviewing.note_failure(seen, error)
+        fail error
+      }
+
       toasts.show("The survey has been accepted.", kind: :success)
     }
   }
@@ -63,7 +68,12 @@ view Findings(survey: FullSurvey) {
 
 view SendBackDialog(volunteer: Str, seen: Seen<Version>, on.close) {
   <dialog.Dialog aria-label="Send the survey back" on.close={on.close()}>
-    <form on.submit={await Server.review.send_back(seen, form)}>
+    <form on.submit={
+      await Server.review.send_back(seen, form) catch error {
+        reviewing.note_failure(seen, error)
+        fail error
+      }
+    }>
       <h2>"Send it back to {volunteer}"</h2>
       <div>
         <label>

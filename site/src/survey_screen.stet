@@ -19,6 +19,7 @@ import ./profile_chart { ProfileChart }
 import ./readings
 import ./recorder { Recorder }
 import ./review_panel { ReviewNotice, ReviewPanel }
+import ./reviewing
 import ./same_day_notice { SameDayNotice }
 import ./step_dialog { StepDialog }
 import ./survey_forms { DetailsDialog }
@@ -30,10 +31,8 @@ view SurveyScreen(id: Text) at "/surveys/{id}" in Shell {
   live is_scientist = await Server.account.is_scientist()
   live day = locale.date(@survey.details.day)
   live is_recording = @survey.may_correct and @survey.progress is not :handed_in
-
-  // The volunteer may change the survey while a scientist is looking. That can take the review
-  // panel away for a while, so it's the screen that remembers what they saw.
-  live reviewed = calls.deciding_on(@survey.version)
+  live reviewed = reviewing.review_of(@survey)
+  live decision = calls.deciding_on(@survey.version)
 
   // A repeat that's put off is asked for once there's nothing else to measure.
   var put_off = List<Slot>()
@@ -58,7 +57,7 @@ view SurveyScreen(id: Text) at "/surveys/{id}" in Shell {
       </p>
     </hgroup>
     if @survey.may_correct { <OwnerButtons survey={@survey}/> }
-    <AsideButtons survey={@survey} seen={@reviewed.seen}/>
+    <AsideButtons survey={@survey} seen={@decision.seen}/>
   </header>
   <ReviewNotice survey={@survey}/>
   <AsideNotice survey={@survey}/>
