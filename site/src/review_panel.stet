@@ -68,12 +68,12 @@ view Findings(survey: FullSurvey) {
 
 view SendBackDialog(volunteer: Str, seen: Seen<Version>, on.close) {
   <dialog.Dialog aria-label="Send the survey back" on.close={on.close()}>
-    <form on.submit={
-      await Server.review.send_back(seen, form) catch error {
+    <form
+      on.submit={await Server.review.send_back(seen, form) catch error {
         reviewing.note_failure(seen, error)
         fail error
-      }
-    }>
+      }}
+    >
       <h2>"Send it back to {volunteer}"</h2>
       <div>
         <label>

@@ -24,6 +24,8 @@ task end_reviews {
 // A survey's screen has one of these, since a change can take the review panel away for a while.
 pub helper review_of(survey: FullSurvey) {
   live version = @known.get(survey.version.id)
+
+  // allow(unchecked-edit): during a review it's the known version, which no refresh changes.
   pub live seen = Seen.of(@version else survey.version)
 
   live is_correcting = not Server.corrections.change_step.pending.is_empty()
