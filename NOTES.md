@@ -39,6 +39,7 @@ Anyone can join, as a volunteer. A visitor who isn't signed in sees none of the 
 16. No notice or warning stops anyone from starting, dating, handing in or accepting a survey, and none changes a figure.
 17. A reading is saved for the step, the walk and the direction that I entered it for, or not at all.
 18. If a survey changes during my review, I'm told before I can accept it.
+19. A repeat that I haven't put off is asked for at once, before I'm sent any nearer to the marker. Putting one off never passes to another step.
 
 A survey **counts** if it's accepted and not set aside. It **covers** a zone if it reaches the zone's end.
 
@@ -68,6 +69,7 @@ A survey **counts** if it's accepted and not set aside. It **covers** a zone if 
 - A survey's change "since the last accepted" is against the counting survey of its line that comes just before it by date. Its screen, the line's table and the line's card each give that survey's date, and the length that the change covers.
 - A line's chart has the profiles of its latest five surveys that count, each in its own color and pattern. "Download accepted" has every accepted survey, even one that's set aside, with a row for each pole.
 - On the way back, a repeat is asked for at once, while the poles are in place. The volunteer can put it off until they reach the marker.
+- A repeat that's put off stays with its step through the insertions and removals that are made on that screen. If the step is settled and later disagrees again, its repeat is asked for afresh.
 - A repeat that disagrees too is used, and its step is marked. No other is asked for.
 - A repeat can also be entered as a correction, where none was asked for, even before the walk back. It then counts like any other. Corrections aren't marked.
 - While a survey is being walked back, its own volunteer's screen hides the outward reading and the height of each step that has no back reading, and a note says why. That covers the table, the chart's readout, the height at the end, the reading that was just saved, and a repeat that was entered early. The chart keeps its shape. Correcting a step and the download show everything.

@@ -10,6 +10,8 @@ Each reading needs a connection to be saved. For a beach with no signal, each li
 
 A volunteer's notice has only the accepted surveys and their own, since the rest are private. So two volunteers who walk a line on the same day aren't told of each other until one survey is accepted. A scientist is told of both.
 
+A volunteer can put off a repeat until they're back at the marker. Only the open screen remembers that. So after a reload, a visit to another screen or a change from another device, the repeat may be asked for again early, and can be put off again.
+
 On the way back, a volunteer's own screen hides each step's outward reading and height until they've measured it again. That guards against a glance, and not against cheating. Correcting a step and the download still show everything, and so does the screen after "Add steps at the sea end". A comparison gives the heights too.
 
 ## What's proved

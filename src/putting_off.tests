@@ -36,7 +36,15 @@ fn remove(tab: BrowserTab, number: Int) {
 test "a repeat stays put off when a step is put in before it, and the new step's is asked for" {
   play(() => {
     tab = with_step_4_put_off()
-    insert_before(tab, 4, "350")
+    tab.set_network(each(:ok, :late_reply(3s), :lost_reply(1)))
+    always(
+      () => not tab.is_visible("Please repeat · step 5"),
+      () => {
+        insert_before(tab, 4, "350")
+        wait(10s)
+      },
+    )
+
     expect prompt(tab)[0] == "Walking back · step 4"
     save(tab, "50")
     expect prompt(tab)[0] == "Please repeat · step 4"

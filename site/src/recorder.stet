@@ -12,7 +12,7 @@ import ./words
 // Where a reading went, and how many steps the survey then had.
 data Saved { slot: Slot, step_count: Int }
 
-pub view Recorder(survey: FullSurvey, next: Slot?, on.put_off: Slot, on.correct: Int) {
+pub view Recorder(survey: FullSurvey, next: Slot?, on.put_off, on.correct: Int) {
   // If another device moves the survey on, what was typed here may be for a different step.
   live decision = calls.deciding_on(survey.version)
   var last_saved: Saved? = none
@@ -36,7 +36,7 @@ pub view Recorder(survey: FullSurvey, next: Slot?, on.put_off: Slot, on.correct:
         slot={slot}
         seen={@decision.seen}
         on.save={remember(value)}
-        on.put_off={on.put_off(slot)}
+        on.put_off={on.put_off()}
       />
     } else if survey.progress is :walking_out {
       <h2>"That's as far as a survey can go"</h2>

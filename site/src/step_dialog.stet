@@ -5,6 +5,7 @@ import widgets/toasts
 import ../../share/profile { Reading, Step }
 import ../../src/corrections { StepChange }
 import ../../src/surveys { FullSurvey }
+import ./agenda { agenda_of }
 import ./slope { Direction, Millimeters, SizeInput }
 import ./words
 
@@ -13,10 +14,9 @@ data Entry { direction: Direction, size: Millimeters? }
 
 fn Entry.reading(self) -> Reading? { slope.reading(@direction, try @size) }
 
-const outdated =
-  "This survey has changed since you began your correction, so that can't be saved. Find its step afresh, and type it again."
+const outdated = "This survey has changed since you began your correction, so that can't be saved. Find its step afresh, and type it again."
 
-pub view StepDialog(survey: FullSurvey, index: Int, on.close) {
+pub view StepDialog(survey: FullSurvey, agenda: agenda_of, index: Int, on.close) {
   live decision = calls.deciding_on(survey.version)
   var is_inserting = false
   live shown = if @is_inserting { none } else { survey.steps.get(index) }
@@ -43,10 +43,13 @@ pub view StepDialog(survey: FullSurvey, index: Int, on.close) {
   }
 
   fn send(change: StepChange) {
-    if @is_outdated { fail calls.invalid("Nothing was saved. Press Cancel, and start again.") }
+    if @is_outdated {
+      fail calls.invalid("Nothing was saved. Press Cancel, and start again.")
+    }
+
     @is_sending = true
     on_exit(() => @is_sending = false)
-    await Server.corrections.change_step(@decision.seen, index, change)
+    await agenda.change_step(@decision.seen, index, change)
     await on.close()
   }
 

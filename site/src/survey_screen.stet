@@ -4,13 +4,13 @@ import icons { Icon }
 import locale
 import router
 import widgets/dialog
-import ../../share/profile { Slot }
 import ../../src/account
 import ../../src/corrections
 import ../../src/history { Change }
 import ../../src/people
 import ../../src/same_day
 import ../../src/surveys { FullSurvey }
+import ./agenda { agenda_of }
 import ./aside_panel { AsideButtons, AsideNotice }
 import ./blind
 import ./downloads
@@ -33,10 +33,8 @@ view SurveyScreen(id: Text) at "/surveys/{id}" in Shell {
   live is_recording = @survey.may_correct and @survey.progress is not :handed_in
   live reviewed = reviewing.review_of(@survey)
   live decision = calls.deciding_on(@survey.version)
-
-  // A repeat that's put off is asked for once there's nothing else to measure.
-  var put_off = List<Slot>()
-  live next = @survey.wanted.first_where(slot => not @put_off.has(slot)) else @survey.wanted.first()
+  live agenda = agenda_of(@survey)
+  live next = @agenda.next?.slot
 
   // The dialog is drawn here, so that it outlasts the button that opened it.
   var correcting: Int? = none
@@ -65,7 +63,12 @@ view SurveyScreen(id: Text) at "/surveys/{id}" in Shell {
   <div class="workspace" class.has-panel={@is_recording or @survey.may_review}>
     if @survey.may_review { <ReviewPanel survey={@survey} seen={@reviewed.seen}/> }
     if @is_recording {
-      <Recorder survey={@survey} next={@next} on.put_off={@put_off.push(value)} on.correct={@correcting = value}/>
+      <Recorder
+        survey={@survey}
+        next={@next}
+        on.put_off={@agenda.put_off_next()}
+        on.correct={@correcting = value}
+      />
     }
     <div class="stack">
       // Here it can't push the next reading's field down a phone's screen.
@@ -83,7 +86,7 @@ view SurveyScreen(id: Text) at "/surveys/{id}" in Shell {
   }
   <ReadingsSection survey={@survey} on.correct={@correcting = value}/>
   if @correcting is some(index) and @survey.may_correct {
-    <StepDialog survey={@survey} index={index} on.close={@correcting = none}/>
+    <StepDialog survey={@survey} agenda={@agenda} index={index} on.close={@correcting = none}/>
   }
 }
 
