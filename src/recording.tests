@@ -3,8 +3,9 @@ import test_tabs { BrowserTab, css }
 import server/scenarios { becomes_true, kill, start, wait }
 import ../share/profile { Step }
 import ./account { joined, signed_in }
+import ./corrections
 import ./main { play }
-import ./shore { enter, new_line, set_tolerance, shown_to, walked_out }
+import ./shore { enter, new_line, seen_by, set_tolerance, shown_to, walked_out }
 
 with scenarios, test_tabs
 
@@ -251,6 +252,26 @@ test "whatever interrupts it, a reading is saved for the step that it was typed 
     }
 
     expect shown_to(ann, id).steps == expected
+  })
+}
+
+test "a repeat that's typed isn't saved for another step that has taken its step's number" {
+  play(() => {
+    ann = joined("ann")
+    id = walked_out(ann, new_line(), [-10, -20, -30])
+    tab = ann.open_tab("/surveys/{id}")
+    tab.click("Turn back at 6 m")
+    save(tab, "300")
+    tab.click("Repeat it later")
+    save(tab, "200")
+    tab.type(field, "21")
+    ann.send(Server.corrections.change_step(seen_by(ann, id), 0, :remove))
+    for _ in 0..3 {
+      wait(2s)
+      expect prompt(tab)[0] == "Please repeat · step 2"
+      tab.click("Save the reading")
+      expect shown_to(ann, id).steps.all(step => step.repeat is none)
+    }
   })
 }
 
