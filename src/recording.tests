@@ -3,7 +3,7 @@ import test_tabs { BrowserTab, css }
 import server/scenarios { becomes_true, kill, start, wait }
 import ../share/profile { Step }
 import ./account { joined, signed_in }
-import ./corrections
+import ./corrections { StepChange }
 import ./main { play }
 import ./shore { enter, new_line, seen_by, set_tolerance, shown_to, walked_out }
 
@@ -272,6 +272,35 @@ test "a repeat that's typed isn't saved for another step that has taken its step
       tab.click("Save the reading")
       expect shown_to(ann, id).steps.all(step => step.repeat is none)
     }
+  })
+}
+
+test "however the steps are renumbered, a typed reading is saved for its own step or for none" {
+  set_time_limit(3m)
+  play(() => {
+    ann = joined("ann")
+    id = walked_out(ann, new_line(), [-10, -20, -30])
+    tab = ann.open_tab("/surveys/{id}")
+    tab.click("Turn back at 6 m")
+
+    // It's for the step that fell by 20, and is typed either after the last save or during it.
+    if each(false, true) { tab.set_network(:late_reply(3s)) }
+    save(tab, "30")
+    tab.type(field, "21")
+
+    // These come so close together that the page may see only what they add up to.
+    ann.send(Server.corrections.change_step(seen_by(ann, id), each(0, 1, 2), :remove))
+    missed: StepChange = :insert_before(Step { out: -7 })
+    if each(none, some(0), some(1)) is some(index) {
+      ann.send(Server.corrections.change_step(seen_by(ann, id), index, missed))
+    }
+
+    for _ in 0..3 {
+      wait(5s)
+      tab.click("Save the reading")
+    }
+
+    expect shown_to(ann, id).steps.all(step => step.back != 21 or step.out == -20)
   })
 }
 
