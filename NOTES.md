@@ -78,7 +78,7 @@ A survey **counts** if it's accepted and not set aside. It **covers** a zone if 
 - If a survey changes during a scientist's review, their next Accept or Send back is stopped once, to tell them so. A correction that they make on that screen, to their own survey, stops nothing.
 - A review begins when their screen first offers Accept. It goes on while they're on a comparison, or on a survey that they opened from it, however they then return. A reload, or any other move, ends it.
 - "For your review" gives the closing error. It's a warning that the heights may have drifted if its size is more than the survey's own tolerance times the square root of its number of steps.
-- If what's asked for changes while a reading is typed and unsaved, that reading has to be typed again. Adding or removing a digit isn't enough.
+- If what's asked for changes while a reading is typed and unsaved, that reading has to be typed again. So does one whose step may have been renumbered. Adding or removing a digit isn't enough.
 - A reading that's begun while another is being saved counts only for the very next step of the same walk, out or back. It has to be typed again if either is a repeat, or if Save was pressed for it too soon. If the save fails, the first reading stays in the field, with its own direction.
 - If a survey's readings change while a correction or a missed step is open, nothing in that dialog can be saved or removed any more. It says why, and has to be cancelled and begun again. If its step has gone, it closes, and a message says why.
 - A chart reads out its figures under the pointer, or by the left and right arrow keys while it has the focus.

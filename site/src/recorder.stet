@@ -5,6 +5,7 @@ import widgets/toasts
 import ../../share/profile { Leg, Slot }
 import ../../src/fieldwork
 import ../../src/surveys { FullSurvey, Version }
+import ./agenda { Place }
 import ./blind
 import ./slope { Direction, Millimeters, SizeInput }
 import ./words
@@ -12,7 +13,7 @@ import ./words
 // Where a reading went, and how many steps the survey then had.
 data Saved { slot: Slot, step_count: Int }
 
-pub view Recorder(survey: FullSurvey, next: Slot?, on.put_off, on.correct: Int) {
+pub view Recorder(survey: FullSurvey, next: Place?, on.put_off, on.correct: Int) {
   // If another device moves the survey on, what was typed here may be for a different step.
   live decision = calls.deciding_on(survey.version)
   var last_saved: Saved? = none
@@ -29,11 +30,11 @@ pub view Recorder(survey: FullSurvey, next: Slot?, on.put_off, on.correct: Int) 
   }
 
   <div class="card stack panel recorder" tabindex="-1">
-    if next is some(slot) {
-      <Prompt survey={survey} slot={slot}/>
+    if next is some(place) {
+      <Prompt survey={survey} slot={place.slot}/>
       <ReadingForm
         survey={survey}
-        slot={slot}
+        place={place}
         seen={@decision.seen}
         on.save={remember(value)}
         on.put_off={on.put_off()}
@@ -88,33 +89,31 @@ view Prompt(survey: FullSurvey, slot: Slot) {
 }
 
 // What's typed while the reading for `saved` is being saved.
-data Ahead { saved: Slot, key_count: Int = 0 }
+data Ahead { saved: Place, key_count: Int = 0 }
 
 fn Ahead.count(edit self, key: Str) {
   if key.char_count() == 1 { @key_count += 1 }
   if key == "Backspace" and @key_count > 0 { @key_count -= 1 }
 }
 
-// The only slot that it can be for, which is the next step of the same walk. If Save was pressed
+// The only place that it can be for, which is the next step of the same walk. If Save was pressed
 // again, the form dropped the keys before that, and the `text` that's left is for some later step.
-fn Ahead.slot_for(self, text: Str) -> Slot? {
+fn Ahead.place_for(self, text: Str) -> Place? {
   if text.char_count() < @key_count { return none }
-  match @saved.leg {
-    :out => Slot { leg: :out, index: @saved.index + 1 }
-    :back => Slot { leg: :back, index: @saved.index - 1 }
-    :repeat => none
-  }
+  Slot { leg, index } = @saved.slot
+  if leg is :repeat { return none }
+  Place { ..@saved, slot: Slot { leg, index: if leg is :out { index + 1 } else { index - 1 } } }
 }
 
-view ReadingForm(survey: FullSurvey, slot: Slot, seen: Seen<Version>, on.save: Slot, on.put_off) {
+view ReadingForm(survey: FullSurvey, place: Place, seen: Seen<Version>, on.save: Slot, on.put_off) {
   // A beach mostly keeps its slope, so a choice lasts for as long as the leg does.
   var chosen = Map<Leg, Direction>()
-  live direction = @chosen.get(slot.leg) else usual_direction(slot.leg)
+  live direction = @chosen.get(place.slot.leg) else usual_direction(place.slot.leg)
 
   // One field serves every slot, to keep a phone's keypad open. So what's typed in it can outlast
   // the slot that it was begun for, as when a correction calls for a repeat.
   var text = ""
-  var typed_for: Slot? = slot
+  var typed_for: Place? = place
   live has_typed = not @text.is_empty()
 
   // The form holds the keys that are pressed during a save, and enters them once the next slot is
@@ -123,7 +122,7 @@ view ReadingForm(survey: FullSurvey, slot: Slot, seen: Seen<Version>, on.save: S
   var ahead: Ahead? = none
 
   fn choose(new_direction: Direction) {
-    @chosen[slot.leg] = new_direction
+    @chosen[place.slot.leg] = new_direction
     @text = slope.without_sign(@text)
     Window.focus("reading")
   }
@@ -147,14 +146,14 @@ view ReadingForm(survey: FullSurvey, slot: Slot, seen: Seen<Version>, on.save: S
 
   fn hear_input(added: Str) {
     if @ahead is some(ahead) {
-      @typed_for = ahead.slot_for(@text)
+      @typed_for = ahead.place_for(@text)
     } else if added == @text and @has_typed {
-      @typed_for = slot  // None of the old text is left.
+      @typed_for = place  // None of the old text is left.
     }
   }
 
   fn save(size: Millimeters) {
-    if @typed_for != slot {
+    if @typed_for != place {
       fail calls.invalid(
         "What's asked for has changed since you typed this. Check the step, and type its reading afresh.",
         field: "size",
@@ -162,15 +161,16 @@ view ReadingForm(survey: FullSurvey, slot: Slot, seen: Seen<Version>, on.save: S
     }
 
     sent = @direction
-    (@is_saving, @ahead) = (true, Ahead { saved: slot })
+    (@is_saving, @ahead) = (true, Ahead { saved: place })
     on_exit(() => @is_saving = false)
-    await Server.fieldwork.record(seen, slot, slope.reading(sent, size)) catch error {
-      if @typed_for == slot { @chosen[slot.leg] = sent }  // It's still there, to be tried again.
+    await Server.fieldwork.record(seen, place.slot, slope.reading(sent, size)) catch error {
+      // It's still there, to be tried again.
+      if @typed_for == place { @chosen[place.slot.leg] = sent }
       fail error
     }
 
     @text = ""
-    on.save(slot)
+    on.save(place.slot)
   }
 
   // These are outside the form, which would drop a choice that's made for the next reading.
@@ -192,7 +192,7 @@ view ReadingForm(survey: FullSurvey, slot: Slot, seen: Seen<Version>, on.save: S
           aria-label="Reading in millimeters"
           required
           text={edit @text}
-          on.sign={@chosen[slot.leg] = value}
+          on.sign={@chosen[place.slot.leg] = value}
           on.keydown={hear_key(event)}
           on.beforeinput={hear_edit()}
           on.paste={hear_edit()}
@@ -205,12 +205,13 @@ view ReadingForm(survey: FullSurvey, slot: Slot, seen: Seen<Version>, on.save: S
   </form>
 
   // These wait while there's a reading to save, since they move on to another slot.
-  if slot.leg is :out and slot.index > 0 {
+  if place.slot.leg is :out and place.slot.index > 0 {
     <button disabled={@has_typed} on.click={await Server.fieldwork.turn_back(seen)}>
-      <Icon name={icons.undo_2}/>"Turn back at {words.distance(survey.setup.spacing, slot.index)}"
+      <Icon name={icons.undo_2}/>
+      "Turn back at {words.distance(survey.setup.spacing, place.slot.index)}"
     </button>
   }
-  if slot.leg is :repeat and survey.wanted.any(other => other.leg is :back) {
+  if place.slot.leg is :repeat and survey.wanted.any(other => other.leg is :back) {
     <button disabled={@has_typed} on.click={on.put_off()}>"Repeat it later"</button>
   }
 }

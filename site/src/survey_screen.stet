@@ -34,7 +34,6 @@ view SurveyScreen(id: Text) at "/surveys/{id}" in Shell {
   live reviewed = reviewing.review_of(@survey)
   live decision = calls.deciding_on(@survey.version)
   live agenda = agenda_of(@survey)
-  live next = @agenda.next?.slot
 
   // The dialog is drawn here, so that it outlasts the button that opened it.
   var correcting: Int? = none
@@ -65,7 +64,7 @@ view SurveyScreen(id: Text) at "/surveys/{id}" in Shell {
     if @is_recording {
       <Recorder
         survey={@survey}
-        next={@next}
+        next={@agenda.next}
         on.put_off={@agenda.put_off_next()}
         on.correct={@correcting = value}
       />
@@ -73,7 +72,7 @@ view SurveyScreen(id: Text) at "/surveys/{id}" in Shell {
     <div class="stack">
       // Here it can't push the next reading's field down a phone's screen.
       if @is_recording { <SameDayNotice others={@others}/> }
-      <ProfileChart survey={@survey} next={if @is_recording { @next } else { none }}/>
+      <ProfileChart survey={@survey} next={if @is_recording { @agenda.next?.slot } else { none }}/>
       <readings.Figures survey={@survey}/>
       <blind.Note survey={@survey}/>
       if not @is_recording and @survey.change is some(change) {
