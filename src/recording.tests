@@ -109,6 +109,15 @@ test "a reading that can't be right is explained, and one that's unsaved stops a
   })
 }
 
+test "on a phone, the reading is in large figures" {
+  play(() => {
+    ann = joined("ann")
+    tab = ann.open_tab("/surveys/{walked_out(ann, new_line(), [])}")
+    tab.resize(360, 800)
+    expect tab.bounding_box(field).height >= 40.0 and not tab.overflows_horizontally(css("html"))
+  })
+}
+
 test "only a sign that's typed by itself changes a reading's direction" {
   play(() => {
     ann = joined("ann")

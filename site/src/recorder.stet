@@ -173,36 +173,38 @@ view ReadingForm(survey: FullSurvey, place: Place, seen: Seen<Version>, on.save:
     on.save(place.slot)
   }
 
-  // These are outside the form, which would drop a choice that's made for the next reading.
-  <DirectionButtons chosen={@direction} on.choose={choose(value)}/>
+  <div class="stack entering">
+    // These are outside the form, which would drop a choice that's made for the next reading.
+    <DirectionButtons chosen={@direction} on.choose={choose(value)}/>
 
-  // allow(unchecked-edit): the field starts blank, and only fills a slot that has no reading.
-  <form
-    on.submit={
-      Window.focus("reading")  // This keeps a phone's keypad open for the next one.
-      await save(form)
-      form.reset()
-    }
-  >
-    <div>
-      <label class="input reading">
-        <SizeInput
-          id="reading"
-          name="size"
-          aria-label="Reading in millimeters"
-          required
-          text={edit @text}
-          on.sign={@chosen[place.slot.leg] = value}
-          on.keydown={hear_key(event)}
-          on.beforeinput={hear_edit()}
-          on.paste={hear_edit()}
-          on.input={hear_input(event.text)}
-        />
-        <span>"mm"</span>
-      </label>
-    </div>
-    <button class="primary">"Save the reading"</button>
-  </form>
+    // allow(unchecked-edit): the field starts blank, and only fills a slot that has no reading.
+    <form
+      on.submit={
+        Window.focus("reading")  // This keeps a phone's keypad open for the next one.
+        await save(form)
+        form.reset()
+      }
+    >
+      <div>
+        <label class="input reading">
+          <SizeInput
+            id="reading"
+            name="size"
+            aria-label="Reading in millimeters"
+            required
+            text={edit @text}
+            on.sign={@chosen[place.slot.leg] = value}
+            on.keydown={hear_key(event)}
+            on.beforeinput={hear_edit()}
+            on.paste={hear_edit()}
+            on.input={hear_input(event.text)}
+          />
+          <span>"mm"</span>
+        </label>
+      </div>
+      <button class="primary">"Save the reading"</button>
+    </form>
+  </div>
 
   // These wait while there's a reading to save, since they move on to another slot.
   if place.slot.leg is :out and place.slot.index > 0 {
