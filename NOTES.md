@@ -80,7 +80,7 @@ A survey **counts** if it's accepted and not set aside. It **covers** a zone if 
 - "For your review" gives the closing error. It's a warning that the heights may have drifted if its size is more than the survey's own tolerance times the square root of its number of steps.
 - If what's asked for changes while a reading is typed and unsaved, that reading has to be typed again. So does one whose step may have been renumbered. Adding or removing a digit isn't enough.
 - A reading that's begun while another is being saved counts only for the very next step of the same walk, out or back. It has to be typed again if either is a repeat, or if Save was pressed for it too soon. If the save fails, the first reading stays in the field, with its own direction.
-- If a survey's readings change while a correction or a missed step is open, nothing in that dialog can be saved or removed any more. It says why, and has to be cancelled and begun again. If its step has gone, it closes, and a message says why.
+- If a survey's readings change while a correction or a missed step is open, nothing in that dialog can be saved or removed any more. It says why, and has to be canceled and begun again. It closes by itself only if there's no longer a step of that number, and nothing was typed.
 - A chart reads out its figures under the pointer, or by the left and right arrow keys while it has the focus.
 
 ### Zones

@@ -247,12 +247,12 @@ test "however the readings change under an open correction, it's never saved, an
     expected = shown_to(ann, id).steps
     for _ in 0..3 {
       wait(6s)
-      if tab.count(css("dialog")) > 0 { send(tab, action) }
+      send(tab, action)
     }
 
     expect shown_to(ann, id).steps == expected
-    expect tab.has_text(css("body"), "has changed since")
-      and tab.has_text(css("body"), "type it again")
+    expect tab.has_text(css("dialog"), "has changed since")
+      and tab.has_text(css("dialog"), "type it again")
   })
 }
 

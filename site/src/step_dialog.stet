@@ -1,7 +1,6 @@
 // Where a volunteer corrects one step, removes it, or puts in one that they missed.
 import calls
 import widgets/dialog
-import widgets/toasts
 import ../../share/profile { Reading, Step }
 import ../../src/corrections { StepChange }
 import ../../src/surveys { FullSurvey }
@@ -13,8 +12,6 @@ import ./words
 data Entry { direction: Direction, size: Millimeters? }
 
 fn Entry.reading(self) -> Reading? { slope.reading(@direction, try @size) }
-
-const outdated = "This survey has changed since you began your correction, so that can't be saved. Find its step afresh, and type it again."
 
 pub view StepDialog(survey: FullSurvey, agenda: agenda_of, index: Int, on.close) {
   live decision = calls.deciding_on(survey.version)
@@ -30,21 +27,19 @@ pub view StepDialog(survey: FullSurvey, agenda: agenda_of, index: Int, on.close)
   var opened_on = survey.steps
   var is_outdated = false
   var is_sending = false
+  var has_typed = false
 
   task notice_change {
     run while survey.steps != @opened_on and not @is_sending
     restart on survey.steps.size
 
     @is_outdated = true
-    if index >= survey.steps.size {
-      toasts.show(outdated, kind: :warning, duration: 0s)
-      on.close()
-    }
+    if index >= survey.steps.size and not @has_typed { on.close() }
   }
 
   fn send(change: StepChange) {
     if @is_outdated {
-      fail calls.invalid("Nothing was saved. Press Cancel, and start again.")
+      fail calls.invalid("This survey has changed since you began, so nothing was saved.")
     }
 
     @is_sending = true
@@ -69,14 +64,18 @@ pub view StepDialog(survey: FullSurvey, agenda: agenda_of, index: Int, on.close)
 
   <dialog.Dialog aria-label={@title} on.close={on.close()}>
     // allow(unchecked-edit): it sends the version that it showed, so it can't undo a later change.
-    <form key={@is_inserting} on.submit={await save(form)}>
+    <form key={@is_inserting} on.input={@has_typed = true} on.submit={await save(form)}>
       <hgroup>
         <h2>{@title}</h2>
         <p>
           "From {words.distance(survey.setup.spacing, index)} to {words.distance(survey.setup.spacing, index + 1)}"
         </p>
       </hgroup>
-      if @is_outdated { <p class="alert warning" role="alert">{outdated}</p> }
+      if @is_outdated {
+        <p class="alert warning" role="alert">
+          "This survey's readings have changed, so this can't be saved. Press Cancel, find the step afresh, and type it again."
+        </p>
+      }
       <EntryFields name="out" label="Out" toward="sea" saved={@shown?.out} usual={:fall}/>
       <EntryFields name="back" label="Back" toward="marker" saved={@shown?.back} usual={:rise}/>
       <EntryFields name="repeat" label="Repeat" toward="sea" saved={@shown?.repeat} usual={:fall}/>
