@@ -63,8 +63,9 @@ For what the server sends:
 - Only a scientist can set someone else's name, or the count of how often an account has been enabled.
 
 ## What's only tested
-- Everything on the page: each figure, table, chart and download, and what's hidden on the walk back. So is sending the version of a survey that the person saw, and stopping a scientist's decision when the survey has changed on their screen.
-- That the page sends a reading as it was typed, and for the step that it was typed for. REVIEWS.md has two cases in which it doesn't.
+- Everything on the page: each figure, table, chart and download, and what's hidden on the walk back. So is sending the version of a survey that the person saw, and stopping a scientist's decision when the survey has changed during their review, even while they were on a comparison.
+- That the page sends a reading for the step, the walk and the direction that it was entered for, or not at all. That covers signs, readings that are typed ahead, and corrections that are open while the readings change.
+- Which reading the panel asks for next, and that a repeat which is put off stays with its step.
 - The page also picks the pair that "Compare surveys" offers, finds each zone's latest date and counts the surveys that were too short for it, so those are only tested.
 - That a form asks for the notice of the date that's typed, and leaves out its own survey. That the review judges the closing error by the survey's own tolerance. That neither stops anyone on the page.
 - How the sand divides into stretches, and the mark on a repeat that matches neither reading.
@@ -81,13 +82,14 @@ To run it all: `stet prove --thorough`, and then `stet test --thorough --scripts
 ## Finding your way
 - share/ has the arithmetic, which the server and the page both use. Start with profile.stet and sand.stet.
 - src/ is the server. state.stet has the tables and their rules, access.stet says who may do what, and survey.stet is a survey's life. privacy.stet and never_made.stet are only proofs. The .tests files include the scenes, which drive the page.
-- site/src/ is the page, which starts in app.stet.
+- site/src/ is the page, which starts in app.stet. agenda.stet picks the next reading, slope.stet has the field that every reading is typed in, and reviewing.stet keeps what a scientist has seen.
 
 The page uses Stet's look, data tables, dialogs, toasts, icons and avatars. The charts are drawn by hand, since there's no part for them. These parts were left:
 - extra/data_table for the printed field sheet, which is blank paper with nothing to sort or page.
 - Its grid for corrections, since that edits a signed number, and a phone's keypad has no minus sign.
 - extra/zoomable for the charts, since it would scale their labels too, and take the drags that read out heights.
 - widgets/tooltips for those readouts, which follow the pointer along a line and don't belong to one element.
+- calls.deciding_on for Accept and Send back, since it forgets a change when its screen is left, as for a comparison.
 - dialog.confirm for the question on People, since it drops a question whose button has gone. That one is drawn as a dialog.AlertDialog.
 - widgets/combobox for choosing two surveys, since one line's are few enough for a plain select.
 - widgets/tabs for choosing a zone's trend, since seven names don't fit beside each other in that card. It's a plain select too.
