@@ -301,7 +301,7 @@ fn expect_told(happenings: [Happening]) {
   (ann, (sue, _)) = (joined("ann"), invited("sue", :scientist))
   id = july(ann)
   office = sue.open_tab("/surveys/{id}")
-  var is_untold = false, is_comparing = false
+  var is_untold = false, is_comparing = false, is_reviewing = true
   for index, happening in happenings + [:see_readings, :accept, :accept] {
     match happening {
       :correction => correct(ann, id, 0, Step { out: index, back: -index })
@@ -325,10 +325,13 @@ fn expect_told(happenings: [Happening]) {
       else => continue
     }
 
-    if happening is :correction | :rework { is_untold = true }
+    if happening is :correction | :rework { is_untold = is_reviewing }
     if happening is :accept | :send_back | :reload | :open_from_log { is_untold = false }
     if happening is :compare { is_comparing = true }
     if happening is :back | :see_readings | :open_from_log { is_comparing = false }
+
+    // After a reload on the comparison, a new review only begins when the survey is opened.
+    is_reviewing = not is_comparing or (is_reviewing and happening is not :reload)
     wait(2s)
   }
 }
@@ -352,6 +355,7 @@ test "a change before, during or after Compare stops one decision, unless the re
     [:compare, :correction, way_back, :accept, :compare, :correction, way_back],
     [:compare, :correction, :look_at_june, way_back],
     [:compare, :correction, :reload, way_back],
+    [:compare, :reload, :correction, way_back],
     [:compare, :correction, way_back, :reload],
     [:compare, :correction, :open_from_log],
   )
