@@ -4,8 +4,8 @@ import ../share/profile { Step }
 import ./account { joined, signed_in }
 import ./main { play }
 import ./north { five_surveys, North }
+import ./screens { drawn, figures, point_across, table_rows }
 import ./shore { accepted, correct, handed_in, new_line, new_zone, walked_out }
-import ./surveys { drawn, figures, point_across, table_rows }
 
 with scenarios, test_tabs
 

@@ -3,10 +3,9 @@ import test_tabs { BrowserTab, css }
 import server/scenarios { TestClient, becomes_true, wait }
 import ./account { joined, signed_in }
 import ./main { play }
-import ./recording { save }
+import ./screens { heights, insert_before, remove, save, table_rows }
 import ./shore { correct, enter, handed_in, new_line, seen_by, shown_to, walked_out }
 import ./survey { day }
-import ./surveys { table_rows }
 
 with scenarios
 
@@ -19,7 +18,7 @@ test "a correction moves every height beyond it, and the survey stays handed in"
     expect tab.value("Back: rise or fall") == "rise" and tab.value("Repeat in millimeters") == ""
     tab.type("Out in millimeters", "310")
     tab.click("Save")
-    expect tab.texts(css(".readings b")) == ["+100", "−210", "−260"]
+    expect heights(tab) == ["+100", "−210", "−260"]
     expect tab.is_visible("Awaiting review") and not tab.is_visible("Save")
   })
 }
@@ -65,9 +64,9 @@ test "the reading that was just saved can be corrected on the spot" with test_ta
     tab.type("Out: rise or fall", "rise")
     tab.click("Save")
     expect tab.is_visible("Saved a rise of 55 mm for step 2.")
-    expect tab.texts(css(".readings b")) == ["−10", "+45"]
+    expect heights(tab) == ["−10", "+45"]
     save(tab, "5")
-    expect tab.texts(css(".readings b")) == ["−10", "+45", "+40"]
+    expect heights(tab) == ["−10", "+45", "+40"]
   })
 }
 
@@ -76,10 +75,7 @@ test "putting in a missed step doesn't make another look like the one just saved
     ann = joined("ann")
     tab = ann.open_tab("/surveys/{walked_out(ann, new_line(), [-10])}")
     save(tab, "55")
-    tab.click("Correct step 1")
-    tab.click("Insert a step before it")
-    tab.type("Out in millimeters", "7")
-    tab.click("Save")
+    insert_before(tab, 1, "7")
     expect not tab.is_visible("Saved a fall of 10 mm for step 2.")
     save(tab, "60")
     expect tab.is_visible("Saved a fall of 60 mm for step 4.")
@@ -116,7 +112,7 @@ test "a dialog that closed when its step was removed doesn't open on a later one
     expect becomes_true(2s, () => tab.count(css("dialog")) == 0)
     enter(ann, id, [-60])
     wait(2s)
-    expect tab.texts(css(".readings b")) == ["−10", "−70"] and tab.count(css("dialog")) == 0
+    expect heights(tab) == ["−10", "−70"] and tab.count(css("dialog")) == 0
   })
 }
 
@@ -129,9 +125,7 @@ test "a volunteer puts in a step that they missed, and removes another" with tes
     expect tab.value("Back in millimeters") == ""
     tab.type("Out in millimeters", "7")
     tab.click("Save")
-    tab.click("Correct step 1")
-    tab.click("Remove this step")
-    tab.click("Remove it")
+    remove(tab, 1)
     expect table_rows(tab, ".readings") == [
       "1 | 2 | Hidden |  |  |  | Hidden | Not walked back | ",
       "2 | 4 | −300 | +300 | 0 |  | −307 | Agrees | ",
@@ -177,7 +171,7 @@ test "a correction whose step has moved isn't saved by a second press either" wi
     tab.click("Correct step 1")
     tab.type("Out in millimeters", "205")
     tab.click("Save")
-    expect tab.texts(css(".readings b")) == ["−205", "+95"]
+    expect heights(tab) == ["−205", "+95"]
   })
 }
 

@@ -2,14 +2,15 @@ import test_tabs { BrowserTab, css }
 import server/scenarios { TestClient }
 import ./account { joined, signed_in }
 import ./main { play }
+import ./screens { downloaded_rows, drawn, point_across, table_rows }
 import ./shore { accepted, handed_in, new_line, shown_to }
 import ./survey { day }
-import ./surveys { downloaded_rows, drawn, point_across, table_rows }
+import ./surveys
 
 with scenarios, test_tabs
 
 // Returns a line of 2 m steps. Its surveys are saved out of order, and one isn't accepted.
-pub fn surveyed_line(ann: TestClient) -> Text {
+fn surveyed_line(ann: TestClient) -> Text {
   north = new_line()
   _ = accepted(ann, north, [-400, -100, -100], on: "2027-02-10")     // 0, −400, −500, −600
   _ = accepted(ann, north, [-100, -100], on: "2027-01-01")           // 0, −100, −200

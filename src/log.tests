@@ -2,8 +2,8 @@ import test_tabs { css }
 import server/scenarios { becomes_true }
 import ./account { joined, signed_in }
 import ./main { play }
+import ./screens { table_rows }
 import ./shore { accepted, handed_in, new_line, walked_out }
-import ./surveys { table_rows }
 
 with scenarios, test_tabs
 

@@ -5,7 +5,7 @@ import ../share/profile { Step }
 import ./account { joined }
 import ./corrections { StepChange }
 import ./main { play }
-import ./recording { prompt, save }
+import ./screens { insert_before, prompt, remove, save }
 import ./shore { new_line, seen_by, walked_out }
 
 with scenarios, test_tabs
@@ -17,20 +17,6 @@ fn with_step_4_put_off() -> BrowserTab {
   save(tab, "100")
   tab.click("Repeat it later")
   tab
-}
-
-fn insert_before(tab: BrowserTab, number: Int, out: Str, back: Str = "") {
-  tab.click("Correct step {number}")
-  tab.click("Insert a step before it")
-  tab.type("Out in millimeters", out)
-  tab.type("Back in millimeters", back)
-  tab.click("Save")
-}
-
-fn remove(tab: BrowserTab, number: Int) {
-  tab.click("Correct step {number}")
-  tab.click("Remove this step")
-  tab.click("Remove it")
 }
 
 test "a repeat stays put off when a step is put in before it, and the new step's is asked for" {

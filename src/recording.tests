@@ -5,18 +5,10 @@ import ../share/profile { Step }
 import ./account { joined, signed_in }
 import ./corrections { StepChange }
 import ./main { play }
+import ./screens { insert_before, prompt, reading_field, remove, save }
 import ./shore { enter, new_line, seen_by, set_tolerance, shown_to, walked_out }
 
 with scenarios, test_tabs
-
-const field = "Reading in millimeters"
-
-pub fn save(tab: BrowserTab, size: Str) {
-  tab.type(field, size)
-  tab.click("Save the reading")
-}
-
-pub fn prompt(tab: BrowserTab) -> List<Text> { tab.texts(css(".prompt .eyebrow, .prompt h2")) }
 
 test "a volunteer walks out and back, repeats a step, and hands the survey in" {
   play(() => {
@@ -33,7 +25,7 @@ test "a volunteer walks out and back, repeats a step, and hands the survey in" {
     tab.click("Fall")
     save(tab, "300")
     save(tab, "75")
-    expect tab.is_visible("Saved a fall of 75 mm for step 3.") and tab.is_focused(field)
+    expect tab.is_visible("Saved a fall of 75 mm for step 3.") and tab.is_focused(reading_field)
     tab.click("Turn back at 4.5 m")
     expect prompt(tab) == ["Walking back · step 3", "From 4.5 m to 3 m"]
 
@@ -114,7 +106,8 @@ test "on a phone, the reading is in large figures" {
     ann = joined("ann")
     tab = ann.open_tab("/surveys/{walked_out(ann, new_line(), [])}")
     tab.resize(360, 800)
-    expect tab.bounding_box(field).height >= 40.0 and not tab.overflows_horizontally(css("html"))
+    expect tab.bounding_box(reading_field).height >= 40.0
+      and not tab.overflows_horizontally(css("html"))
   })
 }
 
@@ -126,7 +119,7 @@ test "only a sign that's typed by itself changes a reading's direction" {
     (chosen, sign, held) =
       (each("Rise", "Fall"), each("+", "-"), each("", "ctrl+", "meta+", "alt+"))
     tab.click(chosen)
-    tab.press_in(field, "{held}{sign}")
+    tab.press_in(reading_field, "{held}{sign}")
     save(tab, "40")
     is_rise = if held.is_empty() { sign == "+" } else { chosen == "Rise" }
     expect shown_to(ann, id).steps == [Step { out: if is_rise { 40 } else { -40 } }]
@@ -142,7 +135,7 @@ test "a reading is saved once, whatever the network does" {
     save(tab, "55")
     wait(45s)
     expect shown_to(ann, id).steps == [Step { out: -10 }, Step { out: -55 }]
-    expect tab.value(field) == "" and prompt(tab)[0] == "Walking out · step 3"
+    expect tab.value(reading_field) == "" and prompt(tab)[0] == "Walking out · step 3"
     tab.set_network(:ok)
     save(tab, "60")
     expect shown_to(ann, id).steps.map(step => step.out) == [-10, -55, -60]
@@ -157,7 +150,7 @@ test "a reading that's typed with no signal stays, and is saved when that's back
     tab.set_network(:offline)
     save(tab, "55")
     wait(2m)
-    expect tab.value(field) == "55" and shown_to(ann, id).steps.size == 1
+    expect tab.value(reading_field) == "55" and shown_to(ann, id).steps.size == 1
     tab.set_network(:ok)
     tab.click("Save the reading")
     expect shown_to(ann, id).steps == [Step { out: -10 }, Step { out: -55 }]
@@ -169,7 +162,7 @@ test "a reading doesn't slip to the next step when another device has saved this
     ann = joined("ann")
     id = walked_out(ann, new_line(), [-10])
     tab = ann.open_tab("/surveys/{id}")
-    tab.type(field, "55")
+    tab.type(reading_field, "55")
     enter(ann, id, [-54])
     expect becomes_true(2s, () => prompt(tab)[0] == "Walking out · step 3")
     wait(1s)
@@ -185,12 +178,13 @@ test "a reading that's typed for the way back doesn't become a new step at the s
     id = walked_out(ann, new_line(), [-10])
     tab = ann.open_tab("/surveys/{id}")
     tab.click("Turn back at 2 m")
-    tab.type(field, "12")
+    tab.type(reading_field, "12")
     tab.click("Add steps at the sea end")
     tab.click("Save the reading")
     expect shown_to(ann, id).steps == [Step { out: -10 }]
 
-    expect tab.has_text(css(".field-error"), "type its reading afresh") and tab.value(field) == "12"
+    expect tab.has_text(css(".field-error"), "type its reading afresh")
+      and tab.value(reading_field) == "12"
     save(tab, "25")
     expect shown_to(ann, id).steps == [Step { out: -10 }, Step { out: -25 }]
   })
@@ -215,7 +209,7 @@ test "whatever interrupts it, a reading is saved for the step that it was typed 
     tab = ann.open_tab("/surveys/{id}")
     tab.click("Turn back at 8 m")
     save(tab, "40")
-    tab.type(field, "31")
+    tab.type(reading_field, "31")
 
     interruption = Interruption.all[each(0..Interruption.all.size)]
     match interruption {
@@ -225,17 +219,8 @@ test "whatever interrupts it, a reading is saved for the step that it was typed 
         tab.type("Back in millimeters", if interruption is :correct_slightly { "41" } else { "90" })
         tab.click("Save")
       }
-      :insert_step => {
-        tab.click("Correct step 1")
-        tab.click("Insert a step before it")
-        tab.type("Out in millimeters", "7")
-        tab.click("Save")
-      }
-      :remove_step => {
-        tab.click("Correct step 1")
-        tab.click("Remove this step")
-        tab.click("Remove it")
-      }
+      :insert_step => insert_before(tab, 1, "7")
+      :remove_step => remove(tab, 1)
       :change_notes => {
         tab.click("Date and notes")
         tab.type("Notes", "Fog")
@@ -273,7 +258,7 @@ test "a repeat that's typed isn't saved for another step that has taken its step
     save(tab, "300")
     tab.click("Repeat it later")
     save(tab, "200")
-    tab.type(field, "21")
+    tab.type(reading_field, "21")
     ann.send(Server.corrections.change_step(seen_by(ann, id), 0, :remove))
     for _ in 0..3 {
       wait(2s)
@@ -295,7 +280,7 @@ test "however the steps are renumbered, a typed reading is saved for its own ste
     // It's for the step that fell by 20, and is typed either after the last save or during it.
     if each(false, true) { tab.set_network(:late_reply(3s)) }
     save(tab, "30")
-    tab.type(field, "21")
+    tab.type(reading_field, "21")
 
     // These come so close together that the page may see only what they add up to.
     ann.send(Server.corrections.change_step(seen_by(ann, id), each(0, 1, 2), :remove))

@@ -7,7 +7,7 @@ import ./corrections { every_correction, redating }
 import ./fieldwork
 import ./main { play }
 import ./people { invited }
-import ./recording { save }
+import ./screens { heights, save }
 import ./shore {
   accepted, correct, enter, handed_in, new_line, seen_by, set_tolerance, shown_to, walked_out,
 }
@@ -33,7 +33,7 @@ test "a scientist accepts a survey, which everyone can then see" with test_tabs 
     expect becomes_true(2s, () => anns.is_visible("Accepted by sue on Mar 1, 2027."))
     expect not anns.is_visible("Correct step 1") and not office.is_visible("Accept")
     bos.reload()
-    expect bos.texts(css(".readings b")) == ["+100", "−200"]
+    expect heights(bos) == ["+100", "−200"]
   })
 }
 
@@ -71,7 +71,7 @@ test "a survey whose steps all agree is warned of if it closes far off, and can 
     office.click("Accept")
     office.click("Accept it")
     expect shown_to(ann, id).progress is :accepted
-    expect office.texts(css(".readings b")).last() == "−2,670"
+    expect heights(office).last() == "−2,670"
   })
 }
 

@@ -5,6 +5,7 @@ import server/scenarios { TestClient, becomes_true, wait }
 import ./account { joined, rename_to, signed_in }
 import ./fieldwork
 import ./main { play }
+import ./screens { reading_field }
 import ./shore {
   accept, accepted, bring_back, enter, handed_in, new_line, set_aside, shown_to, walked_out,
 }
@@ -254,12 +255,12 @@ test "on a phone the notice fits, leaves the reading's field where it was, and c
     (ann, bo, north) = (joined("ann"), joined("bo"), new_line())
     tab = bo.open_tab("/surveys/{walked_out(bo, north, [-90], on: july)}", browser: "bo")
     tab.resize(360, 800)
-    field = tab.bounding_box("Reading in millimeters")
+    field = tab.bounding_box(reading_field)
 
     rename_to(ann, "W".repeat(100))
     for _ in 0..6 { _ = accepted(ann, north, [-90], on: july) }
     expect becomes_true(2s, () => tab.is_visible("There is 1 more."))
-    expect tab.bounding_box("Reading in millimeters") == field
+    expect tab.bounding_box(reading_field) == field
     expect not tab.overflows_horizontally(css("html"))
 
     office = signed_in("admin").open_tab("/surveys/{handed_in(bo, north, [-90], on: july)}")

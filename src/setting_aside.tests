@@ -11,9 +11,10 @@ import ./main { play }
 import ./north { five_surveys, North }
 import ./people { DisabledAccount, invited }
 import ./review
+import ./screens { downloaded_rows, figures, table_rows }
 import ./shore { accepted, bring_back, handed_in, new_line, seen_by, set_aside, shown_to }
 import ./survey { day }
-import ./surveys { downloaded_rows, figures, FullSurvey, table_rows }
+import ./surveys { FullSurvey }
 
 with scenarios
 

@@ -1,5 +1,6 @@
-// What the scenes share. These call the server as the page would, to get a survey to where a test
-// begins.
+// What the scenes share for calling the server as the page would, to get a survey to where a test
+// begins. Those that work the page are in screens.tests, and the people come from account.tests and
+// people.tests.
 import calls { Edit, Seen }
 import server/scenarios { TestClient }
 import ../share/profile { Reading, Step }

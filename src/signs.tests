@@ -4,11 +4,10 @@ import server/scenarios { TestClient }
 import ../share/profile { Reading, Step }
 import ./account { joined }
 import ./main { play }
+import ./screens { heights, insert_before, reading_field }
 import ./shore { handed_in, new_line, shown_to, walked_out }
 
 with scenarios, test_tabs
-
-fn heights(tab: BrowserTab) -> List<Text> { tab.texts(css(".readings b")) }
 
 test "a correction that's typed with a sign is saved with that sign" {
   play(() => {
@@ -32,10 +31,7 @@ test "a correction that's typed with a sign is saved with that sign" {
     tab.type("Repeat in millimeters", "+32")
     tab.type("Back in millimeters", "-7")
     tab.click("Save")
-    tab.click("Correct step 2")
-    tab.click("Insert a step before it")
-    tab.type("Out in millimeters", "+40")
-    tab.click("Save")
+    insert_before(tab, 2, "+40")
     expect shown_to(ann, id).steps[1..3]
       == [Step { out: 40 }, Step { out: -8, back: -7, repeat: 32 }]
   })
@@ -48,11 +44,11 @@ test "a reading that's pasted into the panel has its own sign, unless a directio
     tab = ann.open_tab("/surveys/{id}")
     for (chosen, text) in [("Fall", "+40"), ("Rise", "-40"), ("Rise", "−40"), ("Rise", "40")] {
       tab.click(chosen)
-      tab.paste("Reading in millimeters", text)
+      tab.paste(reading_field, text)
       tab.click("Save the reading")
     }
 
-    tab.paste("Reading in millimeters", "+40")
+    tab.paste(reading_field, "+40")
     tab.click("Fall")
     tab.click("Save the reading")
     expect shown_to(ann, id).steps.map(step => step.out) == [40, -40, -40, 40, -40]
@@ -177,8 +173,7 @@ test "a reload doesn't bring a reading back with another direction" {
     if sign.is_empty() {
       expect at.save() == steps_with(:panel, -40)
     } else {
-      expect at.tab.value("Reading in millimeters") == ""
-        and at.tab.has_text(css("body"), "You had typed")
+      expect at.tab.value(reading_field) == "" and at.tab.has_text(css("body"), "You had typed")
     }
   })
 }

@@ -1,5 +1,4 @@
 // What a survey's screen shows.
-import csv
 import test_tabs { BrowserTab, css }
 import server/scenarios { TestClient, wait }
 import ./account { joined, rename_to, signed_in }
@@ -7,6 +6,7 @@ import ./fieldwork
 import ./main { play }
 import ./people { invited }
 import ./review
+import ./screens { downloaded_rows, drawn, figures, point_across, table_rows }
 import ./shore { accepted, correct, enter, handed_in, new_line, seen_by, walked_out }
 
 with scenarios, test_tabs
@@ -18,8 +18,6 @@ fn half_checked(ann: TestClient) -> Text {
   enter(ann, id, [105, 210, -200, 279])
   id
 }
-
-pub fn drawn(tab: BrowserTab, shape: Str) -> Text? { tab.attribute(css(shape), "points") }
 
 test "the profile is drawn from the outward readings and the repeats" {
   play(() => {
@@ -40,11 +38,6 @@ test "the profile is drawn from the outward readings and the repeats" {
   })
 }
 
-pub fn point_across(tab: BrowserTab, chart: Str, fraction: F64) {
-  area = css("{chart} .plot-area")
-  tab.point_at(area, tab.bounding_box(area).width * fraction, 20.0)
-}
-
 test "pointing at the profile reads out the nearest pole" {
   play(() => {
     ann = joined("ann")
@@ -52,15 +45,6 @@ test "pointing at the profile reads out the nearest pole" {
     point_across(tab, ".chart", 0.7)
     expect tab.texts(css(".readout > *")) == ["7.5 m out", "−400 mm"]
   })
-}
-
-pub fn figures(tab: BrowserTab) -> List<Text> { tab.texts(css(".stats dd")) }
-
-// The text of each cell of a table, by row.
-pub fn table_rows(tab: BrowserTab, table: Str) -> List<Text> {
-  (cells, row_count) =
-    (tab.texts(css("{table} tbody td")), tab.count(css("{table} tbody tr:has(td)")))
-  cells.chunks(cells.size / row_count).map(row => row.join(" | "))
 }
 
 test "the table has each reading, how far apart they are, and the height that they lead to" {
@@ -125,12 +109,6 @@ test "at any width, just the steps that need another look say so, and only once"
     expect not tab.overflows_horizontally(css("html"))
     expect not tab.overflows_horizontally(css(".readings"))
   })
-}
-
-// The rows of the last file that was downloaded, without the ids in them.
-pub fn downloaded_rows(tab: BrowserTab) -> List<Text> {
-  text = (tab.downloads().last() else panic("nothing was downloaded")).text()
-  csv.rows(text, ',').map(cells => (cells[..5] + cells[6..]).join(","))
 }
 
 test "a survey downloads with a row for each pole, in plain numbers" {

@@ -4,24 +4,21 @@ import server/scenarios { TestClient, becomes_true, wait }
 import ../share/profile { Step }
 import ./account { joined }
 import ./main { play }
-import ./recording { prompt, save }
+import ./screens { figures, prompt, reading_field, save }
 import ./shore { correct, new_line, shown_to, walked_out }
-import ./surveys { figures }
 
 with scenarios, test_tabs
-
-const field = "Reading in millimeters"
 
 // Enters a reading whose reply comes 3 seconds late.
 fn save_slowly(tab: BrowserTab, size: Str) {
   tab.set_network(:late_reply(3s))
-  tab.type(field, size)
+  tab.type(reading_field, size)
   tab.press("enter")
 }
 
 // Adds to what's in the field.
 fn press_keys(tab: BrowserTab, keys: Str) {
-  for key in keys.chars { tab.press_in(field, "{key}") }
+  for key in keys.chars { tab.press_in(reading_field, "{key}") }
 }
 
 test "a reading that's typed ahead doesn't become the last one's repeat" {
@@ -147,7 +144,7 @@ test "a reading that's typed ahead doesn't take the place of one that the form d
     if each(true, false) { tab.press("enter") } else { tab.click("Save the reading") }
     press_keys(tab, each("300", ""))
     wait(5s)
-    tab.press_in(field, "enter")
+    tab.press_in(reading_field, "enter")
     expect shown_to(ann, id).steps == [Step { out: -100 }]
     expect tab.has_text(css("body"), "didn't take what you typed: “200”")
 
@@ -171,7 +168,7 @@ test "if a save fails, what was begun meanwhile doesn't change that reading" {
       "press" => tab.click("Rise")
       else => {
         tab.press("ctrl+a")
-        tab.paste(field, "+200")
+        tab.paste(reading_field, "+200")
       }
     }
 

@@ -7,14 +7,13 @@ import ./account { joined, signed_in }
 import ./fieldwork
 import ./main { play }
 import ./people { invited }
-import ./recording { save }
+import ./screens { downloaded_rows, drawn, figures, save, table_rows }
 import ./shore { correct, new_line, seen_by, walked_out }
-import ./surveys { downloaded_rows, drawn, figures, table_rows }
 
 with scenarios, test_tabs
 
 const outward: List<Reading> = [115, 82, -240, -600, -400]
-const heights: List<Text> = ["+115", "+197", "−43", "−643", "−1,043"]
+const pole_heights: List<Text> = ["+115", "+197", "−43", "−643", "−1,043"]
 
 const note =
   "Each step's figures are hidden until you've walked it back, so they can't sway your check."
@@ -40,7 +39,7 @@ fn expect_hidden(tab: BrowserTab, count: Int) {
       == if index < count {
         ("Hidden", "Hidden", "Hidden")
       } else {
-        (units.signed_millimeters(outward[index]), heights[index], "{heights[index]} mm")
+        (units.signed_millimeters(outward[index]), pole_heights[index], "{pole_heights[index]} mm")
       }
   }
 

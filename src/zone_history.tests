@@ -6,9 +6,9 @@ import ../share/profile { Step }
 import ./account { joined, signed_in }
 import ./main { play }
 import ./north { five_surveys, North, up_to_september, zoned_line }
+import ./screens { drawn, table_rows }
 import ./shore { accepted, new_line, new_zone, set_aside }
 import ./survey { day, Details, Survey }
-import ./surveys { drawn, table_rows }
 import ./zones
 
 // Each zone's figures, in thousandths of a m³/m.
