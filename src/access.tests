@@ -9,16 +9,16 @@ import ./people { invited }
 import ./reset
 import ./review
 import ./shore {
-  accepted, bring_back, enter, handed_in, new_line, new_zone, seen_by, set_aside, walked_out,
+  accepted, bring_back, day, enter, handed_in, new_line, new_zone, redating, seen_by, set_aside,
+  walked_out,
 }
 import ./comparing
-import ./corrections { redating }
 import ./fieldwork
 import ./history
 import ./lines
 import ./same_day
-import ./survey { day }
 import ./zones
+import ./corrections
 
 // This fails if a user can see or change what's another's, or use what's only for staff. It finds
 // each export by itself. What the app is meant to share is listed here.

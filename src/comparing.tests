@@ -11,7 +11,7 @@ with scenarios, test_tabs
 
 // The heights are 0, −100, −300 and −600 mm in January. In February they're 0, −400, −200, −500
 // and −1,000. February's is saved first, so that only their dates put them in order.
-fn two_surveys(ann: TestClient, north: Str) -> (Text, Text) {
+fn january_and_february(ann: TestClient, north: Str) -> (Text, Text) {
   february = accepted(ann, north, [-400, 200, -300, -500], on: "2027-02-10")
   (accepted(ann, north, [-100, -200, -300], on: "2027-01-05"), february)
 }
@@ -22,7 +22,7 @@ fn comparing(person: TestClient, first: Str, second: Str) -> BrowserTab {
 
 test "a comparison runs forward in time, over the ground that both covered" {
   play(() => {
-    (january, february) = two_surveys(joined("ann"), new_line(spacing: 4))
+    (january, february) = january_and_february(joined("ann"), new_line(spacing: 4))
     (first, second) = each((copy january, copy february), (copy february, copy january))
     tab = comparing(signed_in("admin"), first, second)
     expect tab.is_visible("From Jan 5, 2027 to Feb 10, 2027") and tab.count(css(".alert")) == 0
@@ -44,7 +44,7 @@ test "a comparison runs forward in time, over the ground that both covered" {
 
 test "the chart colors just the sand between the profiles, and shades the rest" {
   play(() => {
-    (january, february) = two_surveys(joined("ann"), new_line(spacing: 4))
+    (january, february) = january_and_february(joined("ann"), new_line(spacing: 4))
     tab = comparing(signed_in("admin"), january, february)
     (chart, floor) = (".chart > .plot", "75.00,60.00 50.00,30.00 43.75,25.00 25.00,40.00 0.00,0.00")
     expect drawn(tab, "polyline.earlier") == "0.00,0.00 25.00,10.00 50.00,30.00 75.00,60.00"
@@ -65,7 +65,7 @@ test "the chart colors just the sand between the profiles, and shades the rest" 
 test "a scientist can choose any two, and is told when one isn't accepted" {
   play(() => {
     (ann, north) = (joined("ann"), new_line(spacing: 4))
-    (january, february) = two_surveys(ann, north)
+    (january, february) = january_and_february(ann, north)
     (march, empty) = (handed_in(ann, north, [100]), walked_out(ann, north, [], on: "2027-02-28"))
     tab = comparing(signed_in("admin"), january, february)
     tab.type("With", march)
@@ -80,7 +80,7 @@ test "a scientist can choose any two, and is told when one isn't accepted" {
 test "surveys of different lines, or that the user can't see, aren't compared" {
   play(() => {
     (ann, bo, north) = (joined("ann"), joined("bo"), new_line())
-    (january, february) = two_surveys(ann, north)
+    (january, february) = january_and_february(ann, north)
     (elsewhere, waiting) = (accepted(ann, new_line("Pier"), [-1]), handed_in(ann, north, [-1]))
     expect bo.send(Server.comparing.pair(january, elsewhere)) fails e
       and e.message.contains("different lines")
@@ -149,7 +149,7 @@ test "a comparison gives each zone's sand, if both surveys cover the zone" {
 test "the zones are marked over their own ground, as far as the chart goes" {
   play(() => {
     (ann, pier) = (joined("ann"), new_line(spacing: 4))
-    (january, february) = two_surveys(ann, pier)
+    (january, february) = january_and_february(ann, pier)
     _ = new_zone(pier, "Berm", 4, 12)
     _ = new_zone(pier, "W".repeat(30), 12, 40)
     _ = new_zone(pier, "Bar", 16, 40)

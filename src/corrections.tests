@@ -1,11 +1,11 @@
-import calls { ExportCall }
 import test_tabs { BrowserTab, css }
 import server/scenarios { TestClient, becomes_true, wait }
 import ./account { joined, signed_in }
 import ./main { play }
 import ./screens { heights, insert_before, remove, save, table_rows }
-import ./shore { correct, enter, handed_in, new_line, seen_by, shown_to, walked_out }
-import ./survey { day }
+import ./shore {
+  correct, enter, every_correction, handed_in, new_line, redating, seen_by, shown_to, walked_out,
+}
 
 with scenarios
 
@@ -305,22 +305,6 @@ test "a volunteer changes the date and the notes, and then discards the survey" 
     expect tab.address().starts_with("/lines/")
     expect ann.send(Server.surveys.one(id)) fails e and e.kind is :not_found
   })
-}
-
-// Each way to correct a survey that has a step, as its volunteer sees it now.
-pub fn every_correction(volunteer: TestClient, id: Str) -> List<ExportCall<()>> {
-  (seen, step) = (seen_by(volunteer, id), Step { out: 1, back: -1 })
-  [
-    Server.corrections.change_step(seen, 0, :replace(step)),
-    Server.corrections.change_step(seen, 0, :insert_before(step)),
-    Server.corrections.change_step(seen, 0, :remove),
-    Server.corrections.discard(seen),
-  ]
-}
-
-pub fn redating(volunteer: TestClient, id: Str) -> ExportCall<Details> {
-  change = Edit.of(shown_to(volunteer, id).details, Details { day: day("2020-01-01") })
-  Server.corrections.change_details(id, change)
 }
 
 test "nobody else can correct a survey, not even a scientist" with test_tabs {

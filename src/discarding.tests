@@ -16,7 +16,7 @@ with scenarios
 
 // Sue is a scientist. Bo has three surveys that aren't accepted, and one of those is all that Pier
 // has.
-data Beach {
+data Backlog {
   sue: TestClient,
   ann: TestClient,
   bos_id: Text,
@@ -26,14 +26,14 @@ data Beach {
   anns: Text,
 }
 
-fn beach() -> Beach {
+fn backlog() -> Backlog {
   ((sue, _), (bo, bos_id), ann) = (invited("sue", :scientist), invited("bo"), joined("ann"))
   (north, pier) = (new_line(), new_line("Pier"))
   _ = walked_out(bo, pier, [])
   sue.send(Server.review.send_back(seen_by(sue, handed_in(bo, north, [-10])), "Check this."))
   (bos_waiting, bos_accepted) = (handed_in(bo, north, [-20]), accepted(bo, north, [-30]))
   anns = handed_in(ann, north, [-40])
-  Beach { sue, ann, bos_id, pier, bos_waiting, bos_accepted, anns }
+  Backlog { sue, ann, bos_id, pier, bos_waiting, bos_accepted, anns }
 }
 
 // The ids of all the surveys, with the newest first.
@@ -47,7 +47,7 @@ fn as_seen(id: Str, times_enabled: Int = 0) -> Seen<DisabledAccount> {
 
 test "discarding takes just that account's surveys that aren't accepted, which frees their line" {
   play(() => {
-    Beach { sue, bos_id, pier, bos_accepted, anns, .. } = beach()
+    Backlog { sue, bos_id, pier, bos_accepted, anns, .. } = backlog()
     (cy, cys_id) = invited("cy")
     cys = walked_out(cy, new_line("South"), [-50])
     kept = [cys, anns, bos_accepted].map(id => shown_to(sue, id))
@@ -62,7 +62,7 @@ test "discarding takes just that account's surveys that aren't accepted, which f
 
 test "nobody can discard an enabled account's surveys, and a volunteer can't discard anyone's" {
   play(() => {
-    Beach { sue, ann, bos_id, .. } = beach()
+    Backlog { sue, ann, bos_id, .. } = backlog()
     discarding = Server.people.discard_surveys(as_seen(bos_id))
     for staff in [sue, signed_in("admin")] {
       expect staff.send(discarding) fails e and e.message.starts_with("This account is enabled")
@@ -115,7 +115,7 @@ test "when discarding races with accepting or enabling, all is as if one of them
   set_time_limit(2m)
   is_accepting = each(true, false)
   play(() => {
-    Beach { sue, bos_id, bos_waiting, bos_accepted, anns, .. } = beach()
+    Backlog { sue, bos_id, bos_waiting, bos_accepted, anns, .. } = backlog()
     (admin, all) = (signed_in("admin"), logged(sue))
     sue.send(Server.people.set_disabled(bos_id, true))
     rival = if is_accepting {
@@ -146,7 +146,7 @@ const offer = "Discard surveys by bo@example.com"
 
 test "People offers it while a disabled account has such surveys, and asks first" with test_tabs {
   play(() => {
-    Beach { sue, bos_accepted, anns, .. } = beach()
+    Backlog { sue, bos_accepted, anns, .. } = backlog()
     office = sue.open_tab("/people")
     expect not office.is_visible("Discard surveys")
     office.click("Disable bo@example.com")
@@ -167,8 +167,8 @@ test "People offers it while a disabled account has such surveys, and asks first
 
 test "a survey that's accepted while the question is open stays, and the rest go" with test_tabs {
   play(() => {
-    (Beach { sue, bos_id, bos_waiting, bos_accepted, anns, .. }, (tom, _)) =
-      (beach(), invited("tom", :scientist))
+    (Backlog { sue, bos_id, bos_waiting, bos_accepted, anns, .. }, (tom, _)) =
+      (backlog(), invited("tom", :scientist))
     sue.send(Server.people.set_disabled(bos_id, true))
     office = sue.open_tab("/people")
     office.click(offer)
@@ -182,7 +182,7 @@ test "a survey that's accepted while the question is open stays, and the rest go
 test "agreeing is refused if the account was enabled meanwhile, even if it's disabled again"
     with test_tabs {
   play(() => {
-    Beach { sue, bos_id, .. } = beach()
+    Backlog { sue, bos_id, .. } = backlog()
     admin = signed_in("admin")
     admin.send(Server.people.set_disabled(bos_id, true))
     office = sue.open_tab("/people")

@@ -5,8 +5,7 @@ import ./account { joined, signed_in }
 import ./corrections
 import ./main { play }
 import ./review
-import ./shore { enter, handed_in, new_line, seen_by, shown_to, walked_out }
-import ./survey { day }
+import ./shore { day, enter, handed_in, new_line, seen_by, shown_to, walked_out }
 
 with scenarios
 

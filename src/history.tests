@@ -3,8 +3,7 @@ import server/scenarios { TestClient }
 import ./account { joined, signed_in }
 import ./main { play }
 import ./screens { downloaded_rows, drawn, point_across, table_rows }
-import ./shore { accepted, handed_in, new_line, shown_to }
-import ./survey { day }
+import ./shore { accepted, day, handed_in, new_line, shown_to }
 import ./surveys
 
 with scenarios, test_tabs
@@ -165,19 +164,19 @@ test "on every chart, the arrow keys read out all that the pointer does, in the 
 
     tab = admin.open_tab(address)
     tab.focus(css("{chart} .plot"))
-    rightward = readouts(tab, _ => tab.press("right"))
-    leftward = readouts(tab, _ => tab.press("left"))
+    rightward = readouts_after(tab, _ => tab.press("right"))
+    leftward = readouts_after(tab, _ => tab.press("left"))
     tab.press("tab")
     expect tab.count(css(".readout")) == 0
 
-    pointed = readouts(tab, i => point_across(tab, "{chart} .plot", 0.05 + F64(i) * 0.18))
+    pointed = readouts_after(tab, i => point_across(tab, "{chart} .plot", 0.05 + F64(i) * 0.18))
     expect pointed.size >= 3 and rightward == pointed
     expect leftward == pointed.reversed()[1..]
   })
 }
 
 // What's read out after each of six moves, leaving out a move that changes nothing.
-fn readouts(tab: BrowserTab, make_move: fn(Int)) -> List<Text> {
+fn readouts_after(tab: BrowserTab, make_move: fn(Int)) -> List<Text> {
   var shown = List<Text>()
   for i in 0..6 {
     make_move(i)

@@ -3,14 +3,15 @@ import test_tabs { BrowserTab, css }
 import server/scenarios { TestClient, becomes_true, kill, start, wait }
 import ../share/profile { Reading, Step }
 import ./account { joined, signed_in }
-import ./corrections { every_correction, redating }
 import ./fieldwork
 import ./main { play }
 import ./people { invited }
 import ./screens { heights, save }
 import ./shore {
-  accepted, correct, enter, handed_in, new_line, seen_by, set_tolerance, shown_to, walked_out,
+  accepted, correct, enter, every_correction, handed_in, new_line, redating, seen_by, set_tolerance,
+  shown_to, walked_out,
 }
+import ./corrections
 
 with scenarios
 
@@ -48,20 +49,11 @@ test "a scientist is told the survey's own tolerance, and not its line's" with t
   })
 }
 
-// `back` is in the order that it's walked.
-fn handed_in_with(ann: TestClient, line_id: Str, out: [Reading], back: [Reading]) -> Text {
-  id = walked_out(ann, line_id, out)
-  ann.send(Server.fieldwork.turn_back(seen_by(ann, id)))
-  enter(ann, id, back)
-  ann.send(Server.fieldwork.hand_in(seen_by(ann, id)))
-  id
-}
-
 test "a survey whose steps all agree is warned of if it closes far off, and can still be accepted"
     with test_tabs {
   play(() => {
     ann = joined("ann")
-    id = handed_in_with(ann, new_line(), List.filled(30, -89), List.filled(30, 71))
+    id = handed_in(ann, new_line(), List.filled(30, -89), back: List.filled(30, 71))
     office = signed_in("admin").open_tab("/surveys/{id}")
     expect office.texts(css(".findings .success"))
       == ["Every step was walked both ways.", "They all agree to within 20 mm."]
@@ -84,7 +76,7 @@ test "the closing error is a warning just past its limit, by the survey's own to
       ([90, 89, 90, 90], "warning", "−41 mm, so the heights may have drifted."),
       ([110, 110, 110, 111], "warning", "+41 mm, so the heights may have drifted."),
     )
-    id = handed_in_with(ann, north, [-100, -100, -100, -100], back.map(it => Reading(it)))
+    id = handed_in(ann, north, [-100, -100, -100, -100], back: back.map(it => Reading(it)))
     set_tolerance(north, each(5, 50))
     office = signed_in("admin").open_tab("/surveys/{id}")
     expect office.texts(css(".findings .{tone}:last-child")) == ["The closing error is {finding}"]
@@ -230,7 +222,7 @@ test "however a survey changes on a scientist's screen, they're told once before
 }
 
 // June's survey is accepted, and July's is the same and handed in. Returns July's id.
-fn july(ann: TestClient) -> Text {
+fn july_to_review(ann: TestClient) -> Text {
   north = new_line()
   _ = accepted(ann, north, [-100, -200, -300], on: "2026-06-10")
   handed_in(ann, north, [-100, -200, -300], on: "2026-07-10")
@@ -244,7 +236,7 @@ test "a survey that's corrected while the scientist is on Compare isn't accepted
     with test_tabs {
   play(() => {
     (ann, (sue, _)) = (joined("ann"), invited("sue", :scientist))
-    id = july(ann)
+    id = july_to_review(ann)
     office = sue.open_tab("/surveys/{id}")
     expect office.has_text(css(".since"), "0.00 m³/m")
     office.click("Compare")
@@ -299,7 +291,7 @@ fn is_stopped(office: BrowserTab, ann: TestClient, id: Str, is_accepting: Bool) 
 // Whatever can't be done from the screen that's showing is skipped.
 fn expect_told(happenings: [Happening]) {
   (ann, (sue, _)) = (joined("ann"), invited("sue", :scientist))
-  id = july(ann)
+  id = july_to_review(ann)
   office = sue.open_tab("/surveys/{id}")
   var is_untold = false, is_comparing = false, is_reviewing = true
   for index, happening in happenings + [:see_readings, :accept, :accept] {
@@ -366,7 +358,7 @@ test "a scientist isn't told of their own change to their own survey, but is of 
     with test_tabs {
   play(() => {
     (sue, _) = invited("sue", :scientist)
-    id = july(sue)
+    id = july_to_review(sue)
     office = sue.open_tab("/surveys/{id}")
     is_changed_elsewhere = each(false, true)
     if is_changed_elsewhere { correct(sue, id, 1, Step { out: -205, back: 200 }) }

@@ -4,7 +4,6 @@ import tasks
 import test_tabs { css }
 import server/scenarios { TestClient, becomes_true, kill, start, wait }
 import ./account { joined, signed_in }
-import ./corrections { every_correction, redating }
 import ./history { Change, History, Overview }
 import ./log
 import ./main { play }
@@ -12,8 +11,10 @@ import ./north { five_surveys, North }
 import ./people { DisabledAccount, invited }
 import ./review
 import ./screens { downloaded_rows, figures, table_rows }
-import ./shore { accepted, bring_back, handed_in, new_line, seen_by, set_aside, shown_to }
-import ./survey { day }
+import ./shore {
+  accepted, bring_back, day, every_correction, handed_in, new_line, redating, seen_by, set_aside,
+  shown_to,
+}
 import ./surveys { FullSurvey }
 
 with scenarios

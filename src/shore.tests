@@ -1,7 +1,8 @@
 // What the scenes share for calling the server as the page would, to get a survey to where a test
 // begins. Those that work the page are in screens.tests, and the people come from account.tests and
 // people.tests.
-import calls { Edit, Seen }
+import calls { Edit, ExportCall, Seen }
+import time
 import server/scenarios { TestClient }
 import ../share/profile { Reading, Step }
 import ../share/units { Meters, Spacing, Tolerance }
@@ -12,9 +13,11 @@ import ./fieldwork
 import ./line { Setup }
 import ./lines
 import ./review
-import ./survey { AsideReason, day, Details }
+import ./survey { AsideReason, Day, Details }
 import ./surveys { FullSurvey, Version }
 import ./zones
+
+pub fn day(text: Str) -> Day { time.Date.parse(text) else panic("that's a date") }
 
 // Sets up a line at Tern Bay, and returns its id.
 pub fn new_line(name: Str = "North", spacing: Spacing = 2, tolerance: Tolerance = 20) -> Text {
@@ -58,16 +61,18 @@ pub fn walked_out(
   id
 }
 
-// The same, but with a walk back that agrees exactly, after which it's handed in.
+// The same, but it's then walked back and handed in. The walk back agrees exactly, unless `back`
+// has its readings, in the order that they're taken.
 pub fn handed_in(
   volunteer: TestClient,
   line_id: Str,
   out: [Reading],
   on: Str = "2027-03-01",
+  back: [Reading]? = none,
 ) -> Text {
   id = walked_out(volunteer, line_id, out, on)
   volunteer.send(Server.fieldwork.turn_back(seen_by(volunteer, id)))
-  for reading in reverse out { enter(volunteer, id, [-reading]) }
+  enter(volunteer, id, back else out.reversed().map(reading => Reading(-reading)))
   volunteer.send(Server.fieldwork.hand_in(seen_by(volunteer, id)))
   id
 }
@@ -75,6 +80,22 @@ pub fn handed_in(
 // Corrects one step of a survey that hasn't been accepted.
 pub fn correct(volunteer: TestClient, id: Str, index: Int, step: Step) {
   volunteer.send(Server.corrections.change_step(seen_by(volunteer, id), index, :replace(step)))
+}
+
+// Each way to correct a survey that has a step, as its volunteer sees it now.
+pub fn every_correction(volunteer: TestClient, id: Str) -> List<ExportCall<()>> {
+  (seen, step) = (seen_by(volunteer, id), Step { out: 1, back: -1 })
+  [
+    Server.corrections.change_step(seen, 0, :replace(step)),
+    Server.corrections.change_step(seen, 0, :insert_before(step)),
+    Server.corrections.change_step(seen, 0, :remove),
+    Server.corrections.discard(seen),
+  ]
+}
+
+pub fn redating(volunteer: TestClient, id: Str) -> ExportCall<Details> {
+  change = Edit.of(shown_to(volunteer, id).details, Details { day: day("2020-01-01") })
+  Server.corrections.change_details(id, change)
 }
 
 pub fn accept(id: Str) {

@@ -59,7 +59,7 @@ test "a reading that's pasted into the panel has its own sign, unless a directio
 type Field = panel | out | back | repeat | missed_out | missed_back | missed_repeat
 
 // One of those, open on a survey that has one step.
-data Opened { tab: BrowserTab, ann: TestClient, id: Text, field: Field }
+data OpenField { tab: BrowserTab, ann: TestClient, id: Text, field: Field }
 
 table label(field: Field) -> Str {
   :panel                    => "Reading"
@@ -68,7 +68,7 @@ table label(field: Field) -> Str {
   :repeat or :missed_repeat => "Repeat"
 }
 
-fn opened(ann: TestClient, tab: BrowserTab, line_id: Str, field: Field) -> Opened {
+fn open_field(ann: TestClient, tab: BrowserTab, line_id: Str, field: Field) -> OpenField {
   id = walked_out(ann, line_id, [-100])
   tab.visit("/surveys/{id}")
   if field is not :panel { tab.click("Correct step 1") }
@@ -77,16 +77,16 @@ fn opened(ann: TestClient, tab: BrowserTab, line_id: Str, field: Field) -> Opene
     tab.type("Out in millimeters", "1")
   }
 
-  Opened { tab, ann, id, field }
+  OpenField { tab, ann, id, field }
 }
 
-fn Opened.enter(self, text: Str, is_pasted: Bool) {
+fn OpenField.enter(self, text: Str, is_pasted: Bool) {
   target = "{label(@field)} in millimeters"
   @tab.type(target, "")
   if is_pasted { @tab.paste(target, text) } else { @tab.type(target, text) }
 }
 
-fn Opened.choose(self, is_rise: Bool) {
+fn OpenField.choose(self, is_rise: Bool) {
   if @field is :panel {
     @tab.click(if is_rise { "Rise" } else { "Fall" })
   } else {
@@ -94,7 +94,7 @@ fn Opened.choose(self, is_rise: Bool) {
   }
 }
 
-fn Opened.shows_rise(self) -> Bool {
+fn OpenField.shows_rise(self) -> Bool {
   if @field is :panel {
     return @tab.texts(css(".directions [aria-pressed='true']")) == ["Rise"]
   }
@@ -103,7 +103,7 @@ fn Opened.shows_rise(self) -> Bool {
 }
 
 // Presses Save, and returns the survey's steps.
-fn Opened.save(self) -> List<Step> {
+fn OpenField.save(self) -> List<Step> {
   @tab.click(if @field is :panel { "Save the reading" } else { "Save" })
   shown_to(@ann, @id).steps
 }
@@ -131,7 +131,7 @@ test "in every field, the last sign or choice is the direction that's shown and 
     // What's pasted can bring a space or an unseen mark, and some keyboards have a wide minus.
     for sign in ["", "+", "-", "−", " +", "\u{200e}+", "\u{200e}－"] {
       for (first_is_rise, changes_mind) in [(true, false), (false, false), (true, true)] {
-        at = opened(ann, tab, north, field)
+        at = open_field(ann, tab, north, field)
         at.choose(first_is_rise)
         at.enter("{sign}40", is_pasted)
         var is_rise = if sign.is_empty() { first_is_rise } else { sign.ends_with("+") }
@@ -152,7 +152,7 @@ test "in every field, a sign doesn't get anything saved that isn't a reading" {
   set_time_limit(3m)
   play(() => {
     ann = joined("ann")
-    at = opened(ann, ann.open_tab("/"), new_line(), Field.all[each(0..Field.all.size)])
+    at = open_field(ann, ann.open_tab("/"), new_line(), Field.all[each(0..Field.all.size)])
     is_pasted = each(false, true)
     for sign in ["+", "-", "−"] {
       for rest in ["5001", "12.5", ""] {
@@ -166,7 +166,7 @@ test "in every field, a sign doesn't get anything saved that isn't a reading" {
 test "a reload doesn't bring a reading back with another direction" {
   play(() => {
     ann = joined("ann")
-    at = opened(ann, ann.open_tab("/"), new_line(), :panel)
+    at = open_field(ann, ann.open_tab("/"), new_line(), :panel)
     sign = each("", "+")
     at.enter("{sign}40", each(false, true))
     at.tab.reload()

@@ -3,7 +3,8 @@
 import ../share/profile { Step }
 import ../share/zone { Zone }
 import ./line { Setup }
-import ./survey { Aside, day, Details, Review, Stage }
+import ./shore { day }
+import ./survey { Aside, Details, Review, Stage }
 
 fn line_named(name: Str) -> Line { Line { setup: Setup { beach: "Tern Bay", name } } }
 

@@ -1,6 +1,5 @@
 import ../share/profile { Leg }
-
-pub fn day(text: Str) -> Day { time.Date.parse(text) else panic("that's a date") }
+import ./shore { day }
 
 fn started(tolerance: Tolerance = 20) -> Survey {
   Survey { line_id: "north", tolerance, details: Details { day: day("2027-03-01") } }

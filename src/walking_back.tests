@@ -19,7 +19,7 @@ const note =
   "Each step's figures are hidden until you've walked it back, so they can't sway your check."
 
 // What the chart reads out at the marker, and then at each of the five poles.
-fn readouts(tab: BrowserTab) -> List<Text> {
+fn pole_readouts(tab: BrowserTab) -> List<Text> {
   for _ in 0..12 { tab.press_in(css(".plot"), "left") }  // The axis can go well past the last pole.
   List.filled_by(6, _ => {
     text = tab.texts(css(".readout > span")).join("")
@@ -31,7 +31,7 @@ fn readouts(tab: BrowserTab) -> List<Text> {
 // Checks the table, the chart and the note. Just the first `count` steps should be hidden.
 fn expect_hidden(tab: BrowserTab, count: Int) {
   expect tab.count(css(".readings tbody tr:has(td)")) == 5
-  read_out = readouts(tab)
+  read_out = pole_readouts(tab)
   expect read_out[0] == "0 mm" and tab.is_visible(note) == (count > 0)
   for index, row in table_rows(tab, ".readings") {
     cells = row.split_text(" | ").list()

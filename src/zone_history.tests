@@ -7,8 +7,8 @@ import ./account { joined, signed_in }
 import ./main { play }
 import ./north { five_surveys, North, up_to_september, zoned_line }
 import ./screens { drawn, table_rows }
-import ./shore { accepted, new_line, new_zone, set_aside }
-import ./survey { day, Details, Survey }
+import ./shore { accepted, day, new_line, new_zone, set_aside }
+import ./survey { Details, Survey }
 import ./zones
 
 // Each zone's figures, in thousandths of a m³/m.
