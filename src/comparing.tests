@@ -127,6 +127,23 @@ test "it's said when the earlier survey is the longer one, or the one that isn't
   })
 }
 
+test "two surveys that are the same as far as both go show no change" {
+  play(() => {
+    (ann, north) = (joined("ann"), new_line())
+    june = accepted(ann, north, [-100, -200], on: "2026-06-10")
+    tab = comparing(ann, june, accepted(ann, north, [-100, -200, -300], on: "2026-07-10"))
+    expect figures(tab) == [
+      "0.00 m³/m",
+      "cubic meters per meter of shore",
+      "0.00 m³/m",
+      "0.00 m³/m",
+      "4 m",
+      "2 m more isn't compared",
+    ]
+    expect tab.is_visible("Nothing changed.")
+  })
+}
+
 test "a comparison gives each zone's sand, if both surveys cover the zone" {
   play(() => {
     North { ann, id, jun, jul, aug, .. } = five_surveys()

@@ -2,7 +2,7 @@ import test_tabs { BrowserTab, css }
 import server/scenarios { TestClient, becomes_true, wait }
 import ./account { joined, signed_in }
 import ./main { play }
-import ./screens { heights, insert_before, remove, save, table_rows }
+import ./screens { heights, insert_before, prompt, remove, save, table_rows }
 import ./shore {
   correct, enter, every_correction, handed_in, new_line, redating, seen_by, shown_to, walked_out,
 }
@@ -133,6 +133,22 @@ test "a volunteer puts in a step that they missed, and removes another" with tes
 
     save(tab, "7")
     expect table_rows(tab, ".readings")[0] == "1 | 2 | −7 | +7 | 0 |  | −7 | Agrees | "
+  })
+}
+
+test "removing a survey's only step takes it back from the scientists, to the marker"
+    with test_tabs {
+  play(() => {
+    ann = joined("ann")
+    tab = ann.open_tab("/surveys/{handed_in(ann, new_line(), [-100])}", browser: "ann")
+    office = signed_in("admin").open_tab("/")
+    expect office.texts(css(".to-do h2, .to-do small"))
+      == ["Waiting for your review", "Mar 1, 2027 · 2 m · ann"]
+
+    remove(tab, 1)
+    expect tab.count(css("dialog")) == 0 and prompt(tab)[0] == "Walking out · step 1"
+    expect tab.is_visible("No readings yet.")
+    expect becomes_true(2s, () => office.count(css(".to-do")) == 0)
   })
 }
 

@@ -155,3 +155,13 @@ test "a volunteer finds the guide, and a field sheet with the line's own distanc
     expect tab.is_visible("How to survey a line")
   })
 }
+
+test "a field sheet opens with 25 rows, and has no more than a survey can" with test_tabs {
+  play(() => {
+    tab = joined("ann").open_tab("/lines/{new_line()}/sheet")
+    expect tab.count(css("tbody tr")) == 25
+    tab.type("Steps", "501")
+    between = tab.texts(css("td:nth-child(2)"))
+    expect between.size == 500 and between.last() == "998 m and 1000 m"
+  })
+}

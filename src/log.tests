@@ -1,5 +1,5 @@
 import test_tabs { css }
-import server/scenarios { becomes_true }
+import server/scenarios { becomes_true, wait }
 import ./account { joined, signed_in }
 import ./main { play }
 import ./screens { table_rows }
@@ -20,6 +20,26 @@ test "the log has the accepted surveys and a volunteer's own, and all of them fo
     )
     expect table_rows(ann.open_tab("/surveys", browser: "ann"), ".log") == [anns, accepted_one]
     expect table_rows(signed_in("admin").open_tab("/surveys"), ".log") == [bos, anns, accepted_one]
+  })
+}
+
+test "a search of the log finds a line's surveys, newest first, and lasts through a reload" {
+  play(() => {
+    (ann, pier) = (joined("ann"), new_line("Pier"))
+    _ = accepted(ann, new_line(), [-100], on: "2026-06-10")
+    _ = handed_in(ann, pier, [-100], on: "2026-07-10")
+    _ = accepted(ann, pier, [-100], on: "2026-08-10")
+    tab = ann.open_tab("/surveys")
+    tab.type(css("input[type=search]"), "pier")
+    wait(1s)
+
+    found: List<Text> = [
+      "Aug 10, 2026 | Tern Bay | Pier | ann | 2 m | Accepted",
+      "Jul 10, 2026 | Tern Bay | Pier | ann | 2 m | Awaiting review",
+    ]
+    expect table_rows(tab, ".log") == found
+    tab.reload()
+    expect table_rows(tab, ".log") == found
   })
 }
 

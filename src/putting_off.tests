@@ -49,6 +49,31 @@ test "a repeat stays put off when an earlier step is removed" {
   })
 }
 
+test "a repeat stays put off through a change of the notes, but not once its screen is left" {
+  play(() => {
+    ann = joined("ann")
+    tab = ann.open_tab("/surveys/{walked_out(ann, new_line(), [-100, -200, -300])}")
+    tab.click("Turn back at 6 m")
+    save(tab, "100")
+    tab.click("Repeat it later")
+    tab.click("Date and notes")
+    tab.type("Notes", "Fog")
+    tab.click("Save")
+    expect tab.is_visible("Fog") and prompt(tab)[0] == "Walking back · step 2"
+
+    if each(true, false) {
+      tab.reload()
+    } else {
+      tab.click("Field guide")
+      tab.back()
+    }
+
+    expect prompt(tab)[0] == "Please repeat · step 3"
+    tab.click("Repeat it later")
+    expect prompt(tab)[0] == "Walking back · step 2"
+  })
+}
+
 // A step in a model of the walk back, where a repeat that's put off is marked on the step itself.
 // Every step is −100 out, so the page can't tell two of them apart by their readings.
 type Modeled = not_walked | to_repeat | put_off | settled

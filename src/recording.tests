@@ -88,6 +88,41 @@ test "a repeat that's put off is asked for again at the marker" {
   })
 }
 
+test "level ground is saved as 0, out and back" {
+  play(() => {
+    ann = joined("ann")
+    id = walked_out(ann, new_line(), [])
+    tab = ann.open_tab("/surveys/{id}")
+    tab.click("Rise")
+    for text in ["40", "0"] { save(tab, text) }
+    expect tab.is_visible("Saved level ground for step 2.")
+
+    tab.click("Turn back at 4 m")
+    save(tab, "0")
+    tab.click("Fall")
+    save(tab, "40")
+    expect shown_to(ann, id).steps == [Step { out: 40, back: -40 }, Step { out: 0, back: 0 }]
+  })
+}
+
+test "after 500 steps no more can be walked or put in, and the volunteer can turn back" {
+  set_time_limit(3m)
+  play(() => {
+    ann = joined("ann")
+    id = walked_out(ann, new_line(), List.filled(499, -10))
+    tab = ann.open_tab("/surveys/{id}")
+    save(tab, "10")
+    expect tab.is_visible("That's as far as a survey can go")
+
+    insert_before(tab, 1, "7")
+    expect tab.has_text(css("dialog"), "A survey can't have more than 500 steps.")
+    expect shown_to(ann, id).steps == List.filled(500, Step { out: -10 })
+    tab.click("Cancel")
+    tab.click("Turn back here")
+    expect prompt(tab) == ["Walking back · step 500", "From 1000 m to 998 m"]
+  })
+}
+
 test "a reading that can't be right is explained, and one that's unsaved stops a turn" {
   play(() => {
     ann = joined("ann")

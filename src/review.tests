@@ -83,6 +83,22 @@ test "the closing error is a warning just past its limit, by the survey's own to
   })
 }
 
+test "a survey that began with a wider tolerance may close farther off without a warning"
+    with test_tabs {
+  play(() => {
+    (ann, north) = (joined("ann"), new_line(tolerance: 50))
+    (back, tone, finding) = each(
+      ([75, 75, 75, 75], "success", "−100 mm."),
+      ([75, 74, 75, 75], "warning", "−101 mm, so the heights may have drifted."),
+    )
+    id = handed_in(ann, north, [-100, -100, -100, -100], back: back.map(it => Reading(it)))
+    set_tolerance(north, 20)
+    office = signed_in("admin").open_tab("/surveys/{id}")
+    expect office.texts(css(".findings .{tone}:last-child")) == ["The closing error is {finding}"]
+    expect office.count(css(".findings .warning")) == Int(tone == "warning")
+  })
+}
+
 test "a survey is sent back with a reason, which is gone once it's accepted" with test_tabs {
   play(() => {
     (ann, (sue, _)) = (joined("ann"), invited("sue", :scientist))
