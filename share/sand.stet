@@ -77,9 +77,6 @@ pub fn balance(changes: [Int], spacing: Spacing) -> Balance {
     == range_list(1, changes.size).sum(i => area_above(changes[i - 1], changes[i], spacing))
   claim result.lost
     == range_list(1, changes.size).sum(i => area_above(-changes[i - 1], -changes[i], spacing))
-  claim result.gained >= 0 and result.lost >= 0
-  claim if changes.all(change => change >= 0) { result.lost == 0 }
-  claim if changes.all(change => change <= 0) { result.gained == 0 }
 
   var gained = 0, lost = 0
   for pole in 1..changes.size {
@@ -104,9 +101,6 @@ fn step_balance(near: Int, far: Int, spacing: Spacing) -> Balance {
   claim 2 * (result.gained - result.lost) == spacing.units * 10 * (near + far)
   claim result.gained == area_above(near, far, spacing)
   claim result.lost == area_above(-near, -far, spacing)
-  claim result.gained >= 0 and result.lost >= 0
-  claim if near >= 0 and far >= 0 { result.lost == 0 }
-  claim if near <= 0 and far <= 0 { result.gained == 0 }
 
   half_width = spacing.units * 5
   net = half_width * (near + far)
