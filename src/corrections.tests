@@ -152,23 +152,7 @@ test "removing a survey's only step takes it back from the scientists, to the ma
   })
 }
 
-test "a correction doesn't land on another step when one was removed elsewhere" with test_tabs {
-  play(() => {
-    ann = joined("ann")
-    id = handed_in(ann, new_line(), [100, -300, -50])
-    tab = ann.open_tab("/surveys/{id}")
-    tab.click("Correct step 2")
-    tab.type("Out in millimeters", "310")
-    ann.send(Server.corrections.change_step(seen_by(ann, id), 0, :remove))
-    expect becomes_true(2s, () => tab.count(css(".readings b")) == 2)
-    wait(1s)
-    tab.click("Save")
-    expect tab.has_text(css("body"), "has changed since")
-    expect shown_to(ann, id).steps.map(step => step.out) == [-300, -50]
-  })
-}
-
-test "a correction whose step has moved isn't saved by a second press either" with test_tabs {
+test "a correction whose step has moved isn't saved, however often Save is pressed" with test_tabs {
   play(() => {
     ann = joined("ann")
     id = handed_in(ann, new_line(), [-100, -200, 300])
@@ -176,6 +160,7 @@ test "a correction whose step has moved isn't saved by a second press either" wi
     tab.click("Correct step 2")
     tab.type("Out in millimeters", "205")
     ann.send(Server.corrections.change_step(seen_by(ann, id), 0, :remove))
+    expect becomes_true(2s, () => heights(tab).size == 2)
     for _ in 0..3 {
       wait(2s)
       tab.click("Save")
