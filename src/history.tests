@@ -110,7 +110,7 @@ test "a survey is never set against one that isn't accepted" {
     ann = joined("ann")
     north = surveyed_line(ann)
     waiting_too = handed_in(ann, north, [500], on: "2027-01-25")
-    expect shown_to(ann, waiting_too).change?.previous_day == day("2027-01-11")
+    expect shown_to(ann, waiting_too).change?.earlier_day == day("2027-01-11")
   })
 }
 
@@ -196,8 +196,8 @@ test "every figure goes by the line's own step length, and by a survey earlier o
 
     // That's 5 m × (0.1 + ½ × 0.2), and from the first survey, 5 m × (−0.1 + ½ × 0.1).
     since_morning = Change {
-      previous_id: morning,
-      previous_day: day("2027-01-11"),
+      earlier_id: morning,
+      earlier_day: day("2027-01-11"),
       amount: 1_000_000,
       length: 10_000,
     }
@@ -209,6 +209,15 @@ test "every figure goes by the line's own step length, and by a survey earlier o
     expect ann.send(Server.surveys.accepted_on(pier))[2].change == since_morning
     expect past.trend?.points.map(it => it.amount) == [0, -1_250_000, -250_000]
     expect past.trend?.length == 10_000
+  })
+}
+
+test "a reply names a change's earlier survey as open tabs and scripts expect" {
+  play(() => {
+    (ann, north) = (joined("ann"), new_line())
+    first = accepted(ann, north, [-100], on: "2027-01-01")
+    reply = ann.post_call(Server.surveys.one(accepted(ann, north, [-200], on: "2027-01-11")))
+    expect reply.contains(`"previous_id":"ID","previous_day":"2027-01-01"`.replace("ID", first))
   })
 }
 

@@ -4,12 +4,13 @@ import tasks
 import test_tabs { css }
 import server/scenarios { TestClient, becomes_true, kill, start, wait }
 import ./account { joined, signed_in }
-import ./history { Change, History, Overview }
+import ./history { History, Overview }
 import ./log
 import ./main { play }
 import ./north { five_surveys, North }
 import ./people { DisabledAccount, invited }
 import ./review
+import ./sand_change { Change }
 import ./screens { downloaded_rows, figures, table_rows }
 import ./shore {
   accepted, bring_back, day, every_correction, handed_in, new_line, redating, seen_by, set_aside,
@@ -148,8 +149,8 @@ test "a survey that's set aside is nobody's last accepted, but has a change of i
     set_aside(signed_in("admin"), sep)
 
     since_august = Change {
-      previous_id: aug,
-      previous_day: day("2026-08-10"),
+      earlier_id: aug,
+      earlier_day: day("2026-08-10"),
       amount: -50_000,
       length: 12_000,
     }

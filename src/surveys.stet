@@ -4,8 +4,9 @@ import ../share/profile { Slot, Step }
 import ../share/units { Tolerance }
 import ./access { Opened }
 import ./account
-import ./history { Change }
+import ./history
 import ./line { Setup }
+import ./sand_change { Change }
 import ./state { State }
 import ./survey { Aside, Details, Progress, Review, Survey }
 
@@ -25,7 +26,7 @@ pub data FullSurvey {
   steps: List<Step>,
   progress: Progress,
   wanted: List<Slot>,
-  change: Change?,
+  change: Change?,  // since the counting survey before
   review: ShownReview?,
   aside: ShownReview?,
   may_correct: Bool,
@@ -58,14 +59,14 @@ export query accepted_on(user: User, db: State, line_id: Text) -> List<FullSurve
   accepted = access.surveys_of(db, user, line_id).filter(it => it.survey.stage is :accepted)
   if accepted.is_empty() { return [] }
   setup = access.line(db, user, line_id).setup
-  prove every it in accepted { history.has_past_of(db, it, accepted, setup.spacing) }
+  prove every it in accepted { sand_change.has_past_of(db, it, accepted, setup.spacing) }
   accepted.map(opened => in_full(db, user, opened, setup, accepted))
 }
 
 // `setup` is the survey's line's, and `others` are the surveys of that line.
 fn in_full(db: State, user: User, opened: Opened, setup: Setup, others: [Opened]) -> FullSurvey {
   claim result.version.id == opened.id
-  claim if history.has_past_of(db, opened, others, setup.spacing)
+  claim if sand_change.has_past_of(db, opened, others, setup.spacing)
       and db.lines.row(opened.survey.line_id)?.setup == setup {
     result.is_as_saved(db, user)
   }
@@ -81,7 +82,7 @@ fn in_full(db: State, user: User, opened: Opened, setup: Setup, others: [Opened]
     steps: saved.steps,
     progress: saved.progress(),
     wanted: saved.wanted(),
-    change: history.since_previous(opened, others, setup.spacing),
+    change: sand_change.since_previous(opened, others, setup.spacing),
     review: shown_review(db, saved),
     aside: shown_aside(db, saved),
     may_review: access.refusal(user, opened, :review) is none,
@@ -112,7 +113,7 @@ spec fn FullSurvey.is_as_saved(self, db: State, user: User) -> Bool {
     and @steps == saved.steps
     and @progress == saved.progress()
     and @wanted == saved.wanted()
-    and history.is_change_of(db, opened.id, @change)
+    and sand_change.is_change_of(db, opened.id, @change)
     and @may_correct == access.may(user, opened, :correct)
     and @may_review == access.may(user, opened, :review)
     and @may_set_aside == access.may(user, opened, :set_aside)

@@ -4,7 +4,7 @@ import ../share/sand
 import ../share/units { Spacing }
 import ../share/zone { Zone }
 import ./access { Opened }
-import ./history { Change }
+import ./sand_change { Change }
 
 // How much more sand a survey found in the zone than the first that covered it did. It's none if
 // the survey is too short.
@@ -47,8 +47,8 @@ pub fn of_zone(zone: Zone, counting: [Opened], spacing: Spacing) -> ZoneHistory 
 fn change(earlier: Opened, later: Opened, zone: Zone, spacing: Spacing) -> Change? {
   balance = try sand.in_zone(earlier.survey.steps, later.survey.steps, zone, spacing)
   Change {
-    previous_id: earlier.id,
-    previous_day: earlier.survey.details.day,
+    earlier_id: earlier.id,
+    earlier_day: earlier.survey.details.day,
     amount: balance.net(),
     length: units.distance(spacing, zone.step_count()),
   }
@@ -89,8 +89,8 @@ spec fn is_change(
   spacing: Spacing,
 ) -> Bool {
   found = shown else return false
-  found.previous_id == earlier.id
-    and found.previous_day == earlier.survey.details.day
+  found.earlier_id == earlier.id
+    and found.earlier_day == earlier.survey.details.day
     and found.length == spacing.units * 10 * (zone.to_pole - zone.from_pole)
     and is_net(found.amount, earlier, later, zone, spacing)
 }

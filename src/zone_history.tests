@@ -4,6 +4,7 @@ import test_tabs { BrowserTab, css }
 import server/scenarios { wait }
 import ../share/profile { Step }
 import ./account { joined, signed_in }
+import ./history
 import ./main { play }
 import ./north { five_surveys, North, up_to_september, zoned_line }
 import ./screens { drawn, table_rows }

@@ -6,9 +6,9 @@ import router
 import widgets/dialog
 import ../../src/account
 import ../../src/corrections
-import ../../src/history { Change }
 import ../../src/people
 import ../../src/same_day
+import ../../src/sand_change { Change }
 import ../../src/surveys { FullSurvey }
 import ./agenda { agenda_of }
 import ./aside_panel { AsideButtons, AsideNotice }
@@ -119,9 +119,9 @@ view SincePrevious(id: Str, change: Change) {
   <div class="card row since">
     <p>
       <SandChange amount={change.amount}/>
-      " since {locale.date(change.previous_day)}, over the {words.meters(change.length)} that both covered"
+      " since {locale.date(change.earlier_day)}, over the {words.meters(change.length)} that both covered"
     </p>
-    <a class="button end" href="/compare?first={change.previous_id}&second={id}">
+    <a class="button end" href="/compare?first={change.earlier_id}&second={id}">
       <Icon name={icons.layers_2}/>"Compare"
     </a>
   </div>

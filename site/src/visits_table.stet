@@ -28,7 +28,7 @@ pub view VisitsTable(visits: List<Visit>) {
         "entry.length" => "{words.meters(entry.length)}"
         "entry.progress" => <ProgressBadge progress={entry.progress}/>
         else => if visit.change is some(change) {
-          <a class="change-link" href="/compare?first={change.previous_id}&second={entry.id}">
+          <a class="change-link" href="/compare?first={change.earlier_id}&second={entry.id}">
             <ChangeInShort change={change}/>
           </a>
         }

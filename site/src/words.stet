@@ -3,7 +3,7 @@ import locale
 import ../../share/profile { Check }
 import ../../share/units { Spacing }
 import ../../share/zone { Zone }
-import ../../src/history { Change }
+import ../../src/sand_change { Change }
 import ../../src/survey { Progress }
 
 pub fn meters(length: Int) -> Text { "{units.in_meters(length)} m" }
@@ -35,7 +35,7 @@ pub view SandChange(amount: Int) {
 // Its parts stay whole when it wraps.
 pub view ChangeInShort(change: Change) {
   <SandChange amount={change.amount}/>
-  " " <span class="unbroken">"since {locale.date(change.previous_day)},"</span>
+  " " <span class="unbroken">"since {locale.date(change.earlier_day)},"</span>
   " " <span class="unbroken">"over {meters(change.length)}"</span>
 }
 

@@ -5,8 +5,8 @@ import locale
 import time
 import extra/data_table
 import ../../share/zone { Zone }
-import ../../src/history { Change }
 import ../../src/lines { ListedLine }
+import ../../src/sand_change { Change }
 import ../../src/zone_history { ZoneHistory }
 import ./downloads
 import ./words { SandChange }
@@ -98,7 +98,7 @@ view Since(change: Change?) {
   if change is some(found) {
     <span>
       <SandChange amount={found.amount}/>
-      " " <span class="muted unbroken">"since {locale.date(found.previous_day)}"</span>
+      " " <span class="muted unbroken">"since {locale.date(found.earlier_day)}"</span>
     </span>
   } else {
     <span class="muted">"Too few surveys"</span>
