@@ -251,6 +251,12 @@ pub spec fn is_visible(db: State, user: User, opened: Opened) -> Bool {
   saved(db, opened.id) == opened and may(user, opened, :read)
 }
 
+// A line's surveys that count, with the earliest first. This relies on the claims of `surveys_of`.
+pub spec fn counting_on(db: State, user: User, line_id: Str) -> [Opened] {
+  surveys_of(db, user, line_id)
+    .filter(it => it.survey.stage is :accepted and it.survey.aside is none)
+}
+
 pub spec fn comes_before(one: Opened, other: Opened) -> Bool {
   (day, other_day) = (one.survey.details.day, other.survey.details.day)
   day < other_day or (day == other_day and one.id < other.id)

@@ -4,10 +4,9 @@ import time
 import server/backend { User }
 import ../share/sand
 import ../share/units { Spacing }
-import ./access { Opened }
+import ./access { counting_on, Opened }
+import ./cards { Card }
 import ./comparing { Side }
-import ./line { Line }
-import ./lines { ListedLine }
 import ./log { Entry }
 import ./sand_change { Change, has_past_of, is_change_of, net_change, since_previous }
 import ./state { State }
@@ -113,48 +112,19 @@ fn recent_profiles(db: State, user: User, counting: [Opened]) -> List<Side> {
     .map(it => comparing.side(db, user, it))
 }
 
-// A line at a glance. This goes only by the surveys that count.
-pub data Overview { line: ListedLine, survey_count: Int, latest: Side?, change: Change? }
-
-export query overview(user: User, db: State) -> List<Overview> {
+// The cards are made in cards.stet. Only the call is here, since its address comes from its file.
+export query overview(user: User, db: State) -> List<Card> {
   claim succeeds and every card in result { card.is_of(db, user) }
   claim succeeds and every card in result { card.line.is_as_saved(db) }
   claim succeeds and every id: Text {
     if db.lines.has(id) { result.any(card => card.line.id == id) }
   }
 
-  access.lines(db, user).map(((id, saved)) => at_a_glance(db, user, id, saved))
-}
-
-fn at_a_glance(db: State, user: User, id: Str, saved: Line) -> Overview {
-  proved require db.lines.row(id) == saved
-  claim succeeds and result.line == lines.listed(id, saved) and result.is_of(db, user)
-
-  counting = access.surveys_of(db, user, id).filter(it => it.survey.counts())
-  prove every it in counting { has_past_of(db, it, counting, saved.setup.spacing) }
-  Overview {
-    line: lines.listed(id, saved),
-    survey_count: counting.size,
-    latest: counting.last().map(it => comparing.side(db, user, it)),
-    change: if counting.last() is some(latest) {
-      since_previous(latest, counting, saved.setup.spacing)
-    } else {
-      none
-    },
-  }
+  access.lines(db, user).map(((id, saved)) => cards.at_a_glance(db, user, id, saved))
 }
 
 // ## What the claims go by
 // These are written from the rules, and go by what's saved and not by what a query passes along.
-
-pub spec fn accepted_on(db: State, user: User, line_id: Str) -> [Opened] {
-  access.surveys_of(db, user, line_id).filter(it => it.survey.stage is :accepted)
-}
-
-pub spec fn counting_on(db: State, user: User, line_id: Str) -> [Opened] {
-  access.surveys_of(db, user, line_id)
-    .filter(it => it.survey.stage is :accepted and it.survey.aside is none)
-}
 
 spec fn is_trend_of(shown: Trend?, counting: [Opened], spacing: Spacing) -> Bool {
   found = shown else return counting.size < 2
@@ -167,13 +137,4 @@ spec fn is_trend_of(shown: Trend?, counting: [Opened], spacing: Spacing) -> Bool
       point.day == this.details.day
         and point.amount == net_change(first.steps[..shared], this.steps[..shared], spacing)
     }
-}
-
-spec fn Overview.is_of(self, db: State, user: User) -> Bool {
-  counting = counting_on(db, user, @line.id)
-  last = counting.last() else return @survey_count == 0 and @latest is none and @change is none
-  @survey_count == counting.size
-    and @latest is some(side)
-    and side.is_of(db, last)
-    and is_change_of(db, last.id, @change)
 }

@@ -4,7 +4,8 @@ import tasks
 import test_tabs { css }
 import server/scenarios { TestClient, becomes_true, kill, start, wait }
 import ./account { joined, signed_in }
-import ./history { History, Overview }
+import ./cards { Card }
+import ./history { History }
 import ./log
 import ./main { play }
 import ./north { five_surveys, North }
@@ -138,7 +139,7 @@ test "a survey that's set aside can't be corrected, sent back or discarded by an
   })
 }
 
-fn past_and_card(person: TestClient, line_id: Str) -> (History, Overview) {
+fn past_and_card(person: TestClient, line_id: Str) -> (History, Card) {
   (person.send(Server.history.of_line(line_id)), person.send(Server.history.overview())[0])
 }
 

@@ -4,7 +4,6 @@ import ../share/profile { Slot, Step }
 import ../share/units { Tolerance }
 import ./access { Opened }
 import ./account
-import ./history
 import ./line { Setup }
 import ./sand_change { Change }
 import ./state { State }
@@ -50,10 +49,10 @@ export query one(user: User, db: State, id: Text) -> FullSurvey {
 
 // A line's accepted surveys, even those that are set aside, with the earliest first.
 export query accepted_on(user: User, db: State, line_id: Text) -> List<FullSurvey> {
-  claim succeeds == (db.lines.has(line_id) or history.accepted_on(db, user, line_id).is_empty())
+  claim succeeds == (db.lines.has(line_id) or accepted_ones(db, user, line_id).is_empty())
   claim if succeeds {
     every shown in result { shown.is_as_saved(db, user) }
-      and result.map(it => it.version.id) == history.accepted_on(db, user, line_id).map(it => it.id)
+      and result.map(it => it.version.id) == accepted_ones(db, user, line_id).map(it => it.id)
   }
 
   accepted = access.surveys_of(db, user, line_id).filter(it => it.survey.stage is :accepted)
@@ -100,6 +99,12 @@ fn shown_review(db: State, saved: Survey) -> ShownReview? {
 fn shown_aside(db: State, saved: Survey) -> ShownReview? {
   Aside { scientist_id, at, reason } = try saved.aside
   ShownReview { scientist: account.name_of(db, scientist_id), at, message: reason }
+}
+
+// ## What the claims go by
+
+spec fn accepted_ones(db: State, user: User, line_id: Str) -> [Opened] {
+  access.surveys_of(db, user, line_id).filter(it => it.survey.stage is :accepted)
 }
 
 // Whether a survey is shown just as it's saved, with its own tolerance and its line's step length.

@@ -4,7 +4,8 @@ import locale
 import unicode
 import ../../share/units { Spacing }
 import ../../src/account
-import ../../src/history { Overview }
+import ../../src/cards { Card }
+import ../../src/history
 import ../../src/log { Entry }
 import ./ground
 import ./layout { Shell }
@@ -34,7 +35,7 @@ view HomeScreen() at "/" in Shell {
     <section>
       <h2>{on_beach[0].line.setup.beach}</h2>
       <ul class="line-cards">
-        for overview in on_beach key overview.line.id { <LineCard overview={overview}/> }
+        for card in on_beach key card.line.id { <LineCard card={card}/> }
       </ul>
     </section>
   }
@@ -61,21 +62,21 @@ view ToDoList(title: Str, entries: [Entry]) {
   </div>
 }
 
-fn by_beach(all_lines: [Overview]) -> Map<Text, List<Overview>> {
-  var beaches = Map<Text, List<Overview>>()
-  for overview in all_lines {
-    beaches.get_or_insert(unicode.name_key(overview.line.setup.beach), []).push(overview)
+fn by_beach(all_lines: [Card]) -> Map<Text, List<Card>> {
+  var beaches = Map<Text, List<Card>>()
+  for card in all_lines {
+    beaches.get_or_insert(unicode.name_key(card.line.setup.beach), []).push(card)
   }
 
   beaches
 }
 
-view LineCard(overview: Overview) {
-  live line = overview.line
+view LineCard(card: Card) {
+  live line = card.line
 
   <li class="card line-card">
     <div class="sparkline">
-      if overview.latest is some(latest) {
+      if card.latest is some(latest) {
         <Sparkline heights={latest.heights} spacing={@line.setup.spacing}/>
       } else {
         <p class="muted">"No accepted surveys yet"</p>
@@ -84,14 +85,14 @@ view LineCard(overview: Overview) {
     if @line.is_retired { <span class="badge retired">"Retired"</span> }
     <div class="about">
       <h3><a class="covering" href="/lines/{@line.id}">{@line.setup.name}</a></h3>
-      if overview.latest is some(latest) {
+      if card.latest is some(latest) {
         <p class="muted">
-          "{overview.survey_count.with_noun("survey", "surveys")}, last on {locale.date(latest.entry.day)}"
+          "{card.survey_count.with_noun("survey", "surveys")}, last on {locale.date(latest.entry.day)}"
         </p>
       } else {
         <p class="muted">"Steps of {words.distance(@line.setup.spacing, 1)}"</p>
       }
-      if overview.change is some(change) {
+      if card.change is some(change) {
         <p><ChangeInShort change={change}/></p>
       }
     </div>
