@@ -121,21 +121,21 @@ table correcting_refusal(is_own: Bool, stage: Stage) -> Str? {
   true  | _         => none
 }
 
-table reviewing_refusal(is_reviewer: Bool, stage: Stage) -> Str? {
+table reviewing_refusal(is_scientist: Bool, stage: Stage) -> Str? {
   false | _          => "Only a scientist can review a survey."
   true  | :handed_in => none
   true  | :accepted  => "This survey has already been accepted."
   true  | _          => "This survey is with its volunteer, who has yet to hand it in."
 }
 
-table setting_aside_refusal(is_reviewer: Bool, stage: Stage, is_aside: Bool) -> Str? {
+table setting_aside_refusal(is_scientist: Bool, stage: Stage, is_aside: Bool) -> Str? {
   false | _         | _     => "Only a scientist can set a survey aside."
   true  | :accepted | false => none
   true  | :accepted | true  => "This survey has already been set aside."
   true  | _         | _     => "Only an accepted survey can be set aside."
 }
 
-table bringing_back_refusal(is_reviewer: Bool, is_aside: Bool) -> Str? {
+table bringing_back_refusal(is_scientist: Bool, is_aside: Bool) -> Str? {
   false | _     => "Only a scientist can bring a survey back."
   true  | true  => none
   true  | false => "This survey isn't set aside."

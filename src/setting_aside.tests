@@ -32,7 +32,8 @@ test "a survey that's set aside says why to everyone, and comes back just as it 
 
     aside = shown_to(bo, id)
     expect aside.aside?.scientist == "sue"
-    expect aside.aside?.message == "The poles were different lengths"
+    expect aside.aside?.reason == "The poles were different lengths"
+    expect bo.post_call(Server.surveys.one(id)).contains(`"message":"The poles were different`)
     expect aside
       == FullSurvey { ..before, version: aside.version, progress: :set_aside, aside: aside.aside }
     expect bo.send(Server.log.all()).map(entry => entry.progress) == [:set_aside]
@@ -89,7 +90,7 @@ test "a late request to bring a survey back doesn't undo a newer reason for sett
     bring_back(sue, id)
     set_aside(sue, id, "The wrong marker")
     expect admin.send(late) fails e and e.message.contains("has changed since you saw it")
-    expect shown_to(sue, id).aside?.message == "The wrong marker"
+    expect shown_to(sue, id).aside?.reason == "The wrong marker"
   })
 }
 
@@ -107,7 +108,7 @@ test "of two scientists who set a survey aside at once, just one is saved" {
     })
 
     aside = shown_to(sue, id).aside else panic("one of them was saved")
-    expect (replies[0].status(), replies[1].status(), aside.scientist, aside.message) is (
+    expect (replies[0].status(), replies[1].status(), aside.scientist, aside.reason) is (
       200,
       403,
       "sue",
@@ -302,7 +303,7 @@ test "a reason has to be given, in up to 500 characters" with test_tabs {
 
     office.type("Reason", "é".repeat(500))
     office.click("Set it aside")
-    expect shown_to(admin, id).aside?.message == "é".repeat(500)
+    expect shown_to(admin, id).aside?.reason == "é".repeat(500)
   })
 }
 

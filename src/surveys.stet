@@ -1,4 +1,5 @@
 // Reading surveys.
+import json { Json }
 import server/backend { User }
 import ../share/profile { Slot, Step }
 import ../share/units { Tolerance }
@@ -14,6 +15,10 @@ import ./survey { Aside, Details, Progress, Review, Survey }
 pub data Version { key id: Text, revision: Int }
 
 pub data ShownReview { scientist: Text, at: Moment, message: Text }
+pub data ShownAside { scientist: Text, at: Moment, reason: Text }
+
+// Open tabs and scripts read a reply by this name.
+pub ShownAside is Json { reason as "message" }
 
 pub data FullSurvey {
   version: Version,
@@ -27,7 +32,7 @@ pub data FullSurvey {
   wanted: List<Slot>,
   change: Change?,  // since the counting survey before
   review: ShownReview?,
-  aside: ShownReview?,
+  aside: ShownAside?,
   may_correct: Bool,
   may_review: Bool,
   may_set_aside: Bool,
@@ -96,9 +101,9 @@ fn shown_review(db: State, saved: Survey) -> ShownReview? {
   ShownReview { scientist: account.name_of(db, scientist_id), at, message }
 }
 
-fn shown_aside(db: State, saved: Survey) -> ShownReview? {
+fn shown_aside(db: State, saved: Survey) -> ShownAside? {
   Aside { scientist_id, at, reason } = try saved.aside
-  ShownReview { scientist: account.name_of(db, scientist_id), at, message: reason }
+  ShownAside { scientist: account.name_of(db, scientist_id), at, reason }
 }
 
 // ## What the claims go by

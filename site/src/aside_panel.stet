@@ -58,7 +58,7 @@ pub view AsideNotice(survey: FullSurvey) {
 
   <p class="alert warning note aside">
     <span>
-      "{aside.scientist} set this aside on {locale.moment_date(aside.at)}: “{aside.message}”"
+      "{aside.scientist} set this aside on {locale.moment_date(aside.at)}: “{aside.reason}”"
     </span>
   </p>
 }
