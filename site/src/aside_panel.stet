@@ -7,14 +7,17 @@ import widgets/toasts
 import ../../src/review
 import ../../src/surveys { FullSurvey, Version }
 
-pub view AsideButtons(survey: FullSurvey, seen: Seen<Version>) {
+pub view AsideButtons(survey: FullSurvey) {
+  // These aren't part of a review, so only a change that's made while this is showing stops them.
+  live decision = calls.deciding_on(survey.version)
+
   // The dialog stays if someone else sets the survey aside first, so that its sender is told.
   var is_setting_aside = false
 
   fn bring_back() {
     detail = "It will count again, and the reason for setting it aside will be erased."
     if await dialog.confirm("Bring this survey back?", detail, accept: "Bring it back") {
-      await Server.review.bring_back(seen)
+      await Server.review.bring_back(@decision.seen)
       toasts.show("The survey has been brought back.", kind: :success)
     }
   }
@@ -28,7 +31,7 @@ pub view AsideButtons(survey: FullSurvey, seen: Seen<Version>) {
     <button on.click={await bring_back()}><Icon name={icons.archive_restore}/>"Bring back"</button>
   }
   if @is_setting_aside {
-    <SetAsideDialog seen={seen} on.close={@is_setting_aside = false}/>
+    <SetAsideDialog seen={@decision.seen} on.close={@is_setting_aside = false}/>
   }
 }
 

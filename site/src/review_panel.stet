@@ -5,22 +5,18 @@ import locale
 import widgets/dialog
 import widgets/toasts
 import ../../share/profile
-import ../../src/review
+import ../../src/review { Reason }
 import ../../src/surveys { FullSurvey, Version }
-import ./reviewing
+import ./reviewing { review_of }
 import ./words
 
-pub view ReviewPanel(survey: FullSurvey, seen: Seen<Version>) {
+pub view ReviewPanel(survey: FullSurvey, reviewed: review_of) {
   var is_sending_back = false
 
-  fn accept() {
+  fn accept(seen: Seen<Version>) {
     detail = "Everyone will be able to see it, and nobody will be able to change it."
     if await dialog.confirm("Accept this survey?", detail, accept: "Accept it") {
-      await Server.review.accept(seen) catch error {
-        reviewing.note_failure(seen, error)
-        fail error
-      }
-
+      await Server.review.accept(seen)
       toasts.show("The survey has been accepted.", kind: :success)
     }
   }
@@ -31,11 +27,17 @@ pub view ReviewPanel(survey: FullSurvey, seen: Seen<Version>) {
       <h2>"Does this look right?"</h2>
     </div>
     <Findings survey={survey}/>
-    <button class="primary" on.click={await accept()}><Icon name={icons.check}/>"Accept"</button>
+    <button class="primary" on.click={await reviewed.decide(seen => await accept(seen))}>
+      <Icon name={icons.check}/>"Accept"
+    </button>
     <button on.click={@is_sending_back = true}><Icon name={icons.undo_2}/>"Send back"</button>
   </div>
   if @is_sending_back {
-    <SendBackDialog volunteer={survey.volunteer} seen={seen} on.close={@is_sending_back = false}/>
+    <SendBackDialog
+      volunteer={survey.volunteer}
+      reviewed={reviewed}
+      on.close={@is_sending_back = false}
+    />
   }
 }
 
@@ -66,14 +68,13 @@ view Findings(survey: FullSurvey) {
   </ul>
 }
 
-view SendBackDialog(volunteer: Str, seen: Seen<Version>, on.close) {
+view SendBackDialog(volunteer: Str, reviewed: review_of, on.close) {
+  fn send_back(reason: Reason) {
+    await reviewed.decide(seen => await Server.review.send_back(seen, reason))
+  }
+
   <dialog.Dialog aria-label="Send the survey back" on.close={on.close()}>
-    <form
-      on.submit={await Server.review.send_back(seen, form) catch error {
-        reviewing.note_failure(seen, error)
-        fail error
-      }}
-    >
+    <form on.submit={await send_back(form)}>
       <h2>"Send it back to {volunteer}"</h2>
       <div>
         <label>

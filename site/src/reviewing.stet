@@ -25,9 +25,6 @@ task end_reviews {
 pub helper review_of(survey: FullSurvey) {
   live version = @known.get(survey.version.id)
 
-  // allow(unchecked-edit): during a review it's the known version, which no refresh changes.
-  pub live seen = Seen.of(@version else survey.version)
-
   live is_correcting = not Server.corrections.change_step.pending.is_empty()
     or not Server.corrections.change_details.pending.is_empty()
 
@@ -43,9 +40,14 @@ pub helper review_of(survey: FullSurvey) {
 
     _ = @known.swap_remove(survey.version.id)
   }
-}
 
-// Call this if a decision fails. Once it has told of a change, the review begins again.
-pub fn note_failure(seen: Seen<Version>, error: CallError) {
-  if error.code == "changed_elsewhere" { _ = @known.swap_remove(seen.value.id) }
+  // Every decision of a review goes through this, which gives it the version to send. Once a
+  // refusal has told the scientist of a change, the review begins again.
+  pub fn decide(send: fn(Seen<Version>) fails CallError) {
+    // allow(unchecked-edit): during a review it's the known version, which no refresh changes.
+    await send(Seen.of(@version else survey.version)) catch error {
+      if error.code == "changed_elsewhere" { _ = @known.swap_remove(survey.version.id) }
+      fail error
+    }
+  }
 }

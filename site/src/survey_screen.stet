@@ -19,7 +19,7 @@ import ./profile_chart { ProfileChart }
 import ./readings
 import ./recorder { Recorder }
 import ./review_panel { ReviewNotice, ReviewPanel }
-import ./reviewing
+import ./reviewing { review_of }
 import ./same_day_notice { SameDayNotice }
 import ./step_dialog { StepDialog }
 import ./survey_forms { DetailsDialog }
@@ -31,8 +31,9 @@ view SurveyScreen(id: Text) at "/surveys/{id}" in Shell {
   live is_scientist = await Server.account.is_scientist()
   live day = locale.date(@survey.details.day)
   live is_recording = @survey.may_correct and @survey.progress is not :handed_in
-  live reviewed = reviewing.review_of(@survey)
-  live decision = calls.deciding_on(@survey.version)
+
+  // These two are made here, so that they outlast the panels that use them.
+  live reviewed = review_of(@survey)
   live agenda = agenda_of(@survey)
 
   // The dialog is drawn here, so that it outlasts the button that opened it.
@@ -54,13 +55,13 @@ view SurveyScreen(id: Text) at "/surveys/{id}" in Shell {
       </p>
     </hgroup>
     if @survey.may_correct { <OwnerButtons survey={@survey}/> }
-    <AsideButtons survey={@survey} seen={@decision.seen}/>
+    <AsideButtons survey={@survey}/>
   </header>
   <ReviewNotice survey={@survey}/>
   <AsideNotice survey={@survey}/>
   if not @is_recording { <SameDayNotice others={@others}/> }
   <div class="workspace" class.has-panel={@is_recording or @survey.may_review}>
-    if @survey.may_review { <ReviewPanel survey={@survey} seen={@reviewed.seen}/> }
+    if @survey.may_review { <ReviewPanel survey={@survey} reviewed={@reviewed}/> }
     if @is_recording {
       <Recorder
         survey={@survey}
