@@ -5,28 +5,22 @@ import widgets/toasts
 import ../../share/profile { Leg, Slot }
 import ../../src/fieldwork
 import ../../src/surveys { FullSurvey, Version }
-import ./agenda { Place }
 import ./blind
+import ./moved_steps { Place }
 import ./slope { Direction, Millimeters, SizeInput }
 import ./words
-
-// Where a reading went, and how many steps the survey then had.
-data Saved { slot: Slot, step_count: Int }
 
 pub view Recorder(survey: FullSurvey, next: Place?, on.put_off, on.correct: Int) {
   // If another device moves the survey on, what was typed here may be for a different step.
   live decision = calls.deciding_on(survey.version)
-  var last_saved: Saved? = none
+
+  // Once a step has been put in or removed, this slot may hold a different reading.
+  var last_saved: Slot? = none
+  live step_count = moved_steps.unchanged(survey.steps.size)
 
   fn remember(slot: Slot) {
-    @last_saved = Saved { slot, step_count: max(survey.steps.size, slot.index + 1) }
-  }
-
-  // Once a step has been put in or removed, that slot may hold a different reading.
-  task forget_moved_reading {
-    restart on survey.steps.size
-
-    if @last_saved?.step_count != survey.steps.size { @last_saved = none }
+    @last_saved = slot
+    @step_count.restart_from(max(survey.steps.size, slot.index + 1))  // It may have added a step.
   }
 
   <div class="card stack panel recorder" tabindex="-1">
@@ -47,8 +41,8 @@ pub view Recorder(survey: FullSurvey, next: Place?, on.put_off, on.correct: Int)
     } else {
       <HandIn seen={@decision.seen}/>
     }
-    if @last_saved is some(saved) and saved.step_count == survey.steps.size {
-      <LastSaved survey={survey} slot={saved.slot} on.correct={on.correct(saved.slot.index)}/>
+    if @last_saved is some(slot) and @step_count.holds {
+      <LastSaved survey={survey} slot={slot} on.correct={on.correct(slot.index)}/>
     }
     if survey.progress is not :walking_out {
       <button class="link small" on.click={await Server.fieldwork.walk_on(@decision.seen)}>

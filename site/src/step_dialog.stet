@@ -5,6 +5,7 @@ import ../../share/profile { Reading, Step }
 import ../../src/corrections { StepChange }
 import ../../src/surveys { FullSurvey }
 import ./agenda { agenda_of }
+import ./moved_steps
 import ./slope { Direction, Millimeters, SizeInput }
 import ./words
 
@@ -23,17 +24,17 @@ pub view StepDialog(survey: FullSurvey, agenda: agenda_of, index: Int, on.close)
     "Correct step {index + 1}"
   }
 
-  // Once the readings have changed, `index` may be another step, so nothing here is ever saved.
-  var opened_on = survey.steps
-  var is_outdated = false
+  // Once the readings have changed, `index` may be another step, so nothing here is ever saved. The
+  // change that this dialog is sending doesn't count, since the dialog then closes.
+  live readings = moved_steps.unchanged(survey.steps)
   var is_sending = false
+  live is_outdated = not @readings.holds and not @is_sending
   var has_typed = false
 
-  task notice_change {
-    run while survey.steps != @opened_on and not @is_sending
+  task close_if_step_has_gone {
+    run while @is_outdated
     restart on survey.steps.size
 
-    @is_outdated = true
     if index >= survey.steps.size and not @has_typed { on.close() }
   }
 
