@@ -7,7 +7,7 @@ import ../../src/fieldwork
 import ../../src/surveys { FullSurvey, Version }
 import ./blind
 import ./moved_steps { Place }
-import ./slope { Direction, Millimeters, SizeInput }
+import ./slope { Direction, ReadingInput, TypedNumber }
 import ./words
 
 pub view Recorder(survey: FullSurvey, next: Place?, on.put_off, on.correct: Int) {
@@ -129,13 +129,6 @@ view ReadingForm(survey: FullSurvey, place: Place, seen: Seen<Version>, on.save:
     hear_edit()
     if event.ctrl or event.meta or event.alt { return }
     if edit @ahead is some(ahead) { ahead.count(event.key) }
-
-    // A sign that's typed ahead, or over the old text, begins a reading. So it goes in the field.
-    is_beginning = @is_saving or (event.selection is some((0, end)) and end > 0)
-    if event.key is "+" | "-" and not is_beginning {
-      event.prevent_default()
-      choose(if event.key == "+" { :rise } else { :fall })
-    }
   }
 
   fn hear_input(added: Str) {
@@ -146,18 +139,18 @@ view ReadingForm(survey: FullSurvey, place: Place, seen: Seen<Version>, on.save:
     }
   }
 
-  fn save(size: Millimeters) {
+  fn save(number: TypedNumber) {
     if @typed_for != place {
       fail calls.invalid(
         "What's asked for has changed since you typed this. Check the step, and type its reading afresh.",
-        field: "size",
+        field: "number",
       )
     }
 
     sent = @direction
     (@is_saving, @ahead) = (true, Ahead { saved: place })
     on_exit(() => @is_saving = false)
-    await Server.fieldwork.record(seen, place.slot, slope.reading(sent, size)) catch error {
+    await Server.fieldwork.record(seen, place.slot, slope.reading(sent, number)) catch error {
       // It's still there, to be tried again.
       if @typed_for == place { @chosen[place.slot.leg] = sent }
       fail error
@@ -181,12 +174,13 @@ view ReadingForm(survey: FullSurvey, place: Place, seen: Seen<Version>, on.save:
     >
       <div>
         <label class="input reading">
-          <SizeInput
+          <ReadingInput
             id="reading"
-            name="size"
+            name="number"
             aria-label="Reading in millimeters"
             required
             text={edit @text}
+            has_sign_keys={not @is_saving}
             on.sign={@chosen[place.slot.leg] = value}
             on.keydown={hear_key(event)}
             on.beforeinput={hear_edit()}

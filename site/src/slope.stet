@@ -1,17 +1,22 @@
-// A reading as a volunteer enters it, which is a direction and a size. A phone's keypad has no
+// A reading as a volunteer enters it, which is a direction and a number. A phone's keypad has no
 // minus sign, and a forgotten one is the easiest mistake to make.
 import ../../share/profile { largest_reading, Reading }
 
 pub type Direction = rise | fall
 
-// A size as it's typed. If it has a sign, that has chosen the direction.
-pub type Millimeters = Int
+// The number in a reading's field. It's negative if a minus has been left in front of it.
+pub type TypedNumber = Int
   where -largest_reading <= it <= largest_reading,
     "Enter a whole number of millimeters, from 0 to 5,000."
 
-pub fn reading(direction: Direction, size: Millimeters) -> Reading {
-  if direction is :rise { size } else { -size.abs() }
+// A minus and the Fall that it selects say the same thing, so they mustn't cancel. Either is
+// enough.
+pub fn reading(direction: Direction, number: TypedNumber) -> Reading {
+  if direction is :fall or number < 0 { -number.abs() } else { number }
 }
+
+expect [reading(:rise, 40), reading(:fall, 40), reading(:fall, -40), reading(:rise, -40)]
+  == [40, -40, -40, -40]
 
 pub fn in_words(value: Reading) -> Text {
   if value == 0 { return "level ground" }
@@ -37,17 +42,35 @@ pub fn without_sign(text: Str) -> Text {
 expect ["+40", " −40", "+-40", "40", "4-0", "+"].map(without_sign)
   == ["40", " 40", "40", "40", "4-0", ""]
 
-// Every field for a reading is one of these.
-pub view SizeInput(edit text: Text, on.sign: Direction, ...input) {
+fn direction_of(sign: Char) -> Direction {
+  if sign == '+' { :rise } else { :fall }
+}
+
+// The sign on a key that's pressed by itself. One that's typed over the start of the old text
+// begins a new reading, so it's left for the field.
+fn sign_key(event: KeyEvent) -> Char? {
+  if event.ctrl or event.meta or event.alt { return none }
+  if event.selection is some((0, end)) and end > 0 { return none }
+  if event.key is "+" | "-" { leading_sign(event.key) } else { none }
+}
+
+// Every field for a reading is one of these, and no other code reads a sign. A leading sign chooses
+// the direction. It stays in the text, so that one by itself is refused and isn't taken for a
+// blank. With `has_sign_keys`, the + and - keys work as Rise and Fall buttons instead, and type
+// nothing.
+pub view ReadingInput(edit text: Text, has_sign_keys: Bool = false, on.sign: Direction, ...input) {
   <input
     inputmode="numeric"
     autocomplete="off"
     value={edit @text}
-    on.input={
-      if leading_sign(value) is some(sign) {
-        on.sign(if sign == '+' { :rise } else { :fall })
+    on.keydown={
+      if has_sign_keys and sign_key(event) is some(sign) {
+        event.prevent_default()
+        @text = without_sign(@text)
+        on.sign(direction_of(sign))
       }
     }
+    on.input={if leading_sign(value) is some(sign) { on.sign(direction_of(sign)) }}
     ...
   />
 }

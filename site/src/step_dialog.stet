@@ -6,13 +6,13 @@ import ../../src/corrections { StepChange }
 import ../../src/surveys { FullSurvey }
 import ./agenda { agenda_of }
 import ./moved_steps
-import ./slope { Direction, Millimeters, SizeInput }
+import ./slope { Direction, ReadingInput, TypedNumber }
 import ./words
 
-// A reading's two fields. It's left out if its size is blank.
-data Entry { direction: Direction, size: Millimeters? }
+// A reading's two fields. It's left out if its number is blank.
+data Entry { direction: Direction, number: TypedNumber? }
 
-fn Entry.reading(self) -> Reading? { slope.reading(@direction, try @size) }
+fn Entry.reading(self) -> Reading? { slope.reading(@direction, try @number) }
 
 pub view StepDialog(survey: FullSurvey, agenda: agenda_of, index: Int, on.close) {
   live decision = calls.deciding_on(survey.version)
@@ -50,7 +50,8 @@ pub view StepDialog(survey: FullSurvey, agenda: agenda_of, index: Int, on.close)
   }
 
   fn save(out: Entry, back: Entry, repeat: Entry) {
-    outward = out.reading() else fail calls.invalid("Enter the outward reading.", field: "out.size")
+    outward =
+      out.reading() else fail calls.invalid("Enter the outward reading.", field: "out.number")
     step = Step { out: outward, back: back.reading(), repeat: repeat.reading() }
     await send(if @is_inserting { :insert_before(step) } else { :replace(step) })
   }
@@ -99,7 +100,7 @@ pub view StepDialog(survey: FullSurvey, agenda: agenda_of, index: Int, on.close)
 }
 
 view EntryFields(name: HtmlName, label: Str, toward: Str, saved: Reading?, usual: Direction) {
-  var size = if saved is some(reading) { "{reading.abs()}" } else { "" }
+  var text = if saved is some(reading) { "{reading.abs()}" } else { "" }
   var direction: Direction = match saved {
     some(reading) if reading > 0 => :rise
     some(reading) if reading < 0 => :fall
@@ -112,17 +113,17 @@ view EntryFields(name: HtmlName, label: Str, toward: Str, saved: Reading?, usual
       name="{name}.direction"
       aria-label="{label}: rise or fall"
       value={edit @direction}
-      on.change={@size = slope.without_sign(@size)}
+      on.change={@text = slope.without_sign(@text)}
     >
       <option value="rise">"Rise"</option>
       <option value="fall">"Fall"</option>
     </select>
     <div>
       <label class="input">
-        <SizeInput
-          name="{name}.size"
+        <ReadingInput
+          name="{name}.number"
           aria-label="{label} in millimeters"
-          text={edit @size}
+          text={edit @text}
           on.sign={@direction = value}
         />
         <span>"mm"</span>
