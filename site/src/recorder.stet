@@ -7,7 +7,8 @@ import ../../src/fieldwork
 import ../../src/surveys { FullSurvey, Version }
 import ./blind
 import ./moved_steps { Place }
-import ./slope { Direction, ReadingInput, TypedNumber }
+import ./slope { Direction, TypedNumber }
+import ./typing { PanelInput, typing_at }
 import ./words
 
 pub view Recorder(survey: FullSurvey, next: Place?, on.put_off, on.correct: Int) {
@@ -82,38 +83,14 @@ view Prompt(survey: FullSurvey, slot: Slot) {
   </div>
 }
 
-// What's typed while the reading for `saved` is being saved.
-data Ahead { saved: Place, key_count: Int = 0 }
-
-fn Ahead.count(edit self, key: Str) {
-  if key.char_count() == 1 { @key_count += 1 }
-  if key == "Backspace" and @key_count > 0 { @key_count -= 1 }
-}
-
-// The only place that it can be for, which is the next step of the same walk. If Save was pressed
-// again, the form dropped the keys before that, and the `text` that's left is for some later step.
-fn Ahead.place_for(self, text: Str) -> Place? {
-  if text.char_count() < @key_count { return none }
-  Slot { leg, index } = @saved.slot
-  if leg is :repeat { return none }
-  Place { ..@saved, slot: Slot { leg, index: if leg is :out { index + 1 } else { index - 1 } } }
-}
-
 view ReadingForm(survey: FullSurvey, place: Place, seen: Seen<Version>, on.save: Slot, on.put_off) {
   // A beach mostly keeps its slope, so a choice lasts for as long as the leg does.
   var chosen = Map<Leg, Direction>()
   live direction = @chosen.get(place.slot.leg) else usual_direction(place.slot.leg)
 
-  // One field serves every slot, to keep a phone's keypad open. So what's typed in it can outlast
-  // the slot that it was begun for, as when a correction calls for a repeat.
   var text = ""
-  var typed_for: Place? = place
+  live typing = typing_at(place)
   live has_typed = not @text.is_empty()
-
-  // The form holds the keys that are pressed during a save, and enters them once the next slot is
-  // showing. So all that's entered is typed ahead, until a key or a paste comes after the save.
-  var is_saving = false
-  var ahead: Ahead? = none
 
   fn choose(new_direction: Direction) {
     @chosen[place.slot.leg] = new_direction
@@ -121,26 +98,8 @@ view ReadingForm(survey: FullSurvey, place: Place, seen: Seen<Version>, on.save:
     Window.focus("reading")
   }
 
-  fn hear_edit() {
-    if not @is_saving { @ahead = none }
-  }
-
-  fn hear_key(event: KeyEvent) {
-    hear_edit()
-    if event.ctrl or event.meta or event.alt { return }
-    if edit @ahead is some(ahead) { ahead.count(event.key) }
-  }
-
-  fn hear_input(added: Str) {
-    if @ahead is some(ahead) {
-      @typed_for = ahead.place_for(@text)
-    } else if added == @text and @has_typed {
-      @typed_for = place  // None of the old text is left.
-    }
-  }
-
   fn save(number: TypedNumber) {
-    if @typed_for != place {
+    if not @typing.is_for(place) {
       fail calls.invalid(
         "What's asked for has changed since you typed this. Check the step, and type its reading afresh.",
         field: "number",
@@ -148,11 +107,11 @@ view ReadingForm(survey: FullSurvey, place: Place, seen: Seen<Version>, on.save:
     }
 
     sent = @direction
-    (@is_saving, @ahead) = (true, Ahead { saved: place })
-    on_exit(() => @is_saving = false)
+    @typing.begin_save()
+    on_exit(() => @typing.end_save())
     await Server.fieldwork.record(seen, place.slot, slope.reading(sent, number)) catch error {
-      // It's still there, to be tried again.
-      if @typed_for == place { @chosen[place.slot.leg] = sent }
+      // If it's still there to be tried again, it keeps its direction, whatever was pressed since.
+      if @typing.is_for(place) { @chosen[place.slot.leg] = sent }
       fail error
     }
 
@@ -174,18 +133,14 @@ view ReadingForm(survey: FullSurvey, place: Place, seen: Seen<Version>, on.save:
     >
       <div>
         <label class="input reading">
-          <ReadingInput
+          <PanelInput
             id="reading"
             name="number"
             aria-label="Reading in millimeters"
             required
             text={edit @text}
-            has_sign_keys={not @is_saving}
+            typing={@typing}
             on.sign={@chosen[place.slot.leg] = value}
-            on.keydown={hear_key(event)}
-            on.beforeinput={hear_edit()}
-            on.paste={hear_edit()}
-            on.input={hear_input(event.text)}
           />
           <span>"mm"</span>
         </label>

@@ -9,8 +9,7 @@ pub type TypedNumber = Int
   where -largest_reading <= it <= largest_reading,
     "Enter a whole number of millimeters, from 0 to 5,000."
 
-// A minus and the Fall that it selects say the same thing, so they mustn't cancel. Either is
-// enough.
+// A minus and the Fall that it selects mustn't cancel, so either one makes a fall.
 pub fn reading(direction: Direction, number: TypedNumber) -> Reading {
   if direction is :fall or number < 0 { -number.abs() } else { number }
 }
@@ -54,10 +53,9 @@ fn sign_key(event: KeyEvent) -> Char? {
   if event.key is "+" | "-" { leading_sign(event.key) } else { none }
 }
 
-// Every field for a reading is one of these, and no other code reads a sign. A leading sign chooses
-// the direction. It stays in the text, so that one by itself is refused and isn't taken for a
-// blank. With `has_sign_keys`, the + and - keys work as Rise and Fall buttons instead, and type
-// nothing.
+// Every field for a reading is one of these. A leading sign chooses the direction, and stays in the
+// text, so that one by itself is refused and isn't taken for a blank. With `has_sign_keys`, the +
+// and - keys type nothing, and work like the Rise and Fall buttons, even after some digits.
 pub view ReadingInput(edit text: Text, has_sign_keys: Bool = false, on.sign: Direction, ...input) {
   <input
     inputmode="numeric"
