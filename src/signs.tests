@@ -177,3 +177,15 @@ test "a reload doesn't bring a reading back with another direction" {
     }
   })
 }
+
+test "a sign key in the panel takes away an old sign, and the refusal that was shown with it" {
+  play(() => {
+    ann = joined("ann")
+    at = open_field(ann, ann.open_tab("/"), new_line(), :panel)
+    at.enter("+5001", true)
+    expect at.save().size == 1 and at.tab.count(css(".field-error")) == 1
+    at.tab.press_in(reading_field, "-")
+    expect at.tab.value(reading_field) == "5001" and not at.shows_rise()
+    expect at.tab.count(css(".field-error")) == 0
+  })
+}

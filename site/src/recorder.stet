@@ -141,6 +141,7 @@ view ReadingForm(survey: FullSurvey, place: Place, seen: Seen<Version>, on.save:
             text={edit @text}
             typing={@typing}
             on.sign={@chosen[place.slot.leg] = value}
+            on.sign_key={choose(value)}
           />
           <span>"mm"</span>
         </label>

@@ -55,8 +55,15 @@ fn sign_key(event: KeyEvent) -> Char? {
 
 // Every field for a reading is one of these. A leading sign chooses the direction, and stays in the
 // text, so that one by itself is refused and isn't taken for a blank. With `has_sign_keys`, the +
-// and - keys type nothing, and work like the Rise and Fall buttons, even after some digits.
-pub view ReadingInput(edit text: Text, has_sign_keys: Bool = false, on.sign: Direction, ...input) {
+// and - keys type nothing, and call `on.sign_key`, so that they can stand in for Rise and Fall
+// buttons.
+pub view ReadingInput(
+  edit text: Text,
+  has_sign_keys: Bool = false,
+  on.sign: Direction,
+  on.sign_key: Direction,
+  ...input,
+) {
   <input
     inputmode="numeric"
     autocomplete="off"
@@ -64,8 +71,7 @@ pub view ReadingInput(edit text: Text, has_sign_keys: Bool = false, on.sign: Dir
     on.keydown={
       if has_sign_keys and sign_key(event) is some(sign) {
         event.prevent_default()
-        @text = without_sign(@text)
-        on.sign(direction_of(sign))
+        on.sign_key(direction_of(sign))
       }
     }
     on.input={if leading_sign(value) is some(sign) { on.sign(direction_of(sign)) }}

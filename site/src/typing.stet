@@ -62,11 +62,18 @@ fn next_of_same_walk(place: Place) -> Place? {
 
 // The panel's field, which tells `typing` of each edit. A sign that's typed ahead belongs to the
 // next reading, so during a save it's left for the form to hold, like any other key.
-pub view PanelInput(edit text: Text, typing: typing_at, on.sign: Direction, ...ReadingInput) {
+pub view PanelInput(
+  edit text: Text,
+  typing: typing_at,
+  on.sign: Direction,
+  on.sign_key: Direction,
+  ...ReadingInput,
+) {
   <ReadingInput
     text={edit @text}
     has_sign_keys={not typing.is_saving}
     on.sign={on.sign(value)}
+    on.sign_key={on.sign_key(value)}
     on.keydown={
       typing.stop_typing_ahead()
       typing.count_held_key(event)
